@@ -1,0 +1,44 @@
+// Who is calling, and which rows they may reach. A statement takes each table from one of these
+// functions, so a handler can't forget whose rows they are.
+
+import json { Json }
+import keys
+import sql { Row }
+import server/auth
+import server/http { SignedIn }
+import server/tables
+import server/verbs
+
+// ## Callers
+
+// In order of rank, since the library knows a role by its number.
+pub type Role = center | examiner | board
+pub Role is Json
+pub Role is Row
+
+pub check Board {}
+
+pub Board is verbs.Caller<Text> {
+  checks = ["board"]
+  role = Int(Role.board)
+  fn admit(take _by: SignedIn<Text>, _given: (), edit _tx: verbs.NoDatabase) -> Board { Board {} }
+}
+
+// The first migration adds this account, which is the board's.
+const admin_id: Str = "1"
+
+// The admin's token is a setting.
+pub fn sign_in(request: http.SignInRequest, admin_token: keys.Key) -> auth.SignIn<Text> {
+  proof = auth.verify_key("ADMIN_TOKEN", request.bearer(), admin_token) catch e {
+    return auth.key_unavailable(e)
+  }
+
+  auth.by_proof_lookup(proof, _ => :found(copy admin_id, Int(Role.board)))
+}
+
+// ## Tables
+
+pub type Accounts {}
+Accounts is tables.Shared { name = "account" }
+
+pub fn accounts(_: Board) -> sql.Writable<Accounts, sql.Everyone> { Accounts.rows() }
