@@ -1,13 +1,21 @@
-// The board adds accounts for test centers, examiners and its own members.
+// The board adds accounts for test centers, examiners and its own members, and hands out tokens.
 import json { Json }
 import sql { Row }
-import server/db { Tx }
+import server/auth
+import server/db { Page, Tx }
 import server/http { Created }
+import server/owned
 import server/row
 import server/verbs { Verbs }
 import ./access { Board, Role }
 
-pub fn add_routes(edit router: http.Router<Text>) { router.change("POST /accounts", add_account) }
+pub fn add_routes(edit router: http.Router<Text>) {
+  router.change("POST /accounts", add_account)
+  router.read("GET /accounts", list_accounts)
+
+  // A token is never stored, so a retry can't be sent the same one. It gets a new one.
+  router.change("POST /accounts/:id/token", replace_token, key: :ignored)
+}
 
 type Name = Text where 1 <= it.char_count() <= 100
 
@@ -18,4 +26,17 @@ fn add_account(board: Board, edit tx: Tx, new: NewAccount) -> Created<Added> {
   Created(row.required(tx.execute_one<Added>("""
     insert into {access.accounts(board)} (name, role) values ({new.name}, {new.role}) returning id
     """)))
+}
+
+data Account is Json, Row { id: Int, name: Text, role: Role }
+
+fn list_accounts(board: Board, paging: owned.Wanted<1000>) -> Page<Account> {
+  db.page<Account>(access.accounts(board), "id", paging.page())
+}
+
+// The account's last token stops working.
+fn replace_token(board: Board, edit tx: Tx, id: Int) -> http.Response {
+  token = auth.new_token()
+  tx.must_change("update {access.accounts(board)} set token_hash = {token.hash} where id = {id}")
+  http.json_with_token(201, "token", token)
 }

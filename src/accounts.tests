@@ -1,6 +1,6 @@
 import keys
 import server/scenarios { anonymous }
-import ./scenes { board, with_server }
+import ./scenes { signed_in, board, with_server }
 
 with scenarios
 with Keys, keys.KeyChecks = scenes.fake_keys()
@@ -11,5 +11,26 @@ test "the board adds an account" {
     expect anonymous().post("/accounts", north).status() == 401
     expect board().post("/accounts", north).int_at("id") == 2
     expect board().post("/accounts", `{"name":"North","role":"king"}`).status() == 400
+  })
+}
+
+test "only the board manages accounts" {
+  with_server(() => {
+    for client in [signed_in("north", :center), signed_in("eve", :examiner)] {
+      expect client.get("/accounts").status() == 403
+      expect client.post("/accounts", `{"name":"Me","role":"board"}`).status() == 403
+      expect client.post("/accounts/1/token", "").status() == 403
+    }
+
+    expect signed_in("bo", :board).get("/accounts").int_at("items.size") == 4
+  })
+}
+
+test "a new token ends the last one" {
+  with_server(() => {
+    bo = signed_in("bo", :board)
+    expect board().post("/accounts/2/token", "").status() == 201
+    expect bo.get("/accounts").status() == 401
+    expect board().post("/accounts/9/token", "").status() == 404
   })
 }

@@ -1,8 +1,10 @@
 // Helpers for the tests that run the real server, beside an empty database.
+import json
 import keys { FakeKeys }
 import server/db { Schema }
 import server/scenarios { TestClient, as_user }
 import server/test_db
+import ./access { Role }
 import ./database
 import ./main
 
@@ -20,3 +22,9 @@ pub fn with_token(name: Str, token: Str) -> TestClient {
 }
 
 pub fn board() -> TestClient { with_token("admin", admin_token) }
+
+pub fn signed_in(name: Str, role: Role) -> TestClient {
+  body = json.object().text("name", name).text("role", role.name).finish()
+  id = board().post("/accounts", body).int_at("id")
+  with_token(name, board().post("/accounts/{id}/token", "").text_at("token"))
+}
