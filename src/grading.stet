@@ -1,0 +1,40 @@
+// Turns a score into a grade.
+import json { Json }
+import sql { Row }
+import ./marking { Score }
+
+pub const max_grades = 20
+
+pub type Percent = Decimal(2) where 0 <= it <= 100
+pub type GradeName = Text where 1 <= it.char_count() <= 20
+
+// A grade, and the least share of the marks that earns it.
+pub data Boundary is Json, Row { grade: GradeName, min_percent: Percent }
+
+fn is_descending(boundaries: [Boundary]) -> Bool {
+  every at in 1..boundaries.size { boundaries[at - 1].min_percent > boundaries[at].min_percent }
+}
+
+fn has_distinct_names(boundaries: [Boundary]) -> Bool {
+  boundaries.all(one => boundaries.count(other => other.grade == one.grade) == 1)
+}
+
+// An exam's grades, best first. A grade is known by its index, so a lower one is better.
+pub type Scale = List<Boundary>
+  where 2 <= it.size <= max_grades, "must have 2 to 20 grades",
+    is_descending(it), "must go from the highest min_percent to the lowest",
+    it[it.size - 1].min_percent == 0, "must end with a grade whose min_percent is 0",
+    has_distinct_names(it), "can't name a grade twice"
+
+pub spec fn reaches(score: Score, boundary: Boundary) -> Bool {
+  score.correct * 10_000 >= boundary.min_percent.units * score.out_of
+}
+
+// Returns the best grade that the score reaches. Nothing is rounded.
+pub fn grade(scale: Scale, score: Score) -> Size {
+  claim result < scale.size and reaches(score, scale[result])
+  claim every better in 0..result { not reaches(score, scale[better]) }
+
+  scale.find_where(boundary => score.correct * 10_000 >= boundary.min_percent.units * score.out_of)
+    else panic("every score reaches the last grade")
+}
