@@ -1,10 +1,12 @@
 // Who is calling, and which rows they may reach. A statement takes each table from one of these
 // functions, so a handler can't forget whose rows they are.
 
+import error
 import json { Json }
 import keys
 import sql { Row }
 import server/auth
+import server/db { Tx }
 import server/http { SignedIn }
 import server/tables
 import server/verbs
@@ -15,6 +17,17 @@ import server/verbs
 pub type Role = center | examiner | board
 pub Role is Json
 pub Role is Row
+
+// An examiner, or a member of the board.
+pub check Examiner {}
+
+pub Examiner is verbs.Caller<Text> {
+  checks = ["examiner"]
+  role = Int(Role.examiner)
+  fn admit(take _by: SignedIn<Text>, _given: (), edit _tx: verbs.NoDatabase) -> Examiner {
+    Examiner {}
+  }
+}
 
 pub check Board {}
 
@@ -51,3 +64,47 @@ pub type Accounts {}
 Accounts is tables.Shared { name = "account" }
 
 pub fn accounts(_: Board) -> sql.Writable<Accounts, sql.Everyone> { Accounts.rows() }
+
+pub type Exams {}
+Exams is tables.Shared { name = "exam" }
+
+pub fn exams() -> sql.Rows<Exams> { Exams.rows().read_only() }
+pub fn exams_to_change(_: Board) -> sql.Writable<Exams, sql.Everyone> { Exams.rows() }
+
+// Every write to an exam's other tables takes one of these, so they take turns, and none can follow
+// the issue of its grades.
+pub check Locked { pub exam_id: Int }
+
+data Stage is Row { id: Int, issued_at: Moment? }
+
+// Call this before reading anything that the write depends on.
+pub fn lock_exam(edit tx: Tx, exam_id: Int) -> Locked {
+  stage = error.found(tx.find_for_update<Stage>(Exams.rows(), exam_id))
+  if stage.issued_at is not none {
+    fail error.conflict("this exam's grades have been issued", code: "issued")
+  }
+
+  Locked { exam_id }
+}
+
+pub type Questions {}
+Questions is tables.Shared { name = "question" }
+
+pub fn questions(exam_id: Int) -> sql.Rows<Questions> {
+  Questions.rows().where("exam_id = {exam_id}").read_only()
+}
+
+pub fn questions_to_change(_: Board, locked: Locked) -> sql.Writable<Questions, sql.Everyone> {
+  Questions.rows().where("exam_id = {locked.exam_id}")
+}
+
+pub type Boundaries {}
+Boundaries is tables.Shared { name = "boundary" }
+
+pub fn boundaries(exam_id: Int) -> sql.Rows<Boundaries> {
+  Boundaries.rows().where("exam_id = {exam_id}").read_only()
+}
+
+pub fn boundaries_to_change(_: Board, locked: Locked) -> sql.Writable<Boundaries, sql.Everyone> {
+  Boundaries.rows().where("exam_id = {locked.exam_id}")
+}

@@ -22,5 +22,29 @@ pub Migrations is db.Schema {
         insert into account (name, role) values ('admin', 'board')
         """,
     ),
+    // Questions are numbered from 1, and options from 0.
+    db.step(
+      "create_exam",
+      """
+        create table exam (
+          id bigserial primary key,
+          title text not null,
+          bands int not null,
+          issued_at timestamptz);
+        create table question (
+          exam_id bigint not null references exam,
+          number int not null,
+          options int not null,
+          key int not null check (key >= 0 and key < options),
+          second_key int check (second_key >= 0 and second_key < options and second_key <> key),
+          is_withdrawn boolean not null check (not is_withdrawn or second_key is null),
+          primary key (exam_id, number));
+        create table boundary (
+          exam_id bigint not null references exam,
+          grade text not null,
+          min_percent numeric(5, 2) not null,
+          primary key (exam_id, grade))
+        """,
+    ),
   ]
 }

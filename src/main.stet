@@ -11,9 +11,11 @@ import server/http
 import ./access { Role }
 import ./accounts
 import ./database
+import ./exams
 
 fn add_routes(edit router: http.Router<Text>) {
   accounts.add_routes(edit router)
+  exams.add_routes(edit router)
   router.health("/healthz", () => true)
 }
 
@@ -32,9 +34,9 @@ fn main() {
   // Check the settings first, since a migration can't be undone.
   http_config.validate(host)
 
-  // Transactions behave as if they ran one at a time, across all copies of the server. So what a
-  // handler has checked is still true when it commits.
-  var opened = db.open_from_settings(db.all_serializable())
+  // Writes to one exam take turns, by `access.lock_exam`. A serializable ruling would read a whole
+  // cohort and then have to start again, for as long as uploads kept arriving.
+  var opened = db.open_from_settings(db.all_read_committed())
   opened.migrate<database.Migrations>()
 
   // Up to four cores serve requests. They share what's created above, and the database's

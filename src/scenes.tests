@@ -28,3 +28,10 @@ pub fn signed_in(name: Str, role: Role) -> TestClient {
   id = board().post("/accounts", body).int_at("id")
   with_token(name, board().post("/accounts/{id}/token", "").text_at("token"))
 }
+
+// Four questions, whose keys are A, B, C and D.
+pub const physics: Str = """
+  \{"title":"Physics","bands":2,
+   "questions":[\{"options":4,"key":"A"},\{"options":4,"key":"B"},\{"options":4,"key":"C"},\{"options":4,"key":"D"}],
+   "grades":[\{"grade":"merit","min_percent":75},\{"grade":"pass","min_percent":50},\{"grade":"fail","min_percent":0}]}
+  """

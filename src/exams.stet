@@ -1,0 +1,154 @@
+// The board sets an exam: its questions' keys, its grades, and how many ability bands it has.
+import error
+import format
+import json { Json }
+import sql { Row }
+import server/db { Page, Tx }
+import server/http { Created, SignedIn }
+import server/owned
+import server/row
+import server/verbs { Verbs }
+import ./access { Board, Examiner }
+import ./grading { Boundary, GradeName, Percent, Scale }
+import ./mapping
+import ./marking { Option, OptionCount, Question, max_questions }
+
+pub fn add_routes(edit router: http.Router<Text>) {
+  router.change("POST /exams", add_exam)
+  router.read("GET /exams", list_exams)
+  router.query("GET /exams/:id", show_exam)
+}
+
+// ## Stored exams
+
+pub type BandCount = Int where 2 <= it <= 10
+
+// What anyone who's signed in may know about an exam.
+pub data Heading is Json, Row { id: Int, title: Text, bands: BandCount, issued_at: Moment? }
+
+pub data Exam { heading: Heading, questions: List<Question>, scale: Scale }
+
+data QuestionRow is Row {
+  exam_id: Int,
+  number: Int,
+  options: OptionCount,
+  key: Option,
+  second_key: Option? = none,
+  is_withdrawn: Bool = false,
+}
+
+fn QuestionRow.question(self) -> Question {
+  ruling: marking.Ruling = match @second_key {
+    some(option) => :also_accept(option)
+    none => if @is_withdrawn { :withdrawn } else { :as_set }
+  }
+
+  Question { options: @options, key: @key, ruling }
+}
+
+// Fails with 404 if there's no such exam.
+pub fn load(edit tx: Tx, id: Int) -> Exam {
+  heading = error.found(tx.find<Heading>(access.exams(), id))
+  rows = tx.all<QuestionRow>("select * from {access.questions(id)} order by number")
+  boundaries = tx.all<Boundary>("select * from {access.boundaries(id)} order by min_percent desc")
+  Exam {
+    heading,
+    questions: rows.map(stored => stored.question()),
+    scale: Scale.of(boundaries) else panic("a scale is checked before it's stored"),
+  }
+}
+
+// ## Setting an exam
+
+pub type Letter = Text where it.size == 1, "must be one letter"
+
+// Returns none unless the letter names one of the first `count` options.
+pub fn option_among(count: OptionCount, letter: Letter) -> Option? {
+  option = try mapping.option_of(letter[0])
+  if option < count { option } else { none }
+}
+
+type Title = Text where 1 <= it.char_count() <= 200
+
+data NewQuestion is Json { options: OptionCount, key: Letter }
+
+type NewQuestions = List<NewQuestion>
+  where 1 <= it.size <= max_questions, "must have 1 to 500 questions"
+
+data NewExam is Json { title: Title, bands: BandCount = 5, questions: NewQuestions, grades: Scale }
+data Added is Json, Row { id: Int }
+
+data BoundaryRow is Row { exam_id: Int, grade: GradeName, min_percent: Percent }
+
+fn add_exam(board: Board, edit tx: Tx, new: NewExam) -> Created<Added> {
+  added = row.required(tx.execute_one<Added>("""
+    insert into {access.exams_to_change(board)} (title, bands) values ({new.title}, {new.bands})
+    returning id
+    """))
+
+  var questions = List<QuestionRow>()
+  for at, question in new.questions {
+    key = option_among(question.options, question.key) else fail error.with_field(
+      error.bad_request("must be one of the question's options"),
+      "questions[{at}].key",
+    )
+    questions.push(QuestionRow {
+      exam_id: added.id,
+      number: at + 1,
+      options: question.options,
+      key,
+    })
+  }
+
+  boundaries = new.grades.map(boundary => {
+    BoundaryRow { exam_id: added.id, grade: boundary.grade, min_percent: boundary.min_percent }
+  })
+
+  locked = access.lock_exam(edit tx, added.id)
+  _ = tx.insert_all(access.questions_to_change(board, locked), questions)
+  _ = tx.insert_all(access.boundaries_to_change(board, locked), boundaries)
+  Created(added)
+}
+
+// ## Showing exams
+
+fn list_exams(_: SignedIn<Text>, paging: owned.Wanted<100>) -> Page<Heading> {
+  db.page<Heading>(access.exams(), "id", paging.page())
+}
+
+pub data QuestionView is Json {
+  number: Int,
+  options: Int,
+  key: Text,
+  also_accepted: Text?,
+  withdrawn: Bool,
+}
+
+pub fn QuestionView.new(at: Size, question: Question) -> QuestionView {
+  QuestionView {
+    number: at + 1,
+    options: question.options,
+    key: mapping.letter_of(question.key),
+    also_accepted: if question.ruling is :also_accept(option) {
+      mapping.letter_of(option)
+    } else {
+      none
+    },
+    withdrawn: question.ruling is :withdrawn,
+  }
+}
+
+data ExamView is Json {
+  heading: format.Flat<Heading>,
+  questions: List<QuestionView>,
+  grades: Scale,
+}
+
+fn show_exam(_: Examiner, edit tx: Tx, id: Int) -> ExamView {
+  exam = load(edit tx, id)
+  ExamView {
+    heading: format.Flat(exam.heading),
+    questions: List.filled_by(exam.questions.size, at => QuestionView(at, exam.questions[at])),
+    grades: exam.scale,
+  }
+}
