@@ -108,3 +108,14 @@ pub fn boundaries(exam_id: Int) -> sql.Rows<Boundaries> {
 pub fn boundaries_to_change(_: Board, locked: Locked) -> sql.Writable<Boundaries, sql.Everyone> {
   Boundaries.rows().where("exam_id = {locked.exam_id}")
 }
+
+pub type Booklets {}
+Booklets is tables.Shared { name = "booklet" }
+
+pub fn booklets(exam_id: Int) -> sql.Rows<Booklets> {
+  Booklets.rows().where("exam_id = {exam_id}").read_only()
+}
+
+pub fn booklets_to_change(_: Board, locked: Locked) -> sql.Writable<Booklets, sql.Everyone> {
+  Booklets.rows().where("exam_id = {locked.exam_id}")
+}

@@ -46,5 +46,15 @@ pub Migrations is db.Schema {
           primary key (exam_id, grade))
         """,
     ),
+    db.step(
+      "create_booklet",
+      """
+        create table booklet (
+          exam_id bigint not null references exam,
+          code text not null,
+          questions jsonb not null,
+          primary key (exam_id, code))
+        """,
+    ),
   ]
 }

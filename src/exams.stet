@@ -9,6 +9,7 @@ import server/owned
 import server/row
 import server/verbs { Verbs }
 import ./access { Board, Examiner }
+import ./fields { Letter }
 import ./grading { Boundary, GradeName, Percent, Scale }
 import ./mapping
 import ./marking { Option, OptionCount, Question, max_questions }
@@ -47,8 +48,10 @@ fn QuestionRow.question(self) -> Question {
 }
 
 // Fails with 404 if there's no such exam.
+pub fn find(edit tx: Tx, id: Int) -> Heading { error.found(tx.find<Heading>(access.exams(), id)) }
+
 pub fn load(edit tx: Tx, id: Int) -> Exam {
-  heading = error.found(tx.find<Heading>(access.exams(), id))
+  heading = find(edit tx, id)
   rows = tx.all<QuestionRow>("select * from {access.questions(id)} order by number")
   boundaries = tx.all<Boundary>("select * from {access.boundaries(id)} order by min_percent desc")
   Exam {
@@ -59,14 +62,6 @@ pub fn load(edit tx: Tx, id: Int) -> Exam {
 }
 
 // ## Setting an exam
-
-pub type Letter = Text where it.size == 1, "must be one letter"
-
-// Returns none unless the letter names one of the first `count` options.
-pub fn option_among(count: OptionCount, letter: Letter) -> Option? {
-  option = try mapping.option_of(letter[0])
-  if option < count { option } else { none }
-}
 
 type Title = Text where 1 <= it.char_count() <= 200
 
@@ -88,10 +83,8 @@ fn add_exam(board: Board, edit tx: Tx, new: NewExam) -> Created<Added> {
 
   var questions = List<QuestionRow>()
   for at, question in new.questions {
-    key = option_among(question.options, question.key) else fail error.with_field(
-      error.bad_request("must be one of the question's options"),
-      "questions[{at}].key",
-    )
+    key = fields.option_among(question.options, question.key)
+      else fail fields.invalid("questions[{at}].key", "must be one of the question's options")
     questions.push(QuestionRow {
       exam_id: added.id,
       number: at + 1,

@@ -10,12 +10,14 @@ import server/db { Db, Tx }
 import server/http
 import ./access { Role }
 import ./accounts
+import ./booklets
 import ./database
 import ./exams
 
 fn add_routes(edit router: http.Router<Text>) {
   accounts.add_routes(edit router)
   exams.add_routes(edit router)
+  booklets.add_routes(edit router)
   router.health("/healthz", () => true)
 }
 

@@ -35,3 +35,24 @@ pub const physics: Str = """
    "questions":[\{"options":4,"key":"A"},\{"options":4,"key":"B"},\{"options":4,"key":"C"},\{"options":4,"key":"D"}],
    "grades":[\{"grade":"merit","min_percent":75},\{"grade":"pass","min_percent":50},\{"grade":"fail","min_percent":0}]}
   """
+
+// Each item is a question's number, and its options in the order that they're printed.
+pub fn booklet_json(code: Str, items: [(Int, Str)]) -> Text {
+  printed = items.map(((question, options)) => {
+    json.object().put("question", question).text("options", options).finish()
+  })
+
+  "\{\"code\":{json.quote(code)},\"questions\":[{printed.join(",")}]}"
+}
+
+// Sets `physics` as exam 1. A candidate with full marks answers ABCD on X, BDAC on Y and AB on Z.
+pub fn set_physics() {
+  expect board().post("/exams", physics).int_at("id") == 1
+  for body in [
+    booklet_json("X", [(1, "ABCD"), (2, "ABCD"), (3, "ABCD"), (4, "ABCD")]),
+    booklet_json("Y", [(3, "BCDA"), (1, "BCDA"), (4, "DABC"), (2, "CABD")]),
+    booklet_json("Z", [(1, "ABCD"), (2, "ABCD")]),
+  ] {
+    expect board().post("/exams/1/booklets", body).status() == 201
+  }
+}

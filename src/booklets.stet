@@ -1,0 +1,97 @@
+// The board describes each version of an exam's booklet. Once added, a booklet never changes.
+import error
+import json { Json }
+import sql { Row }
+import server/db { Tx }
+import server/http { Created }
+import server/verbs { Verbs }
+import ./access { Board, Examiner }
+import ./exams { Exam }
+import ./fields { Code }
+import ./mapping { BadItem, Booklet, Item }
+import ./marking { Option, max_questions }
+
+pub fn add_routes(edit router: http.Router<Text>) {
+  router.change("POST /exams/:id/booklets", add_booklet)
+  router.query("GET /exams/:id/booklets", list_booklets)
+}
+
+const max_booklets = 100
+
+type QuestionNumber = Int where 1 <= it <= max_questions
+
+// `options` has the common letter of each option, in the order that they're printed.
+data Printed is Json { question: QuestionNumber, options: Text }
+type Layout = List<Printed> where 1 <= it.size <= max_questions, "must have 1 to 500 questions"
+
+fn lay_out(exam: Exam, layout: Layout) -> Booklet {
+  var items = List<Item>()
+  for at, printed in layout {
+    var options = List<Option>()
+    for letter in printed.options.bytes {
+      options.push(mapping.option_of(letter) else fail BadItem.not_a_shuffle(at))
+    }
+
+    items.push(Item { question: printed.question - 1, options })
+  }
+
+  Booklet(exam.questions, items)
+}
+
+data BookletRow is Row { exam_id: Int, code: Code, questions: json.AsText<Layout> }
+
+// Returns the exam's booklets, by their codes.
+pub fn load(edit tx: Tx, exam: Exam) -> Map<Text, Booklet> {
+  var by_code = Map<Text, Booklet>()
+  for stored in tx.all<BookletRow>("select * from {access.booklets(exam.heading.id)}") {
+    by_code[stored.code] = lay_out(exam, stored.questions.value) catch _ {
+      panic("a booklet is checked before it's stored")
+    }
+  }
+
+  by_code
+}
+
+fn refusal(bad: BadItem) -> error.Error {
+  match bad {
+    :unknown_question(at) => fields.invalid("questions[{at}].question", "isn't in the exam")
+    :repeated_question(at) => fields.invalid("questions[{at}].question", "is printed twice")
+    :not_a_shuffle(at) =>
+      fields.invalid("questions[{at}].options", "must list each of the question's options once")
+  }
+}
+
+data Version is Json { code: Code, questions: Layout }
+data Added is Json { questions: Int }
+
+fn add_booklet(board: Board, edit tx: Tx, id: Int, new: Version) -> Created<Added> {
+  locked = access.lock_exam(edit tx, id)
+  exam = exams.load(edit tx, id)
+  booklet = lay_out(exam, new.questions) catch bad { fail refusal(bad) }
+  if not booklet.can_be_graded(exam.questions) {
+    fail error.conflict("all of its questions are withdrawn", code: "nothing_to_grade")
+  }
+
+  codes = tx.all<Text>("select code from {access.booklets(id)}")
+  if codes.has(new.code) {
+    fail error.conflict("that code is in use", code: "code_taken")
+  }
+
+  if codes.size >= max_booklets {
+    fail error.conflict("an exam can have {max_booklets} booklets", code: "too_many_booklets")
+  }
+
+  stored = BookletRow { exam_id: id, code: new.code, questions: json.AsText(new.questions) }
+  tx.insert(access.booklets_to_change(board, locked), stored)
+  Created(Added { questions: new.questions.size })
+}
+
+data Versions is Json { items: List<Version> }
+
+fn list_booklets(_: Examiner, edit tx: Tx, id: Int) -> Versions {
+  _ = exams.find(edit tx, id)
+  rows = tx.all<BookletRow>("select * from {access.booklets(id)} order by code")
+  Versions {
+    items: rows.map(stored => Version { code: stored.code, questions: stored.questions.value }),
+  }
+}

@@ -1,0 +1,52 @@
+import keys
+import server/scenarios
+import ./scenes { board, booklet_json, set_physics, signed_in, with_server }
+
+with scenarios
+with Keys, keys.KeyChecks = scenes.fake_keys()
+
+test "the board adds booklets, which examiners can see and centers can't" {
+  with_server(() => {
+    set_physics()
+    (north, eve) = (signed_in("north", :center), signed_in("eve", :examiner))
+    expect eve.get("/exams/1/booklets").json_at("items.2")
+      == booklet_json("Z", [(1, "ABCD"), (2, "ABCD")])
+    expect north.get("/exams/1/booklets").status() == 403
+    expect eve.get("/exams/2/booklets").status() == 404
+
+    another = booklet_json("W", [(1, "DCBA")])
+    expect eve.post("/exams/1/booklets", another).status() == 403
+    expect board().post("/exams/2/booklets", another).status() == 404
+    expect board().post("/exams/1/booklets", booklet_json("X", [(1, "DCBA")])).text_at("code")
+      == "code_taken"
+  })
+}
+
+test "a booklet that isn't a shuffle of the exam is refused" {
+  with_server(() => {
+    set_physics()
+    for (body, field) in [
+      (booklet_json("W", [(1, "ABCD"), (5, "ABCD")]), "questions[1].question"),
+      (booklet_json("W", [(1, "ABCD"), (1, "DCBA")]), "questions[1].question"),
+      (booklet_json("W", [(0, "ABCD")]), "questions[0].question"),
+      (booklet_json("W", [(1, "ABCC")]), "questions[0].options"),
+      (booklet_json("W", [(1, "ABC")]), "questions[0].options"),
+      (booklet_json("W", [(1, "abcd")]), "questions[0].options"),
+      (booklet_json("W", []), "questions"),
+      (booklet_json("w", [(1, "ABCD")]), "code"),
+    ] {
+      reply = board().post("/exams/1/booklets", body)
+      expect reply.status() == 400 and reply.text_at("field") == field
+    }
+  })
+}
+
+test "an exam has at most 100 booklets" {
+  with_server(() => {
+    set_physics()
+    for number in 4..=101 {
+      reply = board().post("/exams/1/booklets", booklet_json("B{number}", [(1, "ABCD")]))
+      expect reply.status() == if number <= 100 { 201 } else { 409 }
+    }
+  })
+}
