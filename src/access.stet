@@ -18,6 +18,21 @@ pub type Role = center | examiner | board
 pub Role is Json
 pub Role is Row
 
+// A test center, and nobody of a higher rank, since a sheet belongs to the center that sent it.
+pub check Center { pub id: Int }
+
+pub Center is verbs.Caller<Text> {
+  checks = ["center"]
+  fn admit(take by: SignedIn<Text>, _given: (), edit _tx: verbs.NoDatabase) -> Center {
+    if by.role != Int(Role.center) { fail error.forbidden("only a test center uploads sheets") }
+    Center { id: account_id(by) }
+  }
+}
+
+fn account_id(caller: SignedIn<Text>) -> Int {
+  caller.id.to_int() else panic("sign_in gives each caller their account's id")
+}
+
 // An examiner, or a member of the board.
 pub check Examiner {}
 
@@ -118,4 +133,32 @@ pub fn booklets(exam_id: Int) -> sql.Rows<Booklets> {
 
 pub fn booklets_to_change(_: Board, locked: Locked) -> sql.Writable<Booklets, sql.Everyone> {
   Booklets.rows().where("exam_id = {locked.exam_id}")
+}
+
+pub type Sheets {}
+
+Sheets is tables.Shared {
+  name = "sheet"
+  fixed = ["exam_id", "candidate", "center_id"]
+}
+
+fn sheets_of(exam_id: Int) -> sql.Writable<Sheets, sql.Everyone> {
+  Sheets.rows().where("exam_id = {exam_id}")
+}
+
+pub fn own_sheets(center: Center, locked: Locked) -> sql.Writable<Sheets, sql.Everyone> {
+  sheets_of(locked.exam_id).restrict_to("center_id = {center.id}")
+}
+
+// Returns one of these candidates whose sheet came from another center, if there is one.
+pub fn candidate_of_another(
+  edit tx: Tx,
+  center: Center,
+  locked: Locked,
+  candidates: [Text],
+) -> Text? {
+  tx.one<Text>("""
+    select candidate from {sheets_of(locked.exam_id)}
+    where candidate = any({candidates}) and center_id <> {center.id} limit 1
+    """)
 }

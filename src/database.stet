@@ -56,5 +56,22 @@ pub Migrations is db.Schema {
           primary key (exam_id, code))
         """,
     ),
+    // The answers are kept as they were sent, in their booklet's order.
+    db.step(
+      "create_sheet",
+      """
+        create table sheet (
+          exam_id bigint not null,
+          candidate text collate "C" not null,
+          center_id bigint not null references account,
+          booklet text not null,
+          answers text not null,
+          grade text not null,
+          primary key (exam_id, candidate),
+          foreign key (exam_id, booklet) references booklet,
+          foreign key (exam_id, grade) references boundary);
+        create index sheet_by_center on sheet (center_id, exam_id, candidate)
+        """,
+    ),
   ]
 }

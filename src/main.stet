@@ -13,11 +13,13 @@ import ./accounts
 import ./booklets
 import ./database
 import ./exams
+import ./sheets
 
 fn add_routes(edit router: http.Router<Text>) {
   accounts.add_routes(edit router)
   exams.add_routes(edit router)
   booklets.add_routes(edit router)
+  sheets.add_routes(edit router)
   router.health("/healthz", () => true)
 }
 

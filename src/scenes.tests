@@ -2,7 +2,7 @@
 import json
 import keys { FakeKeys }
 import server/db { Schema }
-import server/scenarios { TestClient, as_user }
+import server/scenarios { Reply, TestClient, as_user }
 import server/test_db
 import ./access { Role }
 import ./database
@@ -55,4 +55,24 @@ pub fn set_physics() {
   ] {
     expect board().post("/exams/1/booklets", body).status() == 201
   }
+}
+
+// Each sheet is written as its candidate, booklet and answers, as in "ANN X AB-D".
+pub fn send_sheets(center: TestClient, sheets: [Str], exam_id: Int = 1) -> Reply {
+  objects = sheets.map(sheet => {
+    [candidate, booklet, answers] = sheet.words().list() else panic("a sheet has three words")
+    json.object()
+      .text("candidate", candidate)
+      .text("booklet", booklet)
+      .text("answers", answers)
+      .finish()
+  })
+
+  center.post("/exams/{exam_id}/sheets", "\{\"sheets\":[{objects.join(",")}]}")
+}
+
+// Returns every candidate's grade from the database, as in "ANN merit, BO fail".
+pub fn stored_grades() -> Text {
+  rows = test_db.rows("select candidate || ' ' || grade from sheet order by candidate")
+  rows.map(columns => columns[0] else panic("neither column is null")).join(", ")
 }

@@ -1,0 +1,106 @@
+// Test centers upload their candidates' answer sheets. Each is given a provisional grade as it
+// arrives.
+import error
+import json { Json }
+import sql { Row }
+import server/db { Tx }
+import server/http
+import server/row
+import server/verbs { Verbs }
+import ./access { Center }
+import ./booklets
+import ./exams { Exam }
+import ./fields { Code }
+import ./grading
+import ./mapping { Booklet }
+import ./marking
+
+// The body has room for the most sheets, each with the most answers.
+const upload_limits = http.Options { max_body: 4 << 20, cpu: 2s, time_limit: 5m }
+
+pub fn add_routes(edit router: http.Router<Text>) {
+  router.with(upload_limits, group => group.change("POST /exams/:id/sheets", upload))
+}
+
+const max_sheets_per_upload = 5000
+const max_sheets_per_center = 100_000
+
+data NewSheet is Json { candidate: Code, booklet: Code, answers: Text }
+
+type NewSheets = List<NewSheet>
+  where 1 <= it.size <= max_sheets_per_upload, "must have 1 to 5000 sheets"
+
+data Upload is Json { sheets: NewSheets }
+data Receipt is Json { added: Int, replaced: Int }
+
+data SheetRow is Row {
+  exam_id: Int,
+  candidate: Text,
+  center_id: Int,
+  booklet: Text,
+  answers: Text,
+  grade: Text,
+}
+
+// `at` is the sheet's place in its upload, which a refusal names.
+fn grade_of(exam: Exam, versions: Map<Text, Booklet>, sheet: NewSheet, at: Size) -> Text {
+  booklet = versions.get(sheet.booklet)
+    else fail fields.invalid("sheets[{at}].booklet", "isn't one of this exam's booklets")
+
+  responses = booklet.to_common_order(sheet.answers) catch bad {
+    fail fields.invalid("sheets[{at}].answers", match bad {
+      :wrong_count => "must have {booklet.items.size} answers"
+      :bad_mark(place) => "answer {place + 1} must be a printed letter, or - for a blank"
+    })
+  }
+
+  exam.scale[grading.grade(exam.scale, marking.score(exam.questions, responses))].grade
+}
+
+// Saves all of the sheets or none. A sheet replaces the one that this center sent for its
+// candidate.
+fn upload(center: Center, edit tx: Tx, id: Int, new: Upload) -> Receipt {
+  locked = access.lock_exam(edit tx, id)
+  exam = exams.load(edit tx, id)
+  versions = booklets.load(edit tx, exam)
+
+  var rows = List<SheetRow>(), places = Map<Text, Size>()
+  for at, sheet in new.sheets {
+    if places.has(sheet.candidate) {
+      fail fields.invalid("sheets[{at}].candidate", "has an earlier sheet in this upload")
+    }
+
+    places[sheet.candidate] = at
+    rows.push(SheetRow {
+      exam_id: id,
+      candidate: sheet.candidate,
+      center_id: center.id,
+      booklet: sheet.booklet,
+      answers: sheet.answers,
+      grade: grade_of(exam, versions, sheet, at),
+    })
+  }
+
+  if access.candidate_of_another(edit tx, center, locked, places.keys()) is some(candidate) {
+    at = places.get(candidate) else panic("it's one of those that were asked about")
+    taken = error.conflict("has a sheet from another center", code: "candidate_taken")
+    fail error.with_field(taken, "sheets[{at}].candidate")
+  }
+
+  own = access.own_sheets(center, locked)
+  before = row.required(tx.one<Int>("select count(*) from {own}"))
+  _ = tx.insert_all(own, rows, """
+    (exam_id, candidate) do update
+    set booklet = excluded.booklet, answers = excluded.answers, grade = excluded.grade
+    """)
+
+  after = row.required(tx.one<Int>("select count(*) from {own}"))
+  if after > max_sheets_per_center {
+    fail error.conflict(
+      "a center can have {max_sheets_per_center} sheets in an exam",
+      code: "too_many_sheets",
+    )
+  }
+
+  Receipt { added: after - before, replaced: rows.size - (after - before) }
+}

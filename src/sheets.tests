@@ -1,0 +1,82 @@
+import keys
+import tasks
+import server/scenarios
+import ./scenes { board, send_sheets, set_physics, signed_in, stored_grades, with_server }
+
+with scenarios
+with Keys, keys.KeyChecks = scenes.fake_keys()
+
+test "a sheet is graded by its own booklet" {
+  with_server(() => {
+    set_physics()
+    sheets = ["ANN X ABCD", "BO Y BDAC", "CY Y ABCD", "DI X AB--", "ED Z AB", "FAY Z A-"]
+    expect send_sheets(signed_in("north", :center), sheets).body == `{"added":6,"replaced":0}`
+    expect stored_grades() == "ANN merit, BO merit, CY fail, DI pass, ED merit, FAY pass"
+  })
+}
+
+test "only a center uploads, and only to an exam that exists" {
+  with_server(() => {
+    set_physics()
+    expect send_sheets(board(), ["ANN X ABCD"]).status() == 403
+    expect send_sheets(signed_in("eve", :examiner), ["ANN X ABCD"]).status() == 403
+    expect send_sheets(signed_in("north", :center), ["ANN X ABCD"], exam_id: 2).status() == 404
+  })
+}
+
+test "one bad sheet refuses the whole upload, and is named" {
+  with_server(() => {
+    set_physics()
+    north = signed_in("north", :center)
+    for (bad, field) in [
+      ("BO W ABCD", "booklet"),
+      ("BO X ABC", "answers"),
+      ("BO Z ABCD", "answers"),
+      ("BO X ABCE", "answers"),
+      ("BO X ABé", "answers"),
+      ("bo X ABCD", "candidate"),
+      ("ANN X ABCD", "candidate"),
+    ] {
+      reply = send_sheets(north, ["ANN X ABCD", bad])
+      expect reply.status() == 400 and reply.text_at("field") == "sheets[1].{field}"
+    }
+
+    expect stored_grades() == ""
+  })
+}
+
+test "a center can correct its own sheet, but not another's" {
+  with_server(() => {
+    set_physics()
+    (north, south) = (signed_in("north", :center), signed_in("south", :center))
+    _ = send_sheets(north, ["ANN X BDAC"])
+    expect send_sheets(north, ["ANN Y BDAC", "BO X ----"]).body == `{"added":1,"replaced":1}`
+
+    refused = send_sheets(south, ["CY X ABCD", "ANN X ----"])
+    expect refused.status() == 409 and refused.text_at("field") == "sheets[1].candidate"
+    expect stored_grades() == "ANN merit, BO fail"
+  })
+}
+
+test "when two centers send one candidate at once, only one is accepted" {
+  with_server(() => {
+    set_physics()
+    centers = [signed_in("north", :center), signed_in("south", :center)]
+    statuses =
+      tasks.map_index(2, i => send_sheets(centers[i], [["ANN X ABCD", "ANN X ----"][i]]).status())
+    expect statuses.has(200) and statuses.has(409)
+    expect stored_grades() == if statuses[0] == 200 { "ANN merit" } else { "ANN fail" }
+  })
+}
+
+test "an upload that's sent again after a fault counts each candidate once" {
+  set_time_limit(120s)
+  with_server(() => {
+    set_physics()
+    (north, sheets) = (signed_in("north", :center), ["ANN X ABCD", "BO Z A-"])
+    _ = simulate(only: [:lost_reply], () => send_sheets(north, sheets))
+    expect stored_grades() is "" | "ANN merit, BO pass"
+    expect send_sheets(north, sheets).status() == 200
+    expect stored_grades() == "ANN merit, BO pass"
+  })
+}
