@@ -146,6 +146,25 @@ fn sheets_of(exam_id: Int) -> sql.Writable<Sheets, sql.Everyone> {
   Sheets.rows().where("exam_id = {exam_id}")
 }
 
+fn sheets_within_reach(caller: SignedIn<Text>, exam_id: Int) -> sql.Writable<Sheets, sql.Everyone> {
+  if caller.role >= Int(Role.examiner) { return sheets_of(exam_id) }
+  sheets_of(exam_id).where("center_id = {account_id(caller)}")
+}
+
+// A center sees only its own.
+pub fn visible_sheets(caller: SignedIn<Text>, exam_id: Int) -> sql.Rows<Sheets> {
+  sheets_within_reach(caller, exam_id).read_only()
+}
+
+// A center removes its own, and the board anyone's.
+pub fn removable_sheets(
+  caller: SignedIn<Text>,
+  locked: Locked,
+) -> sql.Writable<Sheets, sql.Everyone> {
+  if caller.role == Int(Role.examiner) { fail error.forbidden("an examiner can't remove sheets") }
+  sheets_within_reach(caller, locked.exam_id)
+}
+
 pub fn own_sheets(center: Center, locked: Locked) -> sql.Writable<Sheets, sql.Everyone> {
   sheets_of(locked.exam_id).restrict_to("center_id = {center.id}")
 }

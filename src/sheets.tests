@@ -80,3 +80,36 @@ test "an upload that's sent again after a fault counts each candidate once" {
     expect stored_grades() == "ANN merit, BO pass"
   })
 }
+
+test "a center sees its own sheets as it sent them, and an examiner sees everyone's" {
+  with_server(() => {
+    set_physics()
+    (north, eve) = (signed_in("north", :center), signed_in("eve", :examiner))
+    _ = send_sheets(north, ["BO Y BDA-"])
+    _ = send_sheets(signed_in("south", :center), ["ANN X ABCD"])
+    expect north.get("/exams/1/sheets").json_at("items")
+      == `[{"candidate":"BO","center_id":2,"booklet":"Y","answers":"BDA-"}]`
+
+    first = eve.get("/exams/1/sheets?limit=1")
+    expect first.text_at("items.0.candidate") == "ANN"
+    expect eve.get("/exams/1/sheets?after={first.text_at("next")}").text_at("items.0.candidate")
+      == "BO"
+    expect eve.get("/exams/2/sheets").status() == 404
+  })
+}
+
+test "a sheet is removed by its center or the board, and from one exam only" {
+  with_server(() => {
+    set_physics()
+    north = signed_in("north", :center)
+    _ = send_sheets(north, ["ANN X ABCD", "BO X ABCD", "CY X ABCD"])
+    expect signed_in("south", :center).delete("/exams/1/sheets/ANN").status() == 404
+    expect signed_in("eve", :examiner).delete("/exams/1/sheets/ANN").status() == 403
+    expect board().post("/exams", scenes.physics).int_at("id") == 2
+    expect north.delete("/exams/2/sheets/ANN").status() == 404
+
+    expect north.delete("/exams/1/sheets/ANN").status() == 204
+    expect board().delete("/exams/1/sheets/BO").status() == 204
+    expect stored_grades() == "CY merit"
+  })
+}
