@@ -131,17 +131,18 @@ pub fn Tally.bands(self, band_count: BandCount) -> List<Counts> {
   bands
 }
 
-spec fn is_key(question: Question, option: Int) -> Bool {
-  option == question.key or question.ruling is :also_accept(second) and option == second
+pub spec fn beats_key(question: Question, band: Counts, option: Option) -> Bool {
+  band.chose[option] > band.chose[question.key]
+    and if question.ruling is :also_accept(second) {
+      band.chose[option] > band.chose[second]
+    } else {
+      true
+    }
 }
 
 // Returns the wrong options that more of the band chose than chose any accepted one.
 pub fn preferred_to_key(question: Question, band: Counts) -> List<Option> {
-  claim every option: Option {
-    result.has(option) == every key in 0..max_options {
-      if is_key(question, key) { band.chose[option] > band.chose[key] }
-    }
-  }
+  claim every option: Option { result.has(option) == beats_key(question, band, option) }
 
   var for_key = band.chose[question.key]
   if question.ruling is :also_accept(second) { for_key = max(for_key, band.chose[second]) }
