@@ -151,6 +151,8 @@ fn sheets_within_reach(caller: SignedIn<Text>, exam_id: Int) -> sql.Writable<She
   sheets_of(exam_id).where("center_id = {account_id(caller)}")
 }
 
+pub fn all_sheets(_: Examiner, exam_id: Int) -> sql.Rows<Sheets> { sheets_of(exam_id).read_only() }
+
 // A center sees only its own.
 pub fn visible_sheets(caller: SignedIn<Text>, exam_id: Int) -> sql.Rows<Sheets> {
   sheets_within_reach(caller, exam_id).read_only()

@@ -9,6 +9,7 @@ import server/owned
 import server/row
 import server/verbs { Verbs }
 import ./access { Board, Examiner }
+import ./bands { BandCount }
 import ./fields { Letter }
 import ./grading { Boundary, GradeName, Percent, Scale }
 import ./mapping
@@ -21,8 +22,6 @@ pub fn add_routes(edit router: http.Router<Text>) {
 }
 
 // ## Stored exams
-
-pub type BandCount = Int where 2 <= it <= 10
 
 // What anyone who's signed in may know about an exam.
 pub data Heading is Json, Row { id: Int, title: Text, bands: BandCount, issued_at: Moment? }

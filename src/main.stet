@@ -10,6 +10,7 @@ import server/db { Db, Tx }
 import server/http
 import ./access { Role }
 import ./accounts
+import ./analysis
 import ./booklets
 import ./database
 import ./exams
@@ -20,6 +21,7 @@ fn add_routes(edit router: http.Router<Text>) {
   exams.add_routes(edit router)
   booklets.add_routes(edit router)
   sheets.add_routes(edit router)
+  analysis.add_routes(edit router)
   router.health("/healthz", () => true)
 }
 

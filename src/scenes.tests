@@ -76,3 +76,13 @@ pub fn stored_grades() -> Text {
   rows = test_db.rows("select candidate || ' ' || grade from sheet order by candidate")
   rows.map(columns => columns[0] else panic("neither column is null")).join(", ")
 }
+
+// Sets `physics` and uploads six sheets, on which the ablest chose A for question 4. Returns their
+// center. In the common order they are ABCA, ABCA, ABDA, AAAD, B--D, and AC on the short booklet.
+pub fn sit_physics() -> TestClient {
+  set_physics()
+  north = signed_in("north", :center)
+  sheets = ["ANN X ABCA", "BO Y BDBC", "CY Y CDBC", "DI X AAAD", "ED Y -AA-", "FAY Z AC"]
+  expect send_sheets(north, sheets).status() == 200
+  north
+}

@@ -1,0 +1,69 @@
+import keys
+import tasks
+import server/scenarios
+import ./scenes { board, send_sheets, set_physics, signed_in, sit_physics, with_server }
+
+with scenarios
+with Keys, keys.KeyChecks = scenes.fake_keys()
+
+test "an examiner sees the question whose top band preferred a wrong option" {
+  with_server(() => {
+    north = sit_physics()
+    expect north.get("/exams/1/analysis").status() == 403
+
+    found = signed_in("eve", :examiner).get("/exams/1/analysis?flagged=true")
+    expect found.int_at("candidates") == 6 and found.int_at("questions.size") == 1
+    expect found.json_at("questions.0")
+      == `{"number":4,"options":4,"key":"D","withdrawn":false,"received":5,"flagged":true,`
+        + `"preferred_to_key":["A"],"bands":[`
+        + `{"band":1,"candidates":3,"chose":{"A":3,"B":0,"C":0,"D":0},"blanks":0},`
+        + `{"band":2,"candidates":2,"chose":{"A":0,"B":0,"C":0,"D":2},"blanks":0}]}`
+  })
+}
+
+test "each question's options and blanks add up to those who received it" {
+  with_server(() => {
+    _ = sit_physics()
+    all = board().get("/exams/1/analysis")
+    for at, received in [6, 6, 5, 5] {
+      var total = 0
+      for band in 0..2 {
+        for column in ["chose.A", "chose.B", "chose.C", "chose.D", "blanks"] {
+          total += all.int_at("questions.{at}.bands.{band}.{column}")
+        }
+      }
+
+      expect total == received and all.int_at("questions.{at}.received") == received
+    }
+  })
+}
+
+test "an exam that nobody has sat has no flags" {
+  with_server(() => {
+    set_physics()
+    expect board().get("/exams/1/analysis?flagged=false").int_at("questions.size") == 4
+    expect board().get("/exams/2/analysis").status() == 404
+  })
+}
+
+test "a cohort of several batches is counted once, even while a center is uploading" {
+  set_time_limit(120s)
+  with_server(() => {
+    set_physics()
+    north = signed_in("north", :center)
+    sheets = List.filled_by(4001, number => "C{number} Z AB")
+    expect send_sheets(north, sheets.map(sheet => sheet[..])).status() == 200
+
+    // One of the late sheets sorts before all the rest, and one after them.
+    replies = tasks.map_index(2, i => {
+      if i == 0 {
+        board().get("/exams/1/analysis")
+      } else {
+        send_sheets(north, ["A Z AB", "Z Z AB"])
+      }
+    })
+
+    expect replies[0].int_at("questions.0.received") is 4001 | 4003
+    expect board().get("/exams/1/analysis").int_at("questions.0.received") == 4003
+  })
+}

@@ -1,0 +1,43 @@
+// Reads all of an exam's sheets a batch at a time, since a national cohort won't fit in memory.
+import sql { Row }
+import server/db { Tx }
+import server/http
+import ./access { Sheets }
+import ./booklets
+import ./exams { Exam }
+import ./mapping { Booklet }
+import ./marking { Response }
+
+// For the routes that read a whole cohort.
+pub const route_limits = http.Options { cpu: 2s, time_limit: 5m }
+
+const batch_size = 2000
+
+pub data Candidate { code: Text, stored_grade: Text, responses: List<Response> }
+
+data StoredSheet is Row { candidate: Text, booklet: Text, answers: Text, grade: Text }
+
+// Use one in a snapshot or under the exam's lock, so that the sheets don't change between batches.
+pub type Reader { versions: Map<Text, Booklet>, last_candidate: Text = "" }
+
+pub fn Reader.new(edit tx: Tx, exam: Exam) -> Reader {
+  Reader { versions: booklets.load(edit tx, exam) }
+}
+
+// Returns none once every sheet has been read.
+pub fn Reader.next_batch(edit self, edit tx: Tx, sheets: sql.Rows<Sheets>) -> List<Candidate>? {
+  stored = tx.all<StoredSheet>("""
+    select candidate, booklet, answers, grade from {sheets}
+    where candidate > {@last_candidate} order by candidate limit {batch_size}
+    """)
+
+  @last_candidate = (try stored.last()).candidate
+  stored.map(sheet => {
+    booklet = @versions.get(sheet.booklet) else panic("a foreign key keeps each sheet's booklet")
+    responses = booklet.to_common_order(sheet.answers) catch _ {
+      panic("a sheet is checked before it's stored")
+    }
+
+    Candidate { code: sheet.candidate, stored_grade: sheet.grade, responses }
+  })
+}
