@@ -1,0 +1,73 @@
+// What a ruling on one question does to grades.
+import ./grading { Scale }
+import ./marking { Question, Response, Ruling, max_questions }
+
+// A ruling replaces any earlier one on its question.
+pub fn with_ruling(questions: [Question], at: Size, ruling: Ruling) -> List<Question> {
+  require at < questions.size
+  claim result == questions.with_item_at(at, Question { ..questions[at], ruling })
+
+  var ruled = copy questions
+  ruled[at].ruling = ruling
+  ruled
+}
+
+pub fn grade_under(scale: Scale, questions: [Question], responses: [Response]) -> Size {
+  require responses.size == questions.size <= max_questions
+
+  grading.grade(scale, marking.score(questions, responses))
+}
+
+// Nobody is harmed by a ruling that should help them, or touched by one on a question that they
+// never saw. A lower index is a better grade.
+pub proof fn rulings_are_fair(
+  scale: Scale,
+  questions: [Question],
+  responses: [Response],
+  at: Size,
+  ruling: Ruling,
+) {
+  require responses.size == questions.size <= max_questions, at < questions.size
+
+  spec ruled = with_ruling(questions, at, ruling)
+  spec before = grade_under(scale, questions, responses)
+  spec after = grade_under(scale, ruled, responses)
+  claim if responses[at] is :not_received { after == before }
+  claim if questions[at].ruling is :as_set and ruling is :also_accept(_) { after <= before }
+  claim if ruling is :withdrawn and not marking.earns_mark(questions[at], responses[at]) {
+    after <= before
+  }
+
+  count_differs_at(
+    range_list(0, questions.size),
+    at,
+    other => marking.earns_mark(questions[other], responses[other]),
+    other => marking.earns_mark(ruled[other], responses[other]),
+  )
+  count_differs_at(
+    range_list(0, questions.size),
+    at,
+    other => marking.counts_toward_total(questions[other], responses[other]),
+    other => marking.counts_toward_total(ruled[other], responses[other]),
+  )
+}
+
+// How many candidates go from each grade to each other, as `counts[from][to]`.
+pub type Moves {
+  pub readonly counts: List<List<Size>>,
+  pub readonly up: Size = 0,
+  pub readonly down: Size = 0,
+  pub readonly unchanged: Size = 0,
+}
+  claim every row in @counts { row.size == @counts.size }
+
+pub fn Moves.new(scale: Scale) -> Moves {
+  Moves { counts: List.filled(scale.size, List.filled(scale.size, Size(0))) }
+}
+
+pub fn Moves.add(edit self, from: Size, to: Size) {
+  require from < @counts.size, to < @counts.size
+
+  @counts[from][to] += 1
+  if to < from { @up += 1 } else if to > from { @down += 1 } else { @unchanged += 1 }
+}
