@@ -18,7 +18,7 @@ pub data Candidate { code: Text, stored_grade: Text, responses: List<Response> }
 data StoredSheet is Row { candidate: Text, booklet: Text, answers: Text, grade: Text }
 
 // Use one in a snapshot or under the exam's lock, so that the sheets don't change between batches.
-pub type Reader { versions: Map<Text, Booklet>, last_candidate: Text = "" }
+pub type Reader { pub readonly versions: Map<Text, Booklet>, last_candidate: Text = "" }
 
 pub fn Reader.new(edit tx: Tx, exam: Exam) -> Reader {
   Reader { versions: booklets.load(edit tx, exam) }

@@ -14,6 +14,7 @@ import ./analysis
 import ./booklets
 import ./database
 import ./exams
+import ./rulings
 import ./sheets
 
 fn add_routes(edit router: http.Router<Text>) {
@@ -22,6 +23,7 @@ fn add_routes(edit router: http.Router<Text>) {
   booklets.add_routes(edit router)
   sheets.add_routes(edit router)
   analysis.add_routes(edit router)
+  rulings.add_routes(edit router)
   router.health("/healthz", () => true)
 }
 
