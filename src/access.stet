@@ -153,6 +153,10 @@ fn sheets_within_reach(caller: SignedIn<Text>, exam_id: Int) -> sql.Writable<She
 
 pub fn all_sheets(_: Examiner, exam_id: Int) -> sql.Rows<Sheets> { sheets_of(exam_id).read_only() }
 
+pub fn sheets_to_regrade(_: Board, locked: Locked) -> sql.Writable<Sheets, sql.Everyone> {
+  sheets_of(locked.exam_id)
+}
+
 // A center sees only its own.
 pub fn visible_sheets(caller: SignedIn<Text>, exam_id: Int) -> sql.Rows<Sheets> {
   sheets_within_reach(caller, exam_id).read_only()

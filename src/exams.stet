@@ -8,12 +8,12 @@ import server/http { Created, SignedIn }
 import server/owned
 import server/row
 import server/verbs { Verbs }
-import ./access { Board, Examiner }
+import ./access { Board, Examiner, Locked }
 import ./bands { BandCount }
 import ./fields { Letter }
 import ./grading { Boundary, GradeName, Percent, Scale }
 import ./mapping
-import ./marking { Option, OptionCount, Question, max_questions }
+import ./marking { Option, OptionCount, Question, Ruling, max_questions }
 
 pub fn add_routes(edit router: http.Router<Text>) {
   router.change("POST /exams", add_exam)
@@ -38,7 +38,7 @@ data QuestionRow is Row {
 }
 
 fn QuestionRow.question(self) -> Question {
-  ruling: marking.Ruling = match @second_key {
+  ruling: Ruling = match @second_key {
     some(option) => :also_accept(option)
     none => if @is_withdrawn { :withdrawn } else { :as_set }
   }
@@ -58,6 +58,14 @@ pub fn load(edit tx: Tx, id: Int) -> Exam {
     questions: rows.map(stored => stored.question()),
     scale: Scale.of(boundaries) else panic("a scale is checked before it's stored"),
   }
+}
+
+pub fn save_ruling(edit tx: Tx, board: Board, locked: Locked, number: Int, ruling: Ruling) {
+  second_key: Option? = if ruling is :also_accept(option) { option } else { none }
+  tx.must_change("""
+    update {access.questions_to_change(board, locked)}
+    set second_key = {second_key}, is_withdrawn = {ruling is :withdrawn} where number = {number}
+    """)
 }
 
 // ## Setting an exam

@@ -1,11 +1,13 @@
-// Examiners preview how grades would move under a ruling on one question.
+// Examiners preview how grades would move under a ruling on one question, and the board makes it.
+// Both run the same Trial, so a ruling does just what its preview showed.
 import error
 import json { Json }
 import sql
 import server/db { Tx }
 import server/http
+import server/row_ids
 import server/verbs { Verbs }
-import ./access { Examiner, Sheets }
+import ./access { Board, Examiner, Sheets }
 import ./cohort
 import ./exams { Exam }
 import ./fields { Letter }
@@ -16,6 +18,7 @@ import ./marking { Question, Ruling }
 pub fn add_routes(edit router: http.Router<Text>) {
   router.with(cohort.route_limits, group => {
     group.query("GET /exams/:id/questions/:number/preview", preview)
+    group.change("POST /exams/:id/questions/:number/ruling", rule)
   })
 }
 
@@ -25,6 +28,9 @@ type Action = withdraw | accept | restore
 Action is Json
 
 data Proposal is http.Query { action: Action, option: Letter? = none }
+
+// A proposal, as a request's body.
+data Decision is Json { action: Action, option: Letter? = none }
 
 fn Proposal.ruling_on(self, question: Question) -> Ruling {
   if @action != :accept and @option is not none {
@@ -84,6 +90,9 @@ fn Trial.next_batch(edit self, edit tx: Tx, sheets: sql.Rows<Sheets>) -> Map<Tex
 data Move is Json { from: Text, to: Text, candidates: Int }
 data Outcome is Json { candidates: Int, moved: Int, up: Int, down: Int, moves: List<Move> }
 
+// Grades' names are never deleted, so a repeated request may be shown them.
+Outcome is row_ids.Searchable { skip moves }
+
 fn Trial.outcome(self) -> Outcome {
   var moves = List<Move>()
   for from, counts in @moves.counts {
@@ -105,5 +114,22 @@ fn preview(examiner: Examiner, edit tx: Tx, id: Int, number: Int, proposal: Prop
 
   var trial = Trial(edit tx, exams.load(edit tx, id), number, proposal)
   while trial.next_batch(edit tx, access.all_sheets(examiner, id)) is not none {}
+  trial.outcome()
+}
+
+fn rule(board: Board, edit tx: Tx, id: Int, number: Int, decision: Decision) -> Outcome {
+  locked = access.lock_exam(edit tx, id)
+  proposal = Proposal { action: decision.action, option: decision.option }
+  var trial = Trial(edit tx, exams.load(edit tx, id), number, proposal)
+  exams.save_ruling(edit tx, board, locked, number, trial.ruled[number - 1].ruling)
+
+  sheets = access.sheets_to_regrade(board, locked)
+  while trial.next_batch(edit tx, sheets.read_only()) is some(moved) {
+    for grade, candidates in moved {
+      tx.execute("update {sheets} set grade = {grade} where candidate = any({candidates})")
+    }
+  }
+
+  tx.log_after_commit("ruling: {decision.action.name} on question {number} of exam {id}")
   trial.outcome()
 }

@@ -1,12 +1,22 @@
 import keys
-import server/scenarios
+import tasks
+import server/scenarios { Reply, kill, start }
 import server/test_db
-import ./scenes { board, booklet_json, signed_in, sit_physics, stored_grades, with_server }
+import ./scenes {
+  board, booklet_json, send_sheets, signed_in, sit_physics, stored_grades, with_server,
+}
 
 with scenarios
 with Keys, keys.KeyChecks = scenes.fake_keys()
 
 const grades_as_set: Str = "ANN merit, BO merit, CY pass, DI pass, ED fail, FAY pass"
+
+const withdraw: Str = `{"action":"withdraw"}`
+const accept_a: Str = `{"action":"accept","option":"A"}`
+
+fn make_ruling(number: Int, body: Str) -> Reply {
+  board().post("/exams/1/questions/{number}/ruling", body)
+}
 
 test "a preview counts the grades that would move, and alters nothing" {
   with_server(() => {
@@ -48,5 +58,72 @@ test "a booklet's only question can't be withdrawn" {
     expect board().post("/exams/1/booklets", booklet_json("W", [(4, "ABCD")])).status() == 201
     refused = board().get("/exams/1/questions/4/preview?action=withdraw")
     expect refused.status() == 409 and refused.text_at("code") == "nothing_to_grade"
+    expect make_ruling(4, withdraw).status() == 409 and stored_grades() == grades_as_set
+  })
+}
+
+test "the board's ruling does what its preview showed, and can be undone" {
+  with_server(() => {
+    _ = sit_physics()
+    expect signed_in("eve", :examiner).post("/exams/1/questions/4/ruling", withdraw).status() == 403
+
+    for (query, body, grades) in [
+      ("withdraw", withdraw, "ANN merit, BO merit, CY pass, DI fail, ED fail, FAY pass"),
+      ("accept&option=A", accept_a, "ANN merit, BO merit, CY merit, DI pass, ED fail, FAY pass"),
+      ("restore", `{"action":"restore"}`, grades_as_set),
+    ] {
+      previewed = board().get("/exams/1/questions/4/preview?action={query}")
+      expect make_ruling(4, body).body == previewed.body and stored_grades() == grades
+      expect make_ruling(4, body).int_at("moved") == 0
+    }
+  })
+}
+
+test "a ruling outlasts a restart, and governs the analysis and later sheets" {
+  with_server(() => {
+    north = sit_physics()
+    _ = make_ruling(4, accept_a)
+    kill()
+    start([])
+
+    expect board().get("/exams/1").text_at("questions.3.also_accepted") == "A"
+    expect board().get("/exams/1/analysis?flagged=true").int_at("questions.size") == 0
+    _ = send_sheets(north, ["GUS X A--A"])
+    expect stored_grades().ends_with("GUS pass")
+  })
+}
+
+test "a booklet of withdrawn questions is refused" {
+  with_server(() => {
+    _ = sit_physics()
+    _ = make_ruling(4, withdraw)
+    expect board().post("/exams/1/booklets", booklet_json("W", [(4, "ABCD")])).text_at("code")
+      == "nothing_to_grade"
+  })
+}
+
+test "rulings and an upload at the same time leave every grade right" {
+  set_time_limit(120s)
+  with_server(() => {
+    north = sit_physics()
+    statuses = simulate(only: [], () => tasks.map_index(3, i => match i {
+      0 => make_ruling(4, accept_a).status()
+      1 => send_sheets(north, ["GUS X A--A"]).status()
+      else => make_ruling(2, accept_a).status()
+    }))
+
+    expect statuses == [200, 200, 200]
+    expect stored_grades() == "ANN merit, BO merit, CY merit, DI merit, ED fail, FAY pass, GUS pass"
+  })
+}
+
+test "a ruling and its grades are saved together or not at all, whatever fails" {
+  set_time_limit(5m)
+  with_server(() => {
+    _ = sit_physics()
+    _ = simulate(() => make_ruling(4, withdraw))
+    is_withdrawn = not test_db.rows("select 1 from question where is_withdrawn").is_empty()
+    expect stored_grades()
+      == if is_withdrawn { grades_as_set.replace("DI pass", "DI fail") } else { grades_as_set }
   })
 }
