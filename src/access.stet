@@ -162,6 +162,16 @@ pub fn visible_sheets(caller: SignedIn<Text>, exam_id: Int) -> sql.Rows<Sheets> 
   sheets_within_reach(caller, exam_id).read_only()
 }
 
+// A center sees its own candidates' grades, and only once they're issued.
+pub fn visible_grades(edit tx: Tx, caller: SignedIn<Text>, exam_id: Int) -> sql.Rows<Sheets> {
+  stage = error.found(tx.find<Stage>(Exams.rows(), exam_id))
+  if stage.issued_at is none and caller.role < Int(Role.examiner) {
+    fail error.forbidden("this exam's grades haven't been issued", code: "not_issued")
+  }
+
+  visible_sheets(caller, exam_id)
+}
+
 // A center removes its own, and the board anyone's.
 pub fn removable_sheets(
   caller: SignedIn<Text>,

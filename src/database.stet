@@ -1,5 +1,6 @@
 // The tables, and the rules that the database keeps about them.
 import server/db
+import server/db_rules
 import server/idempotency_sql
 
 pub type Migrations {}
@@ -72,6 +73,23 @@ pub Migrations is db.Schema {
           foreign key (exam_id, grade) references boundary);
         create index sheet_by_center on sheet (center_id, exam_id, candidate)
         """,
+    ),
+    // `access.lock_exam` refuses these writes first. The rules also cover other programs.
+    db_rules.on_update("issue_is_final", "exam", "old.issued_at is null"),
+    db_rules.on_insert(
+      "no_grade_added_after_issue",
+      "sheet",
+      "exists (select 1 from exam where exam.id = new.exam_id and exam.issued_at is null)",
+    ),
+    db_rules.on_update(
+      "no_grade_changed_after_issue",
+      "sheet",
+      "exists (select 1 from exam where exam.id = old.exam_id and exam.issued_at is null)",
+    ),
+    db_rules.on_delete(
+      "no_grade_removed_after_issue",
+      "sheet",
+      "exists (select 1 from exam where exam.id = old.exam_id and exam.issued_at is null)",
     ),
   ]
 }

@@ -14,6 +14,7 @@ import ./analysis
 import ./booklets
 import ./database
 import ./exams
+import ./grades
 import ./rulings
 import ./sheets
 
@@ -24,6 +25,7 @@ fn add_routes(edit router: http.Router<Text>) {
   sheets.add_routes(edit router)
   analysis.add_routes(edit router)
   rulings.add_routes(edit router)
+  grades.add_routes(edit router)
   router.health("/healthz", () => true)
 }
 

@@ -1,0 +1,37 @@
+// Lists the stored grades, and lets the board issue them.
+import json { Json }
+import sql { Row }
+import server/db { Page, Tx }
+import server/http { SignedIn }
+import server/owned
+import server/row
+import server/verbs { Verbs }
+import ./access { Board }
+
+pub fn add_routes(edit router: http.Router<Text>) {
+  router.query("GET /exams/:id/grades", list_grades)
+  router.change("POST /exams/:id/issue", issue)
+}
+
+data Grade is Json, Row { candidate: Text, center_id: Int, grade: Text }
+
+fn list_grades(
+  caller: SignedIn<Text>,
+  edit tx: Tx,
+  id: Int,
+  paging: owned.Wanted<1000>,
+) -> Page<Grade> {
+  rows = access.visible_grades(edit tx, caller, id)
+  tx.page<Grade>(rows, "candidate", paging.page())
+}
+
+data Issued is Json, Row { issued_at: Moment }
+
+// This can't be undone.
+fn issue(board: Board, edit tx: Tx, id: Int) -> Issued {
+  locked = access.lock_exam(edit tx, id)
+  row.required(tx.execute_one<Issued>("""
+    update {access.exams_to_change(board)} set issued_at = now() where id = {locked.exam_id}
+    returning issued_at
+    """))
+}

@@ -1,0 +1,84 @@
+import keys
+import tasks
+import server/scenarios
+import server/test_db
+import ./scenes {
+  board, booklet_json, send_sheets, signed_in, sit_physics, stored_grades, with_server,
+}
+
+with scenarios
+with Keys, keys.KeyChecks = scenes.fake_keys()
+
+fn issue_physics() -> Int { board().post("/exams/1/issue", "").status() }
+
+test "a center sees its own candidates' grades, once the board has issued them" {
+  with_server(() => {
+    (north, south, eve) = (sit_physics(), signed_in("south", :center), signed_in("eve", :examiner))
+    _ = send_sheets(south, ["GUS X ABCD"])
+    expect eve.get("/exams/1/grades").int_at("items.size") == 7
+    expect south.get("/exams/1/grades").text_at("code") == "not_issued"
+
+    for client in [north, eve] { expect client.post("/exams/1/issue", "").status() == 403 }
+    expect issue_physics() == 200
+    expect south.get("/exams/1/grades").json_at("items")
+      == `[{"candidate":"GUS","center_id":3,"grade":"merit"}]`
+    expect south.get("/exams/2/grades").status() == 404
+  })
+}
+
+test "no route changes an issued grade, though a preview still works" {
+  with_server(() => {
+    north = sit_physics()
+    expect issue_physics() == 200
+    issued = stored_grades()
+
+    for reply in [
+      send_sheets(north, ["GUS X ABCD"]),
+      send_sheets(north, ["ED X ABCD"]),
+      north.delete("/exams/1/sheets/ED"),
+      board().post("/exams/1/booklets", booklet_json("W", [(1, "ABCD")])),
+      board().post("/exams/1/questions/4/ruling", `{"action":"withdraw"}`),
+      board().post("/exams/1/issue", ""),
+    ] {
+      expect reply.status() == 409 and reply.text_at("code") == "issued"
+    }
+
+    expect board().get("/exams/1/questions/4/preview?action=withdraw").int_at("moved") == 1
+    expect stored_grades() == issued
+  })
+}
+
+fn is_refused(statement: sql.Statement) -> Bool {
+  with db.Pool = db.new_pool(), db.Db = test_db.of_scene() {
+    _ = db.execute(statement) catch _ { return true }
+  }
+
+  false
+}
+
+test "the database itself refuses to change an issued grade" {
+  with_server(() => {
+    _ = sit_physics()
+    expect not is_refused("update sheet set grade = 'pass' where candidate = 'ED'")
+    expect issue_physics() == 200
+    issued = stored_grades()
+
+    expect is_refused("update sheet set grade = 'merit' where candidate = 'ED'")
+    expect is_refused("delete from sheet where candidate = 'ED'")
+    expect is_refused("insert into sheet values (1, 'GUS', 2, 'X', 'ABCD', 'merit')")
+    expect is_refused("update exam set issued_at = null")
+    expect stored_grades() == issued
+  })
+}
+
+test "an upload at the moment of issue is either graded or refused" {
+  set_time_limit(120s)
+  with_server(() => {
+    north = sit_physics()
+    statuses = simulate(only: [], () => tasks.map_index(2, i => {
+      if i == 0 { issue_physics() } else { send_sheets(north, ["GUS X ABCD"]).status() }
+    }))
+
+    expect statuses == [200, if stored_grades().contains("GUS merit") { 200 } else { 409 }]
+  })
+}
