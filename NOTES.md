@@ -13,3 +13,17 @@
 4. A preview never alters a stored grade, and it shows just what the ruling would do.
 5. Every stored grade follows from the candidate's one sheet and the rulings in force. Once issued, it never changes.
 6. A test center never sees the key, a provisional grade or another center's sheets, and can't change those sheets.
+
+## Other rules
+- Ability is the share right of the other questions that a candidate received, rounded down to a tenth of a percent. Withdrawn questions are left out, and with no other question it's 0.
+- A question's bands divide only those who received it. With n of them and b bands, a candidate whom k others beat is in band 1 + k × b / n, rounded down. So ties share the higher band, and a lower band can be empty.
+- A tie with the key isn't a flag, and blanks aren't an option. There's no least number of candidates for a flag.
+- A withdrawn question is still tabulated and flagged, and is shown as withdrawn. A flag doesn't stop the board from issuing grades.
+- A blank earns nothing, and a wrong answer costs nothing more. A center sends a spoiled answer as a blank.
+- A grade's boundary is a percentage with up to two decimal places, and a score isn't rounded up to it.
+- A question has one ruling at a time, so a new one replaces the last, and `restore` removes it. A preview compares against the stored grades, which follow the rulings already made.
+- A withdrawal that would leave a booklet with no question is refused, and so is a new booklet whose questions are all withdrawn.
+- Candidates and booklets are named by up to 32 capital letters, digits and hyphens.
+- A center's new sheet for a candidate replaces its last. If another center has sent that candidate's, the upload is refused until that center or the board removes the sheet.
+- An exam's keys, boundaries and booklets can't be edited. If a booklet was entered wrongly, the board adds it again under a new code, and centers send its sheets again.
+- Once grades are issued, every write to the exam gets 409. Analysis and previews still work.
