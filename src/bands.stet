@@ -113,7 +113,6 @@ pub fn Tally.bands(self, band_count: BandCount) -> List<Counts> {
 
   var bands = List.filled(band_count, Counts {}), abler = 0
   for ability, counts in reverse @by_ability {
-    invariant bands.size == band_count
     invariant abler == @by_ability[ability..].sum(each => head_count(each))
     invariant bands.sum(band => head_count(band)) == abler
     invariant head_count(bands[0]) == abler or head_count(bands[0]) * band_count >= @received

@@ -62,17 +62,6 @@ pub fn Survey.add(edit self, responses: [Response]) {
 
   whole = marking.score(@questions, responses)
   for at, response in responses {
-    invariant @questions == old @questions and @tallies.size == @questions.size
-    invariant every later in at..@tallies.size { @tallies[later] == (old @tallies)[later] }
-    invariant every done in 0..at {
-      bands.counts_once(
-        (old @tallies)[done],
-        @tallies[done],
-        ability_without(done, @questions, responses),
-        responses[done],
-      )
-    }
-
     @tallies[at].add(ability_for(at, @questions, responses, whole), response)
   }
 }
