@@ -9,7 +9,7 @@ import ./access { Board, Examiner }
 import ./exams { Exam }
 import ./fields { Code }
 import ./mapping { BadItem, Booklet, Item }
-import ./marking { Option, max_questions }
+import ./marking { Option, Question, max_questions }
 
 pub fn add_routes(edit router: http.Router<Text>) {
   router.change("POST /exams/:id/booklets", add_booklet)
@@ -24,7 +24,31 @@ type QuestionNumber = Int where 1 <= it <= max_questions
 data Printed is Json { question: QuestionNumber, options: Text }
 type Layout = List<Printed> where 1 <= it.size <= max_questions, "must have 1 to 500 questions"
 
+// Says that the item is what the board described.
+spec fn is_as_printed(item: Item, printed: Printed) -> Bool {
+  item.question + 1 == printed.question
+    and item.options.size == printed.options.size
+    and every place, option in item.options { option + 'A' == printed.options[place] }
+}
+
+// Each question is a different one of the exam's, and lists each of its options' letters once.
+spec fn describes_a_version(questions: [Question], layout: [Printed]) -> Bool {
+  every at, printed in layout {
+    printed.question <= questions.size
+      and printed.options.size == questions[printed.question - 1].options
+      and (every letter in printed.options.bytes { 0 <= letter - 'A' < printed.options.size })
+      and printed.options.bytes.all_distinct(letter => letter)
+      and every earlier in 0..at { layout[earlier].question != printed.question }
+  }
+}
+
 fn lay_out(exam: Exam, layout: Layout) -> Booklet {
+  claim succeeds == describes_a_version(exam.questions, layout)
+  claim if succeeds {
+    result.items.size == layout.size
+      and every at, item in result.items { is_as_printed(item, layout[at]) }
+  }
+
   var items = List<Item>()
   for at, printed in layout {
     var options = List<Option>()

@@ -1,6 +1,6 @@
 // A booklet prints some or all of an exam's questions in its own order, each with its options
 // shuffled. This maps the answers on its sheets to the exam's common order.
-import ./marking { Option, Question, Response, max_options, max_questions }
+import ./marking { Option, OptionCount, Question, Response, max_options, max_questions }
 
 pub const blank_mark: u8 = '-'
 
@@ -12,7 +12,11 @@ pub fn option_of(letter: u8) -> Option? {
   Option.of(letter - 'A')
 }
 
-pub fn letter_of(option: Option) -> Text { "{Char(option + 'A')}" }
+pub fn letter_of(option: Option) -> Text {
+  claim result.size == 1 and result[0] == option + 'A'
+
+  "{Char(option + 'A')}"
+}
 
 // One question as it's printed. The option that's printed first, as A, is `options[0]`.
 pub data Item { question: Size, options: List<Option> }
@@ -29,12 +33,40 @@ pub type Booklet { pub readonly items: List<Item>, pub readonly exam_size: Size 
 // Each holds the index of the item at fault.
 pub type BadItem = unknown_question(Size) | repeated_question(Size) | not_a_shuffle(Size)
 
-fn is_shuffle(options: [Option], count: Int) -> Bool {
+// Each of the question's options is printed once, and nothing else is.
+pub spec fn prints_each_once(options: [Option], count: Int) -> Bool {
+  options.size == count
+    and (every option in options { option < count })
+    and options.all_distinct(option => option)
+}
+
+// Each item is a different one of the exam's questions, with its options shuffled.
+pub spec fn is_version_of(questions: [Question], items: [Item]) -> Bool {
+  every at, item in items {
+    item.question < questions.size
+      and prints_each_once(item.options, questions[item.question].options)
+      and every earlier in 0..at { items[earlier].question != item.question }
+  }
+}
+
+fn is_shuffle(options: [Option], count: OptionCount) -> Bool {
+  claim result == prints_each_once(options, count)
+
+  // With as many places as options, none is left out just when none is repeated.
+  proof if prints_each_once(options, count) {
+    pigeonhole_in_range(options, option => option, 0, count)
+  }
+
+  proof if every option in 0..count { options.any(printed => printed == option) } {
+    pigeonhole(range_list(0, count), option => option, options.map(option => Int(option)))
+  }
+
   options.size == count and every option in 0..count { options.any(printed => printed == option) }
 }
 
 pub fn Booklet.new(questions: [Question], take items: List<Item>) -> Booklet {
   require questions.size <= max_questions
+  claim succeeds == is_version_of(questions, old items)
   claim if succeeds {
     result.items == old items and result.exam_size == questions.size
   }
@@ -54,6 +86,7 @@ pub fn Booklet.new(questions: [Question], take items: List<Item>) -> Booklet {
 // A booklet has to keep one question that counts, or its candidates would be marked out of 0.
 pub fn Booklet.can_be_graded(self, questions: [Question]) -> Bool {
   require questions.size == @exam_size
+  claim result == any item in @items { questions[item.question].ruling != :withdrawn }
 
   @items.any(item => questions[item.question].ruling is not :withdrawn)
 }
@@ -103,4 +136,55 @@ pub fn Booklet.to_common_order(self, answers: [u8]) -> List<Response> {
   }
 
   responses
+}
+
+// No booklet keeps a candidate from giving an answer: each option has a letter that stands for it.
+pub proof fn every_option_can_be_chosen(
+  questions: [Question],
+  items: [Item],
+  at: Size,
+  option: Option,
+) {
+  require is_version_of(questions, items), at < items.size
+  require option < questions[items[at].question].options
+  claim any mark: u8 { items[at].response_to(mark) == some(:chose(option)) }
+
+  pigeonhole_in_range(items[at].options, each => each, 0, items[at].options.size)
+  if items[at].options.find(option) is some(place) {
+    prove items[at].response_to(u8(place + 'A')) == some(:chose(option))
+  }
+}
+
+// No sheet chooses an option that its question doesn't have, and that no table would show.
+pub proof fn only_real_options_are_chosen(questions: [Question], booklet: Booklet, answers: [u8]) {
+  require is_version_of(questions, booklet.items), booklet.exam_size == questions.size
+  claim if booklet.to_common_order(answers) returns responses {
+    every at, response in responses {
+      if response is :chose(option) { option < questions[at].options }
+    }
+  }
+}
+
+// Nobody is marked out of 0, which would reach every grade.
+pub proof fn nobody_is_marked_out_of_nothing(
+  questions: [Question],
+  booklet: Booklet,
+  answers: [u8],
+) {
+  require booklet.exam_size == questions.size and booklet.can_be_graded(questions)
+  claim if booklet.to_common_order(answers) returns responses {
+    marking.score(questions, responses).out_of > 0
+  }
+
+  if booklet.to_common_order(answers) returns responses
+      and booklet.items.find_where(item => questions[item.question].ruling != :withdrawn)
+        is some(at) {
+    counted = booklet.items[at].question
+    prove marking.counts_toward_total(questions[counted], responses[counted])
+    prove range_list(0, questions.size)[counted] == counted
+    count_range(
+      range_list(0, questions.size),
+      each => marking.counts_toward_total(questions[each], responses[each]),
+    )
+  }
 }
