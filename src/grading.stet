@@ -26,6 +26,9 @@ pub type Scale = List<Boundary>
     it[it.size - 1].min_percent == 0, "must end with a grade whose min_percent is 0",
     has_distinct_names(it), "can't name a grade twice"
 
+// So a grade's name, which is what's stored and shown, says as much as its index.
+pub proof fn names_differ(scale: Scale) { claim scale.all_distinct(boundary => boundary.grade) }
+
 pub spec fn reaches(score: Score, boundary: Boundary) -> Bool {
   score.correct * 10_000 >= boundary.min_percent.units * score.out_of
 }

@@ -52,22 +52,41 @@ pub proof fn rulings_are_fair(
   )
 }
 
+// One candidate's grade, before and after a ruling.
+pub spec data Shift { from: Int, to: Int }
+
 // How many candidates go from each grade to each other, as `counts[from][to]`.
 pub type Moves {
   pub readonly counts: List<List<Size>>,
   pub readonly up: Size = 0,
   pub readonly down: Size = 0,
   pub readonly unchanged: Size = 0,
+  pub readonly shifts: ProofOnly<List<Shift>> = proof_only([]),  // one for each candidate
 }
   claim every row in @counts { row.size == @counts.size }
+  claim every shift in @shifts {
+    0 <= shift.from < @counts.size and 0 <= shift.to < @counts.size
+  }
+  claim @up == @shifts.count(shift => shift.to < shift.from)
+  claim @down == @shifts.count(shift => shift.to > shift.from)
+  claim @up + @down + @unchanged == @shifts.size
+  claim every from, row in @counts {
+    every to, count in row {
+      count == @shifts.count(shift => shift.from == from and shift.to == to)
+    }
+  }
 
 pub fn Moves.new(scale: Scale) -> Moves {
+  claim result.counts.size == scale.size and result.shifts.is_empty()
+
   Moves { counts: List.filled(scale.size, List.filled(scale.size, Size(0))) }
 }
 
 pub fn Moves.add(edit self, from: Size, to: Size) {
   require from < @counts.size, to < @counts.size
+  claim @shifts == old @shifts + [Shift { from, to }] and @counts.size == (old @counts).size
 
   @counts[from][to] += 1
   if to < from { @up += 1 } else if to > from { @down += 1 } else { @unchanged += 1 }
+  @shifts = proof_only(@shifts + [Shift { from, to }])
 }

@@ -8,12 +8,12 @@ import server/http
 import server/row_ids
 import server/verbs { Verbs }
 import ./access { Board, Examiner, Sheets }
-import ./cohort
+import ./cohort { Candidate }
 import ./exams { Exam }
 import ./fields { Letter }
 import ./grading { Scale }
-import ./impact { Moves }
-import ./marking { Question, Ruling }
+import ./impact { Moves, Shift }
+import ./marking { Question, Ruling, max_questions }
 
 pub fn add_routes(edit router: http.Router<Text>) {
   router.with(cohort.route_limits, group => {
@@ -33,6 +33,22 @@ data Proposal is http.Query { action: Action, option: Letter? = none }
 data Decision is Json { action: Action, option: Letter? = none }
 
 fn Proposal.ruling_on(self, question: Question) -> Ruling {
+  claim succeeds == match @option {
+    some(letter) => @action == :accept
+      and 0 <= letter[0] - 'A' < question.options
+      and letter[0] - 'A' != question.key
+    none => @action != :accept
+  }
+
+  claim if succeeds {
+    match result {
+      :withdrawn => @action == :withdraw
+      :as_set => @action == :restore
+      :also_accept(option) =>
+        @action == :accept and @option is some(letter) and letter[0] == option + 'A'
+    }
+  }
+
   if @action != :accept and @option is not none {
     fail fields.invalid("option", "only goes with the action accept")
   }
@@ -54,8 +70,23 @@ fn Proposal.ruling_on(self, question: Question) -> Ruling {
 
 // Grades the cohort again under a ruling, and compares that with the stored grades.
 type Trial { scale: Scale, ruled: List<Question>, reader: cohort.Reader, moves: Moves }
+  claim @moves.counts.size == @scale.size
 
 fn Trial.new(edit tx: Tx, exam: Exam, number: Int, proposal: Proposal) -> Trial {
+  claim if succeeds {
+    result.scale == exam.scale and result.moves.shifts.is_empty()
+  }
+
+  claim if succeeds {
+    question = exam.questions[number - 1]
+    ruling = proposal.ruling_on(question)
+    result.ruled == exam.questions.with_item_at(number - 1, Question { ..question, ruling })
+  }
+
+  claim if succeeds {
+    every _, booklet in result.reader.versions { booklet.can_be_graded(result.ruled) }
+  }
+
   if not (1 <= number <= exam.questions.size) { fail error.not_found() }
   ruling = proposal.ruling_on(exam.questions[number - 1])
   ruled = impact.with_ruling(exam.questions, number - 1, ruling)
@@ -70,11 +101,46 @@ fn Trial.new(edit tx: Tx, exam: Exam, number: Int, proposal: Proposal) -> Trial 
   Trial { scale: exam.scale, ruled, reader, moves: Moves(exam.scale) }
 }
 
-// Returns the batch's candidates whose grade would move, by their new grade, or none at the end.
-fn Trial.next_batch(edit self, edit tx: Tx, sheets: sql.Rows<Sheets>) -> Map<Text, List<Text>>? {
-  batch = try @reader.next_batch(edit tx, sheets)
+// A candidate's stored grade, and the one that their responses earn under the ruling.
+spec fn shift_of(scale: Scale, ruled: [Question], candidate: Candidate) -> Shift {
+  Shift {
+    from: scale.find_where(boundary => boundary.grade == candidate.stored_grade) else scale.size,
+    to: if candidate.responses.size == ruled.size <= max_questions {
+      grading.grade(scale, marking.score(ruled, candidate.responses))
+    } else {
+      scale.size
+    },
+  }
+}
+
+spec fn moves_to(scale: Scale, ruled: [Question], candidate: Candidate, grade: Text) -> Bool {
+  grade != candidate.stored_grade
+    and scale.get(shift_of(scale, ruled, candidate).to) is some(earned)
+    and earned.grade == grade
+}
+
+// Counts the batch, and returns its candidates whose grade would move, by their new grade.
+fn Trial.add(edit self, batch: [Candidate]) -> Map<Text, List<Text>> {
+  claim @scale == old @scale and @ruled == old @ruled
+  claim @moves.shifts
+    == old @moves.shifts + batch.map(candidate => shift_of(@scale, @ruled, candidate))
+  claim every grade: Text {
+    (result.get(grade) else [])
+      == batch
+        .filter(candidate => moves_to(@scale, @ruled, candidate, grade))
+        .map(candidate => candidate.code)
+  }
+
   var moved = Map<Text, List<Text>>()
-  for candidate in batch {
+  for at, candidate in batch {
+    invariant @moves.counts.size == @scale.size
+    invariant @moves.shifts
+      == old @moves.shifts + batch[..at].map(each => shift_of(@scale, @ruled, each))
+    invariant every grade: Text {
+      (moved.get(grade) else [])
+        == batch[..at].filter(each => moves_to(@scale, @ruled, each, grade)).map(each => each.code)
+    }
+
     from = @scale.find_where(boundary => boundary.grade == candidate.stored_grade)
       else panic("a foreign key keeps each stored grade on the scale")
     to = impact.grade_under(@scale, @ruled, candidate.responses)
@@ -87,16 +153,61 @@ fn Trial.next_batch(edit self, edit tx: Tx, sheets: sql.Rows<Sheets>) -> Map<Tex
   moved
 }
 
+// Adds the next batch of stored sheets, or returns none at the end.
+fn Trial.next_batch(edit self, edit tx: Tx, sheets: sql.Rows<Sheets>) -> Map<Text, List<Text>>? {
+  batch = try @reader.next_batch(edit tx, sheets)
+  @add(batch)
+}
+
 data Move is Json { from: Text, to: Text, candidates: Int }
 data Outcome is Json { candidates: Int, moved: Int, up: Int, down: Int, moves: List<Move> }
 
 // Grades' names are never deleted, so a repeated request may be shown them.
 Outcome is row_ids.Searchable { skip moves }
 
+// Says that `moves` has one entry for these two grades, or none if no candidate goes between them.
+spec fn lists(moves: [Move], from: Text, to: Text, candidates: Int) -> Bool {
+  moves.count(move => move.from == from and move.to == to) == Int(candidates > 0)
+    and every move in moves {
+      if move.from == from and move.to == to { move.candidates == candidates }
+    }
+}
+
+// Says that `moves` lists just the counts that come before `counts[row][column]`.
+spec fn Trial.has_listed(self, moves: [Move], row: Int, column: Int) -> Bool {
+  every from, before in @scale {
+    every to, after in @scale {
+      is_due = from != to and (from < row or from == row and to < column)
+      lists(moves, before.grade, after.grade, if is_due { @moves.counts[from][to] } else { 0 })
+    }
+  }
+}
+
 fn Trial.outcome(self) -> Outcome {
+  spec shifts = @moves.shifts
+  claim result.candidates == shifts.size
+  claim result.moved == shifts.count(shift => shift.to != shift.from)
+  claim result.up == shifts.count(shift => shift.to < shift.from)
+  claim result.down == shifts.count(shift => shift.to > shift.from)
+  claim every from, before in @scale {
+    every to, after in @scale {
+      candidates = shifts.count(shift => shift.from == from and shift.to == to)
+      lists(result.moves, before.grade, after.grade, if from == to { 0 } else { candidates })
+    }
+  }
+
+  claim every move in result.moves {
+    @scale.any(each => each.grade == move.from) and @scale.any(each => each.grade == move.to)
+  }
+
+  proof grading.names_differ(@scale)
   var moves = List<Move>()
   for from, counts in @moves.counts {
+    invariant @has_listed(moves, from, 0)
+
     for to, candidates in counts {
+      invariant @has_listed(moves, from, to)
+
       if from == to or candidates == 0 { continue }
       moves.push(Move { from: @scale[from].grade, to: @scale[to].grade, candidates })
     }

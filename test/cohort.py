@@ -104,6 +104,9 @@ def check_moves(outcome, before, after):
             moves[pair] += weights[index]
     assert {(move["from"], move["to"]): move["candidates"] for move in outcome["moves"]} == moves
     assert (outcome["candidates"], outcome["moved"]) == (CANDIDATES, sum(moves.values()))
+    rank = list(GRADES).index
+    up = sum(count for (old, new), count in moves.items() if rank(new) < rank(old))
+    assert (outcome["up"], outcome["down"]) == (up, sum(moves.values()) - up)
 
 
 def check_stored(exam, expected):
