@@ -3,6 +3,13 @@ import server/db
 import server/db_rules
 import server/idempotency_sql
 
+// Steps that have run use these, so never edit them.
+const joins_open_exam: Literal =
+  "exists (select 1 from exam where exam.id = new.exam_id and exam.issued_at is null)"
+
+const was_in_open_exam: Literal =
+  "exists (select 1 from exam where exam.id = old.exam_id and exam.issued_at is null)"
+
 pub type Migrations {}
 
 // At startup the server runs any of these that it hasn't run before. To change a table, add a step
@@ -91,5 +98,31 @@ pub Migrations is db.Schema {
       "sheet",
       "exists (select 1 from exam where exam.id = old.exam_id and exam.issued_at is null)",
     ),
+    // Otherwise one statement could delete the exam's row, and add it again as an open one.
+    db_rules.on_delete("no_exam_removed_after_issue", "exam", "old.issued_at is null"),
+    // So a grade can't be moved into an issued exam, or to another candidate or center.
+    db_rules.on_update(
+      "sheet_never_moves",
+      "sheet",
+      "(new.exam_id, new.candidate, new.center_id) = (old.exam_id, old.candidate, old.center_id)",
+    ),
+    // Grades follow from these rows. Only a ruling is ever edited, and nothing after the issue.
+    db_rules.on_update(
+      "only_a_ruling_is_edited",
+      "question",
+      """
+        (new.exam_id, new.number, new.options, new.key)
+          = (old.exam_id, old.number, old.options, old.key)
+        """,
+    ),
+    db_rules.on_insert("no_question_added_after_issue", "question", joins_open_exam),
+    db_rules.on_update("no_ruling_after_issue", "question", was_in_open_exam),
+    db_rules.on_delete("no_question_removed_after_issue", "question", was_in_open_exam),
+    db_rules.on_insert("no_boundary_added_after_issue", "boundary", joins_open_exam),
+    db_rules.on_update("boundary_is_never_edited", "boundary", "false"),
+    db_rules.on_delete("no_boundary_removed_after_issue", "boundary", was_in_open_exam),
+    db_rules.on_insert("no_booklet_added_after_issue", "booklet", joins_open_exam),
+    db_rules.on_update("booklet_is_never_edited", "booklet", "false"),
+    db_rules.on_delete("no_booklet_removed_after_issue", "booklet", was_in_open_exam),
   ]
 }

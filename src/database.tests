@@ -1,0 +1,128 @@
+// Sends statements straight to the database, as another program could.
+import keys
+import sql
+import server/db
+import server/scenarios
+import server/test_db
+import ./scenes { board, booklet_json, physics, send_sheets, sit_physics, with_server }
+
+with scenarios
+with Keys, keys.KeyChecks = scenes.fake_keys()
+
+// Returns the name of the rule that refused the statement, or else "accepted" or another failure.
+fn verdict(statement: sql.Statement) -> Text {
+  with db.Pool = db.new_pool(), db.Db = test_db.of_scene() {
+    _ = db.execute(statement) catch e { return "{e}".trim_prefix("it broke the rule ") }
+  }
+
+  "accepted"
+}
+
+// Exam 1 is issued, and exam 2 is open. Each has a booklet W and a grade "top" that no sheet refers
+// to, so that no foreign key stands in for a rule.
+fn with_two_exams(scene: fn()) {
+  with_server(() => {
+    north = sit_physics()
+    expect board().post("/exams", physics).int_at("id") == 2
+    for (exam, code) in [(1, "W"), (2, "W"), (2, "X")] {
+      reply = board().post("/exams/{exam}/booklets", booklet_json(code, [(1, "ABCD")]))
+      expect reply.status() == 201
+    }
+
+    expect verdict("insert into boundary values (1, 'top', 100), (2, 'top', 100)") == "accepted"
+    expect send_sheets(north, ["GUS X B"], exam_id: 2).status() == 200
+    expect board().post("/exams/1/issue", "").status() == 200
+    scene()
+  })
+}
+
+test "nothing can be added to an issued exam" {
+  with_two_exams(() => {
+    for exam in [1, 2] {
+      verdicts = [
+        verdict("insert into sheet values ({exam}, 'HAL', 2, 'X', 'ABCD', 'merit')"),
+        verdict("insert into question values ({exam}, 5, 4, 0, null, false)"),
+        verdict("insert into boundary values ({exam}, 'near miss', 40)"),
+        verdict("insert into booklet values ({exam}, 'V', '[]')"),
+      ]
+
+      for at, row in ["grade", "question", "boundary", "booklet"] {
+        expect verdicts[at] == if exam == 1 { "no_{row}_added_after_issue" } else { "accepted" }
+      }
+    }
+  })
+}
+
+test "nothing can be removed from an issued exam" {
+  with_two_exams(() => {
+    for exam in [1, 2] {
+      verdicts = [
+        verdict("delete from sheet where exam_id = {exam}"),
+        verdict("delete from question where exam_id = {exam} and number = 4"),
+        verdict("delete from boundary where exam_id = {exam} and grade = 'top'"),
+        verdict("delete from booklet where exam_id = {exam} and code = 'W'"),
+      ]
+
+      for at, row in ["grade", "question", "boundary", "booklet"] {
+        expect verdicts[at] == if exam == 1 { "no_{row}_removed_after_issue" } else { "accepted" }
+      }
+    }
+
+    expect verdict("truncate sheet") == "it failed"
+    expect test_db.rows("select candidate from sheet").size == 6
+  })
+}
+
+test "grades and rulings change only while their exam is open" {
+  with_two_exams(() => {
+    expect verdict("update sheet set grade = 'pass' where exam_id = 2") == "accepted"
+    expect verdict("update question set second_key = 1 where exam_id = 2 and number = 1")
+      == "accepted"
+
+    expect verdict("update sheet set grade = 'pass' where exam_id = 1")
+      == "no_grade_changed_after_issue"
+    expect verdict("update question set second_key = 1 where exam_id = 1 and number = 1")
+      == "no_ruling_after_issue"
+    expect verdict("update question set is_withdrawn = true where exam_id = 1")
+      == "no_ruling_after_issue"
+  })
+}
+
+test "a row can't be moved into an issued exam" {
+  with_two_exams(() => {
+    expect verdict("update sheet set exam_id = 1 where exam_id = 2") == "sheet_never_moves"
+    expect verdict("insert into question values (2, 5, 4, 0, null, false)") == "accepted"
+    expect verdict("update question set exam_id = 1 where number = 5") == "only_a_ruling_is_edited"
+    expect verdict("insert into boundary values (2, 'near miss', 40)") == "accepted"
+    expect verdict("update boundary set exam_id = 1 where grade = 'near miss'")
+      == "boundary_is_never_edited"
+    expect verdict("insert into booklet values (2, 'V', '[]')") == "accepted"
+    expect verdict("update booklet set exam_id = 1 where code = 'V'") == "booklet_is_never_edited"
+  })
+}
+
+test "even in an open exam, a sheet keeps its owners, and what it was graded by isn't edited" {
+  with_two_exams(() => {
+    expect verdict("update sheet set center_id = 1 where exam_id = 2") == "sheet_never_moves"
+    expect verdict("update sheet set candidate = 'HAL' where exam_id = 2") == "sheet_never_moves"
+    expect verdict("update question set key = 0 where exam_id = 2") == "only_a_ruling_is_edited"
+    expect verdict("update question set options = 5 where exam_id = 2") == "only_a_ruling_is_edited"
+    expect verdict("update question set number = number + 4 where exam_id = 2")
+      == "only_a_ruling_is_edited"
+    expect verdict("update boundary set min_percent = 60 where exam_id = 2 and grade = 'pass'")
+      == "boundary_is_never_edited"
+    expect verdict("update booklet set questions = '[]' where exam_id = 2")
+      == "booklet_is_never_edited"
+  })
+}
+
+test "an issued exam can't be opened again" {
+  with_two_exams(() => {
+    expect verdict("update exam set issued_at = null where id = 1") == "issue_is_final"
+    expect verdict("""
+      with gone as (delete from exam where id = 1 returning *)
+      insert into exam select id, title, bands, null from gone
+      """)
+      == "no_exam_removed_after_issue"
+  })
+}
