@@ -1,0 +1,214 @@
+// Takes two exams through drawn histories, and compares the server with the model after each step.
+import json
+import keys
+import server/scenarios { Reply, TestClient, kill, start }
+import server/test_db
+import ./model { At, Center, Exam, Fate, Layout, Name, Pick, Sent, Sheet, Version }
+import ./scenes { board, booklet_json, send_sheets, signed_in, with_server }
+
+with scenarios
+with Keys, keys.KeyChecks = scenes.fake_keys()
+
+fn expect_refusal(reply: Reply, code: Str) {
+  expect reply.status() == 409 and reply.text_at("code") == code
+}
+
+// ## Each of these sends a request, checks its reply and updates the model
+
+fn set_exam(exam: Exam) {
+  questions = exam.keys.char_list().map(key => "\{\"options\":4,\"key\":\"{key}\"}")
+  reply = board().post(
+    "/exams",
+    """
+      \{"title":"Exam","bands":2,"questions":[{questions.join(",")}],"grades":[
+       \{"grade":"merit","min_percent":{exam.merit_percent}},
+       \{"grade":"pass","min_percent":{exam.pass_percent}},\{"grade":"fail","min_percent":0}]}
+      """,
+  )
+  expect reply.int_at("id") == exam.id
+}
+
+fn add_booklet(edit exam: Exam, version: Version, layout: Layout) {
+  body = booklet_json(version.name.upper_ascii(), layout.map(item => (item.0, item.1[..])))
+  reply = board().post("/exams/{exam.id}/booklets", body)
+  var added = copy exam
+  added.booklets[version] = layout
+
+  if exam.is_issued { return expect_refusal(reply, "issued") }
+  if added.has_nothing_to_grade() { return expect_refusal(reply, "nothing_to_grade") }
+  if exam.booklets.has(version) { return expect_refusal(reply, "code_taken") }
+  expect reply.status() == 201
+  exam = added
+}
+
+fn upload(edit exam: Exam, clients: [TestClient], center: Center, sheets: [Sheet]) {
+  lines =
+    sheets.map(sheet => "{sheet.name.name} {sheet.version.name} {exam.marks(sheet)}".upper_ascii())
+  reply = send_sheets(clients[Int(center)], lines.map(line => line[..]), exam_id: exam.id)
+  earlier = sheets.filter_map(sheet => exam.sheets.get(sheet.name).map(sent => sent.center))
+
+  if exam.is_issued { return expect_refusal(reply, "issued") }
+  if Set.of(sheets.map(sheet => sheet.name)).size < sheets.size
+      or sheets.any(sheet => not exam.booklets.has(sheet.version)) {
+    expect reply.status() == 400
+    return
+  }
+
+  if earlier.any(sender => sender != center) { return expect_refusal(reply, "candidate_taken") }
+  expect reply.body == "\{\"added\":{sheets.size - earlier.size},\"replaced\":{earlier.size}}"
+  for sheet in sheets { exam.sheets[sheet.name] = Sent { center, sheet } }
+}
+
+// With no center, it's the board that asks.
+fn remove(edit exam: Exam, clients: [TestClient], center: Center?, name: Name) {
+  client = if center is some(asker) { copy clients[Int(asker)] } else { board() }
+  reply = client.delete("/exams/{exam.id}/sheets/{name.name.upper_ascii()}")
+
+  if exam.is_issued { return expect_refusal(reply, "issued") }
+  may_remove =
+    exam.sheets.get(name) is some(sent) and (center is none or center == some(sent.center))
+  expect reply.status() == if may_remove { 204 } else { 404 }
+  if may_remove { _ = exam.sheets.swap_remove(name) }
+}
+
+fn rule(edit exam: Exam, at: At, fate: Fate, is_preview: Bool) {
+  (action, option) = match fate {
+    :stands => ("restore", none)
+    :withdrawn => ("withdraw", none)
+    :accepts_next => ("accept", some(exam.letter(at, :next)))
+    :accepts_next_but_one => ("accept", some(exam.letter(at, :next_but_one)))
+  }
+
+  path = "/exams/{exam.id}/questions/{at + 1}"
+  reply = if is_preview {
+    board().get("{path}/preview?action={action}&option={option else ""}")
+  } else {
+    board()
+      .post("{path}/ruling", json.object().text("action", action).put("option", option).finish())
+  }
+
+  var ruled = copy exam
+  ruled.fates[at] = fate
+  if exam.is_issued and not is_preview { return expect_refusal(reply, "issued") }
+  if ruled.has_nothing_to_grade() { return expect_refusal(reply, "nothing_to_grade") }
+  expect reply.body == exam.outcome(ruled)
+  if not is_preview { exam = ruled }
+}
+
+fn issue(edit exam: Exam) {
+  expect board().post("/exams/{exam.id}/issue", "").status() == 200
+  exam.is_issued = true
+}
+
+// ## Comparing
+
+fn expect_stored(exams: [Exam]) {
+  rows = test_db.rows("""
+    select concat_ws(' ', exam_id, candidate, name, booklet, answers, grade)
+    from sheet join account on account.id = center_id order by exam_id, candidate
+    """)
+  expect rows.filter_map(columns => copy columns[0])
+    == exams.flat_map(exam => exam.rows().map(row => "{exam.id} {row}"))
+}
+
+fn expect_analysis(exam: Exam) {
+  shown = board().get("/exams/{exam.id}/analysis")
+  expect shown.int_at("candidates") == exam.sheets.size
+  for at in 0..4 {
+    bands = exam.bands(at)
+    expect shown.int_at("questions.{at}.received") == bands[0].size + bands[1].size
+    expect shown.json_at("questions.{at}.flagged") == "{exam.is_flagged(at)}"
+    for band, picks in bands {
+      expect shown.int_at("questions.{at}.bands.{band}.candidates") == picks.size
+      for letter in ["A", "B", "C", "D", "-"] {
+        column = if letter == "-" { "blanks" } else { "chose.{letter}" }
+        expect shown.int_at("questions.{at}.bands.{band}.{column}")
+          == picks.count(pick => exam.letter(at, pick) == letter)
+      }
+    }
+  }
+}
+
+// ## Histories
+
+// The exams share their candidates' and booklets' names and nothing else, so a row that's taken
+// from the wrong one shows. Each starts with three sheets, which gives a ruling grades to move.
+fn set_exams(clients: [TestClient]) -> [Exam; 2] {
+  var exams = [
+    Exam { id: 1, keys: "ABCD", merit_percent: 75, pass_percent: 50 },
+    Exam { id: 2, keys: "CCAB", merit_percent: 67, pass_percent: 33 },
+  ]
+  layouts: [Layout; 3] = [
+    [(1, "ABCD"), (2, "DCBA"), (3, "ACBD"), (4, "BADC")],
+    [(3, "BCDA"), (1, "BCDA"), (4, "DABC"), (2, "CABD")],
+    [(2, "CDAB"), (1, "DABC")],
+  ]
+
+  for edit exam in exams {
+    set_exam(exam)
+    for at, layout in layouts {
+      add_booklet(edit exam, Version.all[(at + exam.id) % 3], layout)
+    }
+
+    upload(edit exam, clients, :north, [
+      Sheet { name: :ann, version: :x, picks: [:key, :next, :key, :next] },
+      Sheet { name: :bo, version: :y, picks: [:next, :key, :key, :key] },
+    ])
+    upload(edit exam, clients, :south, [
+      Sheet { name: :cy, version: :z, picks: [:key, :next_but_one, :next, :blank] },
+    ])
+  }
+
+  exams
+}
+
+type Action =
+  | rule(At, Fate)
+  | upload(Center, Sheet)
+  | upload_two(Center, Sheet, Sheet)
+  | replace(Sheet)  // by whichever center sent the candidate's last sheet
+  | remove(Center?, Name)
+  | preview(At, Fate)
+  | add_booklet_of(At)
+  | crash
+
+const history_size = 24
+
+data Step { is_on_second_exam: Bool, action: Action }
+type StepCount = Int where 0 <= it <= history_size / 2
+
+// The first exam is issued late, since nothing can happen to it afterward.
+test "stored grades follow from the sheets and rulings, whatever came before" (
+  steps: [Step; history_size],
+  steps_after_issue: StepCount,
+) {
+  set_time_limit(5m)
+  with_server(() => {
+    clients = Center.all.map(center => signed_in(center.name, :center))
+    var exams = set_exams(clients)
+    for at, step in steps {
+      if at == history_size - steps_after_issue { issue(edit exams[0]) }
+      edit exam = exams[Int(step.is_on_second_exam)]
+      match step.action {
+        :rule(question, fate) => rule(edit exam, question, fate, is_preview: false)
+        :preview(question, fate) => rule(edit exam, question, fate, is_preview: true)
+        :upload(center, sheet) => upload(edit exam, clients, center, [sheet])
+        :upload_two(center, first, second) => upload(edit exam, clients, center, [first, second])
+        :replace(sheet) => {
+          center = exam.sheets.get(sheet.name)?.center else :north
+          upload(edit exam, clients, center, [sheet])
+        }
+        :remove(center, name) => remove(edit exam, clients, center, name)
+        :add_booklet_of(question) => add_booklet(edit exam, :w, [(question + 1, "DACB")])
+        :crash => {
+          kill()
+          start([])
+        }
+      }
+
+      expect_stored(exams)
+    }
+
+    for exam in exams { expect_analysis(exam) }
+  })
+}

@@ -1,0 +1,135 @@
+// A plain model of one exam, written from SPEC.md and NOTES.md. It calls none of the server's code,
+// and stores no grade: each is worked out again from what the candidate meant to choose.
+import json
+
+pub type Center = north | south
+pub type Name = ann | bo | cy | di | ed
+pub type Version = x | y | z | w
+pub type At = Int where 0 <= it < 4
+
+// A choice is named by how far it comes after the key, so that many are right.
+pub type Pick = key | next | next_but_one | blank
+pub type Fate = stands | withdrawn | accepts_next | accepts_next_but_one
+
+// `picks` is in the exam's order, and has a pick even for a question that the booklet leaves out.
+pub data Sheet { name: Name, version: Version, picks: [Pick; 4] }
+pub data Sent { center: Center, sheet: Sheet }
+
+// A question's number, and its options in the order that they're printed.
+pub type Layout = List<(Int, Text)>
+
+const grade_names: List<Text> = ["merit", "pass", "fail"]
+
+// It has four questions of four options, and two bands.
+pub data Exam {
+  id: Int,
+  keys: Text,
+  merit_percent: Int,
+  pass_percent: Int,
+  booklets: Map<Version, Layout> = Map(),
+  fates: [Fate; 4] = [:stands; 4],
+  sheets: Map<Name, Sent> = Map(),
+  is_issued: Bool = false,
+}
+
+pub fn Exam.letter(self, at: Int, pick: Pick) -> Text {
+  if pick == :blank { return "-" }
+  "{Char(u8('A' + (@keys[at] - 'A' + Int(pick)) % 4))}"
+}
+
+// Returns what the candidate marks on the paper, to choose their picks.
+pub fn Exam.marks(self, sheet: Sheet) -> Text {
+  layout = @booklets.get(sheet.version) else return "A"
+  marks = layout.map(((number, options)) => {
+    place = options.find(@letter(number - 1, sheet.picks[number - 1])[0]) else return "-"
+    "{Char(u8('A' + place))}"
+  })
+
+  marks.join("")
+}
+
+fn Exam.received(self, sheet: Sheet, at: Int) -> Bool {
+  @booklets[sheet.version].any(((number, _)) => number == at + 1)
+}
+
+fn is_right(fate: Fate, pick: Pick) -> Bool {
+  (fate, pick) is (_, :key) | (:accepts_next, :next) | (:accepts_next_but_one, :next_but_one)
+}
+
+// Returns the marks, and what they're out of.
+fn Exam.score(self, sheet: Sheet, left_out: Int? = none) -> (Int, Int) {
+  var right = 0, asked = 0
+  for at, fate in @fates {
+    if some(at) == left_out or fate == :withdrawn or not @received(sheet, at) { continue }
+    asked += 1
+    if is_right(fate, sheet.picks[at]) { right += 1 }
+  }
+
+  (right, asked)
+}
+
+fn Exam.rank(self, sheet: Sheet) -> Int {
+  (right, asked) = @score(sheet)
+  [@merit_percent, @pass_percent].count(percent => right * 100 < percent * asked)
+}
+
+pub fn Exam.has_nothing_to_grade(self) -> Bool {
+  @booklets.any((_, layout) => layout.all(((number, _)) => @fates[number - 1] == :withdrawn))
+}
+
+// ## What the server should show
+
+// Each is like "ANN north X AB-D pass".
+pub fn Exam.rows(self) -> List<Text> {
+  rows = @sheets.map((name, sent) => {
+    version = sent.sheet.version.name.upper_ascii()
+    grade = grade_names[@rank(sent.sheet)]
+    "{name.name.upper_ascii()} {sent.center.name} {version} {@marks(sent.sheet)} {grade}"
+  })
+
+  rows.sorted()
+}
+
+// Returns the reply to a preview or a ruling that turns this exam into `ruled`.
+pub fn Exam.outcome(self, ruled: Exam) -> Text {
+  shifts = @sheets.map((_, sent) => (@rank(sent.sheet), ruled.rank(sent.sheet)))
+  var moves = List<Text>()
+  for from, before in grade_names {
+    for to, after in grade_names {
+      count = shifts.count(shift => shift == (from, to))
+      if from == to or count == 0 { continue }
+      moves.push(
+        json.object().put("from", before).put("to", after).put("candidates", count).finish()
+      )
+    }
+  }
+
+  (up, down) = (shifts.count(((from, to)) => to < from), shifts.count(((from, to)) => to > from))
+  "\{\"candidates\":{shifts.size},\"moved\":{up + down},\"up\":{up},\"down\":{down},"
+    + "\"moves\":[{moves.join(",")}]}"
+}
+
+// Returns the picks of the question's top band, and of its bottom one.
+pub fn Exam.bands(self, at: Int) -> [List<Pick>; 2] {
+  sitters = @sheets.map((_, sent) => sent.sheet).filter(sheet => @received(sheet, at))
+  var bands: [List<Pick>; 2] = [[], []]
+  for sheet in sitters {
+    (right, asked) = @score(sheet, left_out: at)
+    abler = sitters.count(other => {
+      (other_right, other_asked) = @score(other, left_out: at)
+      other_right * max(asked, 1) > right * max(other_asked, 1)
+    })
+
+    bands[abler * 2 / sitters.size].push(sheet.picks[at])
+  }
+
+  bands
+}
+
+pub fn Exam.is_flagged(self, at: Int) -> Bool {
+  top = copy @bands(at)[0]
+  accepted = Pick.all.filter(pick => is_right(@fates[at], pick))
+  [Pick.next, :next_but_one].any(wrong => {
+    accepted.all(right => top.count(pick => pick == wrong) > top.count(pick => pick == right))
+  })
+}
