@@ -1,0 +1,109 @@
+// Requests to one exam that overlap. Each pair has to end as if one had come before the other.
+import keys
+import tasks
+import server/scenarios { Reply }
+import server/test_db
+import ./scenes { board, booklet_json, send_sheets, sit_physics, stored_grades, with_server }
+
+with scenarios
+with Keys, keys.KeyChecks = scenes.fake_keys()
+
+const grades_as_set: Str = "ANN merit, BO merit, CY pass, DI pass, ED fail, FAY pass"
+const grades_without_4: Str = "ANN merit, BO merit, CY pass, DI fail, ED fail, FAY pass"
+
+fn withdraw(number: Int) -> Reply {
+  board().post("/exams/1/questions/{number}/ruling", `{"action":"withdraw"}`)
+}
+
+fn withdrawn() -> List<Text> {
+  test_db.rows("select number from question where is_withdrawn").filter_map(row => copy row[0])
+}
+
+// Returns a success's status, or a refusal's code.
+fn ending(reply: Reply) -> Text {
+  if reply.status() == 409 { reply.text_at("code") } else { "{reply.status()}" }
+}
+
+test "a ruling at the moment of issue is either in the issued grades or refused" {
+  set_time_limit(120s)
+  with_server(() => {
+    north = sit_physics()
+    replies = simulate(only: [], () => tasks.map_index(2, i => {
+      if i == 0 { return withdraw(4) }
+      expect board().post("/exams/1/issue", "").status() == 200
+      north.get("/exams/1/grades")
+    }))
+
+    // What the center was told straight after the issue is final.
+    expect replies[1].status() == 200 and replies[1].body == north.get("/exams/1/grades").body
+    if replies[0].status() == 200 {
+      expect withdrawn() == ["4"] and stored_grades() == grades_without_4
+    } else {
+      expect ending(replies[0]) == "issued"
+      expect withdrawn().is_empty() and stored_grades() == grades_as_set
+    }
+  })
+}
+
+test "of a new booklet and the withdrawal of its only question, just one is accepted" {
+  set_time_limit(120s)
+  with_server(() => {
+    _ = sit_physics()
+    endings = simulate(only: [], () => tasks.map_index(2, i => {
+      if i == 0 { return ending(withdraw(4)) }
+      ending(board().post("/exams/1/booklets", booklet_json("W", [(4, "ABCD")])))
+    }))
+
+    if test_db.rows("select 1 from booklet where code = 'W'").is_empty() {
+      expect endings == ["200", "nothing_to_grade"]
+      expect withdrawn() == ["4"] and stored_grades() == grades_without_4
+    } else {
+      expect endings == ["nothing_to_grade", "201"]
+      expect withdrawn().is_empty() and stored_grades() == grades_as_set
+    }
+  })
+}
+
+test "of the withdrawals of a booklet's two questions, just one is accepted" {
+  set_time_limit(120s)
+  with_server(() => {
+    _ = sit_physics()
+    endings = simulate(only: [], () => tasks.map_index(2, i => ending(withdraw(i + 1))))
+    if withdrawn() == ["1"] {
+      expect endings == ["200", "nothing_to_grade"]
+      expect stored_grades() == "ANN pass, BO pass, CY fail, DI fail, ED fail, FAY fail"
+    } else {
+      expect withdrawn() == ["2"] and endings == ["nothing_to_grade", "200"]
+      expect stored_grades() == "ANN pass, BO pass, CY fail, DI pass, ED fail, FAY merit"
+    }
+  })
+}
+
+test "a sheet that's replaced during a ruling is graded on its new answers, under that ruling" {
+  set_time_limit(120s)
+  with_server(() => {
+    north = sit_physics()
+
+    // Without question 4, DI's old sheet would fail. With it, ED's new one would pass.
+    endings = simulate(only: [], () => tasks.map_index(2, i => {
+      ending(if i == 0 { withdraw(4) } else { send_sheets(north, ["DI X AB-D", "ED X A--D"]) })
+    }))
+
+    expect endings == ["200", "200"] and stored_grades() == grades_as_set
+  })
+}
+
+test "a preview during a ruling sees the ruling with its grades, or neither" {
+  set_time_limit(120s)
+  with_server(() => {
+    _ = sit_physics()
+
+    // Question 1 has no ruling to restore, so only a mix of before and after could show a move.
+    replies = simulate(only: [], () => tasks.map_index(2, i => {
+      if i == 0 { withdraw(4) } else { board().get("/exams/1/questions/1/preview?action=restore") }
+    }))
+
+    expect replies[1].body == `{"candidates":6,"moved":0,"up":0,"down":0,"moves":[]}`
+    expect replies[0].status() == 200 and stored_grades() == grades_without_4
+  })
+}
