@@ -89,6 +89,10 @@ data Version is Json { code: Code, questions: Layout }
 data Added is Json { questions: Int }
 
 fn add_booklet(board: Board, edit tx: Tx, id: Int, new: Version) -> Created<Added> {
+  // No ruling can land between the check of this booklet and its being saved.
+  claim before exams.load(_, exam_id) { access.lock_exam(_, exam_id) returned _ }
+  claim before access.booklets(_) { access.lock_exam(_, id) returned _ }
+
   locked = access.lock_exam(edit tx, id)
   exam = exams.load(edit tx, id)
   booklet = lay_out(exam, new.questions) catch bad { fail refusal(bad) }

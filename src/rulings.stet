@@ -229,6 +229,10 @@ fn preview(examiner: Examiner, edit tx: Tx, id: Int, number: Int, proposal: Prop
 }
 
 fn rule(board: Board, edit tx: Tx, id: Int, number: Int, decision: Decision) -> Outcome {
+  // No booklet or other ruling can land after this has read them.
+  claim before exams.load(_, exam_id) { access.lock_exam(_, exam_id) returned _ }
+  claim before access.booklets(_) { access.lock_exam(_, id) returned _ }
+
   locked = access.lock_exam(edit tx, id)
   proposal = Proposal { action: decision.action, option: decision.option }
   var trial = Trial(edit tx, exams.load(edit tx, id), number, proposal)

@@ -63,6 +63,10 @@ fn grade_of(exam: Exam, versions: Map<Text, Booklet>, sheet: NewSheet, at: Size)
 // Saves all of the sheets or none. A sheet replaces the one that this center sent for its
 // candidate.
 fn upload(center: Center, edit tx: Tx, id: Int, new: Upload) -> Receipt {
+  // No ruling can land between the grading of these sheets and their being saved.
+  claim before exams.load(_, exam_id) { access.lock_exam(_, exam_id) returned _ }
+  claim before access.booklets(_) { access.lock_exam(_, id) returned _ }
+
   locked = access.lock_exam(edit tx, id)
   exam = exams.load(edit tx, id)
   versions = booklets.load(edit tx, exam)
