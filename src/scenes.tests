@@ -48,6 +48,10 @@ pub fn booklet_json(code: Str, items: [(Int, Str)]) -> Text {
 // Sets `physics` as exam 1. A candidate with full marks answers ABCD on X, BDAC on Y and AB on Z.
 pub fn set_physics() {
   expect board().post("/exams", physics).int_at("id") == 1
+  set_booklets()
+}
+
+pub fn set_booklets() {
   for body in [
     booklet_json("X", [(1, "ABCD"), (2, "ABCD"), (3, "ABCD"), (4, "ABCD")]),
     booklet_json("Y", [(3, "BCDA"), (1, "BCDA"), (4, "DABC"), (2, "CABD")]),
