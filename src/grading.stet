@@ -35,9 +35,22 @@ pub spec fn reaches(score: Score, boundary: Boundary) -> Bool {
 
 // Returns the best grade that the score reaches. Nothing is rounded.
 pub fn grade(scale: Scale, score: Score) -> Size {
+  claim never panics
   claim result < scale.size and reaches(score, scale[result])
   claim every better in 0..result { not reaches(score, scale[better]) }
 
   scale.find_where(boundary => score.correct * 10_000 >= boundary.min_percent.units * score.out_of)
     else panic("every score reaches the last grade")
+}
+
+// Nobody is beaten by a smaller share of the marks, whichever booklets the two sat. Full marks earn
+// the best grade, and no marks the worst.
+pub proof fn grades_are_earned(scale: Scale, score: Score, other: Score) {
+  require score.out_of > 0, other.out_of > 0
+  claim if score.correct * other.out_of >= other.correct * score.out_of {
+    grade(scale, score) <= grade(scale, other)
+  }
+
+  claim if score.correct == score.out_of { grade(scale, score) == 0 }
+  claim if score.correct == 0 { grade(scale, score) == scale.size - 1 }
 }

@@ -47,6 +47,14 @@ data SheetRow is Row {
 
 // `at` is the sheet's place in its upload, which a refusal names.
 fn grade_of(exam: Exam, versions: Map<Text, Booklet>, sheet: NewSheet, at: Size) -> Text {
+  claim succeeds
+    == (versions.get(sheet.booklet) is some(booklet)
+      and booklet.to_common_order(sheet.answers) succeeds)
+  claim if succeeds {
+    responses = versions[sheet.booklet].to_common_order(sheet.answers)
+    result == exam.scale[grading.grade(exam.scale, marking.score(exam.questions, responses))].grade
+  }
+
   booklet = versions.get(sheet.booklet)
     else fail fields.invalid("sheets[{at}].booklet", "isn't one of this exam's booklets")
 
@@ -58,6 +66,19 @@ fn grade_of(exam: Exam, versions: Map<Text, Booklet>, sheet: NewSheet, at: Size)
   }
 
   exam.scale[grading.grade(exam.scale, marking.score(exam.questions, responses))].grade
+}
+
+// A center can't learn the keys, rulings or boundaries from whether a sheet is refused, or why.
+pub proof fn refusals_keep_the_key_secret(
+  one: Exam,
+  other: Exam,
+  versions: Map<Text, Booklet>,
+  sheet: NewSheet,
+  at: Size,
+) {
+  claim if grade_of(one, versions, sheet, at) fails refusal {
+    grade_of(other, versions, sheet, at) fails same and identical(refusal, same)
+  }
 }
 
 // Saves all of the sheets or none. A sheet replaces the one that this center sent for its
