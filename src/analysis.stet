@@ -9,7 +9,7 @@ import ./bands { Counts }
 import ./cohort
 import ./exams { QuestionView }
 import ./mapping
-import ./marking { Option, Question }
+import ./marking { Option, Question, max_options }
 import ./survey { Finding, Survey }
 
 pub fn add_routes(edit router: http.Router<Text>) {
@@ -20,8 +20,30 @@ pub fn add_routes(edit router: http.Router<Text>) {
 data BandView is Json { band: Int, candidates: Int, chose: Map<Text, Int>, blanks: Int }
 
 fn BandView.new(at: Size, counts: Counts, question: Question) -> BandView {
+  claim result.band == at + 1 and result.blanks == counts.blanks
+  claim result.candidates == bands.head_count(counts)
+  claim result.chose.size == question.options
+  claim every option: Option {
+    if option < question.options {
+      result.chose.get(mapping.letter_of(option)) == some(counts.chose[option])
+    }
+  }
+
+  // The table has a column only for each real option, which is all that a sheet can choose.
+  claim if every option in question.options..max_options { counts.chose[option] == 0 } {
+    result.chose.values().sum() + result.blanks == result.candidates
+  }
+
   var chose = Map<Text, Int>()
   for option in 0..question.options {
+    invariant chose.size == option and chose.values().sum() == counts.chose[..option].sum()
+    invariant every letter, _ in chose { letter.size == 1 and letter[0] < option + 'A' }
+    invariant every done: Option {
+      if done < option {
+        chose.get(mapping.letter_of(done)) == some(counts.chose[done])
+      }
+    }
+
     chose[mapping.letter_of(Option(option))] = counts.chose[option]
   }
 
@@ -37,6 +59,10 @@ data FindingView is Json {
 }
 
 fn FindingView.new(at: Size, question: Question, finding: Finding) -> FindingView {
+  claim result.received == finding.received and result.flagged == finding.is_flagged()
+  claim result.bands.size == finding.bands.size
+  claim every band, shown in result.bands { shown == BandView(band, finding.bands[band], question) }
+
   FindingView {
     question: format.Flat(QuestionView(at, question)),
     received: finding.received,
