@@ -38,11 +38,6 @@ fn BandView.new(at: Size, counts: Counts, question: Question) -> BandView {
   for option in 0..question.options {
     invariant chose.size == option and chose.values().sum() == counts.chose[..option].sum()
     invariant every letter, _ in chose { letter.size == 1 and letter[0] < option + 'A' }
-    invariant every done: Option {
-      if done < option {
-        chose.get(mapping.letter_of(done)) == some(counts.chose[done])
-      }
-    }
 
     chose[mapping.letter_of(Option(option))] = counts.chose[option]
   }

@@ -182,9 +182,5 @@ pub proof fn nobody_is_marked_out_of_nothing(
     counted = booklet.items[at].question
     prove marking.counts_toward_total(questions[counted], responses[counted])
     prove range_list(0, questions.size)[counted] == counted
-    count_range(
-      range_list(0, questions.size),
-      each => marking.counts_toward_total(questions[each], responses[each]),
-    )
   }
 }

@@ -203,8 +203,6 @@ fn Trial.outcome(self) -> Outcome {
   proof grading.names_differ(@scale)
   var moves = List<Move>()
   for from, counts in @moves.counts {
-    invariant @has_listed(moves, from, 0)
-
     for to, candidates in counts {
       invariant @has_listed(moves, from, to)
 
