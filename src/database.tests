@@ -116,6 +116,13 @@ test "even in an open exam, a sheet keeps its owners, and what it was graded by 
   })
 }
 
+test "a candidate has one sheet in an exam" {
+  with_two_exams(() => {
+    expect verdict("insert into sheet values (2, 'GUS', 1, 'X', 'A', 'merit')")
+      == "it already exists"
+  })
+}
+
 test "an issued exam can't be opened again" {
   with_two_exams(() => {
     expect verdict("update exam set issued_at = null where id = 1") == "issue_is_final"
