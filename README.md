@@ -63,17 +63,42 @@ An analysis, a preview and a ruling each read every sheet. For a million candida
 
 ## What's proved
 
-These hold for the functions that compute the answers, on every input:
+These hold for the functions that compute the answers, on every input. The proofs stop at the database and at JSON: they take the rows that were read as given, and don't see what a statement does.
+
+**Booklets and marking**
+- A booklet's layout is valid just when each of its questions is a different one of the exam's, and lists each of that question's options once. So every option has a letter that chooses it, and no sheet chooses an option that its question doesn't have.
 - Each answer is mapped to the question and option that its booklet printed there, and any other question counts as not received. Answers are refused just when their number is wrong, or one is neither a printed letter nor a blank.
-- A score counts the right answers among the received questions that aren't withdrawn, and a grade is the best one whose boundary it reaches.
-- Each candidate is counted once for each question that they received, at an ability that leaves that question out. A band holds just the abilities that NOTES.md says, and the top one has at least its share of the candidates.
-- Over all bands, a question's option counts plus blanks equal the candidates who received it.
+- A score counts the right answers among the received questions that aren't withdrawn, and a grade is the best one whose boundary it reaches. That's the grade that is worked out for an uploaded sheet.
+- Nobody is marked out of 0 while their booklet has a question that isn't withdrawn, and a ruling is refused if it would leave a booklet without one. Refusing a new booklet for that reason is only tested.
+- Among scores that aren't out of 0, a smaller share never earns a better grade. Full marks earn the best, and no marks the worst.
+
+**Analysis**
+- Each candidate who's tallied is counted once for each question that they received, at an ability that leaves that question out. A band holds just the abilities that NOTES.md says, and the top one has at least its share of the candidates.
+- Over all bands, a question's option counts plus blanks equal the candidates who received it. Its table has each band's count under the right letter. That the table's columns add up is proved if no option beyond the question's was counted, and that link to the booklets is only tested.
 - A question is flagged just when more of its top band chose some option than chose each accepted one.
+
+**Previews and rulings**
+- The ruling that's tried is the one that was asked for, on that question alone.
+- `candidates`, `moved`, `up`, `down` and `moves` are exact counts over the sheets that were read, from each one's stored grade and the grade that it earns under the ruling. A ruling picks out just the candidates whose grade differs, each with the new one. Reading every sheet once, and saving those grades, are only tested.
 - On a question with no ruling, accepting a second answer lowers no grade. Withdrawing a question never lowers the grade of someone who didn't earn its mark, and no ruling moves someone who didn't receive the question.
+- An upload, a new booklet and a ruling each ask for the exam's lock before they load its questions and booklets. That the lock makes them take turns is only tested, and a new route needs the same claims.
+- The compiler checks that a preview writes nothing to the database.
 
-The compiler also checks that a preview writes nothing to the database.
+**Secrets**
+- Whether a sheet is refused for its booklet or its answers, and in what words, doesn't depend on the keys, rulings or boundaries. The rest of what a center is told is only tested.
 
-## What's only tested, or checked as it runs
+## What the database checks on every write
 
-- **Tested:** reading and saving rows, refusing a booklet that isn't a true shuffle, the JSON replies, adding up a preview's moves, and who may see or change what. So is that stored grades follow the rulings, through crashes and simultaneous uploads. test/cohort.py compares the built server with a plain model on 100,000 candidates, and slow/national.sh on a million.
-- **Checked by the database on every write:** a candidate has one sheet in an exam, and an issued grade is never added to, changed or removed.
+These also hold for other programs, unless they alter the schema or turn its triggers off. src/database.tests sends statements that would break them.
+- A candidate has one sheet in an exam, and it never moves to another exam, candidate or center.
+- A question's key and options, a boundary and a booklet are never updated.
+- Once an exam is issued, none of its sheets, grades, questions, rulings, boundaries or booklets is added, changed or removed, and it can't be opened again.
+
+The database doesn't check that a grade is the right one for its sheet, so another program could store a wrong one before the issue.
+
+## What's only tested
+
+- **Stored grades follow from the sheets and rulings.** src/history.tests takes two exams through drawn histories of uploads, replacements, removals, booklets, previews, rulings, restarts and the issue. It compares each reply and every stored grade with a plain model, and then the analysis. Other tests lose a reply during an upload, and inject faults and crashes into a ruling.
+- **Requests that overlap take turns.** src/races.tests races a ruling against the issue, a new booklet, a replaced sheet, a preview and another ruling. The gate tries about 16 orders of each, and `stet test --for 5m` tries more.
+- **A center learns nothing that it shouldn't.** src/secrets.tests plays a scene with different keys and boundaries, rulings, or answers on another center's sheet, and every reply to the center has to be the same. It doesn't compare how long a reply takes. src/main.tests calls every route as each kind of caller.
+- **Reading and saving rows, and the JSON replies.** test/cohort.py also compares the built server with a plain model on 100,000 candidates, and slow/national.sh on a million.
