@@ -1,6 +1,7 @@
 import keys
+import tasks
 import server/scenarios { anonymous }
-import ./scenes { signed_in, board, with_server }
+import ./scenes { signed_in, board, with_server, with_token }
 
 with scenarios
 with Keys, keys.KeyChecks = scenes.fake_keys()
@@ -32,5 +33,19 @@ test "a new token ends the last one" {
     expect board().post("/accounts/2/token", "").status() == 201
     expect bo.get("/accounts").status() == 401
     expect board().post("/accounts/9/token", "").status() == 404
+  })
+}
+
+test "a stolen token can't renew itself by a request that outlasts it" {
+  with_server(() => {
+    thief = signed_in("bo", :board).with_slow_body(2s)
+    replies = tasks.map_index(2, i => {
+      if i == 0 { return thief.post("/accounts/2/token", "\{}") }
+      _ = tasks.sleep(1s)
+      board().post("/accounts/2/token", "")
+    })
+
+    expect replies.map(reply => reply.status()) == [401, 201]
+    expect with_token("bo", replies[1].text_at("token")).get("/accounts").status() == 200
   })
 }
