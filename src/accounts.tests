@@ -1,7 +1,10 @@
 import keys
 import tasks
-import server/scenarios { anonymous }
-import ./scenes { signed_in, board, with_server, with_token }
+import server/scenarios { anonymous, fill_in_path }
+import server/test_db
+import ./scenes {
+  board, booklet_json, send_sheets, signed_in, sit_physics, with_server, with_token,
+}
 
 with scenarios
 with Keys, keys.KeyChecks = scenes.fake_keys()
@@ -47,5 +50,58 @@ test "a stolen token can't renew itself by a request that outlasts it" {
 
     expect replies.map(reply => reply.status()) == [401, 201]
     expect with_token("bo", replies[1].text_at("token")).get("/accounts").status() == 200
+  })
+}
+
+// This finds each route by itself, so it covers those that are added later.
+test "no route serves a token that was replaced while the request was arriving" {
+  set_time_limit(120s)
+  with_server(() => {
+    _ = sit_physics()
+    for (method, pattern) in scenarios.served_routes() {
+      if pattern == "/healthz" { continue }
+      is_upload = method == "POST" and pattern.ends_with("/sheets")
+      client = signed_in("bo", if is_upload { :center } else { :board }).with_slow_body(2s)
+      account = board().get("/accounts").int_at("items.size")
+      statuses = tasks.map_index(2, i => {
+        if i == 0 {
+          return client.call(method, fill_in_path(pattern, ["1"])[0], "\{}").status()
+        }
+
+        _ = tasks.sleep(1s)
+        board().post("/accounts/{account}/token", "").status()
+      })
+
+      expect (method, pattern, statuses) == (method, pattern, [401, 201])
+    }
+  })
+}
+
+test "a write isn't saved if its token is replaced while it waits for the exam" {
+  set_time_limit(120s)
+  with_server(() => {
+    (north, bo) = (sit_physics(), signed_in("bo", :board))
+    before = test_db.read_rows().filter(row => row.table != "account")
+    write = each(0..5)
+    statuses = tasks.map_index(2, i => {
+      if i == 0 {
+        return scenes.while_holding("select from exam where id = 1 for update", () => {
+          _ = tasks.sleep(2s)
+          board().post("/accounts/{if write < 2 { 2 } else { 3 }}/token", "").status()
+        })
+      }
+
+      _ = tasks.sleep(1s)
+      match write {
+        0 => send_sheets(north, ["ANN X ----"]).status()
+        1 => north.delete("/exams/1/sheets/ANN").status()
+        2 => bo.post("/exams/1/booklets", booklet_json("W", [(1, "ABCD")])).status()
+        3 => bo.post("/exams/1/questions/4/ruling", `{"action":"withdraw"}`).status()
+        else => bo.post("/exams/1/issue", "").status()
+      }
+    })
+
+    expect statuses == [201, 401]
+    expect test_db.read_rows().filter(row => row.table != "account") == before
   })
 }

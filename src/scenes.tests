@@ -1,6 +1,7 @@
 // Helpers for the tests that run the real server, beside an empty database.
 import json
 import keys { FakeKeys }
+import sql
 import server/db { Schema }
 import server/scenarios { Reply, TestClient, as_user }
 import server/test_db
@@ -89,4 +90,16 @@ pub fn sit_physics() -> TestClient {
   sheets = ["ANN X ABCA", "BO Y BDBC", "CY Y CDBC", "DI X AAAD", "ED Y -AA-", "FAY Z AC"]
   expect send_sheets(north, sheets).status() == 200
   north
+}
+
+// Keeps the locks that the statement takes while `f` runs, as another copy of the server could.
+pub fn while_holding<R>(locks: sql.Statement, f: fn() -> R) -> R {
+  var other = test_db.of_scene()
+  other.idle_transaction_timeout = none
+  with db.Pool = db.new_pool(), db.Db = other {
+    db.transaction_no_retry(tx => {
+      _ = tx.execute_and_count(locks)
+      f()
+    })
+  }
 }
