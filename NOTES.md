@@ -14,6 +14,7 @@
 4. A preview never alters a stored grade, and it shows just what the ruling would do.
 5. Every stored grade follows from the candidate's one sheet and the rulings in force. Once issued, it never changes, and nor does anything that it follows from.
 6. A test center never sees the key, a provisional grade or another center's sheets, and can't change those sheets. Before the issue, nothing that it's told, even in a refusal, depends on the keys, rulings or grades.
+7. Once a token has been replaced, nothing that was sent with it is saved, even if it was sent earlier.
 
 ## Other rules
 - Ability is the share right of the other questions that a candidate received, rounded down to a tenth of a percent. Withdrawn questions are left out, and with no other question it's 0.

@@ -101,4 +101,5 @@ The database doesn't check that a grade is the right one for its sheet, so anoth
 - **Stored grades follow from the sheets and rulings.** src/history.tests takes two exams through drawn histories of uploads, replacements, removals, booklets, previews, rulings, restarts and the issue. It compares each reply and every stored grade with a plain model, and then the analysis. Other tests lose a reply during an upload, and inject faults and crashes into a ruling.
 - **Requests that overlap take turns.** src/races.tests races a ruling against the issue, a new booklet, a replaced sheet, a preview and another ruling. The gate tries about 16 orders of each, and `stet test --for 5m` tries more.
 - **A center learns nothing that it shouldn't.** src/secrets.tests plays a scene with different keys and boundaries, rulings, or answers on another center's sheet, and every reply to the center has to be the same. It doesn't compare how long a reply takes. src/main.tests calls every route as each kind of caller.
+- **A replaced token saves nothing.** src/accounts.tests replaces one while a request to each route is arriving, and while each write to an exam waits for its lock.
 - **Reading and saving rows, and the JSON replies.** test/cohort.py also compares the built server with a plain model on 100,000 candidates, and slow/national.sh on a million.

@@ -8,3 +8,7 @@ limits src/main.stet
   // One file says which rows a statement can reach. Plain SQL can reach any.
   only src/access may use server/tables
   nobody may use db.unchecked
+
+  // Every route checks that its caller's token is still good, and a write keeps it so.
+  nobody may use http.SignedIn.admit, http.Staff.admit, verbs.HasRole.admit
+  only src/routes may use http.Router.writes

@@ -18,59 +18,124 @@ pub type Role = center | examiner | board
 pub Role is Json
 pub Role is Row
 
-// A test center, and nobody of a higher rank, since a sheet belongs to the center that sent it.
-pub check Center { pub id: Int }
+// Who signed in. An account's token is named by its hash.
+pub type Identity = admin | account(id: Int, token_hash: [u8; 32])
 
-pub Center is verbs.Caller<Text> {
-  checks = ["center"]
-  fn admit(take by: SignedIn<Text>, _given: (), edit _tx: verbs.NoDatabase) -> Center {
-    if by.role != Int(Role.center) { fail error.forbidden("only a test center uploads sheets") }
-    Center { id: account_id(by) }
-  }
+// The first migration adds this account, which is the board's.
+const admin_id = 1
+
+fn Identity.account_id(self) -> Int {
+  if self is :account(id, _) { id } else { admin_id }
 }
 
-fn account_id(caller: SignedIn<Text>) -> Int {
-  caller.id.to_int() else panic("sign_in gives each caller their account's id")
+// What a handler's first parameter is.
+pub trait Caller: verbs.Caller<Identity> { identity(self) -> Identity }
+
+// Someone of any role, whose token is still good.
+pub check User { who: Identity, role: Int }
+
+pub User is Caller {
+  fn identity(self) -> Identity { @who }
+}
+
+pub User is verbs.Caller<Identity> {
+  checks = ["token"]
+  fn admit(take by: SignedIn<Identity>, _given: (), edit tx: Tx) -> User { let_in(edit tx, by) }
+}
+
+// A test center, and nobody of a higher rank, since a sheet belongs to the center that sent it.
+pub check Center { who: Identity, pub id: Int }
+
+pub Center is Caller {
+  fn identity(self) -> Identity { @who }
+}
+
+pub Center is verbs.Caller<Identity> {
+  checks = ["token", "center"]
+  fn admit(take by: SignedIn<Identity>, _given: (), edit tx: Tx) -> Center {
+    user = let_in(edit tx, by)
+    if user.role != Int(Role.center) { fail error.forbidden("only a test center uploads sheets") }
+    Center { who: user.who, id: user.who.account_id() }
+  }
 }
 
 // An examiner, or a member of the board.
-pub check Examiner {}
+pub check Examiner { who: Identity }
 
-pub Examiner is verbs.Caller<Text> {
-  checks = ["examiner"]
+pub Examiner is Caller {
+  fn identity(self) -> Identity { @who }
+}
+
+pub Examiner is verbs.Caller<Identity> {
+  checks = ["token", "examiner"]
   role = Int(Role.examiner)
-  fn admit(take _by: SignedIn<Text>, _given: (), edit _tx: verbs.NoDatabase) -> Examiner {
-    Examiner {}
+  fn admit(take by: SignedIn<Identity>, _given: (), edit tx: Tx) -> Examiner {
+    Examiner { who: let_in(edit tx, by).who }
   }
 }
 
-pub check Board {}
+pub check Board { who: Identity }
 
-pub Board is verbs.Caller<Text> {
-  checks = ["board"]
-  role = Int(Role.board)
-  fn admit(take _by: SignedIn<Text>, _given: (), edit _tx: verbs.NoDatabase) -> Board { Board {} }
+pub Board is Caller {
+  fn identity(self) -> Identity { @who }
 }
 
-// The first migration adds this account, which is the board's.
-const admin_id: Str = "1"
+pub Board is verbs.Caller<Identity> {
+  checks = ["token", "board"]
+  role = Int(Role.board)
+  fn admit(take by: SignedIn<Identity>, _given: (), edit tx: Tx) -> Board {
+    Board { who: let_in(edit tx, by).who }
+  }
+}
+
+// ## Tokens
 
 data TokenOwner is Row { id: Int, role: Role }
 
 // The admin's token is a setting. Every other is stored, as its hash.
-pub fn sign_in(request: http.SignInRequest, admin_token: keys.Key) -> auth.SignIn<Text> {
+pub fn sign_in(request: http.SignInRequest, admin_token: keys.Key) -> auth.SignIn<Identity> {
   proof = auth.verify_key("ADMIN_TOKEN", request.bearer(), admin_token) catch e {
     return auth.key_unavailable(e)
   }
 
   if proof is not none {
-    return auth.by_proof_lookup(proof, _ => :found(copy admin_id, Int(Role.board)))
+    return auth.by_proof_lookup_with_id(
+      proof,
+      _ => :found(Identity.admin, Int(Role.board)),
+      name_of,
+    )
   }
 
-  auth.by_hash(request.bearer(), hash => {
-    owner = Accounts.whole().find_by_token<TokenOwner>("token_hash", hash) else return :unknown
-    :found("{owner.id}", Int(owner.role))
-  })
+  auth.by_hash_with_id(request.bearer(), find_owner, name_of)
+}
+
+fn find_owner(hash: [u8; 32]) -> auth.LookupResult<Identity> {
+  owner = Accounts.whole().find_by_token<TokenOwner>("token_hash", hash) else return :unknown
+  :found(:account(id: owner.id, token_hash: hash), Int(owner.role))
+}
+
+fn name_of(identity: Identity) -> Text { "{identity.account_id()}" }
+
+fn token_replaced() -> error.Error { error.new(401, code: "token_replaced") }
+
+// `sign_in` runs when a request's headers arrive, and its token may have been replaced since.
+fn let_in(edit tx: Tx, by: SignedIn<Identity>) -> User {
+  if by.id is :account(id, hash) {
+    _ = tx.one<Int>("select id from {Accounts.rows()} where id = {id} and token_hash = {hash}")
+      else fail token_replaced()
+  }
+
+  User { who: by.id, role: by.role }
+}
+
+// Fails if the token has been replaced, and otherwise puts that off until this transaction ends.
+// The lock isn't a shared one, since overlapping writes could keep that held for ever.
+pub fn hold_token(edit tx: Tx, identity: Identity) {
+  :account(id, hash) = identity else return
+  _ = tx.one<Int>("""
+    select id from {Accounts.rows()} where id = {id} and token_hash = {hash} for no key update
+    """)
+    else fail token_replaced()
 }
 
 // ## Tables
@@ -146,9 +211,9 @@ fn sheets_of(exam_id: Int) -> sql.Writable<Sheets, sql.Everyone> {
   Sheets.rows().where("exam_id = {exam_id}")
 }
 
-fn sheets_within_reach(caller: SignedIn<Text>, exam_id: Int) -> sql.Writable<Sheets, sql.Everyone> {
+fn sheets_within_reach(caller: User, exam_id: Int) -> sql.Writable<Sheets, sql.Everyone> {
   if caller.role >= Int(Role.examiner) { return sheets_of(exam_id) }
-  sheets_of(exam_id).where("center_id = {account_id(caller)}")
+  sheets_of(exam_id).where("center_id = {caller.who.account_id()}")
 }
 
 pub fn all_sheets(_: Examiner, exam_id: Int) -> sql.Rows<Sheets> { sheets_of(exam_id).read_only() }
@@ -158,12 +223,12 @@ pub fn sheets_to_regrade(_: Board, locked: Locked) -> sql.Writable<Sheets, sql.E
 }
 
 // A center sees only its own.
-pub fn visible_sheets(caller: SignedIn<Text>, exam_id: Int) -> sql.Rows<Sheets> {
+pub fn visible_sheets(caller: User, exam_id: Int) -> sql.Rows<Sheets> {
   sheets_within_reach(caller, exam_id).read_only()
 }
 
 // A center sees its own candidates' grades, and only once they're issued.
-pub fn visible_grades(edit tx: Tx, caller: SignedIn<Text>, exam_id: Int) -> sql.Rows<Sheets> {
+pub fn visible_grades(edit tx: Tx, caller: User, exam_id: Int) -> sql.Rows<Sheets> {
   stage = error.found(tx.find<Stage>(Exams.rows(), exam_id))
   if stage.issued_at is none and caller.role < Int(Role.examiner) {
     fail error.forbidden("this exam's grades haven't been issued", code: "not_issued")
@@ -173,10 +238,7 @@ pub fn visible_grades(edit tx: Tx, caller: SignedIn<Text>, exam_id: Int) -> sql.
 }
 
 // A center removes its own, and the board anyone's.
-pub fn removable_sheets(
-  caller: SignedIn<Text>,
-  locked: Locked,
-) -> sql.Writable<Sheets, sql.Everyone> {
+pub fn removable_sheets(caller: User, locked: Locked) -> sql.Writable<Sheets, sql.Everyone> {
   if caller.role == Int(Role.examiner) { fail error.forbidden("an examiner can't remove sheets") }
   sheets_within_reach(caller, locked.exam_id)
 }

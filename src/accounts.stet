@@ -8,13 +8,14 @@ import server/owned
 import server/row
 import server/verbs { Verbs }
 import ./access { Board, Role }
+import ./routes { Router }
 
-pub fn add_routes(edit router: http.Router<Text>) {
-  router.change("POST /accounts", add_account)
-  router.read("GET /accounts", list_accounts)
+pub fn add_routes(edit router: Router) {
+  routes.change(edit router, "POST /accounts", add_account)
+  router.query("GET /accounts", list_accounts)
 
   // A token is never stored, so a retry can't be sent the same one. It gets a new one.
-  router.change("POST /accounts/:id/token", replace_token, key: :ignored)
+  routes.change(edit router, "POST /accounts/:id/token", replace_token, key: :ignored)
 }
 
 type Name = Text where 1 <= it.char_count() <= 100
@@ -30,8 +31,8 @@ fn add_account(board: Board, edit tx: Tx, new: NewAccount) -> Created<Added> {
 
 data Account is Json, Row { id: Int, name: Text, role: Role }
 
-fn list_accounts(board: Board, paging: owned.Wanted<1000>) -> Page<Account> {
-  db.page<Account>(access.accounts(board), "id", paging.page())
+fn list_accounts(board: Board, edit tx: Tx, paging: owned.Wanted<1000>) -> Page<Account> {
+  tx.page<Account>(access.accounts(board), "id", paging.page())
 }
 
 // The account's last token stops working.

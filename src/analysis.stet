@@ -10,9 +10,10 @@ import ./cohort
 import ./exams { QuestionView }
 import ./mapping
 import ./marking { Option, Question, max_options }
+import ./routes { Router }
 import ./survey { Finding, Survey }
 
-pub fn add_routes(edit router: http.Router<Text>) {
+pub fn add_routes(edit router: Router) {
   router.with(cohort.route_limits, group => group.query("GET /exams/:id/analysis", analyze))
 }
 

@@ -10,9 +10,10 @@ import ./exams { Exam }
 import ./fields { Code }
 import ./mapping { BadItem, Booklet, Item }
 import ./marking { Option, Question, max_questions }
+import ./routes { Router }
 
-pub fn add_routes(edit router: http.Router<Text>) {
-  router.change("POST /exams/:id/booklets", add_booklet)
+pub fn add_routes(edit router: Router) {
+  routes.change_exam(edit router, "POST /exams/:id/booklets", add_booklet)
   router.query("GET /exams/:id/booklets", list_booklets)
 }
 

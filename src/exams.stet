@@ -4,20 +4,21 @@ import format
 import json { Json }
 import sql { Row }
 import server/db { Page, Tx }
-import server/http { Created, SignedIn }
+import server/http { Created }
 import server/owned
 import server/row
 import server/verbs { Verbs }
-import ./access { Board, Examiner, Locked }
+import ./access { Board, Examiner, Locked, User }
 import ./bands { BandCount }
 import ./fields { Letter }
 import ./grading { Boundary, GradeName, Percent, Scale }
 import ./mapping
 import ./marking { Option, OptionCount, Question, Ruling, max_questions }
+import ./routes { Router }
 
-pub fn add_routes(edit router: http.Router<Text>) {
-  router.change("POST /exams", add_exam)
-  router.read("GET /exams", list_exams)
+pub fn add_routes(edit router: Router) {
+  routes.change(edit router, "POST /exams", add_exam)
+  router.query("GET /exams", list_exams)
   router.query("GET /exams/:id", show_exam)
 }
 
@@ -112,8 +113,8 @@ fn add_exam(board: Board, edit tx: Tx, new: NewExam) -> Created<Added> {
 
 // ## Showing exams
 
-fn list_exams(_: SignedIn<Text>, paging: owned.Wanted<100>) -> Page<Heading> {
-  db.page<Heading>(access.exams(), "id", paging.page())
+fn list_exams(_: User, edit tx: Tx, paging: owned.Wanted<100>) -> Page<Heading> {
+  tx.page<Heading>(access.exams(), "id", paging.page())
 }
 
 pub data QuestionView is Json {

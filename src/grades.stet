@@ -2,25 +2,20 @@
 import json { Json }
 import sql { Row }
 import server/db { Page, Tx }
-import server/http { SignedIn }
 import server/owned
 import server/row
 import server/verbs { Verbs }
-import ./access { Board }
+import ./access { Board, User }
+import ./routes { Router }
 
-pub fn add_routes(edit router: http.Router<Text>) {
+pub fn add_routes(edit router: Router) {
   router.query("GET /exams/:id/grades", list_grades)
-  router.change("POST /exams/:id/issue", issue)
+  routes.change_exam(edit router, "POST /exams/:id/issue", issue)
 }
 
 data Grade is Json, Row { candidate: Text, center_id: Int, grade: Text }
 
-fn list_grades(
-  caller: SignedIn<Text>,
-  edit tx: Tx,
-  id: Int,
-  paging: owned.Wanted<1000>,
-) -> Page<Grade> {
+fn list_grades(caller: User, edit tx: Tx, id: Int, paging: owned.Wanted<1000>) -> Page<Grade> {
   rows = access.visible_grades(edit tx, caller, id)
   tx.page<Grade>(rows, "candidate", paging.page())
 }

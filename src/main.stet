@@ -8,6 +8,7 @@ import system
 import server/config
 import server/db { Db, Tx }
 import server/http
+import server/kept_replies
 import ./access { Role }
 import ./accounts
 import ./analysis
@@ -15,10 +16,11 @@ import ./booklets
 import ./database
 import ./exams
 import ./grades
+import ./routes { Router }
 import ./rulings
 import ./sheets
 
-fn add_routes(edit router: http.Router<Text>) {
+fn add_routes(edit router: Router) {
   accounts.add_routes(edit router)
   exams.add_routes(edit router)
   booklets.add_routes(edit router)
@@ -27,6 +29,7 @@ fn add_routes(edit router: http.Router<Text>) {
   rulings.add_routes(edit router)
   grades.add_routes(edit router)
   router.health("/healthz", () => true)
+  kept_replies.delete_when_expired(edit router)
 }
 
 // HOSTS lists the names that the server answers to, and DATABASE_URL names the database.

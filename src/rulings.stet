@@ -14,11 +14,12 @@ import ./fields { Letter }
 import ./grading { Scale }
 import ./impact { Moves, Shift }
 import ./marking { Question, Ruling, max_questions }
+import ./routes { Router }
 
-pub fn add_routes(edit router: http.Router<Text>) {
+pub fn add_routes(edit router: Router) {
   router.with(cohort.route_limits, group => {
     group.query("GET /exams/:id/questions/:number/preview", preview)
-    group.change("POST /exams/:id/questions/:number/ruling", rule)
+    routes.change_exam(edit group, "POST /exams/:id/questions/:number/ruling", rule)
   })
 }
 

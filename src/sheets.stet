@@ -4,25 +4,29 @@ import error
 import json { Json }
 import sql { Row }
 import server/db { Page, Tx }
-import server/http { SignedIn }
+import server/http
 import server/owned
 import server/row
 import server/verbs { Verbs }
-import ./access { Center }
+import ./access { Center, User }
 import ./booklets
 import ./exams { Exam }
 import ./fields { Code }
 import ./grading
 import ./mapping { Booklet }
 import ./marking
+import ./routes { Router }
 
 // The body has room for the most sheets, each with the most answers.
 const upload_limits = http.Options { max_body: 4 << 20, cpu: 2s, time_limit: 5m }
 
-pub fn add_routes(edit router: http.Router<Text>) {
-  router.with(upload_limits, group => group.change("POST /exams/:id/sheets", upload))
+pub fn add_routes(edit router: Router) {
+  router.with(
+    upload_limits,
+    group => routes.change_exam(edit group, "POST /exams/:id/sheets", upload),
+  )
   router.query("GET /exams/:id/sheets", list_sheets)
-  router.change("DELETE /exams/:id/sheets/:candidate", remove_sheet)
+  routes.change_exam(edit router, "DELETE /exams/:id/sheets/:candidate", remove_sheet)
 }
 
 const max_sheets_per_upload = 5000
@@ -136,18 +140,13 @@ fn upload(center: Center, edit tx: Tx, id: Int, new: Upload) -> Receipt {
 // It has no grade, since a center could work out the key from provisional ones.
 data SheetView is Json, Row { candidate: Text, center_id: Int, booklet: Text, answers: Text }
 
-fn list_sheets(
-  caller: SignedIn<Text>,
-  edit tx: Tx,
-  id: Int,
-  paging: owned.Wanted<1000>,
-) -> Page<SheetView> {
+fn list_sheets(caller: User, edit tx: Tx, id: Int, paging: owned.Wanted<1000>) -> Page<SheetView> {
   _ = exams.find(edit tx, id)
   tx.page<SheetView>(access.visible_sheets(caller, id), "candidate", paging.page())
 }
 
 // Another center's sheet gets 404, as if it didn't exist.
-fn remove_sheet(caller: SignedIn<Text>, edit tx: Tx, id: Int, candidate: Code) {
+fn remove_sheet(caller: User, edit tx: Tx, id: Int, candidate: Code) {
   locked = access.lock_exam(edit tx, id)
   tx.must_change(
     "delete from {access.removable_sheets(caller, locked)} where candidate = {candidate}"

@@ -113,3 +113,15 @@ test "a sheet is removed by its center or the board, and from one exam only" {
     expect stored_grades() == "CY merit"
   })
 }
+
+test "an upload that's repeated under its idempotency key doesn't undo a later one" {
+  with_server(() => {
+    set_physics()
+    north = signed_in("north", :center)
+    first = north.with_header("idempotency-key", "first")
+    expect send_sheets(first, ["ANN X ----"]).body == `{"added":1,"replaced":0}`
+    expect send_sheets(north, ["ANN X ABCD"]).body == `{"added":0,"replaced":1}`
+    expect send_sheets(first, ["ANN X ----"]).body == `{"added":1,"replaced":0}`
+    expect stored_grades() == "ANN merit"
+  })
+}
