@@ -105,3 +105,10 @@ test "a write isn't saved if its token is replaced while it waits for the exam" 
     expect test_db.read_rows().filter(row => row.table != "account") == before
   })
 }
+
+test "asking for a new token for the admin's account doesn't seem to end ADMIN_TOKEN" {
+  with_server(() => {
+    refused = board().post("/accounts/1/token", "")
+    expect refused.status() == 409 and refused.text_at("code") == "admin_token"
+  })
+}
