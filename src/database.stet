@@ -124,5 +124,8 @@ pub Migrations is db.Schema {
     db_rules.on_insert("no_booklet_added_after_issue", "booklet", joins_open_exam),
     db_rules.on_update("booklet_is_never_edited", "booklet", "false"),
     db_rules.on_delete("no_booklet_removed_after_issue", "booklet", was_in_open_exam),
+    // An account has one token, and the admin's is a setting.
+    db.step("end_stored_admin_token", "update account set token_hash = null where id = 1"),
+    db_rules.always("admin_has_no_stored_token", "account", "id <> 1 or token_hash is null"),
   ]
 }

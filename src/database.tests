@@ -133,3 +133,11 @@ test "an issued exam can't be opened again" {
       == "no_exam_removed_after_issue"
   })
 }
+
+test "no token can be stored beside ADMIN_TOKEN" {
+  with_two_exams(() => {
+    expect verdict("update account set token_hash = 'a' where id = 2") == "accepted"
+    expect verdict("update account set token_hash = 'b' where id = 1")
+      == "admin_has_no_stored_token"
+  })
+}
