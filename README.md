@@ -42,7 +42,7 @@ An account's role is `center`, `examiner` or `board`. The board may do all that 
 | Route | Who | What it does |
 |-|-|-|
 | `POST /accounts`, `GET /accounts` | board | Adds or lists accounts |
-| `POST /accounts/:id/token` | board | Gives out a token, and ends the account's last one |
+| `POST /accounts/:id/token` | board | Gives out a token, and ends the account's last one. Account 1's is only replaced by changing `ADMIN_TOKEN` |
 | `POST /exams` | board | Sets up to 500 questions of 2 to 10 options, 2 to 20 grades, and 2 to 10 bands (5 by default) |
 | `GET /exams` | everyone | Lists titles, and when grades were issued |
 | `GET /exams/:id` | examiner | Shows the keys, rulings and grade boundaries |
@@ -93,6 +93,7 @@ These also hold for other programs, unless they alter the schema or turn its tri
 - A candidate has one sheet in an exam, and it never moves to another exam, candidate or center.
 - A question's key and options, a boundary and a booklet are never updated.
 - Once an exam is issued, none of its sheets, grades, questions, rulings, boundaries or booklets is added, changed or removed, and it can't be opened again.
+- No token is stored for account 1, whose token is `ADMIN_TOKEN`.
 
 The database doesn't check that a grade is the right one for its sheet, so another program could store a wrong one before the issue.
 

@@ -22,7 +22,7 @@ pub Role is Row
 pub type Identity = admin | account(id: Int, token_hash: [u8; 32])
 
 // The first migration adds this account, which is the board's.
-const admin_id = 1
+pub const admin_id = 1
 
 fn Identity.account_id(self) -> Int {
   if self is :account(id, _) { id } else { admin_id }

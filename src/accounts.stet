@@ -1,4 +1,5 @@
 // The board adds accounts for test centers, examiners and its own members, and hands out tokens.
+import error
 import json { Json }
 import sql { Row }
 import server/auth
@@ -37,6 +38,10 @@ fn list_accounts(board: Board, edit tx: Tx, paging: owned.Wanted<1000>) -> Page<
 
 // The account's last token stops working.
 fn replace_token(board: Board, edit tx: Tx, id: Int) -> http.Response {
+  if id == access.admin_id {
+    fail error.conflict("to replace this token, change ADMIN_TOKEN", code: "admin_token")
+  }
+
   token = auth.new_token()
   tx.must_change("update {access.accounts(board)} set token_hash = {token.hash} where id = {id}")
   http.json_with_token(201, "token", token)
