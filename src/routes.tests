@@ -4,7 +4,9 @@ import keys
 import sql
 import tasks
 import server/scenarios { Reply }
-import ./scenes { board, physics, send_sheets, sit_physics, while_holding, with_server }
+import ./scenes {
+  board, booklet_json, physics, send_sheets, sit_physics, while_holding, with_server,
+}
 
 with scenarios
 with Keys, keys.KeyChecks = scenes.fake_keys()
@@ -45,6 +47,52 @@ test "uploads that wait for a ruling don't stop work on another exam" {
       "select from exam where id = 1 for update",
       i => send_sheets(north, ["C{i} X ABCD"]),
       () => expect board().get("/exams/2").status() == 200,
+    )
+
+    expect statuses == List.filled(crowd_size, 200)
+  })
+}
+
+test "no crowd of writes to one exam stops a write to another" {
+  set_time_limit(120s)
+  with_server(() => {
+    north = sit_physics()
+    expect board().post("/exams", physics).int_at("id") == 2
+    write = each(0..5)
+    statuses = crowd(
+      "select from exam where id = 1 for update",
+      i => match write {
+        0 => send_sheets(north, ["C{i} X ABCD"])
+        1 => board().post("/exams/1/booklets", booklet_json("B{i}", [(1, "ABCD")]))
+        2 => board().post("/exams/1/questions/4/ruling", `{"action":"withdraw"}`)
+        3 => north.delete("/exams/{"0".repeat(i)}1/sheets/ANN")  // However its id is spelled.
+        else => board().post("/exams/1/issue", "")
+      },
+      () => expect board().post("/exams/2/issue", "").status() == 200,
+    )
+
+    (first, rest) = [(200, 200), (201, 201), (200, 200), (204, 404), (200, 409)][write]
+    expect statuses.sorted() == [first] + List.filled(crowd_size - 1, rest)
+  })
+}
+
+test "slow work on many exams at once leaves room for quick requests" {
+  set_time_limit(120s)
+  with_server(() => {
+    for _ in 0..crowd_size { expect board().post("/exams", physics).status() == 201 }
+    report = each("analysis", "questions/4/preview?action=withdraw")
+    statuses = crowd(
+      "lock table sheet",
+      i => board().get("/exams/{i + 1}/{report}"),
+      () => {
+        writes = crowd(
+          "select from exam for update",
+          i => board().post("/exams/{i + 1}/booklets", booklet_json("X", [(1, "ABCD")])),
+          () => expect board().get("/exams/1").status() == 200,
+        )
+
+        expect writes == List.filled(crowd_size, 201)
+      },
     )
 
     expect statuses == List.filled(crowd_size, 200)
