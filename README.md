@@ -59,7 +59,7 @@ An account's role is `center`, `examiner` or `board`. The board may do all that 
 
 A long list has a `next`, which is passed back as `?after=`. A refusal has an `error`, and often a `code` or the `field` at fault.
 
-An analysis, a preview and a ruling each read every sheet. For a million candidates and 200 questions they took 5 to 8 seconds on four cores, and with 500 questions the analysis took 26. Uploads to an exam wait while a ruling on it runs.
+An analysis, a preview and a ruling each read every sheet. For a million candidates and 200 questions they took 5 to 8 seconds on four cores, and with 500 questions the analysis took 26. Uploads to an exam wait while a ruling on it runs. Each copy of the server runs four analyses or previews at once and eight writes to exams, two of them to any one exam. The rest wait without a connection to the database, and get 503 if their time runs out. So keep `SQL_POOL` at its default of 16 or more.
 
 ## What's proved
 
@@ -101,6 +101,7 @@ The database doesn't check that a grade is the right one for its sheet, so anoth
 
 - **Stored grades follow from the sheets and rulings.** src/history.tests takes two exams through drawn histories of uploads, replacements, removals, booklets, previews, rulings, restarts and the issue. It compares each reply and every stored grade with a plain model, and then the analysis. Other tests lose a reply during an upload, and inject faults and crashes into a ruling.
 - **Requests that overlap take turns.** src/races.tests races a ruling against the issue, a new booklet, a replaced sheet, a preview and another ruling. The gate tries about 16 orders of each, and `stet test --for 5m` tries more.
+- **Slow requests leave room for the others.** src/routes.tests holds up crowds of each kind of write, analysis and preview.
 - **A center learns nothing that it shouldn't.** src/secrets.tests plays a scene with different keys and boundaries, rulings, or answers on another center's sheet, and every reply to the center has to be the same. It doesn't compare how long a reply takes. src/main.tests calls every route as each kind of caller.
 - **A replaced token saves nothing.** src/accounts.tests replaces one while a request to each route is arriving, and while each write to an exam waits for its lock.
 - **Reading and saving rows, and the JSON replies.** test/cohort.py also compares the built server with a plain model on 100,000 candidates, and slow/national.sh on a million.

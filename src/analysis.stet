@@ -3,7 +3,6 @@ import format
 import json { Json }
 import server/db { Tx }
 import server/http
-import server/verbs { Verbs }
 import ./access { Examiner }
 import ./bands { Counts }
 import ./cohort
@@ -14,7 +13,10 @@ import ./routes { Router }
 import ./survey { Finding, Survey }
 
 pub fn add_routes(edit router: Router) {
-  router.with(cohort.route_limits, group => group.query("GET /exams/:id/analysis", analyze))
+  router.with(
+    cohort.route_limits,
+    group => routes.read_cohort(edit group, "GET /exams/:id/analysis", analyze),
+  )
 }
 
 // Band 1 is the ablest.

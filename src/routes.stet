@@ -1,15 +1,17 @@
-// The kinds of route that write. package.stet leaves no other way to add one, so none can skip
-// these steps. W is the handler's first parameter, and `..A` stands for those that are read from
-// the request.
+// The kinds of route that write or are slow. package.stet leaves no other way to add a write, so
+// none can skip these steps. W is the handler's first parameter, and `..A` stands for those that
+// are read from the request.
 import error
+import serving
 import type_parts
 import server/db { Tx }
-import server/http { Input }
+import server/http { Input, Reply }
 import server/marks
 import server/repeats
 import server/row_ids { Searchable }
+import server/slots
 import server/verbs { Outcome }
-import ./access { Caller, Identity }
+import ./access { Caller, Examiner, Identity }
 
 pub type Router = http.Router<Identity>
 
@@ -35,8 +37,8 @@ pub fn change<W: Caller, A: record of Input, R: Searchable + Outcome of db.Recor
   })
 }
 
-// For a write to an exam, which may be slow. The token can be replaced meanwhile, and then nothing
-// is saved.
+// For a write to the exam in the path's `:id`, which may be slow. The token can be replaced
+// meanwhile, and then nothing is saved.
 pub fn change_exam<W: Caller, A: record of Input, R: Searchable + Outcome of db.Recorded>(
   edit router: Router,
   route: Route<http.Writes, W, A>,
@@ -45,17 +47,53 @@ pub fn change_exam<W: Caller, A: record of Input, R: Searchable + Outcome of db.
   from handler
 
   router.writes(route.planned, call => {
-    verbs.change_once<Router, W, A, R, error.Error>(
-      call,
-      repeats.key_sent(call),
-      :optional,
-      (caller, tx) => {
-        reply = handler(caller, edit tx, ..call.inputs<A>())
-        access.hold_token(edit tx, caller.identity())
-        reply
-      },
-    )
+    exam_id = call.sent().read<Int>("id")
+    in_turn("exam {exam_id}", max_writes_to_one_exam, () => {
+      in_turn("exam writes", max_exam_writes, () => {
+        verbs.change_once<Router, W, A, R, error.Error>(
+          call,
+          repeats.key_sent(call),
+          :optional,
+          (caller, tx) => {
+            reply = handler(caller, edit tx, ..call.inputs<A>())
+            access.hold_token(edit tx, caller.identity())
+            reply
+          },
+        )
+      })
+    })
   })
+}
+
+// For a handler that reads every sheet of an exam, as they were at one moment.
+pub fn read_cohort<A: record of Input, R: Reply>(
+  edit router: Router,
+  route: Route<http.Reads, Examiner, A>,
+  handler: readonly fn(Examiner, edit Tx, ..A) -> R fails error.Error allowing serving.Reads,
+) {
+  from handler
+
+  router.reads(route.planned, call => in_turn("cohort reads", max_cohort_reads, () => {
+    db.snapshot(tx => {
+      examiner = Examiner.admit(call.verified(), (), edit tx)
+      handler(examiner, edit tx, ..call.inputs<A>()).respond()
+    })
+  }))
+}
+
+// Slow requests take at most 12 of the database's 16 connections, and the rest wait without one. Of
+// two writes to one exam, the second reads its input while the first has the exam's lock.
+const max_exam_writes = 8
+const max_writes_to_one_exam = 2
+const max_cohort_reads = 4
+
+// Waits for as long as the request has.
+fn in_turn<E>(queue: Str, at_once: Int, f: fn() -> http.Response fails E) -> http.Response
+    fails E | error.Error {
+  from f
+
+  slots.run_when_free(queue, () => at_once, forever, f)
+    else fail error.with_retry_after(error.new(503, code: "busy"), 5s)
 }
 
 // A method and a path, as in "POST /exams/:id/issue". It doesn't compile unless each `:name` is

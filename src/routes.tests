@@ -3,7 +3,7 @@
 import keys
 import sql
 import tasks
-import server/scenarios { Reply }
+import server/scenarios
 import ./scenes {
   board, booklet_json, physics, send_sheets, sit_physics, while_holding, with_server,
 }
@@ -18,7 +18,7 @@ const crowd_size = 20
 // Returns the crowd's statuses.
 fn crowd(
   locks: sql.Statement,
-  send: concurrent fn(Int) -> Reply,
+  send: concurrent fn(Int) -> scenarios.Reply,
   meanwhile: concurrent fn(),
 ) -> List<Int> {
   statuses = tasks.map_index(crowd_size + 1, i => {

@@ -6,7 +6,6 @@ import sql
 import server/db { Tx }
 import server/http
 import server/row_ids
-import server/verbs { Verbs }
 import ./access { Board, Examiner, Sheets }
 import ./cohort { Candidate }
 import ./exams { Exam }
@@ -18,7 +17,7 @@ import ./routes { Router }
 
 pub fn add_routes(edit router: Router) {
   router.with(cohort.route_limits, group => {
-    group.query("GET /exams/:id/questions/:number/preview", preview)
+    routes.read_cohort(edit group, "GET /exams/:id/questions/:number/preview", preview)
     routes.change_exam(edit group, "POST /exams/:id/questions/:number/ruling", rule)
   })
 }
