@@ -81,7 +81,7 @@ These hold for the functions that compute the answers, on every input. The proof
 - The ruling that's tried is the one that was asked for, on that question alone.
 - `candidates`, `moved`, `up`, `down` and `moves` are exact counts over the sheets that were read, from each one's stored grade and the grade that it earns under the ruling. A ruling picks out just the candidates whose grade differs, each with the new one. Reading every sheet once, and saving those grades, are only tested.
 - On a question with no ruling, accepting a second answer lowers no grade. Withdrawing a question never lowers the grade of someone who didn't earn its mark, and no ruling moves someone who didn't receive the question.
-- An upload, a new booklet and a ruling each ask for the exam's lock before they load its questions and booklets. That the lock makes them take turns is only tested, and a new route needs the same claims.
+- The compiler checks that a handler which writes an exam's sheets, booklets or rulings is given the exam's lock before it begins. An upload, a new booklet and a ruling are proved to load that same exam. That the lock makes them take turns is only tested.
 - The compiler checks that a preview writes nothing to the database.
 
 **Secrets**

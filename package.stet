@@ -12,3 +12,6 @@ limits src/main.stet
   // Every route checks that its caller's token is still good, and a write keeps it so.
   nobody may use http.SignedIn.admit, http.Staff.admit, verbs.HasRole.admit
   only src/routes may use http.Router.writes
+
+  // So a handler can only write to an exam that was locked before it began.
+  only src/routes may use src/access.lock_exam

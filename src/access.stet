@@ -8,6 +8,7 @@ import sql { Row }
 import server/auth
 import server/db { Tx }
 import server/http { SignedIn }
+import server/row
 import server/tables
 import server/verbs
 
@@ -157,12 +158,21 @@ pub check Locked { pub exam_id: Int }
 
 data Stage is Row { id: Int, issued_at: Moment? }
 
-// Call this before reading anything that the write depends on.
+// `routes.change_exam` calls this, before its handler has read anything.
 pub fn lock_exam(edit tx: Tx, exam_id: Int) -> Locked {
   stage = error.found(tx.find_for_update<Stage>(Exams.rows(), exam_id))
   if stage.issued_at is not none {
     fail error.conflict("this exam's grades have been issued", code: "issued")
   }
+
+  Locked { exam_id }
+}
+
+// No other transaction can see a new exam, so it's as good as locked.
+pub fn add_exam(board: Board, edit tx: Tx, title: Str, bands: Int) -> Locked {
+  exam_id = row.required(tx.execute_one<Int>("""
+    insert into {exams_to_change(board)} (title, bands) values ({title}, {bands}) returning id
+    """))
 
   Locked { exam_id }
 }

@@ -5,7 +5,7 @@ import sql { Row }
 import server/db { Tx }
 import server/http { Created }
 import server/verbs { Verbs }
-import ./access { Board, Examiner }
+import ./access { Board, Examiner, Locked }
 import ./exams { Exam }
 import ./fields { Code }
 import ./mapping { BadItem, Booklet, Item }
@@ -89,19 +89,17 @@ fn refusal(bad: BadItem) -> error.Error {
 data Version is Json { code: Code, questions: Layout }
 data Added is Json { questions: Int }
 
-fn add_booklet(board: Board, edit tx: Tx, id: Int, new: Version) -> Created<Added> {
+fn add_booklet(board: Board, edit tx: Tx, locked: Locked, new: Version) -> Created<Added> {
   // No ruling can land between the check of this booklet and its being saved.
-  claim before exams.load(_, exam_id) { access.lock_exam(_, exam_id) returned _ }
-  claim before access.booklets(_) { access.lock_exam(_, id) returned _ }
+  claim before exams.load(_, exam_id) { exam_id == locked.exam_id }
 
-  locked = access.lock_exam(edit tx, id)
-  exam = exams.load(edit tx, id)
+  exam = exams.load(edit tx, locked.exam_id)
   booklet = lay_out(exam, new.questions) catch bad { fail refusal(bad) }
   if not booklet.can_be_graded(exam.questions) {
     fail error.conflict("all of its questions are withdrawn", code: "nothing_to_grade")
   }
 
-  codes = tx.all<Text>("select code from {access.booklets(id)}")
+  codes = tx.all<Text>("select code from {access.booklets(locked.exam_id)}")
   if codes.has(new.code) {
     fail error.conflict("that code is in use", code: "code_taken")
   }
@@ -110,7 +108,12 @@ fn add_booklet(board: Board, edit tx: Tx, id: Int, new: Version) -> Created<Adde
     fail error.conflict("an exam can have {max_booklets} booklets", code: "too_many_booklets")
   }
 
-  stored = BookletRow { exam_id: id, code: new.code, questions: json.AsText(new.questions) }
+  stored = BookletRow {
+    exam_id: locked.exam_id,
+    code: new.code,
+    questions: json.AsText(new.questions),
+  }
+
   tx.insert(access.booklets_to_change(board, locked), stored)
   Created(Added { questions: new.questions.size })
 }

@@ -6,7 +6,6 @@ import sql { Row }
 import server/db { Page, Tx }
 import server/http { Created }
 import server/owned
-import server/row
 import server/verbs { Verbs }
 import ./access { Board, Examiner, Locked, User }
 import ./bands { BandCount }
@@ -79,22 +78,19 @@ type NewQuestions = List<NewQuestion>
   where 1 <= it.size <= max_questions, "must have 1 to 500 questions"
 
 data NewExam is Json { title: Title, bands: BandCount = 5, questions: NewQuestions, grades: Scale }
-data Added is Json, Row { id: Int }
+data Added is Json { id: Int }
 
 data BoundaryRow is Row { exam_id: Int, grade: GradeName, min_percent: Percent }
 
 fn add_exam(board: Board, edit tx: Tx, new: NewExam) -> Created<Added> {
-  added = row.required(tx.execute_one<Added>("""
-    insert into {access.exams_to_change(board)} (title, bands) values ({new.title}, {new.bands})
-    returning id
-    """))
+  locked = access.add_exam(board, edit tx, new.title, new.bands)
 
   var questions = List<QuestionRow>()
   for at, question in new.questions {
     key = fields.option_among(question.options, question.key)
       else fail fields.invalid("questions[{at}].key", "must be one of the question's options")
     questions.push(QuestionRow {
-      exam_id: added.id,
+      exam_id: locked.exam_id,
       number: at + 1,
       options: question.options,
       key,
@@ -102,13 +98,16 @@ fn add_exam(board: Board, edit tx: Tx, new: NewExam) -> Created<Added> {
   }
 
   boundaries = new.grades.map(boundary => {
-    BoundaryRow { exam_id: added.id, grade: boundary.grade, min_percent: boundary.min_percent }
+    BoundaryRow {
+      exam_id: locked.exam_id,
+      grade: boundary.grade,
+      min_percent: boundary.min_percent,
+    }
   })
 
-  locked = access.lock_exam(edit tx, added.id)
   _ = tx.insert_all(access.questions_to_change(board, locked), questions)
   _ = tx.insert_all(access.boundaries_to_change(board, locked), boundaries)
-  Created(added)
+  Created(Added { id: locked.exam_id })
 }
 
 // ## Showing exams

@@ -5,7 +5,7 @@ import server/db { Page, Tx }
 import server/owned
 import server/row
 import server/verbs { Verbs }
-import ./access { Board, User }
+import ./access { Board, Locked, User }
 import ./routes { Router }
 
 pub fn add_routes(edit router: Router) {
@@ -23,8 +23,7 @@ fn list_grades(caller: User, edit tx: Tx, id: Int, paging: owned.Wanted<1000>) -
 data Issued is Json, Row { issued_at: Moment }
 
 // This can't be undone.
-fn issue(board: Board, edit tx: Tx, id: Int) -> Issued {
-  locked = access.lock_exam(edit tx, id)
+fn issue(board: Board, edit tx: Tx, locked: Locked) -> Issued {
   row.required(tx.execute_one<Issued>("""
     update {access.exams_to_change(board)} set issued_at = now() where id = {locked.exam_id}
     returning issued_at

@@ -11,7 +11,7 @@ import server/repeats
 import server/row_ids { Searchable }
 import server/slots
 import server/verbs { Outcome }
-import ./access { Caller, Examiner, Identity }
+import ./access { Caller, Examiner, Identity, Locked }
 
 pub type Router = http.Router<Identity>
 
@@ -37,17 +37,19 @@ pub fn change<W: Caller, A: record of Input, R: Searchable + Outcome of db.Recor
   })
 }
 
-// For a write to the exam in the path's `:id`, which may be slow. The token can be replaced
-// meanwhile, and then nothing is saved.
+pub data InExam { id: Int }
+
+// For a write to the exam in the path's `:id`. That's locked before the handler can read anything.
+// It may be slow, so the token can be replaced meanwhile, and then nothing is saved.
 pub fn change_exam<W: Caller, A: record of Input, R: Searchable + Outcome of db.Recorded>(
   edit router: Router,
-  route: Route<http.Writes, W, A>,
-  handler: pure fn(W, edit Tx, ..A) -> R fails error.Error allowing marks.InTx,
+  route: Route<http.Writes, W, A, InExam>,
+  handler: pure fn(W, edit Tx, Locked, ..A) -> R fails error.Error allowing marks.InTx,
 ) {
   from handler
 
   router.writes(route.planned, call => {
-    exam_id = call.sent().read<Int>("id")
+    exam_id = call.inputs<InExam>().id
     in_turn("exam {exam_id}", max_writes_to_one_exam, () => {
       in_turn("exam writes", max_exam_writes, () => {
         verbs.change_once<Router, W, A, R, error.Error>(
@@ -55,7 +57,9 @@ pub fn change_exam<W: Caller, A: record of Input, R: Searchable + Outcome of db.
           repeats.key_sent(call),
           :optional,
           (caller, tx) => {
-            reply = handler(caller, edit tx, ..call.inputs<A>())
+            inputs = call.inputs<A>()
+            locked = access.lock_exam(edit tx, exam_id)
+            reply = handler(caller, edit tx, locked, ..inputs)
             access.hold_token(edit tx, caller.identity())
             reply
           },
@@ -98,13 +102,21 @@ fn in_turn<E>(queue: Str, at_once: Int, f: fn() -> http.Response fails E) -> htt
 
 // A method and a path, as in "POST /exams/:id/issue". It doesn't compile unless each `:name` is
 // read.
-pub type Route<V, W: Caller, A> { planned: read http.Planned<V, W.By> }
+pub type Route<V, W: Caller, A, InPath = ()> { planned: read http.Planned<V, W.By> }
 
-pub Route<V: http.Verb, W: Caller, A: record of Input> is FromLiteral<()> {
+pub Route<V: http.Verb, W: Caller, A: record of Input, InPath: record of Input> is FromLiteral<()> {
   fn plan(pieces: [Str], _known: [type_parts.Nothing?]) -> http.Planned<V, W.By>
       fails type_parts.Refused {
-    http.plan<V, Identity, W.By>(pieces[0], W.checks, http.taken_by<A>, role: W.role)
+    http.plan<V, Identity, W.By>(
+      pieces[0],
+      W.checks,
+      http.taken_by<A>,
+      http.taken_by<InPath>,
+      role: W.role,
+    )
   }
 
-  fn fill(plan: http.Planned<V, W.By>, .._holes: ()) -> Route<V, W, A> { Route { planned: plan } }
+  fn fill(plan: http.Planned<V, W.By>, .._holes: ()) -> Route<V, W, A, InPath> {
+    Route { planned: plan }
+  }
 }

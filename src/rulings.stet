@@ -6,7 +6,7 @@ import sql
 import server/db { Tx }
 import server/http
 import server/row_ids
-import ./access { Board, Examiner, Sheets }
+import ./access { Board, Examiner, Locked, Sheets }
 import ./cohort { Candidate }
 import ./exams { Exam }
 import ./fields { Letter }
@@ -226,14 +226,12 @@ fn preview(examiner: Examiner, edit tx: Tx, id: Int, number: Int, proposal: Prop
   trial.outcome()
 }
 
-fn rule(board: Board, edit tx: Tx, id: Int, number: Int, decision: Decision) -> Outcome {
+fn rule(board: Board, edit tx: Tx, locked: Locked, number: Int, decision: Decision) -> Outcome {
   // No booklet or other ruling can land after this has read them.
-  claim before exams.load(_, exam_id) { access.lock_exam(_, exam_id) returned _ }
-  claim before access.booklets(_) { access.lock_exam(_, id) returned _ }
+  claim before exams.load(_, exam_id) { exam_id == locked.exam_id }
 
-  locked = access.lock_exam(edit tx, id)
   proposal = Proposal { action: decision.action, option: decision.option }
-  var trial = Trial(edit tx, exams.load(edit tx, id), number, proposal)
+  var trial = Trial(edit tx, exams.load(edit tx, locked.exam_id), number, proposal)
   exams.save_ruling(edit tx, board, locked, number, trial.ruled[number - 1].ruling)
 
   sheets = access.sheets_to_regrade(board, locked)
@@ -243,6 +241,8 @@ fn rule(board: Board, edit tx: Tx, id: Int, number: Int, decision: Decision) -> 
     }
   }
 
-  tx.log_after_commit("ruling: {decision.action.name} on question {number} of exam {id}")
+  tx.log_after_commit(
+    "ruling: {decision.action.name} on question {number} of exam {locked.exam_id}"
+  )
   trial.outcome()
 }

@@ -8,7 +8,7 @@ import server/http
 import server/owned
 import server/row
 import server/verbs { Verbs }
-import ./access { Center, User }
+import ./access { Center, Locked, User }
 import ./booklets
 import ./exams { Exam }
 import ./fields { Code }
@@ -87,13 +87,11 @@ pub proof fn refusals_keep_the_key_secret(
 
 // Saves all of the sheets or none. A sheet replaces the one that this center sent for its
 // candidate.
-fn upload(center: Center, edit tx: Tx, id: Int, new: Upload) -> Receipt {
+fn upload(center: Center, edit tx: Tx, locked: Locked, new: Upload) -> Receipt {
   // No ruling can land between the grading of these sheets and their being saved.
-  claim before exams.load(_, exam_id) { access.lock_exam(_, exam_id) returned _ }
-  claim before access.booklets(_) { access.lock_exam(_, id) returned _ }
+  claim before exams.load(_, exam_id) { exam_id == locked.exam_id }
 
-  locked = access.lock_exam(edit tx, id)
-  exam = exams.load(edit tx, id)
+  exam = exams.load(edit tx, locked.exam_id)
   versions = booklets.load(edit tx, exam)
 
   var rows = List<SheetRow>(), places = Map<Text, Size>()
@@ -104,7 +102,7 @@ fn upload(center: Center, edit tx: Tx, id: Int, new: Upload) -> Receipt {
 
     places[sheet.candidate] = at
     rows.push(SheetRow {
-      exam_id: id,
+      exam_id: locked.exam_id,
       candidate: sheet.candidate,
       center_id: center.id,
       booklet: sheet.booklet,
@@ -146,8 +144,7 @@ fn list_sheets(caller: User, edit tx: Tx, id: Int, paging: owned.Wanted<1000>) -
 }
 
 // Another center's sheet gets 404, as if it didn't exist.
-fn remove_sheet(caller: User, edit tx: Tx, id: Int, candidate: Code) {
-  locked = access.lock_exam(edit tx, id)
+fn remove_sheet(caller: User, edit tx: Tx, locked: Locked, candidate: Code) {
   tx.must_change(
     "delete from {access.removable_sheets(caller, locked)} where candidate = {candidate}"
   )
