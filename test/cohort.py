@@ -4,30 +4,16 @@ answer with a plain model. One question is miskeyed.
 
 Usage: cohort.py [CANDIDATES QUESTIONS], with PROGRAM, PORT and DATABASE_URL set.
 """
-import collections, concurrent.futures, json, math, os, random, secrets, subprocess, sys, time
-import urllib.error, urllib.request
+import collections, concurrent.futures, math, random, sys, time
 from fractions import Fraction
+
+from server import add_center, call, running_server
 
 CANDIDATES, QUESTIONS = map(int, sys.argv[1:]) if sys.argv[1:] else (100_000, 40)
 PER_UPLOAD, PER_CENTER, BANDS, MISKEYED = 5000, 100_000, 5, 7
 LETTERS = "ABCDEFGHIJ"
 GRADES = {"A": "80", "B": "66.67", "C": "50", "D": "35.5", "U": "0"}
-ADMIN = secrets.token_hex(16)
 rng = random.Random(1)
-
-
-def call(method, path, body=None, token=ADMIN, expect=(200, 201)):
-    request = urllib.request.Request(
-        f"http://127.0.0.1:{os.environ['PORT']}{path}", method=method,
-        data=None if body is None else json.dumps(body).encode(),
-        headers={"authorization": f"Bearer {token}", "content-type": "application/json"})
-    try:
-        reply = urllib.request.urlopen(request, timeout=300)
-    except urllib.error.HTTPError as refusal:
-        reply = refusal
-    text = reply.read()
-    assert reply.status in expect, (method, path, reply.status, text)
-    return json.loads(text)
 
 
 def timed(label, work):
@@ -119,11 +105,6 @@ def check_stored(exam, expected):
     assert seen == CANDIDATES
 
 
-def add_center():
-    account = call("POST", "/accounts", {"name": "center", "role": "center"})["id"]
-    return call("POST", f"/accounts/{account}/token")["token"]
-
-
 def sheets(numbers):
     return {"sheets": [
         {"candidate": candidate(number), "booklet": code, "answers": answers}
@@ -167,19 +148,5 @@ def run():
     timed("listing the grades", lambda: check_stored(exam, accepted))
 
 
-def wait_for_server():
-    for _ in range(300):
-        try:
-            return call("GET", "/exams")
-        except urllib.error.URLError:
-            time.sleep(0.1)
-    sys.exit("the server didn't start")
-
-
-server = subprocess.Popen([os.environ["PROGRAM"]], env={**os.environ, "ADMIN_TOKEN": ADMIN})
-try:
-    wait_for_server()
+with running_server():
     run()
-finally:
-    server.terminate()
-    server.wait()

@@ -1,0 +1,66 @@
+#!/usr/bin/env python3
+"""Counts the sheets that Postgres reads for a request about an exam that its statistics don't have
+yet. It then expects the exam to have one sheet, and may read them all to find a few.
+
+It needs PROGRAM, PORT and DATABASE_URL, and psql.
+"""
+import os, subprocess, sys, time
+
+from server import add_center, call, running_server
+
+CENTERS, PER_CENTER = 8, 5000
+COHORT = CENTERS * PER_CENTER
+
+
+def sql(statement):
+    return subprocess.check_output(["psql", "-XAt", os.environ["DATABASE_URL"], "-c", statement], text=True)
+
+
+def sheets(first):
+    """Scatters the codes, so that each center's lie among the others'."""
+    return {"sheets": [
+        {"candidate": f"{number * 2654435761 % 2**32:010}", "booklet": "X", "answers": "AB"[number % 2] + "B"}
+        for number in range(first, first + PER_CENTER)]}
+
+
+def sit_exam(centers):
+    exam = "/exams/%d" % call("POST", "/exams", {
+        "title": "Exam", "questions": [{"options": 2, "key": "A"}] * 2,
+        "grades": [{"grade": "pass", "min_percent": 50}, {"grade": "fail", "min_percent": 0}]})["id"]
+    call("POST", f"{exam}/booklets", {"code": "X", "questions": [{"question": n, "options": "AB"} for n in (1, 2)]})
+    for at, center in enumerate(centers):
+        call("POST", f"{exam}/sheets", sheets(at * PER_CENTER), center)
+    return exam
+
+
+def sheets_read():
+    """A connection reports its counts as it closes, so this waits for the server's to do that."""
+    for _ in range(300):
+        if int(sql("select count(*) from pg_stat_activity where datname = current_database() "
+                   "and backend_type = 'client backend'")) == 1:
+            return int(sql("select seq_tup_read + idx_tup_fetch from pg_stat_user_tables where relname = 'sheet'"))
+        time.sleep(0.1)
+    sys.exit("the server's connections didn't close")
+
+
+def check_reads(concerned, *request):
+    """A request may read each sheet that it's about a few times, and no more."""
+    before = sheets_read()
+    with running_server():
+        reply = call(*request)
+    count = sheets_read() - before
+    print(f"{request[0]} {request[1]}: read {count} sheets, for {concerned}", flush=True)
+    assert 0 < count <= 5 * concerned
+    return reply
+
+
+# Once earlier exams fill the table, a new one is too small a part of it to set off an analyze.
+with running_server():
+    sql("alter table sheet set (autovacuum_enabled = false)")
+    centers = [add_center() for _ in range(CENTERS)]
+    sit_exam(centers)
+    sql("analyze sheet")
+    exam = sit_exam(centers)
+
+ruling = check_reads(COHORT, "POST", f"{exam}/questions/1/ruling", {"action": "accept", "option": "B"})
+assert ruling["moved"] == COHORT // 2
