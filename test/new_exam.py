@@ -1,6 +1,6 @@
 #!/usr/bin/env python3
-"""Counts the sheets that Postgres reads for a request about an exam that its statistics don't have
-yet. It then expects the exam to have one sheet, and may read them all to find a few.
+"""Counts the sheets that Postgres reads for each kind of request about an exam that its statistics
+don't have yet. It then expects the exam to have one sheet, and may read them all to find a few.
 
 It needs PROGRAM, PORT and DATABASE_URL, and psql.
 """
@@ -8,7 +8,7 @@ import os, subprocess, sys, time
 
 from server import add_center, call, running_server
 
-CENTERS, PER_CENTER = 8, 5000
+CENTERS, PER_CENTER, PAGE = 8, 5000, 1000
 COHORT = CENTERS * PER_CENTER
 
 
@@ -62,5 +62,13 @@ with running_server():
     sql("analyze sheet")
     exam = sit_exam(centers)
 
+check_reads(COHORT, "GET", f"{exam}/analysis")
+check_reads(COHORT, "GET", f"{exam}/questions/1/preview?action=withdraw")
+for listing in ["sheets", "grades"]:
+    first = check_reads(PAGE, "GET", f"{exam}/{listing}?limit={PAGE}")
+    check_reads(PAGE, "GET", f"{exam}/{listing}?limit={PAGE}&after={first['next']}")
+check_reads(PAGE, "GET", f"{exam}/sheets?limit={PAGE}", None, centers[0])
+
+assert check_reads(PER_CENTER, "POST", f"{exam}/sheets", sheets(0), centers[0])["replaced"] == PER_CENTER
 ruling = check_reads(COHORT, "POST", f"{exam}/questions/1/ruling", {"action": "accept", "option": "B"})
 assert ruling["moved"] == COHORT // 2
