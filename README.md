@@ -104,4 +104,4 @@ The database doesn't check that a grade is the right one for its sheet, so anoth
 - **Slow requests leave room for the others.** src/routes.tests holds up crowds of each kind of write, analysis and preview.
 - **A center learns nothing that it shouldn't.** src/secrets.tests plays a scene with different keys and boundaries, rulings, or answers on another center's sheet, and every reply to the center has to be the same. It doesn't compare how long a reply takes. src/main.tests calls every route as each kind of caller.
 - **A replaced token saves nothing.** src/accounts.tests replaces one while a request to each route is arriving, and while each write to an exam waits for its lock.
-- **Reading and saving rows, and the JSON replies.** test/cohort.py also compares the built server with a plain model on 100,000 candidates, and slow/national.sh on a million.
+- **Reading and saving rows, and the JSON replies.** test/cohort.py also compares the built server with a plain model on 100,000 candidates, and slow/national.sh on a million. test/new_exam.py counts the rows that large requests read before Postgres has statistics for an exam.

@@ -264,8 +264,11 @@ pub fn candidate_of_another(
   locked: Locked,
   candidates: [Text],
 ) -> Text? {
+  // This looks up each one. With `= any(…)`, Postgres may read the whole of a new exam.
   tx.one<Text>("""
-    select candidate from {sheets_of(locked.exam_id)}
-    where candidate = any({candidates}) and center_id <> {center.id} limit 1
+    select sent.code from unnest({candidates}::text[]) as sent (code)
+    where (select center_id from {sheets_of(locked.exam_id)} where candidate = sent.code)
+      <> {center.id}
+    limit 1
     """)
 }

@@ -237,7 +237,11 @@ fn rule(board: Board, edit tx: Tx, locked: Locked, number: Int, decision: Decisi
   sheets = access.sheets_to_regrade(board, locked)
   while trial.next_batch(edit tx, sheets.read_only()) is some(moved) {
     for grade, candidates in moved {
-      tx.execute("update {sheets} set grade = {grade} where candidate = any({candidates})")
+      // Without the range, Postgres may read the whole of a new exam for each batch.
+      tx.execute("""
+        update {sheets} set grade = {grade} where candidate = any({candidates})
+        and candidate between {candidates.min()} and {candidates.max()}
+        """)
     }
   }
 
