@@ -112,3 +112,16 @@ test "asking for a new token for the admin's account doesn't seem to end ADMIN_T
     expect refused.status() == 409 and refused.text_at("code") == "admin_token"
   })
 }
+
+test "when the board and a thief both replace a token at once, the board's new one works" {
+  set_time_limit(120s)
+  with_server(() => {
+    clients = [signed_in("bo", :board), board()]
+    replies = simulate(only: [], () => {
+      tasks.map_index(2, i => clients[i].post("/accounts/2/token", ""))
+    })
+
+    expect replies[0].status() is 201 | 401
+    expect with_token("bo", replies[1].text_at("token")).get("/accounts").status() == 200
+  })
+}
