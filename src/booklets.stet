@@ -93,6 +93,9 @@ fn add_booklet(board: Board, edit tx: Tx, locked: Locked, new: Version) -> Creat
   // No ruling can land between the check of this booklet and its being saved.
   claim before exams.load(_, exam_id) { exam_id == locked.exam_id }
 
+  // Nobody who sits it will be marked out of 0.
+  claim before access.booklets_to_change(_, _) { Booklet.can_be_graded returned true }
+
   exam = exams.load(edit tx, locked.exam_id)
   booklet = lay_out(exam, new.questions) catch bad { fail refusal(bad) }
   if not booklet.can_be_graded(exam.questions) {
