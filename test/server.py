@@ -8,7 +8,7 @@ ADMIN = secrets.token_hex(16)
 def call(method, path, body=None, token=ADMIN, expect=(200, 201)):
     request = urllib.request.Request(
         f"http://127.0.0.1:{os.environ['PORT']}{path}", method=method,
-        data=None if body is None else json.dumps(body).encode(),
+        data=body if body is None or isinstance(body, bytes) else json.dumps(body).encode(),
         headers={"authorization": f"Bearer {token}", "content-type": "application/json"})
     try:
         reply = urllib.request.urlopen(request, timeout=300)
