@@ -91,6 +91,11 @@ fn upload(center: Center, edit tx: Tx, locked: Locked, new: Upload) -> Receipt {
   // No ruling can land between the grading of these sheets and their being saved.
   claim before exams.load(_, exam_id) { exam_id == locked.exam_id }
 
+  // Nothing is marked until the last check of the sheets has passed. Otherwise a center could time
+  // its refusals to find the key.
+  claim before marking.score(_, _) { access.candidate_of_another returned none }
+  claim before grading.grade(_, _) { access.candidate_of_another returned none }
+
   exam = exams.load(edit tx, locked.exam_id)
   versions = booklets.load(edit tx, exam)
 
