@@ -85,7 +85,8 @@ These hold for the functions that compute the answers, on every input. The proof
 - The compiler checks that a preview writes nothing to the database.
 
 **Secrets**
-- Whether a sheet is refused for its booklet or its answers, and in what words, doesn't depend on the keys, rulings or boundaries. The rest of what a center is told is only tested.
+- Whether a sheet is refused for its booklet or its answers, and in what words, doesn't depend on the keys, rulings or boundaries.
+- No sheet is marked until the upload has been checked for another center's candidates, which is its last check of the sheets. So those refusals can't be timed to find the key. The rest of what a center is told is only tested.
 
 ## What the database checks on every write
 
@@ -102,6 +103,6 @@ The database doesn't check that a grade is the right one for its sheet, so anoth
 - **Stored grades follow from the sheets and rulings.** src/history.tests takes two exams through drawn histories of uploads, replacements, removals, booklets, previews, rulings, restarts and the issue. It compares each reply and every stored grade with a plain model, and then the analysis. Other tests lose a reply during an upload, and inject faults and crashes into a ruling.
 - **Requests that overlap take turns.** src/races.tests races a ruling against the issue, a new booklet, a replaced sheet, a preview and another ruling. The gate tries about 16 orders of each, and `stet test --for 5m` tries more.
 - **Slow requests leave room for the others.** src/routes.tests holds up crowds of each kind of write, analysis and preview.
-- **A center learns nothing that it shouldn't.** src/secrets.tests plays a scene with different keys and boundaries, rulings, or answers on another center's sheet, and every reply to the center has to be the same. It doesn't compare how long a reply takes. src/main.tests calls every route as each kind of caller.
+- **A center learns nothing that it shouldn't.** src/secrets.tests plays a scene with different keys and boundaries, rulings, or answers on another center's sheet, and every reply to the center has to be the same. slow/timing.py compares how long right and wrong answers take to be refused. Nothing checks that for an upload that's saved, or refused for the center's limit. src/main.tests calls every route as each kind of caller.
 - **A replaced token saves nothing.** src/accounts.tests replaces one while a request to each route is arriving, and while each write to an exam waits for its lock.
 - **Reading and saving rows, and the JSON replies.** test/cohort.py also compares the built server with a plain model on 100,000 candidates, and slow/national.sh on a million. test/new_exam.py counts the rows that large requests read before Postgres has statistics for an exam.

@@ -39,8 +39,13 @@ pub fn grade(scale: Scale, score: Score) -> Size {
   claim result < scale.size and reaches(score, scale[result])
   claim every better in 0..result { not reaches(score, scale[better]) }
 
-  scale.find_where(boundary => score.correct * 10_000 >= boundary.min_percent.units * score.out_of)
-    else panic("every score reaches the last grade")
+  // It doesn't stop at the first that's reached, or an upload's time would tell its grades.
+  var best: Size = scale.size - 1
+  for at, boundary in reverse scale {
+    if score.correct * 10_000 >= boundary.min_percent.units * score.out_of { best = at }
+  }
+
+  best
 }
 
 // Nobody is beaten by a smaller share of the marks, whichever booklets the two sat. Full marks earn

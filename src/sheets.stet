@@ -14,7 +14,7 @@ import ./exams { Exam }
 import ./fields { Code }
 import ./grading
 import ./mapping { Booklet }
-import ./marking
+import ./marking { Response }
 import ./routes { Router }
 
 // The body has room for the most sheets, each with the most answers.
@@ -50,6 +50,25 @@ data SheetRow is Row {
 }
 
 // `at` is the sheet's place in its upload, which a refusal names.
+fn responses_on(versions: Map<Text, Booklet>, sheet: NewSheet, at: Size) -> List<Response> {
+  claim succeeds
+    == (versions.get(sheet.booklet) is some(booklet)
+      and booklet.to_common_order(sheet.answers) succeeds)
+  claim if succeeds {
+    result == versions[sheet.booklet].to_common_order(sheet.answers)
+  }
+
+  booklet = versions.get(sheet.booklet)
+    else fail fields.invalid("sheets[{at}].booklet", "isn't one of this exam's booklets")
+
+  booklet.to_common_order(sheet.answers) catch bad {
+    fail fields.invalid("sheets[{at}].answers", match bad {
+      :wrong_count => "must have {booklet.items.size} answers"
+      :bad_mark(place) => "answer {place + 1} must be a printed letter, or - for a blank"
+    })
+  }
+}
+
 fn grade_of(exam: Exam, versions: Map<Text, Booklet>, sheet: NewSheet, at: Size) -> Text {
   claim succeeds
     == (versions.get(sheet.booklet) is some(booklet)
@@ -59,16 +78,7 @@ fn grade_of(exam: Exam, versions: Map<Text, Booklet>, sheet: NewSheet, at: Size)
     result == exam.scale[grading.grade(exam.scale, marking.score(exam.questions, responses))].grade
   }
 
-  booklet = versions.get(sheet.booklet)
-    else fail fields.invalid("sheets[{at}].booklet", "isn't one of this exam's booklets")
-
-  responses = booklet.to_common_order(sheet.answers) catch bad {
-    fail fields.invalid("sheets[{at}].answers", match bad {
-      :wrong_count => "must have {booklet.items.size} answers"
-      :bad_mark(place) => "answer {place + 1} must be a printed letter, or - for a blank"
-    })
-  }
-
+  responses = responses_on(versions, sheet, at)
   exam.scale[grading.grade(exam.scale, marking.score(exam.questions, responses))].grade
 }
 
@@ -99,13 +109,24 @@ fn upload(center: Center, edit tx: Tx, locked: Locked, new: Upload) -> Receipt {
   exam = exams.load(edit tx, locked.exam_id)
   versions = booklets.load(edit tx, exam)
 
-  var rows = List<SheetRow>(), places = Map<Text, Size>()
+  var places = Map<Text, Size>()
   for at, sheet in new.sheets {
     if places.has(sheet.candidate) {
       fail fields.invalid("sheets[{at}].candidate", "has an earlier sheet in this upload")
     }
 
     places[sheet.candidate] = at
+    _ = responses_on(versions, sheet, at)
+  }
+
+  if access.candidate_of_another(edit tx, center, locked, places.keys()) is some(candidate) {
+    at = places.get(candidate) else panic("it's one of those that were asked about")
+    taken = error.conflict("has a sheet from another center", code: "candidate_taken")
+    fail error.with_field(taken, "sheets[{at}].candidate")
+  }
+
+  var rows = List<SheetRow>()
+  for at, sheet in new.sheets {
     rows.push(SheetRow {
       exam_id: locked.exam_id,
       candidate: sheet.candidate,
@@ -114,12 +135,6 @@ fn upload(center: Center, edit tx: Tx, locked: Locked, new: Upload) -> Receipt {
       answers: sheet.answers,
       grade: grade_of(exam, versions, sheet, at),
     })
-  }
-
-  if access.candidate_of_another(edit tx, center, locked, places.keys()) is some(candidate) {
-    at = places.get(candidate) else panic("it's one of those that were asked about")
-    taken = error.conflict("has a sheet from another center", code: "candidate_taken")
-    fail error.with_field(taken, "sheets[{at}].candidate")
   }
 
   own = access.own_sheets(center, locked)
