@@ -125,3 +125,23 @@ test "when the board and a thief both replace a token at once, the board's new o
     expect with_token("bo", replies[1].text_at("token")).get("/accounts").status() == 200
   })
 }
+
+test "a write waits for a replacement of its token that's about to commit, and is refused" {
+  with_server(() => {
+    thief = signed_in("bo", :board)
+    statuses = tasks.map_index(2, i => {
+      if i == 0 {
+        _ = tasks.sleep(1s)
+        return some(thief.post("/accounts/2/token", "").status())
+      }
+
+      _ = scenes.while_holding(
+        "update account set token_hash = 'new' where id = 2",
+        () => tasks.sleep(2s),
+      )
+      none
+    })
+
+    expect statuses[0] == some(401)
+  })
+}
