@@ -5,7 +5,10 @@
 - **What does withdrawing a question do to a mark?** Here it leaves both the mark and the total, so someone who had it right can drop a grade. Some boards give everyone the mark instead.
 - **What is "the key" once a second answer is accepted?** Here a question stays flagged while a wrong option beats each accepted one, even if it doesn't beat the two together.
 - **Should the service act on a preview?** The spec stops at previews, but grades have to be issued after them. So the board can make the ruling that was previewed, and then issue the grades.
-- **May a center learn that another has sent a candidate's sheet?** Here it can, since its own sheet for that candidate is refused. It doesn't learn which center, or anything on the sheet.
+- **May a center learn that another has sent a candidate's sheet?** Here it can, since its own sheet for that candidate is refused. It doesn't learn which center, or anything on the sheet. It can also send a sheet for another center's candidate first, which blocks the real one until it's removed. A roll of each center's candidates, from the board, would stop both.
+- **Should the board be able to correct a key?** Here it can only accept a second answer, so those who chose a mistyped key keep their mark, or withdraw the question. A ruling that replaced the key would mend that.
+- **Should the issue check every grade again?** Here it trusts the stored ones, so a wrong grade that another program wrote to the database becomes final. A check would make the issue as slow as a preview. For now, previewing `restore` on a question with no ruling counts such grades, and making that ruling mends them.
+- **Should a center's requests be limited by rate?** Here they aren't. Centers take turns, but each write that has an idempotency key stores its reply for a day.
 
 ## Rules that must always hold
 1. A candidate is marked on the options they chose, whichever booklet they sat.

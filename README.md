@@ -63,13 +63,13 @@ An analysis, a preview and a ruling each read every sheet. For a million candida
 
 ## What's proved
 
-These hold for the functions that compute the answers, on every input. The proofs stop at the database and at JSON: they take the rows that were read as given, and don't see what a statement does.
+These hold for the functions that compute the answers, on every input. The proofs stop at the database and at JSON: they take the rows that were read as given, and don't see what a statement does. That the handlers join those functions up rightly, such as by adding each batch of sheets once, is only tested, except where it says so below.
 
 **Booklets and marking**
 - A booklet's layout is valid just when each of its questions is a different one of the exam's, and lists each of that question's options once. So every option has a letter that chooses it, and no sheet chooses an option that its question doesn't have.
 - Each answer is mapped to the question and option that its booklet printed there, and any other question counts as not received. Answers are refused just when their number is wrong, or one is neither a printed letter nor a blank.
 - A score counts the right answers among the received questions that aren't withdrawn, and a grade is the best one whose boundary it reaches. That's the grade that is worked out for an uploaded sheet.
-- Nobody is marked out of 0 while their booklet has a question that isn't withdrawn, and a ruling is refused if it would leave a booklet without one. Refusing a new booklet for that reason is only tested.
+- Nobody is marked out of 0 while their booklet has a question that isn't withdrawn, and a ruling is refused if it would leave a booklet without one. A new booklet is only saved after that check has passed.
 - Among scores that aren't out of 0, a smaller share never earns a better grade. Full marks earn the best, and no marks the worst.
 
 **Analysis**
@@ -96,7 +96,7 @@ These also hold for other programs, unless they alter the schema or turn its tri
 - Once an exam is issued, none of its sheets, grades, questions, rulings, boundaries or booklets is added, changed or removed, and it can't be opened again.
 - No token is stored for account 1, whose token is `ADMIN_TOKEN`.
 
-The database doesn't check that a grade is the right one for its sheet, so another program could store a wrong one before the issue.
+The database doesn't check that a grade is the right one for its sheet, so another program could store a wrong one before the issue. Until then it could also change a sheet's answers, or a key by deleting its row and adding it again.
 
 ## What's only tested
 
