@@ -86,7 +86,7 @@ These hold for the functions that compute the answers, on every input. The proof
 
 **Secrets**
 - Whether a sheet is refused for its booklet or its answers, and in what words, doesn't depend on the keys, rulings or boundaries.
-- No sheet is marked until the upload has been checked for another center's candidates, which is its last check of the sheets. So those refusals can't be timed to find the key. The rest of what a center is told is only tested.
+- No sheet is marked until the upload has been checked for another center's candidates, and marking then meets no bad booklet or answers. So a refusal for one of those can't be timed to find how right the answers were. The rest of what a center is told is only tested.
 
 ## What the database checks on every write
 

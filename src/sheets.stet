@@ -105,6 +105,9 @@ fn upload(center: Center, edit tx: Tx, locked: Locked, new: Upload) -> Receipt {
   // its refusals to find the key.
   claim before marking.score(_, _) { access.candidate_of_another returned none }
   claim before grading.grade(_, _) { access.candidate_of_another returned none }
+  claim before grade_of(_, known, graded, _) {
+    known.get(graded.booklet) is some(booklet) and booklet.to_common_order(graded.answers) succeeds
+  }
 
   exam = exams.load(edit tx, locked.exam_id)
   versions = booklets.load(edit tx, exam)
