@@ -92,6 +92,36 @@ pub fn sit_physics() -> TestClient {
   north
 }
 
+// Sets README.md's exam, whose keys are A, B and C, and returns the center that sent its sheets. In
+// the common order they are ABA, ABA, ABC and -CC, so only CY passes.
+pub fn sit_readme_exam() -> TestClient {
+  exam = """
+    \{"title":"Physics","bands":2,
+     "questions":[\{"options":3,"key":"A"},\{"options":3,"key":"B"},\{"options":3,"key":"C"}],
+     "grades":[\{"grade":"pass","min_percent":70},\{"grade":"fail","min_percent":0}]}
+    """
+  expect board().post("/exams", exam).int_at("id") == 1
+  booklet = booklet_json("X", [(3, "CAB"), (1, "ABC"), (2, "BCA")])
+  expect board().post("/exams/1/booklets", booklet).status() == 201
+
+  north = signed_in("north", :center)
+  expect send_sheets(north, ["ANN X BAA", "BO X BAA", "CY X AAA", "DI X A-B"]).status() == 200
+  north
+}
+
+// Returns the candidates who pass, as this client is shown them, as in "ANN BO".
+pub fn passing(client: TestClient = board()) -> Text {
+  shown = client.get("/exams/1/grades")
+  var names = List<Text>()
+  for at in 0..shown.int_at("items.size") {
+    if shown.text_at("items.{at}.grade") == "pass" {
+      names.push(shown.text_at("items.{at}.candidate"))
+    }
+  }
+
+  names.join(" ")
+}
+
 // Keeps the locks that the statement takes while `f` runs, as another copy of the server could.
 pub fn while_holding<R>(locks: sql.Statement, f: fn() -> R) -> R {
   var other = test_db.of_scene()
