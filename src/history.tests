@@ -3,7 +3,7 @@ import json
 import keys
 import server/scenarios { Reply, TestClient, kill, start }
 import server/test_db
-import ./model { At, Center, Exam, Fate, Layout, Name, Pick, Sent, Sheet, Version }
+import ./model { At, Center, Exam, Fate, Layout, Name, Offset, Pick, Sent, Sheet, Version }
 import ./scenes { board, booklet_json, send_sheets, signed_in, with_server }
 
 with scenarios
@@ -16,7 +16,7 @@ fn expect_refusal(reply: Reply, code: Str) {
 // ## Each of these sends a request, checks its reply and updates the model
 
 fn set_exam(exam: Exam) {
-  questions = exam.keys.char_list().map(key => "\{\"options\":4,\"key\":\"{key}\"}")
+  questions = exam.keys_as_set.char_list().map(key => "\{\"options\":4,\"key\":\"{key}\"}")
   reply = board().post(
     "/exams",
     """
@@ -71,26 +71,43 @@ fn remove(edit exam: Exam, clients: [TestClient], center: Center?, name: Name) {
   if may_remove { _ = exam.sheets.swap_remove(name) }
 }
 
-fn rule(edit exam: Exam, at: At, fate: Fate, is_preview: Bool) {
-  (action, option) = match fate {
-    :stands => ("restore", none)
-    :withdrawn => ("withdraw", none)
-    :accepts_next => ("accept", some(exam.letter(at, :next)))
-    :accepts_next_but_one => ("accept", some(exam.letter(at, :next_but_one)))
-  }
-
+fn propose(exam: Exam, at: At, action: Str, option: Text?, is_preview: Bool) -> Reply {
   path = "/exams/{exam.id}/questions/{at + 1}"
-  reply = if is_preview {
-    board().get("{path}/preview?action={action}&option={option else ""}")
-  } else {
-    board()
-      .post("{path}/ruling", json.object().text("action", action).put("option", option).finish())
+  if is_preview {
+    return board().get("{path}/preview?action={action}&option={option else ""}")
   }
 
+  board().post("{path}/ruling", json.object().text("action", action).put("option", option).finish())
+}
+
+fn rule(edit exam: Exam, at: At, fate: Fate, is_preview: Bool) {
   var ruled = copy exam
   ruled.fates[at] = fate
+  action = match fate {
+    :stands => "restore"
+    :withdrawn => "withdraw"
+    :accepts_next | :accepts_next_but_one => "accept"
+  }
+
+  reply = propose(exam, at, action, ruled.second_answer(at), is_preview)
   if exam.is_issued and not is_preview { return expect_refusal(reply, "issued") }
   if ruled.has_nothing_to_grade() { return expect_refusal(reply, "nothing_to_grade") }
+  expect reply.body == exam.outcome(ruled)
+  if not is_preview { exam = ruled }
+}
+
+fn rekey(edit exam: Exam, at: At, key: Offset, is_preview: Bool) {
+  var ruled = copy exam
+  ruled.keys[at] = key
+  ruled.fates[at] = :stands
+
+  reply = propose(exam, at, "rekey", ruled.key(at), is_preview)
+  if exam.is_issued and not is_preview { return expect_refusal(reply, "issued") }
+  if key == exam.keys[at] {
+    expect reply.status() == 400 and reply.text_at("field") == "option"
+    return
+  }
+
   expect reply.body == exam.outcome(ruled)
   if not is_preview { exam = ruled }
 }
@@ -115,6 +132,9 @@ fn expect_analysis(exam: Exam) {
   shown = board().get("/exams/{exam.id}/analysis")
   expect shown.int_at("candidates") == exam.sheets.size
   for at in 0..4 {
+    expect shown.text_at("questions.{at}.key") == exam.key(at)
+    expect shown.text_at("questions.{at}.key_as_set") == exam.option(at, 0)
+
     bands = exam.bands(at)
     expect shown.int_at("questions.{at}.received") == bands[0].size + bands[1].size
     expect shown.json_at("questions.{at}.flagged") == "{exam.is_flagged(at)}"
@@ -135,8 +155,8 @@ fn expect_analysis(exam: Exam) {
 // from the wrong one shows. Each starts with three sheets, which gives a ruling grades to move.
 fn set_exams(clients: [TestClient]) -> [Exam; 2] {
   var exams = [
-    Exam { id: 1, keys: "ABCD", merit_percent: 75, pass_percent: 50 },
-    Exam { id: 2, keys: "CCAB", merit_percent: 67, pass_percent: 33 },
+    Exam { id: 1, keys_as_set: "ABCD", merit_percent: 75, pass_percent: 50 },
+    Exam { id: 2, keys_as_set: "CCAB", merit_percent: 67, pass_percent: 33 },
   ]
   layouts: [Layout; 3] = [
     [(1, "ABCD"), (2, "DCBA"), (3, "ACBD"), (4, "BADC")],
@@ -164,11 +184,13 @@ fn set_exams(clients: [TestClient]) -> [Exam; 2] {
 
 type Action =
   | rule(At, Fate)
+  | rekey(At, Offset)
   | upload(Center, Sheet)
   | upload_two(Center, Sheet, Sheet)
   | replace(Sheet)  // by whichever center sent the candidate's last sheet
   | remove(Center?, Name)
   | preview(At, Fate)
+  | preview_rekey(At, Offset)
   | add_booklet_of(At)
   | crash
 
@@ -178,7 +200,7 @@ data Step { is_on_second_exam: Bool, action: Action }
 type StepCount = Int where 0 <= it <= history_size / 2
 
 // The first exam is issued late, since nothing can happen to it afterward.
-test "stored grades follow from the sheets and rulings, whatever came before" (
+test "stored grades follow from the sheets, keys and rulings, whatever came before" (
   steps: [Step; history_size],
   steps_after_issue: StepCount,
 ) {
@@ -192,6 +214,8 @@ test "stored grades follow from the sheets and rulings, whatever came before" (
       match step.action {
         :rule(question, fate) => rule(edit exam, question, fate, is_preview: false)
         :preview(question, fate) => rule(edit exam, question, fate, is_preview: true)
+        :rekey(question, key) => rekey(edit exam, question, key, is_preview: false)
+        :preview_rekey(question, key) => rekey(edit exam, question, key, is_preview: true)
         :upload(center, sheet) => upload(edit exam, clients, center, [sheet])
         :upload_two(center, first, second) => upload(edit exam, clients, center, [first, second])
         :replace(sheet) => {

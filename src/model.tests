@@ -7,8 +7,13 @@ pub type Name = ann | bo | cy | di | ed
 pub type Version = x | y | z | w
 pub type At = Int where 0 <= it < 4
 
-// A choice is named by how far it comes after the key, so that many are right.
+// A choice is named by how far it comes after the key as it was set, so that many are right.
 pub type Pick = key | next | next_but_one | blank
+
+// An option, by the same count.
+pub type Offset = Int where 0 <= it < 4
+
+// A second answer is named by how far it comes after the key in force.
 pub type Fate = stands | withdrawn | accepts_next | accepts_next_but_one
 
 // `picks` is in the exam's order, and has a pick even for a question that the booklet leaves out.
@@ -23,18 +28,32 @@ const grade_names: List<Text> = ["merit", "pass", "fail"]
 // It has four questions of four options, and two bands.
 pub data Exam {
   id: Int,
-  keys: Text,
+  keys_as_set: Text,
   merit_percent: Int,
   pass_percent: Int,
   booklets: Map<Version, Layout> = Map(),
+  keys: [Offset; 4] = [0; 4],
   fates: [Fate; 4] = [:stands; 4],
   sheets: Map<Name, Sent> = Map(),
   is_issued: Bool = false,
 }
 
+pub fn Exam.option(self, at: Int, offset: Int) -> Text {
+  "{Char(u8('A' + (@keys_as_set[at] - 'A' + offset) % 4))}"
+}
+
 pub fn Exam.letter(self, at: Int, pick: Pick) -> Text {
-  if pick == :blank { return "-" }
-  "{Char(u8('A' + (@keys[at] - 'A' + Int(pick)) % 4))}"
+  if pick == :blank { "-" } else { @option(at, Int(pick)) }
+}
+
+pub fn Exam.key(self, at: Int) -> Text { @option(at, @keys[at]) }
+
+pub fn Exam.second_answer(self, at: Int) -> Text? {
+  match @fates[at] {
+    :accepts_next => @option(at, @keys[at] + 1)
+    :accepts_next_but_one => @option(at, @keys[at] + 2)
+    :stands | :withdrawn => none
+  }
 }
 
 // Returns what the candidate marks on the paper, to choose their picks.
@@ -52,8 +71,8 @@ fn Exam.received(self, sheet: Sheet, at: Int) -> Bool {
   @booklets[sheet.version].any(((number, _)) => number == at + 1)
 }
 
-fn is_right(fate: Fate, pick: Pick) -> Bool {
-  (fate, pick) is (_, :key) | (:accepts_next, :next) | (:accepts_next_but_one, :next_but_one)
+fn Exam.is_right(self, at: Int, letter: Text) -> Bool {
+  letter == @key(at) or some(letter) == @second_answer(at)
 }
 
 // Returns the marks, and what they're out of.
@@ -62,7 +81,7 @@ fn Exam.score(self, sheet: Sheet, left_out: Int? = none) -> (Int, Int) {
   for at, fate in @fates {
     if some(at) == left_out or fate == :withdrawn or not @received(sheet, at) { continue }
     asked += 1
-    if is_right(fate, sheet.picks[at]) { right += 1 }
+    if @is_right(at, @letter(at, sheet.picks[at])) { right += 1 }
   }
 
   (right, asked)
@@ -127,9 +146,10 @@ pub fn Exam.bands(self, at: Int) -> [List<Pick>; 2] {
 }
 
 pub fn Exam.is_flagged(self, at: Int) -> Bool {
-  top = copy @bands(at)[0]
-  accepted = Pick.all.filter(pick => is_right(@fates[at], pick))
-  [Pick.next, :next_but_one].any(wrong => {
-    accepted.all(right => top.count(pick => pick == wrong) > top.count(pick => pick == right))
+  top = @bands(at)[0].map(pick => @letter(at, pick))
+  options: List<Text> = ["A", "B", "C", "D"]
+  accepted = options.filter(option => @is_right(at, option))
+  options.any(wrong => {
+    accepted.all(right => top.count(chose => chose == wrong) > top.count(chose => chose == right))
   })
 }
