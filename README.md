@@ -45,7 +45,7 @@ An account's role is `center`, `examiner` or `board`. The board may do all that 
 | `POST /accounts/:id/token` | board | Gives out a token, and ends the account's last one. Account 1's is only replaced by changing `ADMIN_TOKEN` |
 | `POST /exams` | board | Sets up to 500 questions of 2 to 10 options, 2 to 20 grades, and 2 to 10 bands (5 by default) |
 | `GET /exams` | everyone | Lists titles, and when grades were issued |
-| `GET /exams/:id` | examiner | Shows the keys, rulings and grade boundaries |
+| `GET /exams/:id` | examiner | Shows the keys, rulings and grade boundaries. Here and in the analysis, `key` is the one in force, and `key_as_set` the one that the exam was created with |
 | `POST /exams/:id/booklets` | board | Adds one of up to 100 booklets |
 | `GET /exams/:id/booklets` | examiner | Lists them |
 | `POST /exams/:id/sheets` | center | Saves up to 5,000 sheets, all or none. A center may have 100,000 in an exam |

@@ -6,7 +6,7 @@ import server/http
 import ./access { Examiner }
 import ./bands { Counts }
 import ./cohort
-import ./exams { QuestionView }
+import ./exams { Exam, QuestionView }
 import ./mapping
 import ./marking { Option, Question, max_options }
 import ./routes { Router }
@@ -56,19 +56,22 @@ data FindingView is Json {
   bands: List<BandView>,
 }
 
-fn FindingView.new(at: Size, question: Question, finding: Finding) -> FindingView {
+fn FindingView.new(exam: Exam, at: Size, finding: Finding) -> FindingView {
+  require at < exam.questions.size
   claim result.received == finding.received and result.flagged == finding.is_flagged()
   claim result.bands.size == finding.bands.size
-  claim every band, shown in result.bands { shown == BandView(band, finding.bands[band], question) }
+  claim every band, shown in result.bands {
+    shown == BandView(band, finding.bands[band], exam.questions[at])
+  }
 
   FindingView {
-    question: format.Flat(QuestionView(at, question)),
+    question: format.Flat(QuestionView(exam, at)),
     received: finding.received,
     flagged: finding.is_flagged(),
     preferred_to_key: finding.preferred_to_key.map(mapping.letter_of),
     bands: List.filled_by(
       finding.bands.size,
-      band => BandView(band, finding.bands[band], question),
+      band => BandView(band, finding.bands[band], exam.questions[at]),
     ),
   }
 }
@@ -85,10 +88,10 @@ fn analyze(examiner: Examiner, edit tx: Tx, id: Int, filter: Filter) -> Analysis
   }
 
   var questions = List<FindingView>()
-  for at, question in exam.questions {
+  for at in 0..exam.questions.size {
     finding = tallied.finding(at, exam.heading.bands)
     if filter.flagged is some(wanted) and finding.is_flagged() != wanted { continue }
-    questions.push(FindingView(at, question, finding))
+    questions.push(FindingView(exam, at, finding))
   }
 
   Analysis { candidates, questions }

@@ -14,8 +14,8 @@ test "an examiner sees the question whose top band preferred a wrong option" {
     found = signed_in("eve", :examiner).get("/exams/1/analysis?flagged=true")
     expect found.int_at("candidates") == 6 and found.int_at("questions.size") == 1
     expect found.json_at("questions.0")
-      == `{"number":4,"options":4,"key":"D","withdrawn":false,"received":5,"flagged":true,`
-        + `"preferred_to_key":["A"],"bands":[`
+      == `{"number":4,"options":4,"key":"D","key_as_set":"D","withdrawn":false,"received":5,`
+        + `"flagged":true,"preferred_to_key":["A"],"bands":[`
         + `{"band":1,"candidates":3,"chose":{"A":3,"B":0,"C":0,"D":0},"blanks":0},`
         + `{"band":2,"candidates":2,"chose":{"A":0,"B":0,"C":0,"D":2},"blanks":0}]}`
   })

@@ -127,5 +127,20 @@ pub Migrations is db.Schema {
     // An account has one token, and the admin's is a setting.
     db.step("end_stored_admin_token", "update account set token_hash = null where id = 1"),
     db_rules.always("admin_has_no_stored_token", "account", "id <> 1 or token_hash is null"),
+    // `key` stays as it was set, and is in force unless there's a corrected one. question_check1
+    // kept a second answer apart from `key`. An older build would mark by `key`, so it mustn't
+    // start.
+    db.step(
+      "add_corrected_key",
+      """
+        alter table question
+          add column corrected_key int,
+          add constraint corrected_key_is_another_option
+            check (corrected_key >= 0 and corrected_key < options and corrected_key <> key),
+          drop constraint question_check1,
+          add constraint question_check1 check (
+            second_key >= 0 and second_key < options and second_key <> coalesce(corrected_key, key))
+        """,
+    ).block_rollback(),
   ]
 }

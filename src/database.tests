@@ -4,6 +4,7 @@ import sql
 import server/db
 import server/scenarios
 import server/test_db
+import ./main
 import ./scenes { board, booklet_json, physics, send_sheets, sit_physics, with_server }
 
 with scenarios
@@ -85,6 +86,77 @@ test "grades and rulings change only while their exam is open" {
       == "no_ruling_after_issue"
     expect verdict("update question set is_withdrawn = true where exam_id = 1")
       == "no_ruling_after_issue"
+  })
+}
+
+test "a key is corrected only while its exam is open, and stays corrected" {
+  with_server(() => {
+    _ = sit_physics()
+    expect verdict("update question set corrected_key = 0 where number = 4") == "accepted"
+    expect board().post("/exams/1/questions/4/ruling", `{"action":"restore"}`).status() == 200
+    expect board().post("/exams/1/issue", "").status() == 200
+
+    for (number, key) in [(4, none), (4, some(1)), (1, some(1))] {
+      expect verdict("update question set corrected_key = {key} where number = {number}")
+        == "no_ruling_after_issue"
+    }
+
+    expect board().get("/exams/1").text_at("questions.3.key") == "A"
+  })
+}
+
+test "a corrected key is another of the options, and a second answer isn't the key in force" {
+  with_server(() => {
+    _ = sit_physics()
+
+    // Question 4 was set with option 3.
+    cases: List<(Int?, Int?, Bool)> = [
+      (-1, none, false),
+      (4, none, false),
+      (3, none, false),
+      (none, 3, false),
+      (0, 0, false),
+      (0, 4, false),
+      (0, -1, false),
+      (0, 3, true),
+      (none, 0, true),
+    ]
+
+    for (corrected, second, is_valid) in cases {
+      said = verdict(
+        "update question set corrected_key = {corrected}, second_key = {second} where number = 4"
+      )
+      expect (said == "accepted") == is_valid
+    }
+  })
+}
+
+test "exams from before keys could be corrected keep their keys, rulings and grades" {
+  earlier = Migrations.steps[..24]
+  inserts: List<Sql> = [
+    """
+      insert into exam (title, bands) values ('Issued', 2), ('Open', 2);
+      insert into question select id, 1, 3, 0, 1, false from exam;
+      insert into question select id, 2, 3, 2, null, true from exam;
+      insert into boundary select id, 'pass', 50 from exam;
+      insert into boundary select id, 'fail', 0 from exam;
+      insert into booklet select id, 'X',
+        '[\{"question":1,"options":"ABC"},\{"question":2,"options":"ABC"}]' from exam;
+      insert into sheet select id, 'ANN', 1, 'X', 'BA', 'pass' from exam;
+      set constraints all immediate;
+      update exam set issued_at = now() where id = 1
+      """,
+  ]
+
+  test_db.run(main.main, earlier, inserts: inserts, () => {
+    for exam in [1, 2] {
+      expect board().get("/exams/{exam}").json_at("questions")
+        == `[{"number":1,"options":3,"key":"A","key_as_set":"A","also_accepted":"B","withdrawn":false},`
+          + `{"number":2,"options":3,"key":"C","key_as_set":"C","withdrawn":true}]`
+      expect board().get("/exams/{exam}/grades").text_at("items.0.grade") == "pass"
+    }
+
+    expect board().post("/exams/2/issue", "").status() == 200
   })
 }
 

@@ -26,13 +26,20 @@ pub fn add_routes(edit router: Router) {
 // What anyone who's signed in may know about an exam.
 pub data Heading is Json, Row { id: Int, title: Text, bands: BandCount, issued_at: Moment? }
 
-pub data Exam { heading: Heading, questions: List<Question>, scale: Scale }
+// Each question has the key in force. `keys_as_set` is only shown, and nothing is marked by it.
+pub data Exam {
+  heading: Heading,
+  questions: List<Question>,
+  keys_as_set: List<Option>,
+  scale: Scale,
+}
 
 data QuestionRow is Row {
   exam_id: Int,
   number: Int,
   options: OptionCount,
   key: Option,
+  corrected_key: Option? = none,
   second_key: Option? = none,
   is_withdrawn: Bool = false,
 }
@@ -43,7 +50,7 @@ fn QuestionRow.question(self) -> Question {
     none => if @is_withdrawn { :withdrawn } else { :as_set }
   }
 
-  Question { options: @options, key: @key, ruling }
+  Question { options: @options, key: @corrected_key else @key, ruling }
 }
 
 // Fails with 404 if there's no such exam.
@@ -56,6 +63,7 @@ pub fn load(edit tx: Tx, id: Int) -> Exam {
   Exam {
     heading,
     questions: rows.map(stored => stored.question()),
+    keys_as_set: rows.map(stored => stored.key),
     scale: Scale.of(boundaries) else panic("a scale is checked before it's stored"),
   }
 }
@@ -120,15 +128,18 @@ pub data QuestionView is Json {
   number: Int,
   options: Int,
   key: Text,
+  key_as_set: Text,
   also_accepted: Text?,
   withdrawn: Bool,
 }
 
-pub fn QuestionView.new(at: Size, question: Question) -> QuestionView {
+pub fn QuestionView.new(exam: Exam, at: Size) -> QuestionView {
+  question = exam.questions[at]
   QuestionView {
     number: at + 1,
     options: question.options,
     key: mapping.letter_of(question.key),
+    key_as_set: mapping.letter_of(exam.keys_as_set[at]),
     also_accepted: if question.ruling is :also_accept(option) {
       mapping.letter_of(option)
     } else {
@@ -148,7 +159,7 @@ fn show_exam(_: Examiner, edit tx: Tx, id: Int) -> ExamView {
   exam = load(edit tx, id)
   ExamView {
     heading: format.Flat(exam.heading),
-    questions: List.filled_by(exam.questions.size, at => QuestionView(at, exam.questions[at])),
+    questions: List.filled_by(exam.questions.size, at => QuestionView(exam, at)),
     grades: exam.scale,
   }
 }

@@ -14,7 +14,8 @@ test "the board sets an exam, examiners see its key, and centers only its headin
 
     exam = eve.get("/exams/1")
     expect exam.text_at("title") == "Physics" and exam.int_at("questions.size") == 4
-    expect exam.json_at("questions.1") == `{"number":2,"options":4,"key":"B","withdrawn":false}`
+    expect exam.json_at("questions.1")
+      == `{"number":2,"options":4,"key":"B","key_as_set":"B","withdrawn":false}`
     expect exam.json_at("grades.1") == `{"grade":"pass","min_percent":50.00}`
     expect eve.get("/exams/2").status() == 404
 
