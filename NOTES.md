@@ -1,7 +1,6 @@
 # Notes
 
 ## Open questions
-- **Should the board be able to correct a key?** Here it can only accept a second answer, so those who chose a mistyped key keep their mark, or withdraw the question. A ruling that replaced the key would mend that.
 - **Should the issue check every grade again?** Here it trusts the stored ones, so a wrong grade that another program wrote to the database becomes final. A check would make the issue as slow as a preview. For now, previewing `restore` on a question with no ruling counts such grades, and making that ruling mends them.
 
 ## Rules that must always hold
@@ -9,9 +8,10 @@
 2. A question is flagged exactly when the top band prefers a wrong option to the key, with bands computed without that question.
 3. A question's option counts plus its blanks equal the candidates who received it.
 4. A preview never alters a stored grade, and it shows just what the ruling would do.
-5. Every stored grade follows from the candidate's one sheet and the rulings in force. Once issued, it never changes, and nor does anything that it follows from.
-6. A test center never sees the key, a provisional grade or another center's sheets, and can't change those sheets. Before the issue, nothing that it's told, even in a refusal, depends on the keys, rulings or grades.
+5. Every stored grade follows from the candidate's one sheet and the keys and rulings in force. Once issued, it never changes, and nor does anything that it follows from.
+6. A test center never sees the key, a provisional grade or another center's sheets, and can't change those sheets. Before the issue, nothing that it's told, even in a refusal, depends on the keys, rulings or grades. So it can't tell that a key was corrected.
 7. Once a token has been replaced, nothing that was sent with it is saved, even if it was sent earlier.
+8. After a key is corrected, every grade, band and flag is what it would be had the exam been set with that key.
 
 ## Other rules
 - Booklets may hold different questions, so ability and grades go by the share answered correctly. Nothing adjusts for one booklet being harder than another.
@@ -23,11 +23,13 @@
 - A blank earns nothing, and a wrong answer costs nothing more. A center sends a spoiled answer as a blank.
 - A grade's boundary is a percentage with up to two decimal places, and a score isn't rounded up to it.
 - The board can make the ruling that was previewed, and then issue the grades.
-- A question has one ruling at a time, so a new one replaces the last, and `restore` removes it. A preview compares against the stored grades, which follow the rulings already made.
+- A question has one withdrawal or second answer at a time, so a new ruling replaces it, and `restore` or `rekey` removes it. A preview compares against the stored grades, which follow the rulings already made.
+- A corrected key stays in force through `accept`, `withdraw` and `restore`. Only another `rekey` changes it, and that may go back to the first key. The former key is a wrong option like any other, so it can be accepted as a second answer.
+- `accept` and `rekey` get 400 on `option` if it's missing, isn't one of the question's, or is the key in force, even on a withdrawn question.
 - A withdrawal that would leave a booklet with no question is refused, and so is a new booklet whose questions are all withdrawn.
 - Candidates and booklets are named by up to 32 capital letters, digits and hyphens.
 - A center's new sheet for a candidate replaces its last.
 - There's no roll of candidates. If another center has sent a candidate's sheet, the upload is refused until that center or the board removes it, so the board settles a clash by removing the wrong sheet. A center may learn that another has sent the sheet, and no more.
 - Centers aren't limited by rate.
-- An exam's keys, boundaries and booklets can't be edited. If a booklet was entered wrongly, the board adds it again under a new code, and centers send its sheets again.
+- An exam's boundaries, booklets and keys as set can't be edited. If a booklet was entered wrongly, the board adds it again under a new code, and centers send its sheets again.
 - Once grades are issued, every write to the exam gets 409. Analysis and previews still work.

@@ -1,6 +1,6 @@
 # Exam question analysis
 
-An HTTP service on Postgres for an examination board. Test centers upload answers from shuffled booklets. Examiners see who chose each option by ability band, which questions look faulty, and how many grades would move if one were withdrawn or a second answer accepted. The board then rules on those questions and issues the grades. NOTES.md has the finer rules, and the questions that the spec leaves open.
+An HTTP service on Postgres for an examination board. Test centers upload answers from shuffled booklets. Examiners see who chose each option by ability band, which questions look faulty, and how many grades would move if one were withdrawn, a second answer accepted or its key corrected. The board then rules on those questions and issues the grades. NOTES.md has the finer rules, and the questions that the spec leaves open.
 
 ## Running it
 
@@ -35,6 +35,10 @@ Question 3 is flagged, since the top band prefers A. Accepting that would lift t
     api $ADMIN_TOKEN /exams/1/issue -X POST
     api $CENTER /exams/1/grades
 
+If C was a typing mistake, use the action `rekey` in place of `accept`. Then A alone earns the mark, as if the exam had been set with it.
+
+When you upgrade from a build that had no `rekey`, stop its copies before you correct a key, since they mark by the keys as set. Such a build won't start on the upgraded database.
+
 ## Routes
 
 An account's role is `center`, `examiner` or `board`. The board may do all that an examiner may.
@@ -52,7 +56,7 @@ An account's role is `center`, `examiner` or `board`. The board may do all that 
 | `GET /exams/:id/sheets` | center (its own), examiner | Lists the sheets as they were sent |
 | `DELETE /exams/:id/sheets/:candidate` | center (its own), board | Removes a sheet |
 | `GET /exams/:id/analysis` | examiner | Tabulates each question, or with `?flagged=true` the suspicious ones. Band 1 is the ablest |
-| `GET /exams/:id/questions/:number/preview` | examiner | Counts the grades that would move. `action` is `withdraw`, `accept` with an `option`, or `restore` |
+| `GET /exams/:id/questions/:number/preview` | examiner | Counts the grades that would move. `action` is `withdraw`, `restore`, or with an `option` either `accept` or `rekey` |
 | `POST /exams/:id/questions/:number/ruling` | board | Takes the same fields as JSON, and regrades |
 | `GET /exams/:id/grades` | center (its own, once issued), examiner | Lists the stored grades |
 | `POST /exams/:id/issue` | board | Makes the grades final |

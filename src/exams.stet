@@ -68,11 +68,13 @@ pub fn load(edit tx: Tx, id: Int) -> Exam {
   }
 }
 
-pub fn save_ruling(edit tx: Tx, board: Board, locked: Locked, number: Int, ruling: Ruling) {
-  second_key: Option? = if ruling is :also_accept(option) { option } else { none }
+pub fn save_ruling(edit tx: Tx, board: Board, locked: Locked, number: Int, ruled: Question) {
+  second_key: Option? = if ruled.ruling is :also_accept(option) { option } else { none }
   tx.must_change("""
     update {access.questions_to_change(board, locked)}
-    set second_key = {second_key}, is_withdrawn = {ruling is :withdrawn} where number = {number}
+    set corrected_key = nullif({ruled.key}, key), second_key = {second_key},
+      is_withdrawn = {ruled.ruling is :withdrawn}
+    where number = {number}
     """)
 }
 

@@ -1,14 +1,14 @@
 // What a ruling on one question does to grades.
 import ./grading { Scale }
-import ./marking { Question, Response, Ruling, max_questions }
+import ./marking { Question, Response, max_questions }
 
-// A ruling replaces any earlier one on its question.
-pub fn with_ruling(questions: [Question], at: Size, ruling: Ruling) -> List<Question> {
+// `question` is the one at `at`, as a ruling leaves it.
+pub fn with_question(questions: [Question], at: Size, question: Question) -> List<Question> {
   require at < questions.size
-  claim result == questions.with_item_at(at, Question { ..questions[at], ruling })
+  claim result == questions.with_item_at(at, question)
 
   var ruled = copy questions
-  ruled[at].ruling = ruling
+  ruled[at] = question
   ruled
 }
 
@@ -25,17 +25,27 @@ pub proof fn rulings_are_fair(
   questions: [Question],
   responses: [Response],
   at: Size,
-  ruling: Ruling,
+  question: Question,
 ) {
   require responses.size == questions.size <= max_questions, at < questions.size
 
-  spec ruled = with_ruling(questions, at, ruling)
+  spec ruled = with_question(questions, at, question)
   spec before = grade_under(scale, questions, responses)
   spec after = grade_under(scale, ruled, responses)
   claim if responses[at] is :not_received { after == before }
-  claim if questions[at].ruling is :as_set and ruling is :also_accept(_) { after <= before }
-  claim if ruling is :withdrawn and not marking.earns_mark(questions[at], responses[at]) {
+  claim if questions[at].ruling is :as_set
+      and question.ruling is :also_accept(_)
+      and question.key == questions[at].key {
     after <= before
+  }
+
+  claim if question.ruling is :withdrawn and not marking.earns_mark(questions[at], responses[at]) {
+    after <= before
+  }
+
+  // A corrected key never harms those who chose it, and never lifts anyone else.
+  claim if question.ruling is :as_set {
+    if responses[at] == :chose(question.key) { after <= before } else { after >= before }
   }
 
   count_differs_at(

@@ -1,4 +1,5 @@
 import ./grading { Boundary }
+import ./marking { Ruling }
 
 const scale: Scale = [
   Boundary { grade: "pass", min_percent: 60 },
@@ -10,7 +11,7 @@ const failing = 1
 
 fn grade_after(ruling: Ruling, responses: [Response]) -> Size {
   questions = List.filled(responses.size, Question { options: 3, key: 0 })
-  grade_under(scale, with_ruling(questions, 0, ruling), responses)
+  grade_under(scale, with_question(questions, 0, Question { ..questions[0], ruling }), responses)
 }
 
 test "withdrawing a question can lift those who missed it, and drop those who had it right" {

@@ -10,9 +10,10 @@ pub type OptionCount = Int where 2 <= it <= max_options
 
 pub type Response = chose(Option) | blank | not_received
 
-// What the board has decided about a question.
+// What the board has decided about a question, apart from which option is its key.
 pub type Ruling = as_set | withdrawn | also_accept(Option)
 
+// `key` is the one in force, so a corrected question is just like one that was set with that key.
 pub data Question { options: OptionCount, key: Option, ruling: Ruling = :as_set }
 
 pub fn Question.accepts(self, option: Option) -> Bool {

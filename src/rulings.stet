@@ -12,7 +12,7 @@ import ./exams { Exam }
 import ./fields { Letter }
 import ./grading { Scale }
 import ./impact { Moves, Shift }
-import ./marking { Question, Ruling, max_questions }
+import ./marking { Option, Question, max_questions }
 import ./routes { Router }
 
 pub fn add_routes(edit router: Router) {
@@ -24,7 +24,7 @@ pub fn add_routes(edit router: Router) {
 
 // ## Reading a ruling
 
-type Action = withdraw | accept | restore
+type Action = withdraw | accept | restore | rekey
 Action is Json
 
 data Proposal is http.Query { action: Action, option: Letter? = none }
@@ -32,38 +32,50 @@ data Proposal is http.Query { action: Action, option: Letter? = none }
 // A proposal, as a request's body.
 data Decision is Json { action: Action, option: Letter? = none }
 
-fn Proposal.ruling_on(self, question: Question) -> Ruling {
+// Returns the question as it would then stand.
+fn Proposal.applied_to(self, question: Question) -> Question {
   claim succeeds == match @option {
-    some(letter) => @action == :accept
+    some(letter) => @action is :accept | :rekey
       and 0 <= letter[0] - 'A' < question.options
       and letter[0] - 'A' != question.key
-    none => @action != :accept
+    none => @action is :withdraw | :restore
   }
 
   claim if succeeds {
-    match result {
+    result.options == question.options
+      and if @action == :rekey { @names(result.key) } else { result.key == question.key }
+  }
+
+  claim if succeeds {
+    match result.ruling {
       :withdrawn => @action == :withdraw
-      :as_set => @action == :restore
-      :also_accept(option) =>
-        @action == :accept and @option is some(letter) and letter[0] == option + 'A'
+      :as_set => @action is :restore | :rekey
+      :also_accept(option) => @action == :accept and @names(option)
     }
   }
 
-  if @action != :accept and @option is not none {
-    fail fields.invalid("option", "only goes with the action accept")
+  if @action is :withdraw | :restore and @option is not none {
+    fail fields.invalid("option", "only goes with the actions accept and rekey")
   }
 
   match @action {
-    :withdraw => :withdrawn
-    :restore => :as_set
-    :accept => {
-      letter = @option else fail fields.invalid("option", "is needed, to accept it")
-      option = fields.option_among(question.options, letter)
-        else fail fields.invalid("option", "must be one of the question's options")
-      if option == question.key { fail fields.invalid("option", "is the key already") }
-      :also_accept(option)
-    }
+    :withdraw => Question { ..question, ruling: :withdrawn }
+    :restore => Question { ..question, ruling: :as_set }
+    :accept => Question { ..question, ruling: :also_accept(@other_option(question)) }
+    :rekey => Question { options: question.options, key: @other_option(question) }
   }
+}
+
+spec fn Proposal.names(self, option: Option) -> Bool {
+  @option is some(letter) and letter[0] == option + 'A'
+}
+
+fn Proposal.other_option(self, question: Question) -> Option {
+  letter = @option else fail fields.invalid("option", "is needed, to accept it")
+  option = fields.option_among(question.options, letter)
+    else fail fields.invalid("option", "must be one of the question's options")
+  if option == question.key { fail fields.invalid("option", "is the key already") }
+  option
 }
 
 // ## Trying it on the cohort
@@ -78,9 +90,8 @@ fn Trial.new(edit tx: Tx, exam: Exam, number: Int, proposal: Proposal) -> Trial 
   }
 
   claim if succeeds {
-    question = exam.questions[number - 1]
-    ruling = proposal.ruling_on(question)
-    result.ruled == exam.questions.with_item_at(number - 1, Question { ..question, ruling })
+    question = proposal.applied_to(exam.questions[number - 1])
+    result.ruled == exam.questions.with_item_at(number - 1, question)
   }
 
   claim if succeeds {
@@ -88,8 +99,8 @@ fn Trial.new(edit tx: Tx, exam: Exam, number: Int, proposal: Proposal) -> Trial 
   }
 
   if not (1 <= number <= exam.questions.size) { fail error.not_found() }
-  ruling = proposal.ruling_on(exam.questions[number - 1])
-  ruled = impact.with_ruling(exam.questions, number - 1, ruling)
+  question = proposal.applied_to(exam.questions[number - 1])
+  ruled = impact.with_question(exam.questions, number - 1, question)
 
   reader = cohort.Reader(edit tx, exam)
   for _, booklet in reader.versions {
@@ -232,7 +243,7 @@ fn rule(board: Board, edit tx: Tx, locked: Locked, number: Int, decision: Decisi
 
   proposal = Proposal { action: decision.action, option: decision.option }
   var trial = Trial(edit tx, exams.load(edit tx, locked.exam_id), number, proposal)
-  exams.save_ruling(edit tx, board, locked, number, trial.ruled[number - 1].ruling)
+  exams.save_ruling(edit tx, board, locked, number, trial.ruled[number - 1])
 
   sheets = access.sheets_to_regrade(board, locked)
   while trial.next_batch(edit tx, sheets.read_only()) is some(moved) {
