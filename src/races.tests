@@ -107,3 +107,24 @@ test "a preview during a ruling sees the ruling with its grades, or neither" {
     expect replies[0].status() == 200 and stored_grades() == grades_without_4
   })
 }
+
+test "a key that's corrected during a withdrawal and an upload is kept, and marks the new sheet" {
+  set_time_limit(120s)
+  with_server(() => {
+    north = sit_physics()
+    endings = simulate(only: [], () => tasks.map_index(3, i => ending(match i {
+      0 => board().post("/exams/1/questions/4/ruling", `{"action":"rekey","option":"A"}`)
+      1 => withdraw(4)
+      else => send_sheets(north, ["GUS X A--A"])
+    })))
+
+    expect endings == ["200", "200", "200"]
+    expect board().get("/exams/1").text_at("questions.3.key") == "A"
+    expect stored_grades()
+      == if withdrawn().is_empty() {
+        "ANN merit, BO merit, CY merit, DI fail, ED fail, FAY pass, GUS pass"
+      } else {
+        "{grades_without_4}, GUS fail"
+      }
+  })
+}

@@ -36,6 +36,11 @@ fn probe(center: TestClient) {
   for body in [`{"action":"accept","option":"A"}`, `{"action":"accept","option":"D"}`] {
     expect center.post("/exams/1/questions/4/ruling", body).status() == 403
   }
+
+  // The board would get 400 for whichever is the key in force.
+  for body in [`{"action":"rekey","option":"A"}`, `{"action":"rekey","option":"B"}`] {
+    expect center.post("/exams/1/questions/2/ruling", body).status() == 403
+  }
 }
 
 test "a center can't tell what the keys or the grade boundaries are" {
@@ -62,13 +67,15 @@ test "a center can't tell what the keys or the grade boundaries are" {
   })
 }
 
-test "a center can't tell that rulings have moved its candidates' grades" {
+test "a center can't tell that a key was corrected, or that rulings have moved its candidates' grades" {
   set_time_limit(5m)
   two_worlds.run(with_server, worlds => {
     set_physics()
     north = signed_in("north", :center)
     expect send_sheets(north, ["ANN X --CA"]).status() == 200
     last = worlds.secretly(owner: board(), outsiders: [north], () => {
+      rekey = `{"action":"rekey","option":"A"}`
+      expect board().post("/exams/1/questions/2/ruling", rekey).status() == 200
       _ = board().post("/exams/1/questions/1/ruling", `{"action":"withdraw"}`)
       board().post("/exams/1/questions/4/ruling", `{"action":"accept","option":"A"}`)
     })

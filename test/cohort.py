@@ -1,6 +1,6 @@
 #!/usr/bin/env python3
 """Takes a made-up exam through the built server, from uploads to issued grades, and compares each
-answer with a plain model. One question is miskeyed.
+answer with a plain model. One question is miskeyed, until the board corrects it.
 
 Usage: cohort.py [CANDIDATES QUESTIONS], with PROGRAM, PORT and DATABASE_URL set.
 """
@@ -80,7 +80,7 @@ def check_analysis(analysis):
         assert shown["received"] == received
         assert [(band["chose"], band["blanks"]) for band in shown["bands"]] == [
             ({letter: band[letter] for letter in options[at]}, band["-"]) for band in bands], at
-        assert shown["flagged"] == (at == MISKEYED), at
+        assert shown["flagged"] == (keys[at] != truth[at]), at
 
 
 def check_moves(outcome, before, after):
@@ -144,8 +144,16 @@ def run():
 
     ruling = timed("ruling", lambda: call("POST", f"{question}/ruling", {"action": "accept", "option": right}))
     check_moves(ruling, as_set, accepted)
+    check_stored(exam, accepted)
+
+    keys[MISKEYED] = right
+    corrected = model_grades()
+    rekey = timed("rekey", lambda: call("POST", f"{question}/ruling", {"action": "rekey", "option": right}))
+    check_moves(rekey, accepted, corrected)
+    check_analysis(call("GET", f"{exam}/analysis"))
+
     call("POST", f"{exam}/issue")
-    timed("listing the grades", lambda: check_stored(exam, accepted))
+    timed("listing the grades", lambda: check_stored(exam, corrected))
 
 
 with running_server():
