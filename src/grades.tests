@@ -3,7 +3,8 @@ import tasks
 import server/scenarios
 import server/test_db
 import ./scenes {
-  board, booklet_json, send_sheets, signed_in, sit_physics, stored_grades, with_server,
+  board, booklet_json, expect_stale, passing, send_sheets, signed_in, sit_physics, sit_readme_exam,
+  stored_grades, with_server, write_directly,
 }
 
 with scenarios
@@ -80,5 +81,29 @@ test "an upload at the moment of issue is either graded or refused" {
     }))
 
     expect statuses == [200, if stored_grades().contains("GUS merit") { 200 } else { 409 }]
+  })
+}
+
+test "a stale grade stops the issue, until a ruling mends it" {
+  with_server(() => {
+    north = sit_readme_exam()
+    write_directly("update sheet set grade = 'pass' where candidate = 'DI'")
+    expect_stale(1)
+    expect passing() == "CY DI"
+    expect north.get("/exams/1/grades").status() == 403
+
+    mended = board().post("/exams/1/questions/1/ruling", `{"action":"restore"}`)
+    expect (mended.int_at("up"), mended.int_at("down")) == (0, 1)
+    expect issue_physics() == 200
+    expect passing(north) == "CY"
+  })
+}
+
+test "a key that's changed straight in the database stops the issue" {
+  with_server(() => {
+    _ = sit_readme_exam()
+    write_directly("delete from question where number = 3")
+    write_directly("insert into question values (1, 3, 3, 0, null, false)")
+    expect_stale(3)
   })
 }

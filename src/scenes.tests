@@ -122,6 +122,18 @@ pub fn passing(client: TestClient = board()) -> Text {
   names.join(" ")
 }
 
+// Sends a statement straight to the database, as another program could.
+pub fn write_directly(statement: sql.Statement) {
+  with db.Pool = db.new_pool(), db.Db = test_db.of_scene() { _ = db.execute(statement) }
+}
+
+// Expects the issue to be refused for this many grades.
+pub fn expect_stale(count: Int, exam_id: Int = 1) {
+  refused = board().post("/exams/{exam_id}/issue", "")
+  expect refused.status() == 409 and refused.text_at("code") == "stale_grades"
+  expect refused.text_at("error").words().filter_map(word => word.to_int()) == [count]
+}
+
 // Keeps the locks that the statement takes while `f` runs, as another copy of the server could.
 pub fn while_holding<R>(locks: sql.Statement, f: fn() -> R) -> R {
   var other = test_db.of_scene()
