@@ -4,7 +4,9 @@ import keys
 import server/scenarios { Reply, TestClient, kill, start }
 import server/test_db
 import ./model { At, Center, Exam, Fate, Layout, Name, Offset, Pick, Sent, Sheet, Version }
-import ./scenes { board, booklet_json, send_sheets, signed_in, with_server }
+import ./scenes {
+  board, booklet_json, expect_stale, send_sheets, signed_in, with_server, write_directly,
+}
 
 with scenarios
 with Keys, keys.KeyChecks = scenes.fake_keys()
@@ -80,16 +82,16 @@ fn propose(exam: Exam, at: At, action: Str, option: Text?, is_preview: Bool) -> 
   board().post("{path}/ruling", json.object().text("action", action).put("option", option).finish())
 }
 
+table action_for(fate: Fate) -> Str {
+  :stands                                => "restore"
+  :withdrawn                             => "withdraw"
+  :accepts_next or :accepts_next_but_one => "accept"
+}
+
 fn rule(edit exam: Exam, at: At, fate: Fate, is_preview: Bool) {
   var ruled = copy exam
   ruled.fates[at] = fate
-  action = match fate {
-    :stands => "restore"
-    :withdrawn => "withdraw"
-    :accepts_next | :accepts_next_but_one => "accept"
-  }
-
-  reply = propose(exam, at, action, ruled.second_answer(at), is_preview)
+  reply = propose(exam, at, action_for(fate), ruled.second_answer(at), is_preview)
   if exam.is_issued and not is_preview { return expect_refusal(reply, "issued") }
   if ruled.has_nothing_to_grade() { return expect_refusal(reply, "nothing_to_grade") }
   expect reply.body == exam.outcome(ruled)
@@ -119,14 +121,17 @@ fn issue(edit exam: Exam) {
 
 // ## Comparing
 
-fn expect_stored(exams: [Exam]) {
+fn stored_rows() -> List<Text> {
   rows = test_db.rows("""
     select concat_ws(' ', exam_id, candidate, name, booklet, answers, grade)
     from sheet join account on account.id = center_id order by exam_id, candidate
     """)
-  expect rows.filter_map(columns => copy columns[0])
-    == exams.flat_map(exam => exam.rows().map(row => "{exam.id} {row}"))
+  rows.filter_map(columns => copy columns[0])
 }
+
+fn expected_rows(exam: Exam) -> List<Text> { exam.rows().map(row => "{exam.id} {row}") }
+
+fn expect_stored(exams: [Exam]) { expect stored_rows() == exams.flat_map(expected_rows) }
 
 fn expect_analysis(exam: Exam) {
   shown = board().get("/exams/{exam.id}/analysis")
@@ -234,5 +239,96 @@ test "stored grades follow from the sheets, keys and rulings, whatever came befo
     }
 
     for exam in exams { expect_analysis(exam) }
+  })
+}
+
+// ## Another program's writes
+
+type Rank = Int where 0 <= it < 3
+type PassPercent = Int where 1 <= it <= 66
+
+// Each changes a stored grade, or something that it follows from, and regrades nobody.
+type Meddling =
+  | grade(Name, Rank)
+  | sheet(Sheet)
+  | question(At, Offset, Fate)
+  | pass_percent(PassPercent)
+
+fn meddle(edit exam: Exam, meddling: Meddling) {
+  match meddling {
+    :grade(name, rank) => write_directly("""
+      update sheet set grade = {model.grade_names[rank]}
+      where exam_id = {exam.id} and candidate = upper({name.name})
+      """)
+    :sheet(sheet) => {
+      if not exam.booklets.has(sheet.version) { return }
+      exam.sheets[sheet.name] = Sent {
+        center: exam.sheets.get(sheet.name)?.center else :north,
+        sheet,
+      }
+
+      write_directly("""
+        insert into sheet values (
+          {exam.id}, upper({sheet.name.name}), 2, upper({sheet.version.name}), {exam.marks(sheet)}, 'pass')
+        on conflict (exam_id, candidate)
+        do update set booklet = excluded.booklet, answers = excluded.answers
+        """)
+    }
+    :question(at, key, fate) => {
+      var changed = copy exam
+      changed.keys[at] = key
+      changed.fates[at] = fate
+      if changed.has_nothing_to_grade() { return }
+      exam = changed
+      write_directly("""
+        update question set corrected_key = nullif(ascii({exam.key(at)}) - ascii('A'), key),
+          second_key = ascii({exam.second_answer(at)}) - ascii('A'), is_withdrawn = {fate == :withdrawn}
+        where exam_id = {exam.id} and number = {at + 1}
+        """)
+    }
+    :pass_percent(percent) => {
+      exam.pass_percent = percent
+      write_directly("""
+        with gone as (delete from boundary where exam_id = {exam.id} and grade = 'pass' returning *)
+        insert into boundary select exam_id, grade, {percent} from gone
+        """)
+    }
+  }
+}
+
+test "grades are issued just when each is right, whatever another program has written" (
+  meddlings: [[Meddling; 3]; 2],
+  mended_at: At,
+) {
+  set_time_limit(5m)
+  with_server(() => {
+    var exams = set_exams(Center.all.map(center => signed_in(center.name, :center)))
+    for at, drawn in meddlings {
+      for meddling in drawn { meddle(edit exams[at], meddling) }
+    }
+
+    for edit exam in exams {
+      (stored, before) = (stored_rows(), test_db.read_rows())
+      stale = expected_rows(exam).count(row => not stored.has(row))
+      if stale > 0 {
+        expect_stale(stale, exam.id)
+        expect test_db.read_rows() == before
+
+        // As README.md says, this makes a question's ruling again.
+        fate = exam.fates[mended_at]
+        mended = propose(
+          exam,
+          mended_at,
+          action_for(fate),
+          exam.second_answer(mended_at),
+          is_preview: false,
+        )
+        expect mended.int_at("moved") == stale
+      }
+
+      issue(edit exam)
+    }
+
+    expect_stored(exams)
   })
 }

@@ -23,7 +23,7 @@ pub data Sent { center: Center, sheet: Sheet }
 // A question's number, and its options in the order that they're printed.
 pub type Layout = List<(Int, Text)>
 
-const grade_names: List<Text> = ["merit", "pass", "fail"]
+pub const grade_names: List<Text> = ["merit", "pass", "fail"]
 
 // It has four questions of four options, and two bands.
 pub data Exam {
