@@ -1,7 +1,7 @@
 # Notes
 
 ## Open questions
-- **Should the issue check every grade again?** Here it trusts the stored ones, so a wrong grade that another program wrote to the database becomes final. A check would make the issue as slow as a preview. For now, previewing `restore` on a question with no ruling counts such grades, and making that ruling mends them.
+None.
 
 ## Rules that must always hold
 1. A candidate is marked on the options they chose, whichever booklet they sat.
@@ -12,6 +12,7 @@
 6. A test center never sees the key, a provisional grade or another center's sheets, and can't change those sheets. Before the issue, nothing that it's told, even in a refusal, depends on the keys, rulings or grades. So it can't tell that a key was corrected.
 7. Once a token has been replaced, nothing that was sent with it is saved, even if it was sent earlier.
 8. After a key is corrected, every grade, band and flag is what it would be had the exam been set with that key.
+9. Grades are issued only if every one follows from its sheet and the keys and rulings in force.
 
 ## Other rules
 - Booklets may hold different questions, so ability and grades go by the share answered correctly. Nothing adjusts for one booklet being harder than another.

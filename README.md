@@ -59,11 +59,16 @@ An account's role is `center`, `examiner` or `board`. The board may do all that 
 | `GET /exams/:id/questions/:number/preview` | examiner | Counts the grades that would move. `action` is `withdraw`, `restore`, or with an `option` either `accept` or `rekey` |
 | `POST /exams/:id/questions/:number/ruling` | board | Takes the same fields as JSON, and regrades |
 | `GET /exams/:id/grades` | center (its own, once issued), examiner | Lists the stored grades |
-| `POST /exams/:id/issue` | board | Makes the grades final |
+| `POST /exams/:id/issue` | board | Checks every stored grade, and makes them final |
 
 A long list has a `next`, which is passed back as `?after=`. A refusal has an `error`, and often a `code` or the `field` at fault.
 
-An analysis, a preview and a ruling each read every sheet. For a million candidates and 200 questions they took 5 to 8 seconds on four cores, and with 500 questions the analysis took 26. Uploads to an exam wait while a ruling on it runs. Each copy of the server runs four analyses or previews at once and eight writes to exams, two of them to any one exam. The rest wait without a connection to the database, and get 503 if their time runs out. So keep `SQL_POOL` at its default of 16 or more.
+If another program has written to the database, a stored grade may no longer follow from its sheet and the keys and rulings in force. The issue then gets 409 with the code `stale_grades` and the number of such grades, and nothing changes. To mend them:
+1. Check the keys, rulings and boundaries in `GET /exams/:id`, since one of those may be what was changed. So may a sheet, which its center can send again.
+2. Make any ruling, since each regrades everyone. To change nothing else, make `restore` on a question that has no withdrawal or second answer, or repeat a `withdraw` or an `accept` that's in force. Its preview shows how the grades would move.
+3. Issue again.
+
+An analysis, a preview, a ruling and the issue each read every sheet. For a million candidates and 200 questions they took 5 to 8 seconds on four cores, and with 500 questions the analysis took 26. Uploads to an exam wait while a ruling or its issue runs. Each copy of the server runs four analyses or previews at once and eight writes to exams, two of them to any one exam. The rest wait without a connection to the database, and get 503 if their time runs out. So keep `SQL_POOL` at its default of 16 or more.
 
 ## What's proved
 

@@ -61,6 +61,7 @@ test "the database itself refuses to change an issued grade" {
   with_server(() => {
     _ = sit_physics()
     expect not is_refused("update sheet set grade = 'pass' where candidate = 'ED'")
+    expect not is_refused("update sheet set grade = 'fail' where candidate = 'ED'")
     expect issue_physics() == 200
     issued = stored_grades()
 

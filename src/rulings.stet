@@ -226,6 +226,29 @@ fn Trial.outcome(self) -> Outcome {
   Outcome { candidates: moved + @moves.unchanged, moved, up: @moves.up, down: @moves.down, moves }
 }
 
+// Counts the stored grades that don't follow from their sheets and the keys and rulings in force.
+// It's a trial that changes no question, so these are grades that any ruling would mend.
+pub fn count_stale(board: Board, edit tx: Tx, locked: Locked) -> Int {
+  claim before exams.load(_, exam_id) { exam_id == locked.exam_id }
+  claim before Trial.outcome(_) { last Trial.next_batch returned none }
+  claim before Trial.outcome(tried) {
+    any exams.load(_, _) returned loaded {
+      tried.ruled == loaded.questions and tried.scale == loaded.scale
+    }
+  }
+
+  claim if succeeds {
+    any Trial.outcome(_) returned outcome { result == outcome.moved }
+  }
+
+  exam = exams.load(edit tx, locked.exam_id)
+  reader = cohort.Reader(edit tx, exam)
+  var trial = Trial { scale: exam.scale, ruled: exam.questions, reader, moves: Moves(exam.scale) }
+  sheets = access.sheets_to_regrade(board, locked).read_only()
+  while trial.next_batch(edit tx, sheets) is not none {}
+  trial.outcome().moved
+}
+
 // ## Routes
 
 fn preview(examiner: Examiner, edit tx: Tx, id: Int, number: Int, proposal: Proposal) -> Outcome {
