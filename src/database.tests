@@ -1,11 +1,14 @@
 // Sends statements straight to the database, as another program could.
 import keys
 import sql
+import tasks
 import server/db
 import server/scenarios
 import server/test_db
 import ./main
-import ./scenes { board, booklet_json, physics, send_sheets, sit_physics, with_server }
+import ./scenes {
+  board, booklet_json, physics, send_sheets, signed_in, sit_physics, while_holding, with_server,
+}
 
 with scenarios
 with Keys, keys.KeyChecks = scenes.fake_keys()
@@ -192,6 +195,60 @@ test "a candidate has one sheet in an exam" {
   with_two_exams(() => {
     expect verdict("insert into sheet values (2, 'GUS', 1, 'X', 'A', 'merit')")
       == "it already exists"
+  })
+}
+
+// Holds up exam 1's issue once it has checked the grades, by locking its caller's account, and
+// calls `meanwhile` then.
+fn during_issue(meanwhile: concurrent fn()) {
+  bo = signed_in("bo", :board)
+  _ = tasks.map_index(3, i => {
+    _ = tasks.sleep(1s * i)
+    match i {
+      0 => while_holding("select from account where name = 'bo' for update", () => {
+        _ = tasks.sleep(5s)
+      })
+      1 => expect bo.post("/exams/1/issue", "").status() == 200
+      else => meanwhile()
+    }
+  })
+}
+
+test "what the issue has checked can't be changed before it's saved" {
+  set_time_limit(120s)
+  with_server(() => {
+    _ = sit_physics()
+    write = each(0..7)
+    during_issue(() => {
+      said = verdict(match write {
+        0 => "update sheet set grade = 'merit' where candidate = 'ED'"
+        1 => "update sheet set answers = 'BDAC' where candidate = 'ED'"
+        2 => "insert into sheet values (1, 'AL', 2, 'X', '----', 'merit')"
+        3 => "update question set corrected_key = 0 where number = 4"
+        4 => "update question set is_withdrawn = true where number = 4"
+        5 => "delete from question where number = 4"
+        else => "insert into boundary values (1, 'near miss', 20)"
+      })
+
+      expect said.ends_with("_after_issue")
+    })
+
+    expect board().get("/exams/1/questions/1/preview?action=restore").int_at("moved") == 0
+  })
+}
+
+test "an issue that's under way doesn't hold up another exam" {
+  with_server(() => {
+    north = sit_physics()
+    expect board().post("/exams", physics).int_at("id") == 2
+    during_issue(() => {
+      expect board().post("/exams/2/booklets", booklet_json("X", [(1, "ABCD")])).status() == 201
+      expect send_sheets(north, ["GUS X B"], exam_id: 2).status() == 200
+      rekey = `{"action":"rekey","option":"B"}`
+      expect board().post("/exams/2/questions/1/ruling", rekey).status() == 200
+      expect board().post("/exams/2/issue", "").status() == 200
+      expect north.get("/exams/1/grades").text_at("code") == "not_issued"
+    })
   })
 }
 
