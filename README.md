@@ -68,6 +68,8 @@ If another program has written to the database, a stored grade may no longer fol
 2. Make any ruling, since each regrades everyone. To change nothing else, make `restore` on a question that has no withdrawal or second answer, or repeat a `withdraw` or an `accept` that's in force. Its preview shows how the grades would move.
 3. Issue again.
 
+Another program's write to an exam that's being issued waits for the outcome, and is refused if the grades were issued.
+
 An analysis, a preview, a ruling and the issue each read every sheet. For a million candidates and 200 questions they took 5 to 8 seconds on four cores, and with 500 questions the analysis took 26. Uploads to an exam wait while a ruling or its issue runs. Each copy of the server runs four analyses or previews at once and eight writes to exams, two of them to any one exam. The rest wait without a connection to the database, and get 503 if their time runs out. So keep `SQL_POOL` at its default of 16 or more.
 
 ## What's proved

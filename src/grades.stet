@@ -28,10 +28,12 @@ fn list_grades(caller: User, edit tx: Tx, id: Int, paging: owned.Wanted<1000>) -
 
 data Issued is Json, Row { issued_at: Moment }
 
-// This can't be undone.
+// This can't be undone once it's committed. A refusal rolls it back.
 fn issue(board: Board, edit tx: Tx, locked: Locked) -> Issued {
+  claim before rulings.count_stale(_, _, checked) { close(locked: checked) returned _ }
   claim if succeeds { rulings.count_stale returned 0 }
 
+  issued = close(board, edit tx, locked)
   stale = rulings.count_stale(board, edit tx, locked)
   if stale != 0 {
     fail error.conflict(
@@ -40,8 +42,19 @@ fn issue(board: Board, edit tx: Tx, locked: Locked) -> Issued {
     )
   }
 
-  row.required(tx.execute_one<Issued>("""
+  issued
+}
+
+// Marks the exam as issued, and keeps other programs' writes to it from committing until this
+// transaction ends. They don't take the exam's lock, but they do take turns at the rules in
+// src/database.stet.
+fn close(board: Board, edit tx: Tx, locked: Locked) -> Issued {
+  issued = row.required(tx.execute_one<Issued>("""
     update {access.exams_to_change(board)} set issued_at = now() where id = {locked.exam_id}
     returning issued_at
     """))
+
+  // This takes the exam's turn at those rules now, and not at the commit.
+  tx.execute("set constraints all immediate")
+  issued
 }
