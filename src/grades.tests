@@ -108,3 +108,12 @@ test "a key that's changed straight in the database stops the issue" {
     expect_stale(3)
   })
 }
+
+test "the issue checks a sheet whatever another program has named its candidate" {
+  with_server(() => {
+    _ = sit_readme_exam()
+    name = each("", " ", "ann", "É")
+    write_directly("insert into sheet values (1, {name}, 2, 'X', '---', 'pass')")
+    expect_stale(1)
+  })
+}
