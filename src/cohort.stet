@@ -18,7 +18,7 @@ pub data Candidate { code: Text, stored_grade: Text, responses: List<Response> }
 data StoredSheet is Row { candidate: Text, booklet: Text, answers: Text, grade: Text }
 
 // Use one in a snapshot or under the exam's lock, so that the sheets don't change between batches.
-pub type Reader { pub readonly versions: Map<Text, Booklet>, last_candidate: Text = "" }
+pub type Reader { pub readonly versions: Map<Text, Booklet>, last_candidate: Text? = none }
 
 pub fn Reader.new(edit tx: Tx, exam: Exam) -> Reader {
   Reader { versions: booklets.load(edit tx, exam) }
@@ -26,9 +26,9 @@ pub fn Reader.new(edit tx: Tx, exam: Exam) -> Reader {
 
 // Returns none once every sheet has been read.
 pub fn Reader.next_batch(edit self, edit tx: Tx, sheets: sql.Rows<Sheets>) -> List<Candidate>? {
+  unread = if @last_candidate is some(last) { sheets.where("candidate > {last}") } else { sheets }
   stored = tx.all<StoredSheet>("""
-    select candidate, booklet, answers, grade from {sheets}
-    where candidate > {@last_candidate} order by candidate limit {batch_size}
+    select candidate, booklet, answers, grade from {unread} order by candidate limit {batch_size}
     """)
 
   @last_candidate = (try stored.last()).candidate
