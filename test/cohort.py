@@ -2,12 +2,12 @@
 """Takes a made-up exam through the built server, from uploads to issued grades, and compares each
 answer with a plain model. One question is miskeyed, until the board corrects it.
 
-Usage: cohort.py [CANDIDATES QUESTIONS], with PROGRAM, PORT and DATABASE_URL set.
+Usage: cohort.py [CANDIDATES QUESTIONS], with PROGRAM, PORT and DATABASE_URL set. It needs psql.
 """
 import collections, concurrent.futures, math, random, sys, time
 from fractions import Fraction
 
-from server import add_center, call, running_server
+from server import add_center, call, running_server, sql
 
 CANDIDATES, QUESTIONS = map(int, sys.argv[1:]) if sys.argv[1:] else (100_000, 40)
 PER_UPLOAD, PER_CENTER, BANDS, MISKEYED = 5000, 100_000, 5, 7
@@ -152,7 +152,14 @@ def run():
     check_moves(rekey, accepted, corrected)
     check_analysis(call("GET", f"{exam}/analysis"))
 
-    call("POST", f"{exam}/issue")
+    # Another program spoils one grade in a thousand, all through the cohort.
+    sql("update sheet set grade = case grade when 'A' then 'B' else 'A' end where candidate like '%000'")
+    stale = math.ceil(CANDIDATES / 1000)
+    refusal = timed("refused issue", lambda: call("POST", f"{exam}/issue", expect=[409]))
+    assert refusal["code"] == "stale_grades" and refusal["error"].startswith(f"{stale} "), refusal
+    assert call("POST", f"{question}/ruling", {"action": "restore"})["moved"] == stale
+
+    timed("issue", lambda: call("POST", f"{exam}/issue"))
     timed("listing the grades", lambda: check_stored(exam, corrected))
 
 

@@ -4,16 +4,12 @@ don't have yet. It then expects the exam to have one sheet, and may read them al
 
 It needs PROGRAM, PORT and DATABASE_URL, and psql.
 """
-import os, subprocess, sys, time
+import sys, time
 
-from server import add_center, call, running_server
+from server import add_center, call, running_server, sql
 
 CENTERS, PER_CENTER, PAGE = 8, 5000, 1000
 COHORT = CENTERS * PER_CENTER
-
-
-def sql(statement):
-    return subprocess.check_output(["psql", "-XAt", os.environ["DATABASE_URL"], "-c", statement], text=True)
 
 
 def sheets(first):
@@ -72,3 +68,4 @@ check_reads(PAGE, "GET", f"{exam}/sheets?limit={PAGE}", None, centers[0])
 assert check_reads(PER_CENTER, "POST", f"{exam}/sheets", sheets(0), centers[0])["replaced"] == PER_CENTER
 ruling = check_reads(COHORT, "POST", f"{exam}/questions/1/ruling", {"action": "accept", "option": "B"})
 assert ruling["moved"] == COHORT // 2
+check_reads(COHORT, "POST", f"{exam}/issue")

@@ -19,6 +19,10 @@ def call(method, path, body=None, token=ADMIN, expect=(200, 201)):
     return json.loads(text)
 
 
+def sql(statement):
+    return subprocess.check_output(["psql", "-XAt", os.environ["DATABASE_URL"], "-c", statement], text=True)
+
+
 def add_center():
     account = call("POST", "/accounts", {"name": "center", "role": "center"})["id"]
     return call("POST", f"/accounts/{account}/token")["token"]
