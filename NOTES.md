@@ -1,7 +1,7 @@
 # Notes
 
 ## Open questions
-None.
+- **Should the issue name a sheet that can't be marked at all?** Only another program can store one, such as with too few answers. Here the issue then gets 500, as a ruling or an analysis does, and nothing is issued until the sheet is sent again or removed. It isn't counted in `stale_grades`, since no ruling could mend it.
 
 ## Rules that must always hold
 1. A candidate is marked on the options they chose, whichever booklet they sat.
@@ -33,4 +33,5 @@ None.
 - There's no roll of candidates. If another center has sent a candidate's sheet, the upload is refused until that center or the board removes it, so the board settles a clash by removing the wrong sheet. A center may learn that another has sent the sheet, and no more.
 - Centers aren't limited by rate.
 - An exam's boundaries, booklets and keys as set can't be edited. If a booklet was entered wrongly, the board adds it again under a new code, and centers send its sheets again.
+- A stale grade gets the issue a 409 `stale_grades`, and is left as it is. Any ruling mends it, and counts it as moved.
 - Once grades are issued, every write to the exam gets 409. Analysis and previews still work.

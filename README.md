@@ -70,7 +70,7 @@ If another program has written to the database, a stored grade may no longer fol
 
 Another program's write to an exam that's being issued waits for the outcome, and is refused if the grades were issued.
 
-An analysis, a preview, a ruling and the issue each read every sheet. For a million candidates and 200 questions they took 5 to 8 seconds on four cores, and with 500 questions the analysis took 26. Uploads to an exam wait while a ruling or its issue runs. Each copy of the server runs four analyses or previews at once and eight writes to exams, two of them to any one exam. The rest wait without a connection to the database, and get 503 if their time runs out. So keep `SQL_POOL` at its default of 16 or more.
+An analysis, a preview, a ruling and the issue each read every sheet. For a million candidates and 200 questions they took 5 to 14 seconds on four cores, and with 500 questions the analysis took 26. A ruling that moved all million grades took 43. Uploads to an exam wait while a ruling or its issue runs. Each copy of the server runs four analyses or previews at once and eight writes to exams, two of them to any one exam. The rest wait without a connection to the database, and get 503 if their time runs out. So keep `SQL_POOL` at its default of 16 or more.
 
 ## What's proved
 
@@ -89,11 +89,14 @@ These hold for the functions that compute the answers, on every input. The proof
 - A question is flagged just when more of its top band chose some option than chose each accepted one.
 
 **Previews and rulings**
-- The ruling that's tried is the one that was asked for, on that question alone.
+- The ruling that's tried is the one that was asked for, on that question alone. A `rekey` leaves the question just as if it had been set with that key, and no other action changes the key in force. Saving that key and loading it again are only tested.
 - `candidates`, `moved`, `up`, `down` and `moves` are exact counts over the sheets that were read, from each one's stored grade and the grade that it earns under the ruling. A ruling picks out just the candidates whose grade differs, each with the new one. Reading every sheet once, and saving those grades, are only tested.
-- On a question with no ruling, accepting a second answer lowers no grade. Withdrawing a question never lowers the grade of someone who didn't earn its mark, and no ruling moves someone who didn't receive the question.
-- The compiler checks that a handler which writes an exam's sheets, booklets or rulings is given the exam's lock before it begins. An upload, a new booklet and a ruling are proved to load that same exam. That the lock makes them take turns is only tested.
+- On a question with no withdrawal or second answer, accepting one lowers no grade. Correcting a key never lowers the grade of someone who chose the new one, and never raises anyone else's. Withdrawing a question never lowers the grade of someone who didn't earn its mark, and no ruling moves someone who didn't receive the question.
+- The compiler checks that a handler which writes an exam's sheets, booklets or rulings is given the exam's lock before it begins. An upload, a new booklet, a ruling and the issue are proved to load that same exam. That the lock makes them take turns is only tested.
 - The compiler checks that a preview writes nothing to the database.
+
+**The issue**
+- The grades are checked on every issue, which only succeeds if none was found stale. That count is the `moved` of a preview, under the keys, rulings and boundaries that were loaded, once no batch of sheets is left. That the batches hold every sheet, that a refusal changes nothing, and that no other program can write meanwhile, are only tested.
 
 **Secrets**
 - Whether a sheet is refused for its booklet or its answers, and in what words, doesn't depend on the keys, rulings or boundaries.
@@ -103,17 +106,19 @@ These hold for the functions that compute the answers, on every input. The proof
 
 These also hold for other programs, unless they alter the schema or turn its triggers off. src/database.tests sends statements that would break them.
 - A candidate has one sheet in an exam, and it never moves to another exam, candidate or center.
-- A question's key and options, a boundary and a booklet are never updated.
-- Once an exam is issued, none of its sheets, grades, questions, rulings, boundaries or booklets is added, changed or removed, and it can't be opened again.
+- A question's options and its key as set, a boundary and a booklet are never updated.
+- A corrected key is one of its question's options, and a second answer is never the key in force.
+- Once an exam is issued, none of its sheets, grades, questions, corrected keys, rulings, boundaries or booklets is added, changed or removed, and it can't be opened again.
 - No token is stored for account 1, whose token is `ADMIN_TOKEN`.
 
-The database doesn't check that a grade is the right one for its sheet, so another program could store a wrong one before the issue. Until then it could also change a sheet's answers, or a key by deleting its row and adding it again.
+The database doesn't check that a grade is the right one for its sheet, so another program could store a wrong one before the issue. Until then it could also change a sheet's answers, a key or a ruling. The issue is refused if that leaves a grade stale, but it can't tell who made a change that the grades agree with.
 
 ## What's only tested
 
-- **Stored grades follow from the sheets and rulings.** src/history.tests takes two exams through drawn histories of uploads, replacements, removals, booklets, previews, rulings, restarts and the issue. It compares each reply and every stored grade with a plain model, and then the analysis. Other tests lose a reply during an upload, and inject faults and crashes into a ruling.
-- **Requests that overlap take turns.** src/races.tests races a ruling against the issue, a new booklet, a replaced sheet, a preview and another ruling. The gate tries about 16 orders of each, and `stet test --for 5m` tries more.
+- **Stored grades follow from the sheets, keys and rulings.** src/history.tests takes two exams through drawn histories of uploads, replacements, removals, booklets, previews, rulings, corrected keys, restarts and the issue. It compares each reply and every stored grade with a plain model, and then the analysis. Other tests lose a reply during an upload, and inject faults and crashes into a ruling.
+- **No stale grade is issued.** src/history.tests also draws another program's changes to grades, sheets, keys, rulings and boundaries, and compares the issue's count with the model's. src/database.tests writes to an exam, and works on another, while its issue is under way.
+- **Requests that overlap take turns.** src/races.tests races a ruling against the issue, a new booklet, a replaced sheet, a preview and another ruling, and a corrected key against a withdrawal and an upload. The gate tries about 16 orders of each, and `stet test --for 5m` tries more.
 - **Slow requests leave room for the others.** src/routes.tests holds up crowds of each kind of write, analysis and preview.
-- **A center learns nothing that it shouldn't.** src/secrets.tests plays a scene with different keys and boundaries, rulings, or answers on another center's sheet, and every reply to the center has to be the same. slow/timing.py compares how long right and wrong answers take to be refused. Nothing checks that for an upload that's saved, or refused for the center's limit. src/main.tests calls every route as each kind of caller.
+- **A center learns nothing that it shouldn't.** src/secrets.tests plays a scene with different keys and boundaries, a corrected key and rulings, or answers on another center's sheet, and every reply to the center has to be the same. slow/timing.py compares how long right and wrong answers take to be refused. Nothing checks that for an upload that's saved, or refused for the center's limit. src/main.tests calls every route as each kind of caller.
 - **A replaced token saves nothing.** src/accounts.tests replaces one while a request to each route is arriving, and while each write to an exam waits for its lock.
-- **Reading and saving rows, and the JSON replies.** test/cohort.py also compares the built server with a plain model on 100,000 candidates, and slow/national.sh on a million. test/new_exam.py counts the rows that large requests read before Postgres has statistics for an exam.
+- **Reading and saving rows, and the JSON replies.** test/cohort.py also compares the built server with a plain model on 100,000 candidates, and slow/national.sh on a million. Both need psql. test/new_exam.py counts the rows that large requests read before Postgres has statistics for an exam.

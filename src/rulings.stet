@@ -1,5 +1,5 @@
 // Examiners preview how grades would move under a ruling on one question, and the board makes it.
-// Both run the same Trial, so a ruling does just what its preview showed.
+// Both run the same Trial, so a ruling does just what its preview showed. The issue runs one too.
 import error
 import json { Json }
 import sql
