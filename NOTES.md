@@ -1,18 +1,20 @@
 # Notes
 
 ## Open questions
-- **Should the issue name a sheet that can't be marked at all?** Only another program can store one, such as with too few answers. Here the issue then gets 500, as a ruling or an analysis does, and nothing is issued until the sheet is sent again or removed. It isn't counted in `stale_grades`, since no ruling could mend it.
+None.
 
 ## Rules that must always hold
 1. A candidate is marked on the options they chose, whichever booklet they sat.
 2. A question is flagged exactly when the top band prefers a wrong option to the key, with bands computed without that question.
 3. A question's option counts plus its blanks equal the candidates who received it.
-4. A preview never alters a stored grade, and it shows just what the ruling would do.
-5. Every stored grade follows from the candidate's one sheet and the keys and rulings in force. Once issued, it never changes, and nor does anything that it follows from.
+4. A preview never alters a stored grade, and it shows just what the ruling or the booklet's correction would do. It alters nothing else either.
+5. Every stored grade follows from the candidate's one sheet and the layout, keys and rulings in force. Once issued, it never changes, and nor does anything that it follows from.
 6. A test center never sees the key, a provisional grade or another center's sheets, and can't change those sheets. Before the issue, nothing that it's told, even in a refusal, depends on the keys, rulings or grades. So it can't tell that a key was corrected.
 7. Once a token has been replaced, nothing that was sent with it is saved, even if it was sent earlier.
 8. After a key is corrected, every grade, band and flag is what it would be had the exam been set with that key.
-9. Grades are issued only if every one follows from its sheet and the keys and rulings in force.
+9. Grades are issued only if every one follows from its sheet and the layout, keys and rulings in force.
+10. After a booklet is corrected, every grade, table and flag is what it would be had the booklet been entered that way from the start.
+11. For each question, over all bands, the booklets' counts of each option and of blanks add up to the whole exam's.
 
 ## Other rules
 - Booklets may hold different questions, so ability and grades go by the share answered correctly. Nothing adjusts for one booklet being harder than another.
@@ -20,6 +22,7 @@
 - Ability is the share right of the other questions that a candidate received, rounded down to a tenth of a percent. Withdrawn questions are left out, and with no other question it's 0.
 - A question's bands divide only those who received it. With n of them and b bands, a candidate whom k others beat is in band 1 + k × b / n, rounded down. So ties share the higher band, and a lower band can be empty.
 - A flag needs a wrong option to beat each accepted one, though not the two together. A tie isn't a flag, and blanks aren't an option. There's no least number of candidates for a flag.
+- One booklet's analysis is what the whole would be had only its sheets been sent. So it lists the questions that the booklet leaves out too, as received by nobody. An empty `booklet=` names none, and gets the whole analysis.
 - A withdrawn question is still tabulated and flagged, and is shown as withdrawn. A flag doesn't stop the board from issuing grades.
 - A blank earns nothing, and a wrong answer costs nothing more. A center sends a spoiled answer as a blank.
 - A grade's boundary is a percentage with up to two decimal places, and a score isn't rounded up to it.
@@ -27,11 +30,13 @@
 - A question has one withdrawal or second answer at a time, so a new ruling replaces it, and `restore` or `rekey` removes it. A preview compares against the stored grades, which follow the rulings already made.
 - A corrected key stays in force through `accept`, `withdraw` and `restore`. Only another `rekey` changes it, and that may go back to the first key. The former key is a wrong option like any other, so it can be accepted as a second answer.
 - `accept` and `rekey` get 400 on `option` if it's missing, isn't one of the question's, or is the key in force, even on a withdrawn question.
-- A withdrawal that would leave a booklet with no question is refused, and so is a new booklet whose questions are all withdrawn.
+- A withdrawal that would leave a booklet with no question is refused, and so is a new or corrected booklet whose questions are all withdrawn.
 - Candidates and booklets are named by up to 32 capital letters, digits and hyphens.
 - A center's new sheet for a candidate replaces its last.
 - There's no roll of candidates. If another center has sent a candidate's sheet, the upload is refused until that center or the board removes it, so the board settles a clash by removing the wrong sheet. A center may learn that another has sent the sheet, and no more.
 - Centers aren't limited by rate.
-- An exam's boundaries, booklets and keys as set can't be edited. If a booklet was entered wrongly, the board adds it again under a new code, and centers send its sheets again.
-- A stale grade gets the issue a 409 `stale_grades`, and is left as it is. Any ruling mends it, and counts it as moved.
+- An exam's boundaries, and its layouts and keys as set, can't be edited.
+- A booklet's correction replaces its whole layout, and may repeat the one in force or go back to the first. Only those two are kept. The booklet's sheets stay as they were sent, so each has to fit the new layout, though it needn't fit the old one.
+- A stored sheet that doesn't fit its booklet gets 409 `unmarkable_sheet`, which names one such candidate, from any request that has to mark it. A request about another booklet doesn't have to, and nor does an upload. The issue gives this refusal ahead of `stale_grades`.
+- A stale grade gets the issue a 409 `stale_grades`, and is left as it is. Any ruling mends it, and counts it as moved. So does a correction of its own booklet, but not of another.
 - Once grades are issued, every write to the exam gets 409. Analysis and previews still work.
