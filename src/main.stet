@@ -13,6 +13,7 @@ import ./access { Role }
 import ./accounts
 import ./analysis
 import ./booklets
+import ./cohort
 import ./database
 import ./exams
 import ./grades
@@ -61,7 +62,7 @@ fn main() {
         port,
         http_config,
         request => access.sign_in(request, admin_token),
-        http.json_errors,
+        cohort.error_reply,
         add_routes,
       )
     }

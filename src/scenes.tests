@@ -109,6 +109,16 @@ pub fn sit_readme_exam() -> TestClient {
   north
 }
 
+// Adds booklet Y to that exam, with a slip: its question 1 was really printed as CAB. As it was
+// entered, only CY and GUS pass.
+pub fn sit_mistyped_booklet() -> TestClient {
+  north = sit_readme_exam()
+  booklet = booklet_json("Y", [(2, "ABC"), (1, "BCA"), (3, "ABC")])
+  expect board().post("/exams/1/booklets", booklet).status() == 201
+  expect send_sheets(north, ["ED Y BBC", "FAY Y BBC", "GUS Y BCC", "HAL Y AAA"]).status() == 200
+  north
+}
+
 // Returns the candidates who pass, as this client is shown them, as in "ANN BO".
 pub fn passing(client: TestClient = board()) -> Text {
   shown = client.get("/exams/1/grades")
@@ -132,6 +142,12 @@ pub fn expect_stale(count: Int, exam_id: Int = 1) {
   refused = board().post("/exams/{exam_id}/issue", "")
   expect refused.status() == 409 and refused.text_at("code") == "stale_grades"
   expect refused.text_at("error").words().filter_map(word => word.to_int()) == [count]
+}
+
+// Expects a refusal for a sheet that doesn't fit its booklet, and returns the candidate it names.
+pub fn unmarkable_candidate(refused: Reply) -> Text {
+  expect refused.status() == 409 and refused.text_at("code") == "unmarkable_sheet"
+  refused.text_at("error").trim_prefix("the sheet of ").cut_text(" has the wrong number").0
 }
 
 // Keeps the locks that the statement takes while `f` runs, as another copy of the server could.
