@@ -5,6 +5,7 @@ import server/db { Tx }
 import server/http
 import ./access { Examiner }
 import ./bands { Counts }
+import ./booklets
 import ./cohort
 import ./exams { Exam, QuestionView }
 import ./mapping
@@ -76,12 +77,17 @@ fn FindingView.new(exam: Exam, at: Size, finding: Finding) -> FindingView {
   }
 }
 
-data Filter is http.Query { flagged: Bool? = none }
+data Filter is http.Query { flagged: Bool? = none, booklet: Text? = none }
 data Analysis is Json { candidates: Int, questions: List<FindingView> }
 
 fn analyze(examiner: Examiner, edit tx: Tx, id: Int, filter: Filter) -> Analysis {
   exam = exams.load(edit tx, id)
-  var reader = cohort.Reader(edit tx, exam), tallied = Survey(exam.questions), candidates = 0
+  var reader = match filter.booklet {
+    some(code) => cohort.Reader.of_booklet(code, booklets.find(edit tx, exam, code))
+    none => cohort.Reader(edit tx, exam)
+  }
+
+  var tallied = Survey(exam.questions), candidates = 0
   while reader.next_batch(edit tx, access.all_sheets(examiner, id)) is some(batch) {
     for candidate in batch { tallied.add(candidate.responses) }
     candidates += batch.size

@@ -1,7 +1,9 @@
 import keys
 import tasks
 import server/scenarios
-import ./scenes { board, send_sheets, set_physics, signed_in, sit_physics, with_server }
+import ./scenes {
+  board, send_sheets, set_physics, signed_in, sit_mistyped_booklet, sit_physics, with_server,
+}
 
 with scenarios
 with Keys, keys.KeyChecks = scenes.fake_keys()
@@ -65,5 +67,46 @@ test "a cohort of several batches is counted once, even while a center is upload
 
     expect replies[0].int_at("questions.0.received") is 4001 | 4003
     expect board().get("/exams/1/analysis").int_at("questions.0.received") == 4003
+  })
+}
+
+// ## One booklet at a time
+
+test "a booklet's own analysis flags a slip that the other booklets outvote" {
+  with_server(() => {
+    _ = sit_mistyped_booklet()
+    expect board().get("/exams/1/analysis?flagged=true").int_at("questions.size") == 0
+
+    found = signed_in("eve", :examiner).get("/exams/1/analysis?booklet=Y&flagged=true")
+    expect found.int_at("candidates") == 4 and found.int_at("questions.size") == 1
+    expect found.json_at("questions.0")
+      == `{"number":1,"options":3,"key":"A","key_as_set":"A","withdrawn":false,"received":4,`
+        + `"flagged":true,"preferred_to_key":["C"],"bands":[`
+        + `{"band":1,"candidates":3,"chose":{"A":1,"B":0,"C":2},"blanks":0},`
+        + `{"band":2,"candidates":1,"chose":{"A":0,"B":1,"C":0},"blanks":0}]}`
+  })
+}
+
+test "a booklet's analysis is the whole exam's, once the other booklets' sheets are removed" {
+  with_server(() => {
+    north = sit_physics()
+    (code, others) = each(("X", "BO CY ED FAY"), ("Y", "ANN DI FAY"), ("Z", "ANN BO CY DI ED"))
+    own = board().get("/exams/1/analysis?booklet={code}")
+    for candidate in others.words() {
+      expect north.delete("/exams/1/sheets/{candidate}").status() == 204
+    }
+
+    expect own.status() == 200 and own.body == board().get("/exams/1/analysis").body
+  })
+}
+
+test "an unknown booklet has no analysis" {
+  with_server(() => {
+    _ = sit_mistyped_booklet()
+    for code in ["Q", "y", "Y%20", "%00"] {
+      expect board().get("/exams/1/analysis?booklet={code}").status() == 404
+    }
+
+    expect board().get("/exams/1/analysis?booklet=").int_at("candidates") == 8
   })
 }

@@ -77,6 +77,11 @@ pub fn load(edit tx: Tx, exam: Exam) -> Map<Text, Booklet> {
   by_code
 }
 
+// Fails with 404 if the exam has no such booklet.
+pub fn find(edit tx: Tx, exam: Exam, code: Str) -> Booklet {
+  load(edit tx, exam).swap_remove(code) else fail error.not_found()
+}
+
 fn refusal(bad: BadItem) -> error.Error {
   match bad {
     :unknown_question(at) => fields.invalid("questions[{at}].question", "isn't in the exam")

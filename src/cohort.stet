@@ -1,4 +1,4 @@
-// Reads all of an exam's sheets a batch at a time, since a national cohort won't fit in memory.
+// Reads an exam's sheets a batch at a time, since a national cohort won't fit in memory.
 import error
 import json
 import sql { Row }
@@ -20,15 +20,27 @@ pub data Candidate { code: Text, stored_grade: Text, responses: List<Response> }
 data StoredSheet is Row { candidate: Text, booklet: Text, answers: Text, grade: Text }
 
 // Use one in a snapshot or under the exam's lock, so that the sheets don't change between batches.
-pub type Reader { pub readonly versions: Map<Text, Booklet>, last_candidate: Text? = none }
+pub type Reader {
+  pub readonly versions: Map<Text, Booklet>,
+  pub readonly only_booklet: Text? = none,
+  last_candidate: Text? = none,
+}
 
 pub fn Reader.new(edit tx: Tx, exam: Exam) -> Reader {
   Reader { versions: booklets.load(edit tx, exam) }
 }
 
+// Reads only the sheets of the booklet with this code, and maps them by this layout.
+pub fn Reader.of_booklet(code: Str, booklet: Booklet) -> Reader {
+  var versions = Map<Text, Booklet>()
+  versions[code] = booklet
+  Reader { versions, only_booklet: code }
+}
+
 // Returns none once every sheet has been read.
 pub fn Reader.next_batch(edit self, edit tx: Tx, sheets: sql.Rows<Sheets>) -> List<Candidate>? {
-  unread = if @last_candidate is some(last) { sheets.where("candidate > {last}") } else { sheets }
+  wanted = if @only_booklet is some(code) { sheets.where("booklet = {code}") } else { sheets }
+  unread = if @last_candidate is some(last) { wanted.where("candidate > {last}") } else { wanted }
   stored = tx.all<StoredSheet>("""
     select candidate, booklet, answers, grade from {unread} order by candidate limit {batch_size}
     """)

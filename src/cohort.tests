@@ -21,6 +21,7 @@ test "each request that has to mark the sheet names it, until its center sends i
     for refused in [
       board().post("/exams/1/issue", ""),
       board().get("/exams/1/analysis"),
+      board().get("/exams/1/analysis?booklet=X"),
       board().get("/exams/1/questions/1/preview?action=restore"),
       board().post("/exams/1/questions/1/ruling", `{"action":"restore"}`),
       board().post("/exams/1/questions/1/ruling", `{"action":"withdraw"}`),
@@ -28,6 +29,7 @@ test "each request that has to mark the sheet names it, until its center sends i
       expect unmarkable_candidate(refused) == "DI"
     }
 
+    expect board().get("/exams/1/analysis?booklet=Y").status() == 200
     expect test_db.read_rows() == before
     expect send_sheets(north, ["DI X A-B"]).status() == 200
     expect board().post("/exams/1/issue", "").status() == 200

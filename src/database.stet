@@ -142,5 +142,10 @@ pub Migrations is db.Schema {
             second_key >= 0 and second_key < options and second_key <> coalesce(corrected_key, key))
         """,
     ).block_rollback(),
+    // If this began with exam_id, Postgres might search it for a candidate of a new exam.
+    db.step(
+      "index_sheet_by_booklet",
+      "create index concurrently if not exists sheet_by_booklet on sheet (booklet, exam_id, candidate)",
+    ),
   ]
 }
