@@ -4,21 +4,34 @@ import json { Json }
 import server/db { Tx }
 import server/http
 import ./access { Examiner }
-import ./bands { Counts }
+import ./bands { BandCount, Counts }
 import ./booklets
 import ./cohort
 import ./exams { Exam, QuestionView }
-import ./mapping
+import ./mapping { Booklet }
 import ./marking { Option, Question, max_options }
 import ./routes { Router }
 import ./survey { Finding, Survey }
 
 pub fn add_routes(edit router: Router) {
-  router.with(
-    cohort.route_limits,
-    group => routes.read_cohort(edit group, "GET /exams/:id/analysis", analyze),
-  )
+  router.with(cohort.route_limits, group => {
+    routes.read_cohort(edit group, "GET /exams/:id/analysis", analyze)
+    routes.read_cohort(edit group, "GET /exams/:id/booklet-flags", check_booklets)
+  })
 }
+
+// Tallies each sheet that the reader reads, and returns how many there were too.
+fn tally(examiner: Examiner, edit tx: Tx, exam: Exam, take reader: cohort.Reader) -> (Survey, Int) {
+  var tallied = Survey(exam.questions), candidates = 0
+  while reader.next_batch(edit tx, access.all_sheets(examiner, exam.heading.id)) is some(batch) {
+    for candidate in batch { tallied.add(candidate.responses) }
+    candidates += batch.size
+  }
+
+  (tallied, candidates)
+}
+
+// ## Each question's table
 
 // Band 1 is the ablest.
 data BandView is Json { band: Int, candidates: Int, chose: Map<Text, Int>, blanks: Int }
@@ -82,17 +95,12 @@ data Analysis is Json { candidates: Int, questions: List<FindingView> }
 
 fn analyze(examiner: Examiner, edit tx: Tx, id: Int, filter: Filter) -> Analysis {
   exam = exams.load(edit tx, id)
-  var reader = match filter.booklet {
+  reader = match filter.booklet {
     some(code) => cohort.Reader.of_booklet(code, booklets.find(edit tx, exam, code))
     none => cohort.Reader(edit tx, exam)
   }
 
-  var tallied = Survey(exam.questions), candidates = 0
-  while reader.next_batch(edit tx, access.all_sheets(examiner, id)) is some(batch) {
-    for candidate in batch { tallied.add(candidate.responses) }
-    candidates += batch.size
-  }
-
+  (tallied, candidates) = tally(examiner, edit tx, exam, reader)
   var questions = List<FindingView>()
   for at in 0..exam.questions.size {
     finding = tallied.finding(at, exam.heading.bands)
@@ -101,4 +109,42 @@ fn analyze(examiner: Examiner, edit tx: Tx, id: Int, filter: Filter) -> Analysis
   }
 
   Analysis { candidates, questions }
+}
+
+// ## Each booklet's flags
+
+// `position` is where the booklet prints the question, from 1.
+data Flag is Json { position: Int, question: Int, preferred_to_key: List<Text> }
+
+fn flags_in(booklet: Booklet, tallied: Survey, band_count: BandCount) -> List<Flag> {
+  require booklet.exam_size == tallied.questions.size
+
+  var flags = List<Flag>()
+  for at, item in booklet.items {
+    finding = tallied.finding(item.question, band_count)
+    if not finding.is_flagged() { continue }
+    flags.push(Flag {
+      position: at + 1,
+      question: item.question + 1,
+      preferred_to_key: finding.preferred_to_key.map(mapping.letter_of),
+    })
+  }
+
+  flags
+}
+
+data BookletFlags is Json { code: Text, candidates: Int, flagged: List<Flag> }
+data AllFlags is Json { items: List<BookletFlags> }
+
+// It takes one booklet at a time, since a hundred surveys of a long exam would need gigabytes.
+fn check_booklets(examiner: Examiner, edit tx: Tx, id: Int) -> AllFlags {
+  exam = exams.load(edit tx, id)
+  var items = List<BookletFlags>()
+  for code, booklet in booklets.load(edit tx, exam) {
+    (tallied, candidates) = tally(examiner, edit tx, exam, cohort.Reader.of_booklet(code, booklet))
+    flagged = flags_in(booklet, tallied, exam.heading.bands)
+    items.push(BookletFlags { code, candidates, flagged })
+  }
+
+  AllFlags { items }
 }

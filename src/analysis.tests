@@ -2,7 +2,8 @@ import keys
 import tasks
 import server/scenarios
 import ./scenes {
-  board, send_sheets, set_physics, signed_in, sit_mistyped_booklet, sit_physics, with_server,
+  board, booklet_json, send_sheets, set_physics, signed_in, sit_mistyped_booklet, sit_physics,
+  with_server,
 }
 
 with scenarios
@@ -108,5 +109,19 @@ test "an unknown booklet has no analysis" {
     }
 
     expect board().get("/exams/1/analysis?booklet=").int_at("candidates") == 8
+  })
+}
+
+test "an examiner checks every booklet at once, in the order that they're listed" {
+  with_server(() => {
+    north = sit_mistyped_booklet()
+    expect board().post("/exams/1/booklets", booklet_json("W", [(1, "ABC")])).status() == 201
+    expect north.get("/exams/1/booklet-flags").status() == 403
+    expect board().get("/exams/2/booklet-flags").status() == 404
+
+    expect signed_in("eve", :examiner).get("/exams/1/booklet-flags").json_at("items")
+      == `[{"code":"W","candidates":0,"flagged":[]},`
+        + `{"code":"X","candidates":4,"flagged":[{"position":1,"question":3,"preferred_to_key":["A"]}]},`
+        + `{"code":"Y","candidates":4,"flagged":[{"position":2,"question":1,"preferred_to_key":["C"]}]}]`
   })
 }

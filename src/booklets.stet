@@ -65,10 +65,14 @@ fn lay_out(exam: Exam, layout: Layout) -> Booklet {
 
 data BookletRow is Row { exam_id: Int, code: Code, questions: json.AsText<Layout> }
 
-// Returns the exam's booklets, by their codes.
+fn stored_booklets(edit tx: Tx, exam_id: Int) -> List<BookletRow> {
+  tx.all<BookletRow>("select * from {access.booklets(exam_id)} order by code")
+}
+
+// Returns the exam's booklets by their codes, in the order that they're listed.
 pub fn load(edit tx: Tx, exam: Exam) -> Map<Text, Booklet> {
   var by_code = Map<Text, Booklet>()
-  for stored in tx.all<BookletRow>("select * from {access.booklets(exam.heading.id)}") {
+  for stored in stored_booklets(edit tx, exam.heading.id) {
     by_code[stored.code] = lay_out(exam, stored.questions.value) catch _ {
       panic("a booklet is checked before it's stored")
     }
@@ -130,7 +134,7 @@ data Versions is Json { items: List<Version> }
 
 fn list_booklets(_: Examiner, edit tx: Tx, id: Int) -> Versions {
   _ = exams.find(edit tx, id)
-  rows = tx.all<BookletRow>("select * from {access.booklets(id)} order by code")
+  rows = stored_booklets(edit tx, id)
   Versions {
     items: rows.map(stored => Version { code: stored.code, questions: stored.questions.value }),
   }

@@ -44,7 +44,7 @@ fn set_up_center(name: Str) -> Customer {
     staff: [board(), examiner],
     staff_only: [
       "/accounts/*", "POST /exams", "GET /exams/:id", "/exams/:id/booklets", "/exams/:id/analysis",
-      "/exams/:id/questions/*", "/exams/:id/issue",
+      "/exams/:id/booklet-flags", "/exams/:id/questions/*", "/exams/:id/issue",
     ],
     refused: [(examiner, "POST PUT PATCH DELETE /*")],
   }

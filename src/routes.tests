@@ -79,8 +79,12 @@ test "no crowd of writes to one exam stops a write to another" {
 test "slow work on many exams at once leaves room for quick requests" {
   set_time_limit(120s)
   with_server(() => {
-    for _ in 0..crowd_size { expect board().post("/exams", physics).status() == 201 }
-    report = each("analysis", "questions/4/preview?action=withdraw")
+    for id in 1..=crowd_size {
+      expect board().post("/exams", physics).status() == 201
+      expect board().post("/exams/{id}/booklets", booklet_json("W", [(1, "ABCD")])).status() == 201
+    }
+
+    report = each("analysis", "booklet-flags", "questions/4/preview?action=withdraw")
     statuses = crowd(
       "lock table sheet",
       i => board().get("/exams/{i + 1}/{report}"),
