@@ -1,4 +1,5 @@
-// The board describes each version of an exam's booklet. Once added, a booklet never changes.
+// The board describes each version of an exam's booklet. The layout that was first entered
+// never changes, but a corrected one may be in force in its place.
 import error
 import json { Json }
 import sql { Row }
@@ -63,17 +64,24 @@ fn lay_out(exam: Exam, layout: Layout) -> Booklet {
   Booklet(exam.questions, items)
 }
 
-data BookletRow is Row { exam_id: Int, code: Code, questions: json.AsText<Layout> }
+data BookletRow is Row {
+  exam_id: Int,
+  code: Code,
+  questions: json.AsText<Layout>,
+  corrected_questions: json.AsText<Layout>? = none,
+}
+
+fn BookletRow.layout_in_force(self) -> Layout { (@corrected_questions else @questions).value }
 
 fn stored_booklets(edit tx: Tx, exam_id: Int) -> List<BookletRow> {
   tx.all<BookletRow>("select * from {access.booklets(exam_id)} order by code")
 }
 
-// Returns the exam's booklets by their codes, in the order that they're listed.
+// Returns each booklet's layout in force, by its code and in the order that they're listed.
 pub fn load(edit tx: Tx, exam: Exam) -> Map<Text, Booklet> {
   var by_code = Map<Text, Booklet>()
   for stored in stored_booklets(edit tx, exam.heading.id) {
-    by_code[stored.code] = lay_out(exam, stored.questions.value) catch _ {
+    by_code[stored.code] = lay_out(exam, stored.layout_in_force()) catch _ {
       panic("a booklet is checked before it's stored")
     }
   }
@@ -130,12 +138,17 @@ fn add_booklet(board: Board, edit tx: Tx, locked: Locked, new: Version) -> Creat
   Created(Added { questions: new.questions.size })
 }
 
-data Versions is Json { items: List<Version> }
+data VersionView is Json { code: Code, questions: Layout, questions_as_set: Layout }
+data Versions is Json { items: List<VersionView> }
 
 fn list_booklets(_: Examiner, edit tx: Tx, id: Int) -> Versions {
   _ = exams.find(edit tx, id)
   rows = stored_booklets(edit tx, id)
   Versions {
-    items: rows.map(stored => Version { code: stored.code, questions: stored.questions.value }),
+    items: rows.map(stored => VersionView {
+      code: stored.code,
+      questions: stored.layout_in_force(),
+      questions_as_set: stored.questions.value,
+    }),
   }
 }

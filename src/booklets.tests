@@ -1,6 +1,6 @@
 import keys
 import server/scenarios
-import ./scenes { board, booklet_json, set_physics, signed_in, with_server }
+import ./scenes { board, booklet_json, layout_json, set_physics, signed_in, with_server }
 
 with scenarios
 with Keys, keys.KeyChecks = scenes.fake_keys()
@@ -9,8 +9,9 @@ test "the board adds booklets, which examiners can see and centers can't" {
   with_server(() => {
     set_physics()
     (north, eve) = (signed_in("north", :center), signed_in("eve", :examiner))
+    layout = layout_json([(1, "ABCD"), (2, "ABCD")])
     expect eve.get("/exams/1/booklets").json_at("items.2")
-      == booklet_json("Z", [(1, "ABCD"), (2, "ABCD")])
+      == "\{\"code\":\"Z\",\"questions\":{layout},\"questions_as_set\":{layout}}"
     expect north.get("/exams/1/booklets").status() == 403
     expect eve.get("/exams/2/booklets").status() == 404
 

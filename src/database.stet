@@ -147,5 +147,16 @@ pub Migrations is db.Schema {
       "index_sheet_by_booklet",
       "create index concurrently if not exists sheet_by_booklet on sheet (booklet, exam_id, candidate)",
     ),
+    // `questions` stays as it was entered, and is in force unless there's a corrected layout. An
+    // older build would mark by `questions`, so it mustn't start.
+    db.step("add_corrected_layout", "alter table booklet add column corrected_questions jsonb")
+      .block_rollback(),
+    db_rules.on_update(
+      "only_a_correction_is_edited",
+      "booklet",
+      "(new.exam_id, new.code, new.questions) = (old.exam_id, old.code, old.questions)",
+    ),
+    db_rules.on_update("no_correction_after_issue", "booklet", was_in_open_exam),
+    db_rules.drop("booklet_is_never_edited"),
   ]
 }

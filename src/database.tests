@@ -7,7 +7,8 @@ import server/scenarios
 import server/test_db
 import ./main
 import ./scenes {
-  board, booklet_json, physics, send_sheets, signed_in, sit_physics, while_holding, with_server,
+  board, booklet_json, layout_json, physics, send_sheets, signed_in, sit_physics, while_holding,
+  with_server,
 }
 
 with scenarios
@@ -134,7 +135,36 @@ test "a corrected key is another of the options, and a second answer isn't the k
   })
 }
 
-test "exams from before keys could be corrected keep their keys, rulings and grades" {
+fn correct_directly(code: Str, layout: Text?) -> Text {
+  verdict("update booklet set corrected_questions = {layout}::text::jsonb where code = {code}")
+}
+
+test "a layout is corrected only while its exam is open, and stays corrected" {
+  with_server(() => {
+    _ = sit_physics()
+    (as_set, corrected) =
+      (layout_json([(1, "ABCD"), (2, "ABCD")]), layout_json([(1, "ABCD"), (2, "ACBD")]))
+    expect correct_directly("Z", corrected) == "accepted"
+    expect board().post("/exams/1/questions/4/ruling", `{"action":"restore"}`).int_at("up") == 1
+    expect board().post("/exams/1/issue", "").status() == 200
+
+    for (code, layout) in [("Z", none), ("Z", some(as_set)), ("X", some(corrected))] {
+      expect correct_directly(code, layout) == "no_correction_after_issue"
+    }
+
+    expect verdict("""
+      with gone as (delete from booklet where code = 'Z' returning *)
+      insert into booklet select exam_id, code, questions from gone
+      """)
+      .ends_with("_after_issue")
+
+    listed = board().get("/exams/1/booklets")
+    expect listed.json_at("items.2.questions") == corrected
+    expect listed.json_at("items.2.questions_as_set") == as_set
+  })
+}
+
+test "exams from before anything could be corrected keep their keys, rulings, booklets and grades" {
   earlier = Migrations.steps[..24]
   inserts: List<Sql> = [
     """
@@ -157,6 +187,10 @@ test "exams from before keys could be corrected keep their keys, rulings and gra
         == `[{"number":1,"options":3,"key":"A","key_as_set":"A","also_accepted":"B","withdrawn":false},`
           + `{"number":2,"options":3,"key":"C","key_as_set":"C","withdrawn":true}]`
       expect board().get("/exams/{exam}/grades").text_at("items.0.grade") == "pass"
+      for field in ["questions", "questions_as_set"] {
+        expect board().get("/exams/{exam}/booklets").json_at("items.0.{field}")
+          == layout_json([(1, "ABC"), (2, "ABC")])
+      }
     }
 
     expect board().post("/exams/2/issue", "").status() == 200
@@ -172,7 +206,8 @@ test "a row can't be moved into an issued exam" {
     expect verdict("update boundary set exam_id = 1 where grade = 'near miss'")
       == "boundary_is_never_edited"
     expect verdict("insert into booklet values (2, 'V', '[]')") == "accepted"
-    expect verdict("update booklet set exam_id = 1 where code = 'V'") == "booklet_is_never_edited"
+    expect verdict("update booklet set exam_id = 1 where code = 'V'")
+      == "only_a_correction_is_edited"
   })
 }
 
@@ -187,7 +222,9 @@ test "even in an open exam, a sheet keeps its owners, and what it was graded by 
     expect verdict("update boundary set min_percent = 60 where exam_id = 2 and grade = 'pass'")
       == "boundary_is_never_edited"
     expect verdict("update booklet set questions = '[]' where exam_id = 2")
-      == "booklet_is_never_edited"
+      == "only_a_correction_is_edited"
+    expect verdict("update booklet set code = 'V' where exam_id = 2 and code = 'W'")
+      == "only_a_correction_is_edited"
   })
 }
 
@@ -218,7 +255,7 @@ test "what the issue has checked can't be changed before it's saved" {
   set_time_limit(120s)
   with_server(() => {
     _ = sit_physics()
-    write = each(0..7)
+    write = each(0..8)
     during_issue(() => {
       said = verdict(match write {
         0 => "update sheet set grade = 'merit' where candidate = 'ED'"
@@ -227,6 +264,7 @@ test "what the issue has checked can't be changed before it's saved" {
         3 => "update question set corrected_key = 0 where number = 4"
         4 => "update question set is_withdrawn = true where number = 4"
         5 => "delete from question where number = 4"
+        6 => `update booklet set corrected_questions = '[{"question":1,"options":"BACD"}]'`
         else => "insert into boundary values (1, 'near miss', 20)"
       })
 

@@ -38,12 +38,16 @@ pub const physics: Str = """
   """
 
 // Each item is a question's number, and its options in the order that they're printed.
-pub fn booklet_json(code: Str, items: [(Int, Str)]) -> Text {
+pub fn layout_json(items: [(Int, Str)]) -> Text {
   printed = items.map(((question, options)) => {
     json.object().put("question", question).text("options", options).finish()
   })
 
-  "\{\"code\":{json.quote(code)},\"questions\":[{printed.join(",")}]}"
+  "[{printed.join(",")}]"
+}
+
+pub fn booklet_json(code: Str, items: [(Int, Str)]) -> Text {
+  "\{\"code\":{json.quote(code)},\"questions\":{layout_json(items)}}"
 }
 
 // Sets `physics` as exam 1. A candidate with full marks answers ABCD on X, BDAC on Y and AB on Z.
