@@ -23,8 +23,8 @@ const max_booklets = 100
 type QuestionNumber = Int where 1 <= it <= max_questions
 
 // `options` has the common letter of each option, in the order that they're printed.
-data Printed is Json { question: QuestionNumber, options: Text }
-type Layout = List<Printed> where 1 <= it.size <= max_questions, "must have 1 to 500 questions"
+pub data Printed is Json { question: QuestionNumber, options: Text }
+pub type Layout = List<Printed> where 1 <= it.size <= max_questions, "must have 1 to 500 questions"
 
 // Says that the item is what the board described.
 spec fn is_as_printed(item: Item, printed: Printed) -> Bool {
@@ -103,6 +103,23 @@ fn refusal(bad: BadItem) -> error.Error {
   }
 }
 
+// Refuses a layout that can't be a new booklet's or a corrected one's.
+pub fn check_layout(exam: Exam, layout: Layout) -> Booklet {
+  booklet = lay_out(exam, layout) catch bad { fail refusal(bad) }
+  if not booklet.can_be_graded(exam.questions) {
+    fail error.conflict("all of its questions are withdrawn", code: "nothing_to_grade")
+  }
+
+  booklet
+}
+
+pub fn save_correction(edit tx: Tx, board: Board, locked: Locked, code: Str, layout: Layout) {
+  tx.must_change("""
+    update {access.booklets_to_change(board, locked)}
+    set corrected_questions = nullif({json.AsText(layout)}::jsonb, questions) where code = {code}
+    """)
+}
+
 data Version is Json { code: Code, questions: Layout }
 data Added is Json { questions: Int }
 
@@ -114,10 +131,7 @@ fn add_booklet(board: Board, edit tx: Tx, locked: Locked, new: Version) -> Creat
   claim before access.booklets_to_change(_, _) { Booklet.can_be_graded returned true }
 
   exam = exams.load(edit tx, locked.exam_id)
-  booklet = lay_out(exam, new.questions) catch bad { fail refusal(bad) }
-  if not booklet.can_be_graded(exam.questions) {
-    fail error.conflict("all of its questions are withdrawn", code: "nothing_to_grade")
-  }
+  _ = check_layout(exam, new.questions)
 
   codes = tx.all<Text>("select code from {access.booklets(locked.exam_id)}")
   if codes.has(new.code) {

@@ -14,6 +14,7 @@ import ./accounts
 import ./analysis
 import ./booklets
 import ./cohort
+import ./corrections
 import ./database
 import ./exams
 import ./grades
@@ -28,6 +29,7 @@ fn add_routes(edit router: Router) {
   sheets.add_routes(edit router)
   analysis.add_routes(edit router)
   rulings.add_routes(edit router)
+  corrections.add_routes(edit router)
   grades.add_routes(edit router)
   router.health("/healthz", () => true)
   kept_replies.delete_when_expired(edit router)

@@ -1,7 +1,7 @@
 import keys
 import server/access_test { Customer }
 import server/scenarios { TestClient }
-import ./scenes { board, booklet_json, physics, send_sheets, set_physics, signed_in }
+import ./scenes { board, booklet_json, physics, send_layout, send_sheets, set_physics, signed_in }
 
 with scenarios
 with Keys, keys.KeyChecks = scenes.fake_keys()
@@ -23,6 +23,10 @@ fn take_through_to_issue(center: TestClient, code: Str) {
   }
 
   _ = board().post("/exams/{id}/questions/2/ruling", `{"action":"accept","option":"A"}`)
+  for route in ["preview", "correction"] {
+    _ = send_layout(route, "X", "2 ABCD, 1 ABCD", exam_id: id)
+  }
+
   _ = board().post("/exams/{id}/issue", "")
   _ = center.get(
     "/exams/{id}/grades?after={center.get("/exams/{id}/grades?limit=1").text_at("next")}"
@@ -43,10 +47,11 @@ fn set_up_center(name: Str) -> Customer {
     people: [center],
     staff: [board(), examiner],
     staff_only: [
-      "/accounts/*", "POST /exams", "GET /exams/:id", "/exams/:id/booklets", "/exams/:id/analysis",
-      "/exams/:id/booklet-flags", "/exams/:id/questions/*", "/exams/:id/issue",
+      "/accounts/*", "POST /exams", "GET /exams/:id", "/exams/:id/booklets/*",
+      "/exams/:id/analysis", "/exams/:id/booklet-flags", "/exams/:id/questions/*",
+      "/exams/:id/issue",
     ],
-    refused: [(examiner, "POST PUT PATCH DELETE /*")],
+    refused: [(examiner, "POST PUT PATCH DELETE /* except /exams/:id/booklets/:code/preview")],
   }
 }
 

@@ -1,5 +1,6 @@
 // Examiners preview how grades would move under a ruling on one question, and the board makes it.
-// Both run the same Trial, so a ruling does just what its preview showed. The issue runs one too.
+// Both run the same Trial, so a ruling does just what its preview showed. The issue and a booklet's
+// correction run one too.
 import error
 import json { Json }
 import sql
@@ -81,7 +82,7 @@ fn Proposal.other_option(self, question: Question) -> Option {
 // ## Trying it on the cohort
 
 // Grades the cohort again under a ruling, and compares that with the stored grades.
-type Trial { scale: Scale, ruled: List<Question>, reader: cohort.Reader, moves: Moves }
+pub type Trial { scale: Scale, ruled: List<Question>, reader: cohort.Reader, moves: Moves }
   claim @moves.counts.size == @scale.size
 
 fn Trial.new(edit tx: Tx, exam: Exam, number: Int, proposal: Proposal) -> Trial {
@@ -110,6 +111,11 @@ fn Trial.new(edit tx: Tx, exam: Exam, number: Int, proposal: Proposal) -> Trial 
   }
 
   Trial { scale: exam.scale, ruled, reader, moves: Moves(exam.scale) }
+}
+
+// A trial that changes no question, on the sheets and layouts that the reader has.
+pub fn Trial.without_ruling(exam: Exam, take reader: cohort.Reader) -> Trial {
+  Trial { scale: exam.scale, ruled: exam.questions, reader, moves: Moves(exam.scale) }
 }
 
 // A candidate's stored grade, and the one that their responses earn under the ruling.
@@ -170,11 +176,11 @@ fn Trial.next_batch(edit self, edit tx: Tx, sheets: sql.Rows<Sheets>) -> Map<Tex
   @add(batch)
 }
 
-data Move is Json { from: Text, to: Text, candidates: Int }
-data Outcome is Json { candidates: Int, moved: Int, up: Int, down: Int, moves: List<Move> }
+pub data Move is Json { from: Text, to: Text, candidates: Int }
+pub data Outcome is Json { candidates: Int, moved: Int, up: Int, down: Int, moves: List<Move> }
 
 // Grades' names are never deleted, so a repeated request may be shown them.
-Outcome is row_ids.Searchable { skip moves }
+pub Outcome is row_ids.Searchable { skip moves }
 
 // Says that `moves` has one entry for these two grades, or none if no candidate goes between them.
 spec fn lists(moves: [Move], from: Text, to: Text, candidates: Int) -> Bool {
@@ -226,6 +232,28 @@ fn Trial.outcome(self) -> Outcome {
   Outcome { candidates: moved + @moves.unchanged, moved, up: @moves.up, down: @moves.down, moves }
 }
 
+// Tries every sheet, and saves nothing.
+pub fn Trial.preview(take self, edit tx: Tx, sheets: sql.Rows<Sheets>) -> Outcome {
+  while @next_batch(edit tx, sheets) is not none {}
+  @outcome()
+}
+
+// Tries every sheet, and saves each grade that moves.
+pub fn Trial.regrade(take self, edit tx: Tx, board: Board, locked: Locked) -> Outcome {
+  sheets = access.sheets_to_regrade(board, locked)
+  while @next_batch(edit tx, sheets.read_only()) is some(moved) {
+    for grade, candidates in moved {
+      // Without the range, Postgres may read the whole of a new exam for each batch.
+      tx.execute("""
+        update {sheets} set grade = {grade} where candidate = any({candidates})
+        and candidate between {candidates.min()} and {candidates.max()}
+        """)
+    }
+  }
+
+  @outcome()
+}
+
 // Counts the stored grades that don't follow from their sheets and the keys and rulings in force.
 // It's a trial that changes no question, so these are grades that any ruling would mend.
 pub fn count_stale(board: Board, edit tx: Tx, locked: Locked) -> Int {
@@ -242,8 +270,7 @@ pub fn count_stale(board: Board, edit tx: Tx, locked: Locked) -> Int {
   }
 
   exam = exams.load(edit tx, locked.exam_id)
-  reader = cohort.Reader(edit tx, exam)
-  var trial = Trial { scale: exam.scale, ruled: exam.questions, reader, moves: Moves(exam.scale) }
+  var trial = Trial.without_ruling(exam, cohort.Reader(edit tx, exam))
   sheets = access.sheets_to_regrade(board, locked).read_only()
   while trial.next_batch(edit tx, sheets) is not none {}
   trial.outcome().moved
@@ -255,9 +282,8 @@ fn preview(examiner: Examiner, edit tx: Tx, id: Int, number: Int, proposal: Prop
   // A preview never alters a stored grade, or anything else.
   claim never uses db.Db.write
 
-  var trial = Trial(edit tx, exams.load(edit tx, id), number, proposal)
-  while trial.next_batch(edit tx, access.all_sheets(examiner, id)) is not none {}
-  trial.outcome()
+  trial = Trial(edit tx, exams.load(edit tx, id), number, proposal)
+  trial.preview(edit tx, access.all_sheets(examiner, id))
 }
 
 fn rule(board: Board, edit tx: Tx, locked: Locked, number: Int, decision: Decision) -> Outcome {
@@ -265,22 +291,11 @@ fn rule(board: Board, edit tx: Tx, locked: Locked, number: Int, decision: Decisi
   claim before exams.load(_, exam_id) { exam_id == locked.exam_id }
 
   proposal = Proposal { action: decision.action, option: decision.option }
-  var trial = Trial(edit tx, exams.load(edit tx, locked.exam_id), number, proposal)
+  trial = Trial(edit tx, exams.load(edit tx, locked.exam_id), number, proposal)
   exams.save_ruling(edit tx, board, locked, number, trial.ruled[number - 1])
-
-  sheets = access.sheets_to_regrade(board, locked)
-  while trial.next_batch(edit tx, sheets.read_only()) is some(moved) {
-    for grade, candidates in moved {
-      // Without the range, Postgres may read the whole of a new exam for each batch.
-      tx.execute("""
-        update {sheets} set grade = {grade} where candidate = any({candidates})
-        and candidate between {candidates.min()} and {candidates.max()}
-        """)
-    }
-  }
-
   tx.log_after_commit(
     "ruling: {decision.action.name} on question {number} of exam {locked.exam_id}"
   )
-  trial.outcome()
+
+  trial.regrade(edit tx, board, locked)
 }

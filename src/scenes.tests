@@ -50,6 +50,28 @@ pub fn booklet_json(code: Str, items: [(Int, Str)]) -> Text {
   "\{\"code\":{json.quote(code)},\"questions\":{layout_json(items)}}"
 }
 
+// Sends a layout such as "2 ABC, 1 CAB" to a booklet's route, which is "preview" or "correction".
+pub fn send_layout(
+  route: Str,
+  code: Str,
+  layout: Str,
+  client: TestClient = board(),
+  exam_id: Int = 1,
+) -> Reply {
+  client.post(
+    "/exams/{exam_id}/booklets/{code}/{route}",
+    "\{\"questions\":{written_layout(layout)}}",
+  )
+}
+
+// Returns the JSON for a layout such as "2 ABC, 1 CAB".
+pub fn written_layout(layout: Str) -> Text {
+  layout_json(layout.split(',').filter(item => not item.is_empty()).map(item => {
+    [number, options] = item.words().list() else panic("an item has two words")
+    (number.to_int() else panic("its first word is a number"), options)
+  }))
+}
+
 // Sets `physics` as exam 1. A candidate with full marks answers ABCD on X, BDAC on Y and AB on Z.
 pub fn set_physics() {
   expect board().post("/exams", physics).int_at("id") == 1

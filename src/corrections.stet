@@ -1,0 +1,44 @@
+// Examiners preview how grades would move if a booklet's layout were corrected, and the board
+// corrects it. Both run the same Trial, so a correction does just what its preview showed.
+import json { Json }
+import server/db { Tx }
+import ./access { Board, Examiner, Locked }
+import ./booklets { Layout }
+import ./cohort
+import ./exams { Exam }
+import ./fields { Code }
+import ./routes { Router }
+import ./rulings { Outcome, Trial }
+
+pub fn add_routes(edit router: Router) {
+  router.with(cohort.route_limits, group => {
+    routes.read_cohort(edit group, "POST /exams/:id/booklets/:code/preview", preview)
+    routes.change_exam(edit group, "POST /exams/:id/booklets/:code/correction", correct)
+  })
+}
+
+data Correction is Json { questions: Layout }
+
+// The trial never maps a sheet by the layout that's being replaced, which it may not fit.
+fn trial_of(edit tx: Tx, exam: Exam, code: Code, layout: Layout) -> Trial {
+  _ = booklets.find(edit tx, exam, code)
+  Trial.without_ruling(exam, cohort.Reader.of_booklet(code, booklets.check_layout(exam, layout)))
+}
+
+fn preview(examiner: Examiner, edit tx: Tx, id: Int, code: Code, new: Correction) -> Outcome {
+  // A preview never alters a stored grade, or anything else.
+  claim never uses db.Db.write
+
+  trial = trial_of(edit tx, exams.load(edit tx, id), code, new.questions)
+  trial.preview(edit tx, access.all_sheets(examiner, id))
+}
+
+fn correct(board: Board, edit tx: Tx, locked: Locked, code: Code, new: Correction) -> Outcome {
+  // No ruling or other correction can land after this has read them.
+  claim before exams.load(_, exam_id) { exam_id == locked.exam_id }
+
+  trial = trial_of(edit tx, exams.load(edit tx, locked.exam_id), code, new.questions)
+  booklets.save_correction(edit tx, board, locked, code, new.questions)
+  tx.log_after_commit("correction: booklet {code} of exam {locked.exam_id}")
+  trial.regrade(edit tx, board, locked)
+}
