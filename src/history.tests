@@ -5,7 +5,8 @@ import server/scenarios { Reply, TestClient, kill, start }
 import server/test_db
 import ./model { At, Center, Exam, Fate, Layout, Name, Offset, Pick, Sent, Sheet, Version }
 import ./scenes {
-  board, booklet_json, expect_stale, send_sheets, signed_in, with_server, write_directly,
+  board, booklet_json, expect_stale, send_layout, send_sheets, signed_in, unmarkable_candidate,
+  with_server, write_directly, written_layout,
 }
 
 with scenarios
@@ -35,6 +36,7 @@ fn add_booklet(edit exam: Exam, version: Version, layout: Layout) {
   reply = board().post("/exams/{exam.id}/booklets", body)
   var added = copy exam
   added.booklets[version] = layout
+  added.booklets_as_set[version] = layout
 
   if exam.is_issued { return expect_refusal(reply, "issued") }
   if added.has_nothing_to_grade() { return expect_refusal(reply, "nothing_to_grade") }
@@ -114,6 +116,45 @@ fn rekey(edit exam: Exam, at: At, key: Offset, is_preview: Bool) {
   if not is_preview { exam = ruled }
 }
 
+fn written(layout: Layout) -> Text {
+  layout.map(((number, options)) => "{number} {options}").join(", ")
+}
+
+// A layout, which has as many questions as the one in force unless it's resized.
+data Printing { first: At, is_reversed: Bool, shuffles: [Offset; 4], is_resized: Bool }
+
+fn Printing.layout(self, exam: Exam, version: Version) -> Layout {
+  size = exam.booklets.get(version)?.size else 1
+  List.filled_by(if @is_resized { size % 4 + 1 } else { size }, place => {
+    at = (@first + if @is_reversed { 4 - place } else { place }) % 4
+    (at + 1, "{["ABCD", "BCDA", "CABD", "DCBA"][@shuffles[place]]}")
+  })
+}
+
+fn correct(edit exam: Exam, version: Version, layout: Layout, is_preview: Bool) {
+  route = if is_preview { "preview" } else { "correction" }
+  reply = send_layout(route, version.name.upper_ascii(), written(layout), exam_id: exam.id)
+
+  if exam.is_issued and not is_preview { return expect_refusal(reply, "issued") }
+  if not exam.booklets.has(version) {
+    expect reply.status() == 404
+    return
+  }
+
+  if layout.all(((number, _)) => exam.fates[number - 1] == :withdrawn) {
+    return expect_refusal(reply, "nothing_to_grade")
+  }
+
+  corrected = exam.entered_as(version, layout) else {
+    named = unmarkable_candidate(reply)
+    expect exam.only(version).sheets.any((name, _) => name.name.upper_ascii() == named)
+    return
+  }
+
+  expect reply.body == exam.only(version).outcome(corrected.only(version))
+  if not is_preview { exam = corrected }
+}
+
 fn issue(edit exam: Exam) {
   expect board().post("/exams/{exam.id}/issue", "").status() == 200
   exam.is_issued = true
@@ -133,8 +174,7 @@ fn expected_rows(exam: Exam) -> List<Text> { exam.rows().map(row => "{exam.id} {
 
 fn expect_stored(exams: [Exam]) { expect stored_rows() == exams.flat_map(expected_rows) }
 
-fn expect_analysis(exam: Exam) {
-  shown = board().get("/exams/{exam.id}/analysis")
+fn expect_analysis(exam: Exam, shown: Reply) {
   expect shown.int_at("candidates") == exam.sheets.size
   for at in 0..4 {
     expect shown.text_at("questions.{at}.key") == exam.key(at)
@@ -150,6 +190,36 @@ fn expect_analysis(exam: Exam) {
         expect shown.int_at("questions.{at}.bands.{band}.{column}")
           == picks.count(pick => exam.letter(at, pick) == letter)
       }
+    }
+  }
+}
+
+fn over_all_bands(analysis: Reply, at: Int, column: Str) -> Int {
+  [0, 1].sum(band => analysis.int_at("questions.{at}.bands.{band}.{column}"))
+}
+
+fn expect_reports(exam: Exam) {
+  path = "/exams/{exam.id}"
+  (whole, listed) = (board().get("{path}/analysis"), board().get("{path}/booklets"))
+  expect_analysis(exam, whole)
+
+  versions = exam.booklets.keys().sorted_by(version => version.name)
+  parts =
+    versions.map(version => board().get("{path}/analysis?booklet={version.name.upper_ascii()}"))
+  for at, version in versions {
+    expect_analysis(exam.only(version), parts[at])
+    expect listed.json_at("items.{at}.questions") == written_layout(written(exam.booklets[version]))
+    expect listed.json_at("items.{at}.questions_as_set")
+      == written_layout(written(exam.booklets_as_set[version]))
+  }
+
+  expect board().get("{path}/booklet-flags").json_at("items")
+    == "[{versions.map(version => exam.booklet_flags(version)).join(",")}]"
+
+  for at in 0..4 {
+    for column in ["chose.A", "chose.B", "chose.C", "chose.D", "blanks"] {
+      expect parts.sum(part => over_all_bands(part, at, column))
+        == over_all_bands(whole, at, column)
     }
   }
 }
@@ -197,6 +267,9 @@ type Action =
   | preview(At, Fate)
   | preview_rekey(At, Offset)
   | add_booklet_of(At)
+  | correct(Version, Printing)
+  | preview_correction(Version, Printing)
+  | undo_correction(Version)
   | crash
 
 const history_size = 24
@@ -205,7 +278,7 @@ data Step { is_on_second_exam: Bool, action: Action }
 type StepCount = Int where 0 <= it <= history_size / 2
 
 // The first exam is issued late, since nothing can happen to it afterward.
-test "stored grades follow from the sheets, keys and rulings, whatever came before" (
+test "stored grades follow from the sheets, layouts, keys and rulings, whatever came before" (
   steps: [Step; history_size],
   steps_after_issue: StepCount,
 ) {
@@ -229,6 +302,13 @@ test "stored grades follow from the sheets, keys and rulings, whatever came befo
         }
         :remove(center, name) => remove(edit exam, clients, center, name)
         :add_booklet_of(question) => add_booklet(edit exam, :w, [(question + 1, "DACB")])
+        :correct(version, printing) =>
+          correct(edit exam, version, printing.layout(exam, version), is_preview: false)
+        :preview_correction(version, printing) =>
+          correct(edit exam, version, printing.layout(exam, version), is_preview: true)
+        :undo_correction(version) => if exam.booklets_as_set.get(version) is some(first) {
+          correct(edit exam, version, first, is_preview: false)
+        }
         :crash => {
           kill()
           start([])
@@ -238,7 +318,7 @@ test "stored grades follow from the sheets, keys and rulings, whatever came befo
       expect_stored(exams)
     }
 
-    for exam in exams { expect_analysis(exam) }
+    for exam in exams { expect_reports(exam) }
   })
 }
 
@@ -253,6 +333,7 @@ type Meddling =
   | sheet(Sheet)
   | question(At, Offset, Fate)
   | pass_percent(PassPercent)
+  | layout(Version, Printing)
 
 fn meddle(edit exam: Exam, meddling: Meddling) {
   match meddling {
@@ -284,6 +365,17 @@ fn meddle(edit exam: Exam, meddling: Meddling) {
         update question set corrected_key = nullif(ascii({exam.key(at)}) - ascii('A'), key),
           second_key = ascii({exam.second_answer(at)}) - ascii('A'), is_withdrawn = {fate == :withdrawn}
         where exam_id = {exam.id} and number = {at + 1}
+        """)
+    }
+    :layout(version, printing) => {
+      if not exam.booklets.has(version) { return }
+      layout = printing.layout(exam, version)
+      changed = exam.entered_as(version, layout) else return
+      if changed.has_nothing_to_grade() { return }
+      exam = changed
+      write_directly("""
+        update booklet set corrected_questions = {written_layout(written(layout))}::text::jsonb
+        where exam_id = {exam.id} and code = upper({version.name})
         """)
     }
     :pass_percent(percent) => {

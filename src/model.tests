@@ -8,7 +8,7 @@ pub type Version = x | y | z | w
 pub type At = Int where 0 <= it < 4
 
 // A choice is named by how far it comes after the key as it was set, so that many are right.
-pub type Pick = key | next | next_but_one | blank
+pub type Pick = key | next | next_but_one | next_but_two | blank
 
 // An option, by the same count.
 pub type Offset = Int where 0 <= it < 4
@@ -32,6 +32,7 @@ pub data Exam {
   merit_percent: Int,
   pass_percent: Int,
   booklets: Map<Version, Layout> = Map(),
+  booklets_as_set: Map<Version, Layout> = Map(),
   keys: [Offset; 4] = [0; 4],
   fates: [Fate; 4] = [:stands; 4],
   sheets: Map<Name, Sent> = Map(),
@@ -96,6 +97,31 @@ pub fn Exam.has_nothing_to_grade(self) -> Bool {
   @booklets.any((_, layout) => layout.all(((number, _)) => @fates[number - 1] == :withdrawn))
 }
 
+// Returns the exam as if only this booklet's sheets had been sent.
+pub fn Exam.only(self, version: Version) -> Exam {
+  var alone = copy self
+  alone.sheets.retain((_, sent) => sent.sheet.version == version)
+  alone
+}
+
+// Returns the exam as if the booklet had been entered this way from the start, and the same marks
+// had been sent. Returns none if they couldn't have been.
+pub fn Exam.entered_as(self, version: Version, layout: Layout) -> Exam? {
+  var entered = copy self
+  entered.booklets[version] = layout
+  for name, sent in @only(version).sheets {
+    marks = @marks(sent.sheet)
+    if marks.size != layout.size { return none }
+    for place, (number, options) in layout {
+      meant = if marks[place] == '-' { marks[place] } else { options[marks[place] - 'A'] }
+      entered.sheets[name].sheet.picks[number - 1] =
+        try Pick.all.first_where(pick => @letter(number - 1, pick)[0] == meant)
+    }
+  }
+
+  entered
+}
+
 // ## What the server should show
 
 // Each is like "ANN north X AB-D pass".
@@ -109,9 +135,9 @@ pub fn Exam.rows(self) -> List<Text> {
   rows.sorted()
 }
 
-// Returns the reply to a preview or a ruling that turns this exam into `ruled`.
+// Returns the reply to a preview, a ruling or a correction that turns this exam into `ruled`.
 pub fn Exam.outcome(self, ruled: Exam) -> Text {
-  shifts = @sheets.map((_, sent) => (@rank(sent.sheet), ruled.rank(sent.sheet)))
+  shifts = @sheets.map((name, sent) => (@rank(sent.sheet), ruled.rank(ruled.sheets[name].sheet)))
   var moves = List<Text>()
   for from, before in grade_names {
     for to, after in grade_names {
@@ -145,11 +171,27 @@ pub fn Exam.bands(self, at: Int) -> [List<Pick>; 2] {
   bands
 }
 
-pub fn Exam.is_flagged(self, at: Int) -> Bool {
+pub fn Exam.preferred_to_key(self, at: Int) -> List<Text> {
   top = @bands(at)[0].map(pick => @letter(at, pick))
   options: List<Text> = ["A", "B", "C", "D"]
   accepted = options.filter(option => @is_right(at, option))
-  options.any(wrong => {
+  options.filter(wrong => {
     accepted.all(right => top.count(chose => chose == wrong) > top.count(chose => chose == right))
   })
+}
+
+pub fn Exam.is_flagged(self, at: Int) -> Bool { not @preferred_to_key(at).is_empty() }
+
+// Returns the booklet's entry in `booklet-flags`.
+pub fn Exam.booklet_flags(self, version: Version) -> Text {
+  alone = @only(version)
+  var flags = List<Text>()
+  for place, (number, _) in @booklets[version] {
+    if not alone.is_flagged(number - 1) { continue }
+    flag = json.object().put("position", place + 1).put("question", number)
+    flags.push(flag.put("preferred_to_key", alone.preferred_to_key(number - 1)).finish())
+  }
+
+  "\{\"code\":\"{version.name.upper_ascii()}\",\"candidates\":{alone.sheets.size},"
+    + "\"flagged\":[{flags.join(",")}]}"
 }
