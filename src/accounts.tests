@@ -3,7 +3,7 @@ import tasks
 import server/scenarios { anonymous, fill_in_path }
 import server/test_db
 import ./scenes {
-  board, booklet_json, send_sheets, signed_in, sit_physics, with_server, with_token,
+  board, booklet_json, send_layout, send_sheets, signed_in, sit_physics, with_server, with_token,
 }
 
 with scenarios
@@ -82,7 +82,7 @@ test "a write isn't saved if its token is replaced while it waits for the exam" 
   with_server(() => {
     (north, bo) = (sit_physics(), signed_in("bo", :board))
     before = test_db.read_rows().filter(row => row.table != "account")
-    write = each(0..5)
+    write = each(0..6)
     statuses = tasks.map_index(2, i => {
       if i == 0 {
         return scenes.while_holding("select from exam where id = 1 for update", () => {
@@ -97,6 +97,7 @@ test "a write isn't saved if its token is replaced while it waits for the exam" 
         1 => north.delete("/exams/1/sheets/ANN").status()
         2 => bo.post("/exams/1/booklets", booklet_json("W", [(1, "ABCD")])).status()
         3 => bo.post("/exams/1/questions/4/ruling", `{"action":"withdraw"}`).status()
+        4 => send_layout("correction", "Z", "2 ABCD, 1 ABCD", bo).status()
         else => bo.post("/exams/1/issue", "").status()
       }
     })

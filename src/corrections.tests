@@ -171,3 +171,16 @@ test "a sheet has to fit the corrected layout, but not the one that it replaces"
     expect correct_y("2 ABC, 1 CAB").status() == 200 and passing() == "CY ED FAY"
   })
 }
+
+test "a correction and its grades are saved together or not at all, whatever fails" {
+  set_time_limit(5m)
+  with_server(() => {
+    _ = sit_mistyped_booklet()
+    _ = simulate(() => correct_y())
+    is_corrected =
+      not test_db.rows("select 1 from booklet where corrected_questions is not null").is_empty()
+    passes = test_db.rows("select candidate from sheet where grade = 'pass' order by candidate")
+    expect passes.filter_map(row => copy row[0]).join(" ")
+      == if is_corrected { "CY ED FAY" } else { "CY GUS" }
+  })
+}

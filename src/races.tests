@@ -3,7 +3,9 @@ import keys
 import tasks
 import server/scenarios { Reply }
 import server/test_db
-import ./scenes { board, booklet_json, send_sheets, sit_physics, stored_grades, with_server }
+import ./scenes {
+  board, booklet_json, send_layout, send_sheets, sit_physics, stored_grades, with_server,
+}
 
 with scenarios
 with Keys, keys.KeyChecks = scenes.fake_keys()
@@ -126,5 +128,78 @@ test "a key that's corrected during a withdrawal and an upload is kept, and mark
       } else {
         "{grades_without_4}, GUS fail"
       }
+  })
+}
+
+// ## Correcting a booklet
+
+// FAY's AC then has full marks.
+fn correct_z() -> Reply { send_layout("correction", "Z", "1 ABCD, 2 ACBD") }
+
+test "a sheet that arrives during a correction and a ruling is graded under both" {
+  set_time_limit(120s)
+  with_server(() => {
+    north = sit_physics()
+    endings = simulate(only: [], () => tasks.map_index(3, i => ending(match i {
+      0 => correct_z()
+      1 => send_sheets(north, ["GUS Z BC"])
+      else => board().post("/exams/1/questions/1/ruling", `{"action":"accept","option":"B"}`)
+    })))
+
+    expect endings == ["200", "200", "200"]
+    expect stored_grades() == "ANN merit, BO merit, CY pass, DI pass, ED pass, FAY merit, GUS merit"
+  })
+}
+
+test "of a correction and something that clashes with it, just one is accepted" {
+  set_time_limit(120s)
+  with_server(() => {
+    north = sit_physics()
+    expect board().post("/exams/1/booklets", booklet_json("W", [(1, "ABCD"), (2, "ABCD")])).status()
+      == 201
+    is_upload = each(true, false)
+    endings = simulate(only: [], () => tasks.map_index(2, i => {
+      if i == 0 { return ending(send_layout("correction", "W", "4 ABCD")) }
+      ending(if is_upload { send_sheets(north, ["GUS W AB"]) } else { withdraw(4) })
+    }))
+
+    if board().get("/exams/1/booklets").int_at("items.0.questions.size") == 1 {
+      expect endings == ["200", if is_upload { "400" } else { "nothing_to_grade" }]
+      expect stored_grades() == grades_as_set
+    } else if is_upload {
+      expect endings == ["unmarkable_sheet", "200"]
+      expect stored_grades() == "{grades_as_set}, GUS merit"
+    } else {
+      expect endings == ["nothing_to_grade", "200"] and stored_grades() == grades_without_4
+    }
+  })
+}
+
+test "a correction at the moment of issue is either in the issued grades or refused" {
+  set_time_limit(120s)
+  with_server(() => {
+    _ = sit_physics()
+    endings = simulate(only: [], () => tasks.map_index(2, i => {
+      ending(if i == 0 { correct_z() } else { board().post("/exams/1/issue", "") })
+    }))
+
+    in_force = board().get("/exams/1/booklets").text_at("items.2.questions.1.options")
+    if in_force == "ACBD" {
+      expect endings == ["200", "200"] and stored_grades().ends_with("FAY merit")
+    } else {
+      expect endings == ["issued", "200"] and stored_grades() == grades_as_set
+    }
+  })
+}
+
+test "a preview during a correction sees the layout with its grades, or neither" {
+  set_time_limit(120s)
+  with_server(() => {
+    _ = sit_physics()
+    replies = simulate(only: [], () => tasks.map_index(2, i => {
+      if i == 0 { correct_z() } else { board().get("/exams/1/questions/1/preview?action=restore") }
+    }))
+
+    expect replies[0].int_at("moved") == 1 and replies[1].int_at("moved") == 0
   })
 }

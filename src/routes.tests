@@ -5,7 +5,7 @@ import sql
 import tasks
 import server/scenarios
 import ./scenes {
-  board, booklet_json, physics, send_sheets, sit_physics, while_holding, with_server,
+  board, booklet_json, physics, send_layout, send_sheets, sit_physics, while_holding, with_server,
 }
 
 with scenarios
@@ -58,7 +58,7 @@ test "no crowd of writes to one exam stops a write to another" {
   with_server(() => {
     north = sit_physics()
     expect board().post("/exams", physics).int_at("id") == 2
-    write = each(0..5)
+    write = each(0..6)
     statuses = crowd(
       "select from exam where id = 1 for update",
       i => match write {
@@ -66,12 +66,13 @@ test "no crowd of writes to one exam stops a write to another" {
         1 => board().post("/exams/1/booklets", booklet_json("B{i}", [(1, "ABCD")]))
         2 => board().post("/exams/1/questions/4/ruling", `{"action":"withdraw"}`)
         3 => north.delete("/exams/{"0".repeat(i)}1/sheets/ANN")  // However its id is spelled.
+        4 => send_layout("correction", "Z", "2 ABCD, 1 ABCD")
         else => board().post("/exams/1/issue", "")
       },
       () => expect board().post("/exams/2/issue", "").status() == 200,
     )
 
-    (first, rest) = [(200, 200), (201, 201), (200, 200), (204, 404), (200, 409)][write]
+    (first, rest) = [(200, 200), (201, 201), (200, 200), (204, 404), (200, 200), (200, 409)][write]
     expect statuses.sorted() == [first] + List.filled(crowd_size - 1, rest)
   })
 }
@@ -84,10 +85,13 @@ test "slow work on many exams at once leaves room for quick requests" {
       expect board().post("/exams/{id}/booklets", booklet_json("W", [(1, "ABCD")])).status() == 201
     }
 
-    report = each("analysis", "booklet-flags", "questions/4/preview?action=withdraw")
+    report = each("analysis", "booklet-flags", "questions/4/preview?action=withdraw", "layout")
     statuses = crowd(
       "lock table sheet",
-      i => board().get("/exams/{i + 1}/{report}"),
+      i => match report {
+        "layout" => send_layout("preview", "W", "2 ABCD", exam_id: i + 1)
+        else => board().get("/exams/{i + 1}/{report}")
+      },
       () => {
         writes = crowd(
           "select from exam for update",

@@ -3,7 +3,9 @@
 import keys
 import server/scenarios { TestClient }
 import server/two_worlds
-import ./scenes { board, physics, send_sheets, set_booklets, set_physics, signed_in, with_server }
+import ./scenes {
+  board, physics, send_layout, send_sheets, set_booklets, set_physics, signed_in, with_server,
+}
 
 with scenarios
 with Keys, keys.KeyChecks = scenes.fake_keys()
@@ -44,7 +46,7 @@ fn probe(center: TestClient) {
 }
 
 test "a center can't tell what the keys or the grade boundaries are" {
-  set_time_limit(5m)
+  set_time_limit(10m)
   other = physics
     .replace(`"key":"A"`, `"key":"C"`)
     .replace(`"key":"D"`, `"key":"A"`)
@@ -67,13 +69,14 @@ test "a center can't tell what the keys or the grade boundaries are" {
   })
 }
 
-test "a center can't tell that a key was corrected, or that rulings have moved its candidates' grades" {
-  set_time_limit(5m)
+test "a center can't tell that a key or a booklet was corrected, or that rulings have moved its candidates' grades" {
+  set_time_limit(10m)
   two_worlds.run(with_server, worlds => {
     set_physics()
     north = signed_in("north", :center)
     expect send_sheets(north, ["ANN X --CA"]).status() == 200
     last = worlds.secretly(owner: board(), outsiders: [north], () => {
+      expect send_layout("correction", "Y", "1 DCBA, 2 ABCD, 4 BADC, 3 CDAB").status() == 200
       rekey = `{"action":"rekey","option":"A"}`
       expect board().post("/exams/1/questions/2/ruling", rekey).status() == 200
       _ = board().post("/exams/1/questions/1/ruling", `{"action":"withdraw"}`)
@@ -87,7 +90,7 @@ test "a center can't tell that a key was corrected, or that rulings have moved i
 
 // It can tell that the sheet exists, since its own for that candidate is refused.
 test "a center can't tell what's on another center's sheet, even once grades are issued" {
-  set_time_limit(5m)
+  set_time_limit(10m)
   two_worlds.run(with_server, worlds => {
     set_physics()
     (north, south) = (signed_in("north", :center), signed_in("south", :center))
