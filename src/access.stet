@@ -226,10 +226,25 @@ fn sheets_within_reach(caller: User, exam_id: Int) -> sql.Writable<Sheets, sql.E
   sheets_of(exam_id).where("center_id = {caller.who.account_id()}")
 }
 
-pub fn all_sheets(_: Examiner, exam_id: Int) -> sql.Rows<Sheets> { sheets_of(exam_id).read_only() }
+// Returns one booklet's sheets, or with none the whole exam's.
+fn sheets_on(exam_id: Int, booklet: Text?) -> sql.Writable<Sheets, sql.Everyone> {
+  code = booklet else return sheets_of(exam_id)
 
-pub fn sheets_to_regrade(_: Board, locked: Locked) -> sql.Writable<Sheets, sql.Everyone> {
-  sheets_of(locked.exam_id)
+  // Only sheet_by_booklet has this sum. With a plain exam_id, Postgres may use the primary key, and
+  // read the whole exam for each booklet.
+  Sheets.rows().where("exam_id + 0 = {exam_id} and booklet = {code}")
+}
+
+pub fn all_sheets(_: Examiner, exam_id: Int, booklet: Text?) -> sql.Rows<Sheets> {
+  sheets_on(exam_id, booklet).read_only()
+}
+
+pub fn sheets_to_regrade(
+  _: Board,
+  locked: Locked,
+  booklet: Text? = none,
+) -> sql.Writable<Sheets, sql.Everyone> {
+  sheets_on(locked.exam_id, booklet)
 }
 
 // A center sees only its own.

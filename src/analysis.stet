@@ -22,8 +22,9 @@ pub fn add_routes(edit router: Router) {
 
 // Tallies each sheet that the reader reads, and returns how many there were too.
 fn tally(examiner: Examiner, edit tx: Tx, exam: Exam, take reader: cohort.Reader) -> (Survey, Int) {
+  sheets = access.all_sheets(examiner, exam.heading.id, reader.only_booklet)
   var tallied = Survey(exam.questions), candidates = 0
-  while reader.next_batch(edit tx, access.all_sheets(examiner, exam.heading.id)) is some(batch) {
+  while reader.next_batch(edit tx, sheets) is some(batch) {
     for candidate in batch { tallied.add(candidate.responses) }
     candidates += batch.size
   }

@@ -30,19 +30,22 @@ pub fn Reader.new(edit tx: Tx, exam: Exam) -> Reader {
   Reader { versions: booklets.load(edit tx, exam) }
 }
 
-// Reads only the sheets of the booklet with this code, and maps them by this layout.
+// For the sheets of the booklet with this code, which it maps by this layout.
 pub fn Reader.of_booklet(code: Str, booklet: Booklet) -> Reader {
   var versions = Map<Text, Booklet>()
   versions[code] = booklet
   Reader { versions, only_booklet: code }
 }
 
-// Returns none once every sheet has been read.
+// `sheets` are those of `only_booklet`, if there is one. Returns none once they've all been read.
 pub fn Reader.next_batch(edit self, edit tx: Tx, sheets: sql.Rows<Sheets>) -> List<Candidate>? {
-  wanted = if @only_booklet is some(code) { sheets.where("booklet = {code}") } else { sheets }
-  unread = if @last_candidate is some(last) { wanted.where("candidate > {last}") } else { wanted }
+  unread = if @last_candidate is some(last) { sheets.where("candidate > {last}") } else { sheets }
+
+  // If Postgres could see the limit, and expected no more sheets than that, it might sort all of
+  // the unread ones for each batch.
   stored = tx.all<StoredSheet>("""
-    select candidate, booklet, answers, grade from {unread} order by candidate limit {batch_size}
+    select candidate, booklet, answers, grade from {unread}
+    order by candidate limit (select {batch_size}::int)
     """)
 
   @last_candidate = (try stored.last()).candidate

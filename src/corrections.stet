@@ -30,7 +30,7 @@ fn preview(examiner: Examiner, edit tx: Tx, id: Int, code: Code, new: Correction
   claim never uses db.Db.write
 
   trial = trial_of(edit tx, exams.load(edit tx, id), code, new.questions)
-  trial.preview(edit tx, access.all_sheets(examiner, id))
+  trial.preview(edit tx, examiner, id)
 }
 
 fn correct(board: Board, edit tx: Tx, locked: Locked, code: Code, new: Correction) -> Outcome {

@@ -142,10 +142,13 @@ pub Migrations is db.Schema {
             second_key >= 0 and second_key < options and second_key <> coalesce(corrected_key, key))
         """,
     ).block_rollback(),
-    // If this began with exam_id, Postgres might search it for a candidate of a new exam.
+    // `access.sheets_on` says why it adds 0.
     db.step(
       "index_sheet_by_booklet",
-      "create index concurrently if not exists sheet_by_booklet on sheet (booklet, exam_id, candidate)",
+      """
+        create index concurrently if not exists sheet_by_booklet
+        on sheet ((exam_id + 0), booklet, candidate)
+        """,
     ),
     // `questions` stays as it was entered, and is in force unless there's a corrected layout. An
     // older build would mark by `questions`, so it mustn't start.

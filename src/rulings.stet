@@ -233,14 +233,15 @@ fn Trial.outcome(self) -> Outcome {
 }
 
 // Tries every sheet, and saves nothing.
-pub fn Trial.preview(take self, edit tx: Tx, sheets: sql.Rows<Sheets>) -> Outcome {
+pub fn Trial.preview(take self, edit tx: Tx, examiner: Examiner, exam_id: Int) -> Outcome {
+  sheets = access.all_sheets(examiner, exam_id, @reader.only_booklet)
   while @next_batch(edit tx, sheets) is not none {}
   @outcome()
 }
 
 // Tries every sheet, and saves each grade that moves.
 pub fn Trial.regrade(take self, edit tx: Tx, board: Board, locked: Locked) -> Outcome {
-  sheets = access.sheets_to_regrade(board, locked)
+  sheets = access.sheets_to_regrade(board, locked, @reader.only_booklet)
   while @next_batch(edit tx, sheets.read_only()) is some(moved) {
     for grade, candidates in moved {
       // Without the range, Postgres may read the whole of a new exam for each batch.
@@ -283,7 +284,7 @@ fn preview(examiner: Examiner, edit tx: Tx, id: Int, number: Int, proposal: Prop
   claim never uses db.Db.write
 
   trial = Trial(edit tx, exams.load(edit tx, id), number, proposal)
-  trial.preview(edit tx, access.all_sheets(examiner, id))
+  trial.preview(edit tx, examiner, id)
 }
 
 fn rule(board: Board, edit tx: Tx, locked: Locked, number: Int, decision: Decision) -> Outcome {
