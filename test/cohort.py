@@ -1,15 +1,16 @@
 #!/usr/bin/env python3
 """Takes a made-up exam through the built server, from uploads to issued grades, and compares each
-answer with a plain model. One question is miskeyed, until the board corrects it.
+answer with a plain model. One question is miskeyed, until the board corrects it. Later a booklet
+is given a wrong layout, which is found and corrected.
 
-Usage: cohort.py [CANDIDATES QUESTIONS], with PROGRAM, PORT and DATABASE_URL set. It needs psql.
+Usage: cohort.py [CANDIDATES QUESTIONS BOOKLETS], with PROGRAM, PORT and DATABASE_URL set. It needs psql.
 """
 import collections, concurrent.futures, math, random, sys, time
 from fractions import Fraction
 
 from server import add_center, call, running_server, sql
 
-CANDIDATES, QUESTIONS = map(int, sys.argv[1:]) if sys.argv[1:] else (100_000, 40)
+CANDIDATES, QUESTIONS, BOOKLETS = map(int, sys.argv[1:]) if sys.argv[1:] else (100_000, 40, 4)
 PER_UPLOAD, PER_CENTER, BANDS, MISKEYED = 5000, 100_000, 5, 7
 LETTERS = "ABCDEFGHIJ"
 GRADES = {"A": "80", "B": "66.67", "C": "50", "D": "35.5", "U": "0"}
@@ -31,7 +32,7 @@ keys[MISKEYED] = options[MISKEYED].replace(truth[MISKEYED], "")[0]
 booklets = {
     code: [(at, "".join(rng.sample(options[at], len(options[at]))))
            for at in rng.sample(range(QUESTIONS), size)]
-    for code, size in [("W", QUESTIONS), ("X", QUESTIONS), ("Y", QUESTIONS), ("Z", QUESTIONS * 3 // 4)]}
+    for code, size in [(f"B{at:03}", QUESTIONS) for at in range(BOOKLETS - 1)] + [("Z", QUESTIONS * 3 // 4)]}
 
 
 def make_pattern():
@@ -61,35 +62,61 @@ def model_grades(withdrawn=None, second=None):
     return [grade(chosen) for _, _, chosen in patterns]
 
 
-def check_analysis(analysis):
-    assert analysis["candidates"] == CANDIDATES
-    totals = [sum(letter == keys[at] for at, letter in chosen.items()) for _, _, chosen in patterns]
-    for at, shown in enumerate(analysis["questions"]):
-        by_ability = collections.defaultdict(collections.Counter)
-        for index, (_, _, chosen) in enumerate(patterns):
-            if at in chosen:
-                rest = totals[index] - (chosen[at] == keys[at])
-                by_ability[1000 * rest // (len(chosen) - 1)][chosen[at]] += weights[index]
+def sitters(booklet=None):
+    """Returns the choices and the weight of each pattern on that booklet, or on any."""
+    return [(chosen, weights[index]) for index, (code, _, chosen) in enumerate(patterns) if booklet in (None, code)]
 
-        received = sum(sum(counts.values()) for counts in by_ability.values())
+
+def head_count(booklet=None):
+    return sum(weight for _, weight in sitters(booklet))
+
+
+def model_bands(booklet=None):
+    """Returns each question's bands."""
+    by_ability = [collections.defaultdict(collections.Counter) for _ in keys]
+    for chosen, weight in sitters(booklet):
+        total = sum(letter == keys[at] for at, letter in chosen.items())
+        for at, letter in chosen.items():
+            by_ability[at][1000 * (total - (letter == keys[at])) // (len(chosen) - 1)][letter] += weight
+
+    def divide(levels):
+        received = sum(sum(counts.values()) for counts in levels.values())
         bands, abler = [collections.Counter() for _ in range(BANDS)], 0
-        for ability in sorted(by_ability, reverse=True):
-            bands[abler * BANDS // received].update(by_ability[ability])
-            abler += sum(by_ability[ability].values())
+        for ability in sorted(levels, reverse=True):
+            bands[abler * BANDS // received].update(levels[ability])
+            abler += sum(levels[ability].values())
+        return bands
+    return [divide(levels) for levels in by_ability]
 
-        assert shown["received"] == received
+
+def check_tables(analysis, booklet=None):
+    assert analysis["candidates"] == head_count(booklet) and len(analysis["questions"]) == QUESTIONS
+    for at, (shown, bands) in enumerate(zip(analysis["questions"], model_bands(booklet))):
+        assert shown["received"] == sum(sum(band.values()) for band in bands)
         assert [(band["chose"], band["blanks"]) for band in shown["bands"]] == [
             ({letter: band[letter] for letter in options[at]}, band["-"]) for band in bands], at
-        assert shown["flagged"] == (keys[at] != truth[at]), at
 
 
-def check_moves(outcome, before, after):
+def check_analysis(analysis):
+    check_tables(analysis)
+    assert [shown["flagged"] for shown in analysis["questions"]] == [key != right for key, right in zip(keys, truth)]
+
+
+def model_flags(booklet):
+    top = [bands[0] for bands in model_bands(booklet)]
+    return {"code": booklet, "candidates": head_count(booklet), "flagged": [
+        {"position": place + 1, "question": at + 1, "preferred_to_key": preferred}
+        for place, (at, _) in enumerate(booklets[booklet])
+        if (preferred := [letter for letter in options[at] if top[at][letter] > top[at][keys[at]]])]}
+
+
+def check_moves(outcome, before, after, booklet=None):
     moves = collections.Counter()
     for index, pair in enumerate(zip(before, after)):
         if pair[0] != pair[1]:
             moves[pair] += weights[index]
     assert {(move["from"], move["to"]): move["candidates"] for move in outcome["moves"]} == moves
-    assert (outcome["candidates"], outcome["moved"]) == (CANDIDATES, sum(moves.values()))
+    assert (outcome["candidates"], outcome["moved"]) == (head_count(booklet), sum(moves.values()))
     rank = list(GRADES).index
     up = sum(count for (old, new), count in moves.items() if rank(new) < rank(old))
     assert (outcome["up"], outcome["down"]) == (up, sum(moves.values()) - up)
@@ -111,14 +138,35 @@ def sheets(numbers):
         for number in numbers for code, answers, _ in [patterns[number % len(patterns)]]]}
 
 
+def printed(layout):
+    return [{"question": at + 1, "options": order} for at, order in layout]
+
+
+def correct(exam, booklet, layout):
+    """The booklet's marks stay as they were sent, and stand for other choices."""
+    before, booklets[booklet] = model_grades(), layout
+    for index, (code, marks, _) in enumerate(patterns):
+        if code == booklet:
+            patterns[index] = code, marks, {
+                at: "-" if mark == "-" else order[LETTERS.index(mark)] for mark, (at, order) in zip(marks, layout)}
+
+    for route in ["preview", "correction"]:
+        path = f"{exam}/booklets/{booklet}/{route}"
+        outcome = timed(f"booklet's {route}", lambda: call("POST", path, {"questions": printed(layout)}))
+        check_moves(outcome, before, model_grades(), booklet)
+
+    check_tables(timed("booklet's analysis", lambda: call("GET", f"{exam}/analysis?booklet={booklet}")), booklet)
+    flags = timed("booklet flags", lambda: call("GET", f"{exam}/booklet-flags"))
+    assert flags["items"] == [model_flags(code) for code in booklets]
+
+
 def run():
     exam = "/exams/%d" % call("POST", "/exams", {
         "title": "National", "bands": BANDS,
         "questions": [{"options": len(letters), "key": key} for letters, key in zip(options, keys)],
         "grades": [{"grade": name, "min_percent": float(least)} for name, least in GRADES.items()]})["id"]
     for code, items in booklets.items():
-        printed = [{"question": at + 1, "options": order} for at, order in items]
-        call("POST", f"{exam}/booklets", {"code": code, "questions": printed})
+        call("POST", f"{exam}/booklets", {"code": code, "questions": printed(items)})
 
     centers = [add_center() for _ in range(math.ceil(CANDIDATES / PER_CENTER))]
 
@@ -151,6 +199,12 @@ def run():
     rekey = timed("rekey", lambda: call("POST", f"{question}/ruling", {"action": "rekey", "option": right}))
     check_moves(rekey, accepted, corrected)
     check_analysis(call("GET", f"{exam}/analysis"))
+
+    real = booklets["B000"]
+    correct(exam, "B000", [(at, order[1:] + order[0] if at % 2 else order) for at, order in real])
+    assert model_grades() != corrected and model_flags("B000")["flagged"]
+    check_stored(exam, model_grades())
+    correct(exam, "B000", real)
 
     # Another program spoils one grade in a thousand, all through the cohort.
     sql("update sheet set grade = case grade when 'A' then 'B' else 'A' end where candidate like '%000'")

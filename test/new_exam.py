@@ -11,19 +11,28 @@ from server import add_center, call, running_server, sql
 CENTERS, PER_CENTER, PAGE = 8, 5000, 1000
 COHORT = CENTERS * PER_CENTER
 
+# Half of the cohort sits X, and the rest share ten other booklets.
+BOOKLETS = ["X"] * 10 + [f"B{at}" for at in range(10)]
+
 
 def sheets(first):
     """Scatters the codes, so that each center's lie among the others'."""
     return {"sheets": [
-        {"candidate": f"{number * 2654435761 % 2**32:010}", "booklet": "X", "answers": "AB"[number % 2] + "B"}
+        {"candidate": f"{number * 2654435761 % 2**32:010}", "booklet": BOOKLETS[number // 2 % len(BOOKLETS)],
+         "answers": "AB"[number % 2] + "B"}
         for number in range(first, first + PER_CENTER)]}
+
+
+def layout(options):
+    return [{"question": number, "options": options} for number in (1, 2)]
 
 
 def sit_exam(centers):
     exam = "/exams/%d" % call("POST", "/exams", {
         "title": "Exam", "questions": [{"options": 2, "key": "A"}] * 2,
         "grades": [{"grade": "pass", "min_percent": 50}, {"grade": "fail", "min_percent": 0}]})["id"]
-    call("POST", f"{exam}/booklets", {"code": "X", "questions": [{"question": n, "options": "AB"} for n in (1, 2)]})
+    for code in sorted(set(BOOKLETS)):
+        call("POST", f"{exam}/booklets", {"code": code, "questions": layout("AB")})
     for at, center in enumerate(centers):
         call("POST", f"{exam}/sheets", sheets(at * PER_CENTER), center)
     return exam
@@ -60,6 +69,14 @@ with running_server():
 
 check_reads(COHORT, "GET", f"{exam}/analysis")
 check_reads(COHORT, "GET", f"{exam}/questions/1/preview?action=withdraw")
+check_reads(COHORT, "GET", f"{exam}/booklet-flags")
+for code in ["X", "B3"]:
+    sat = COHORT * BOOKLETS.count(code) // len(BOOKLETS)
+    assert check_reads(sat, "GET", f"{exam}/analysis?booklet={code}")["candidates"] == sat
+    for route, options in [("preview", "BA"), ("correction", "BA"), ("correction", "AB")]:
+        outcome = check_reads(sat, "POST", f"{exam}/booklets/{code}/{route}", {"questions": layout(options)})
+        assert outcome["moved"] == sat // 2
+
 for listing in ["sheets", "grades"]:
     first = check_reads(PAGE, "GET", f"{exam}/{listing}?limit={PAGE}")
     check_reads(PAGE, "GET", f"{exam}/{listing}?limit={PAGE}&after={first['next']}")
