@@ -15,7 +15,12 @@ import ./routes { Router }
 
 pub fn add_routes(edit router: Router) {
   routes.change_exam(edit router, "POST /exams/:id/booklets", add_booklet)
-  router.query("GET /exams/:id/booklets", list_booklets)
+
+  // The longest list has 200 layouts of 500 questions, which can take more than the usual limit.
+  router.with(
+    http.Options { cpu: 2s },
+    group => group.query("GET /exams/:id/booklets", list_booklets),
+  )
 }
 
 const max_booklets = 100
@@ -71,7 +76,9 @@ data BookletRow is Row {
   corrected_questions: json.AsText<Layout>? = none,
 }
 
-fn BookletRow.layout_in_force(self) -> Layout { (@corrected_questions else @questions).value }
+fn BookletRow.layout_in_force(self) -> read Layout {
+  if @corrected_questions is some(corrected) { corrected.value } else { @questions.value }
+}
 
 fn stored_booklets(edit tx: Tx, exam_id: Int) -> List<BookletRow> {
   tx.all<BookletRow>("select * from {access.booklets(exam_id)} order by code")

@@ -1,0 +1,35 @@
+#!/usr/bin/env python3
+"""Corrects, lists and checks as many booklets as an exam can have, each as long as it can be.
+
+It needs PROGRAM, PORT and DATABASE_URL.
+"""
+from server import add_center, call, running_server
+
+QUESTIONS, CODES = 500, [f"{at:032}" for at in range(100)]
+
+
+def layout(options):
+    return [{"question": at + 1, "options": options} for at in range(QUESTIONS)]
+
+
+with running_server():
+    exam = "/exams/%d" % call("POST", "/exams", {
+        "title": "Exam", "questions": [{"options": 10, "key": "A"}] * QUESTIONS,
+        "grades": [{"grade": "pass", "min_percent": 50}, {"grade": "fail", "min_percent": 0}]})["id"]
+    entered, corrected = layout("ABCDEFGHIJ"), layout("JIHGFEDCBA")
+    for code in CODES:
+        call("POST", f"{exam}/booklets", {"code": code, "questions": entered})
+    sheets = [{"candidate": code, "booklet": code, "answers": "A" * QUESTIONS} for code in CODES]
+    call("POST", f"{exam}/sheets", {"sheets": sheets}, add_center())
+
+    for code in CODES:
+        outcome = call("POST", f"{exam}/booklets/{code}/correction", {"questions": corrected})
+        assert (outcome["candidates"], outcome["down"]) == (1, 1), outcome
+
+    assert call("GET", f"{exam}/booklets")["items"] == [
+        {"code": code, "questions": corrected, "questions_as_set": entered} for code in CODES]
+
+    flagged = [{"position": at + 1, "question": at + 1, "preferred_to_key": ["J"]} for at in range(QUESTIONS)]
+    assert call("GET", f"{exam}/booklet-flags")["items"] == [
+        {"code": code, "candidates": 1, "flagged": flagged} for code in CODES]
+    call("POST", f"{exam}/issue")
