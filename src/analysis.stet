@@ -117,8 +117,23 @@ fn analyze(examiner: Examiner, edit tx: Tx, id: Int, filter: Filter) -> Analysis
 // `position` is where the booklet prints the question, from 1.
 data Flag is Json { position: Int, question: Int, preferred_to_key: List<Text> }
 
+spec fn shows(flag: Flag, place: Int, question: Int, finding: Finding) -> Bool {
+  flag.position == place + 1
+    and flag.question == question + 1
+    and flag.preferred_to_key == finding.preferred_to_key.map(mapping.letter_of)
+}
+
 fn flags_in(booklet: Booklet, tallied: Survey, band_count: BandCount) -> List<Flag> {
   require booklet.exam_size == tallied.questions.size
+  claim every at in 1..result.size { result[at - 1].position < result[at].position }
+  claim every flag in result { 1 <= flag.position <= booklet.items.size }
+  claim every place, item in booklet.items {
+    finding = tallied.finding(item.question, band_count)
+    result.any(flag => flag.position == place + 1) == finding.is_flagged()
+      and every flag in result {
+        if flag.position == place + 1 { shows(flag, place, item.question, finding) }
+      }
+  }
 
   var flags = List<Flag>()
   for at, item in booklet.items {

@@ -43,7 +43,13 @@ pub type Tally { pub readonly by_ability: List<Counts>, pub readonly received: S
   claim @by_ability.size == top_ability + 1
   claim @received == @by_ability.sum(counts => head_count(counts))
 
+// How many gave this response, whatever their ability.
+pub spec fn total_of(tally: Tally, response: Response) -> Int {
+  tally.by_ability.sum(counts => count_of(counts, response))
+}
+
 pub fn Tally.new() -> Tally {
+  claim every response: Response { total_of(result, response) == 0 }
   claim result.received == 0 and every counts in result.by_ability { counts == Counts {} }
 
   Tally { by_ability: List.filled(top_ability + 1, Counts {}), received: 0 }
@@ -63,6 +69,10 @@ pub spec fn counts_once(before: Tally, after: Tally, ability: Int, response: Res
 
 pub fn Tally.add(edit self, ability: Ability, response: Response) {
   claim counts_once(old self, self, ability, response)
+  claim every counted: Response {
+    total_of(self, counted)
+      == total_of(old self, counted) + Int(counted == response and response is not :not_received)
+  }
 
   match response {
     :chose(option) => @by_ability[ability].chose[option] += 1
@@ -101,6 +111,9 @@ pub spec fn band_total(
 pub fn Tally.bands(self, band_count: BandCount) -> List<Counts> {
   claim result.size == band_count
   claim result.sum(band => head_count(band)) == @received
+  claim every response: Response {
+    result.sum(band => count_of(band, response)) == total_of(self, response)
+  }
 
   claim every band, counts in result {
     every response: Response {
@@ -115,6 +128,11 @@ pub fn Tally.bands(self, band_count: BandCount) -> List<Counts> {
   for ability, counts in reverse @by_ability {
     invariant abler == @by_ability[ability..].sum(each => head_count(each))
     invariant bands.sum(band => head_count(band)) == abler
+    invariant every response: Response {
+      bands.sum(band => count_of(band, response))
+        == @by_ability[ability..].sum(each => count_of(each, response))
+    }
+
     invariant head_count(bands[0]) == abler or head_count(bands[0]) * band_count >= @received
     invariant every band, so_far in bands {
       every response: Response {

@@ -49,12 +49,14 @@ spec fn describes_a_version(questions: [Question], layout: [Printed]) -> Bool {
   }
 }
 
+pub spec fn follows(booklet: Booklet, layout: [Printed]) -> Bool {
+  booklet.items.size == layout.size
+    and every at, item in booklet.items { is_as_printed(item, layout[at]) }
+}
+
 fn lay_out(exam: Exam, layout: Layout) -> Booklet {
   claim succeeds == describes_a_version(exam.questions, layout)
-  claim if succeeds {
-    result.items.size == layout.size
-      and every at, item in result.items { is_as_printed(item, layout[at]) }
-  }
+  claim if succeeds { follows(result, layout) }
 
   var items = List<Item>()
   for at, printed in layout {
@@ -112,6 +114,13 @@ fn refusal(bad: BadItem) -> error.Error {
 
 // Refuses a layout that can't be a new booklet's or a corrected one's.
 pub fn check_layout(exam: Exam, layout: Layout) -> Booklet {
+  claim succeeds
+    == (describes_a_version(exam.questions, layout)
+      and any printed in layout { exam.questions[printed.question - 1].ruling != :withdrawn })
+  claim if succeeds {
+    follows(result, layout) and result.can_be_graded(exam.questions)
+  }
+
   booklet = lay_out(exam, layout) catch bad { fail refusal(bad) }
   if not booklet.can_be_graded(exam.questions) {
     fail error.conflict("all of its questions are withdrawn", code: "nothing_to_grade")

@@ -21,6 +21,18 @@ data Correction is Json { questions: Layout }
 
 // The trial never maps a sheet by the layout that's being replaced, which it may not fit.
 fn trial_of(edit tx: Tx, exam: Exam, code: Code, layout: Layout) -> Trial {
+  claim if succeeds {
+    any Trial.without_ruling(_, _) returned tried { identical(result, tried) }
+  }
+
+  claim before Trial.without_ruling(tried, reader) {
+    tried == exam
+      and reader.only_booklet == some(code)
+      and reader.versions.get(code) is some(booklet)
+      and booklets.follows(booklet, layout)
+      and booklet.can_be_graded(exam.questions)
+  }
+
   _ = booklets.find(edit tx, exam, code)
   Trial.without_ruling(exam, cohort.Reader.of_booklet(code, booklets.check_layout(exam, layout)))
 }
@@ -36,6 +48,15 @@ fn preview(examiner: Examiner, edit tx: Tx, id: Int, code: Code, new: Correction
 fn correct(board: Board, edit tx: Tx, locked: Locked, code: Code, new: Correction) -> Outcome {
   // No ruling or other correction can land after this has read them.
   claim before exams.load(_, exam_id) { exam_id == locked.exam_id }
+
+  // What's saved is what was asked for, checked and tried.
+  claim before booklets.save_correction(_, _, _, saved_code, saved) {
+    saved_code == code
+      and saved == new.questions
+      and trial_of(code: saved_code, layout: saved) returned _
+  }
+
+  claim if succeeds { booklets.save_correction called and Trial.regrade returned _ }
 
   trial = trial_of(edit tx, exams.load(edit tx, locked.exam_id), code, new.questions)
   booklets.save_correction(edit tx, board, locked, code, new.questions)

@@ -115,6 +115,9 @@ fn Trial.new(edit tx: Tx, exam: Exam, number: Int, proposal: Proposal) -> Trial 
 
 // A trial that changes no question, on the sheets and layouts that the reader has.
 pub fn Trial.without_ruling(exam: Exam, take reader: cohort.Reader) -> Trial {
+  claim result.scale == exam.scale and result.ruled == exam.questions
+  claim identical(result.reader, old reader) and result.moves.shifts.is_empty()
+
   Trial { scale: exam.scale, ruled: exam.questions, reader, moves: Moves(exam.scale) }
 }
 
@@ -234,6 +237,8 @@ fn Trial.outcome(self) -> Outcome {
 
 // Tries every sheet, and saves nothing.
 pub fn Trial.preview(take self, edit tx: Tx, examiner: Examiner, exam_id: Int) -> Outcome {
+  claim before Trial.outcome(_) { last Trial.next_batch returned none }
+
   sheets = access.all_sheets(examiner, exam_id, @reader.only_booklet)
   while @next_batch(edit tx, sheets) is not none {}
   @outcome()
@@ -241,6 +246,8 @@ pub fn Trial.preview(take self, edit tx: Tx, examiner: Examiner, exam_id: Int) -
 
 // Tries every sheet, and saves each grade that moves.
 pub fn Trial.regrade(take self, edit tx: Tx, board: Board, locked: Locked) -> Outcome {
+  claim before Trial.outcome(_) { last Trial.next_batch returned none }
+
   sheets = access.sheets_to_regrade(board, locked, @reader.only_booklet)
   while @next_batch(edit tx, sheets.read_only()) is some(moved) {
     for grade, candidates in moved {

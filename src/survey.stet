@@ -43,6 +43,9 @@ pub type Survey { pub readonly questions: List<Question>, pub readonly tallies: 
 pub fn Survey.new(questions: [Question]) -> Survey {
   require questions.size <= max_questions
   claim result.questions == questions and every tally in result.tallies { tally.received == 0 }
+  claim every tally in result.tallies {
+    every response: Response { bands.total_of(tally, response) == 0 }
+  }
 
   Survey { questions: copy questions, tallies: List.filled(questions.size, Tally()) }
 }
@@ -60,6 +63,16 @@ pub fn Survey.add(edit self, responses: [Response]) {
     )
   }
 
+  // What a candidate adds to a total doesn't depend on who else is tallied. So the totals of a
+  // cohort's parts, such as its booklets, add up to the whole's.
+  claim every at, tally in @tallies {
+    every counted: Response {
+      bands.total_of(tally, counted)
+        == bands.total_of((old @tallies)[at], counted)
+          + Int(counted == responses[at] and counted is not :not_received)
+    }
+  }
+
   whole = marking.score(@questions, responses)
   for at, response in responses {
     @tallies[at].add(ability_for(at, @questions, responses, whole), response)
@@ -74,6 +87,11 @@ pub fn Survey.finding(self, at: Size, band_count: BandCount) -> Finding {
   require at < @questions.size
   claim result.received == @tallies[at].received and result.bands == @tallies[at].bands(band_count)
   claim result.bands.sum(band => bands.head_count(band)) == result.received
+  claim every response: Response {
+    result.bands.sum(band => bands.count_of(band, response))
+      == bands.total_of(@tallies[at], response)
+  }
+
   claim result.is_flagged()
     == any option: Option { bands.beats_key(@questions[at], result.bands[0], option) }
 
