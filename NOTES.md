@@ -1,7 +1,7 @@
 # Notes
 
 ## Open questions
-None.
+- **Should a request name a booklet whose stored layout isn't valid?** Only another program can store one, such as with an option twice. The ticket settles this for sheets alone. Here an upload, and any request that marks the exam's sheets, then gets 500, so nothing is issued until the layout is put right in the database.
 
 ## Rules that must always hold
 1. A candidate is marked on the options they chose, whichever booklet they sat.

@@ -1,6 +1,6 @@
 # Exam question analysis
 
-An HTTP service on Postgres for an examination board. Test centers upload answers from shuffled booklets. Examiners see who chose each option by ability band, which questions look faulty, and how many grades would move if one were withdrawn, a second answer accepted or its key corrected. The board then rules on those questions and issues the grades. NOTES.md has the finer rules, and the questions that the spec leaves open.
+An HTTP service on Postgres for an examination board. Test centers upload answers from shuffled booklets. Examiners see who chose each option by ability band, which questions look faulty, and how many grades would move if one were withdrawn, a second answer accepted or its key corrected. They can also find a booklet that was entered wrongly. The board then rules on those questions, corrects those booklets and issues the grades. NOTES.md has the finer rules, and the questions that the spec leaves open.
 
 ## Running it
 
@@ -37,7 +37,33 @@ Question 3 is flagged, since the top band prefers A. Accepting that would lift t
 
 If C was a typing mistake, use the action `rekey` in place of `accept`. Then A alone earns the mark, as if the exam had been set with it.
 
-When you upgrade from a build that had no `rekey`, stop its copies before you correct a key, since they mark by the keys as set. Such a build won't start on the upgraded database.
+When you upgrade from a build that couldn't correct a key or a booklet, stop its copies before you correct one, since they mark by what was first entered. Such a build won't start on the upgraded database.
+
+## Finding and correcting a slip in a booklet
+
+One mistyped line in a layout mismarks everyone who sat that booklet, and the other booklets can outvote it in the analysis. Say that, before the ruling and the issue above, booklet Y is entered with `BCA` for question 1, which was really printed as `CAB`:
+
+    api $ADMIN_TOKEN /exams/1/booklets --json '{"code": "Y", "questions": [
+      {"question": 2, "options": "ABC"}, {"question": 1, "options": "BCA"}, {"question": 3, "options": "ABC"}]}'
+    api $CENTER /exams/1/sheets --json '{"sheets": [
+      {"candidate": "ED", "booklet": "Y", "answers": "BBC"}, {"candidate": "FAY", "booklet": "Y", "answers": "BBC"},
+      {"candidate": "GUS", "booklet": "Y", "answers": "BCC"}, {"candidate": "HAL", "booklet": "Y", "answers": "AAA"}]}'
+
+The whole analysis now flags nothing. Check every booklet by itself, and then look at the table of one that's flagged:
+
+    api $ADMIN_TOKEN /exams/1/booklet-flags
+    api $ADMIN_TOKEN '/exams/1/analysis?booklet=Y&flagged=true'
+
+On Y the top band prefers C on question 1, which is printed at `position` 2. Letters here are the exam's, and not the booklet's. A question that's flagged on one booklet alone suggests a slip, and one that's flagged on most suggests a faulty question or key.
+
+**A booklet with few candidates can be flagged by chance,** since its top band may be only one or two people. So look at its `candidates`, and compare the layout with a printed copy before you correct it.
+
+Send the whole layout as it was printed. The preview shows that two candidates would go up and one down, and the correction then regrades Y's sheets. No center has to send them again.
+
+    LAYOUT='{"questions": [
+      {"question": 2, "options": "ABC"}, {"question": 1, "options": "CAB"}, {"question": 3, "options": "ABC"}]}'
+    api $ADMIN_TOKEN /exams/1/booklets/Y/preview --json "$LAYOUT"
+    api $ADMIN_TOKEN /exams/1/booklets/Y/correction --json "$LAYOUT"
 
 ## Routes
 
@@ -51,11 +77,14 @@ An account's role is `center`, `examiner` or `board`. The board may do all that 
 | `GET /exams` | everyone | Lists titles, and when grades were issued |
 | `GET /exams/:id` | examiner | Shows the keys, rulings and grade boundaries. Here and in the analysis, `key` is the one in force, and `key_as_set` the one that the exam was created with |
 | `POST /exams/:id/booklets` | board | Adds one of up to 100 booklets |
-| `GET /exams/:id/booklets` | examiner | Lists them |
+| `GET /exams/:id/booklets` | examiner | Lists them. `questions` is the layout in force, and `questions_as_set` the one first entered |
+| `POST /exams/:id/booklets/:code/preview` | examiner | Counts the booklet's grades that would move if its layout were these `questions` |
+| `POST /exams/:id/booklets/:code/correction` | board | Takes the same, puts that layout in force, and regrades the booklet's sheets |
 | `POST /exams/:id/sheets` | center | Saves up to 5,000 sheets, all or none. A center may have 100,000 in an exam |
 | `GET /exams/:id/sheets` | center (its own), examiner | Lists the sheets as they were sent |
 | `DELETE /exams/:id/sheets/:candidate` | center (its own), board | Removes a sheet |
-| `GET /exams/:id/analysis` | examiner | Tabulates each question, or with `?flagged=true` the suspicious ones. Band 1 is the ablest |
+| `GET /exams/:id/analysis` | examiner | Tabulates each question, or with `?flagged=true` the suspicious ones. Band 1 is the ablest. With `?booklet=CODE`, it counts only that booklet's sheets |
+| `GET /exams/:id/booklet-flags` | examiner | Lists, for each booklet, the questions that its own analysis flags, in printed order |
 | `GET /exams/:id/questions/:number/preview` | examiner | Counts the grades that would move. `action` is `withdraw`, `restore`, or with an `option` either `accept` or `rekey` |
 | `POST /exams/:id/questions/:number/ruling` | board | Takes the same fields as JSON, and regrades |
 | `GET /exams/:id/grades` | center (its own, once issued), examiner | Lists the stored grades |
@@ -63,14 +92,16 @@ An account's role is `center`, `examiner` or `board`. The board may do all that 
 
 A long list has a `next`, which is passed back as `?after=`. A refusal has an `error`, and often a `code` or the `field` at fault.
 
-If another program has written to the database, a stored grade may no longer follow from its sheet and the keys and rulings in force. The issue then gets 409 with the code `stale_grades` and the number of such grades, and nothing changes. To mend them:
-1. Check the keys, rulings and boundaries in `GET /exams/:id`, since one of those may be what was changed. So may a sheet, which its center can send again.
+If another program has written to the database, a stored grade may no longer follow from its sheet and the layout, keys and rulings in force. The issue then gets 409 with the code `stale_grades` and the number of such grades, and nothing changes. To mend them:
+1. Check the keys, rulings and boundaries in `GET /exams/:id`, and the layouts in the list of booklets, since one of those may be what was changed. So may a sheet, which its center can send again.
 2. Make any ruling, since each regrades everyone. To change nothing else, make `restore` on a question that has no withdrawal or second answer, or repeat a `withdraw` or an `accept` that's in force. Its preview shows how the grades would move.
 3. Issue again.
 
+A stored sheet that doesn't fit its booklet, by its number of answers or a letter that isn't printed, gets 409 with the code `unmarkable_sheet` from any request that has to mark it. The `error` names one such candidate, and nothing changes. That happens if a proposed layout doesn't fit the sheets, or if another program stored the sheet. Its center can send it again, and it or the board can remove it.
+
 Another program's write to an exam that's being issued waits for the outcome, and is refused if the grades were issued.
 
-An analysis, a preview, a ruling and the issue each read every sheet. For a million candidates and 200 questions they took 5 to 14 seconds on four cores, and with 500 questions the analysis took 26. A ruling that moved all million grades took 43. Uploads to an exam wait while a ruling or its issue runs. Each copy of the server runs four analyses or previews at once and eight writes to exams, two of them to any one exam. The rest wait without a connection to the database, and get 503 if their time runs out. So keep `SQL_POOL` at its default of 16 or more.
+An analysis, `booklet-flags`, a ruling, its preview and the issue each read every sheet. For a million candidates on 100 booklets of 200 questions they took 6 to 12 seconds on four cores. With 500 questions `booklet-flags` took 15, and the analysis 29. A request about one booklet reads only its sheets, and took at most half a second for 10,000 or so. A correction that moved a million grades took 46 seconds, which is about what a ruling does. Uploads to an exam wait while a ruling, a correction or its issue runs. Each copy of the server runs four analyses, `booklet-flags` or previews at once and eight writes to exams, two of them to any one exam. The rest wait without a connection to the database, and get 503 if their time runs out. So keep `SQL_POOL` at its default of 16 or more.
 
 ## What's proved
 
@@ -86,14 +117,21 @@ These hold for the functions that compute the answers, on every input. The proof
 **Analysis**
 - Each candidate who's tallied is counted once for each question that they received, at an ability that leaves that question out. A band holds just the abilities that NOTES.md says, and the top one has at least its share of the candidates.
 - Over all bands, a question's option counts plus blanks equal the candidates who received it. Its table has each band's count under the right letter. That the table's columns add up is proved if no option beyond the question's was counted, and that link to the booklets is only tested.
+- Over all bands, a question's count of each option and of blanks is the number of tallied candidates who gave it, whoever else was tallied. That's why the booklets' counts add up to the whole exam's. That each sheet is read under its own booklet and no other is only tested.
 - A question is flagged just when more of its top band chose some option than chose each accepted one.
+- A booklet's `flagged` lists just those of its questions that its tally flags, once each and in printed order, with their positions, numbers and preferred options.
 
 **Previews and rulings**
 - The ruling that's tried is the one that was asked for, on that question alone. A `rekey` leaves the question just as if it had been set with that key, and no other action changes the key in force. Saving that key and loading it again are only tested.
 - `candidates`, `moved`, `up`, `down` and `moves` are exact counts over the sheets that were read, from each one's stored grade and the grade that it earns under the ruling. A ruling picks out just the candidates whose grade differs, each with the new one. Reading every sheet once, and saving those grades, are only tested.
 - On a question with no withdrawal or second answer, accepting one lowers no grade. Correcting a key never lowers the grade of someone who chose the new one, and never raises anyone else's. Withdrawing a question never lowers the grade of someone who didn't earn its mark, and no ruling moves someone who didn't receive the question.
-- The compiler checks that a handler which writes an exam's sheets, booklets or rulings is given the exam's lock before it begins. An upload, a new booklet, a ruling and the issue are proved to load that same exam. That the lock makes them take turns is only tested.
+- The compiler checks that a handler which writes an exam's sheets, booklets or rulings is given the exam's lock before it begins. An upload, a new booklet, a ruling, a correction and the issue are proved to load that same exam. That the lock makes them take turns is only tested.
 - The compiler checks that a preview writes nothing to the database.
+
+**Correcting a booklet**
+- A layout passes its check just when it's valid and has a question that isn't withdrawn. It's the same check for a new booklet, a correction and its preview. A sheet that doesn't fit is refused later, as it's read.
+- A correction and its preview try the layout that was sent, with the keys, rulings and boundaries that were loaded. They count as a ruling does, and the compiler checks that this preview writes nothing either.
+- A correction only saves the layout that was sent and checked, and doesn't succeed without regrading. Storing that layout, loading it again and finding the booklet's sheets are only tested. So it's only tested that everything afterward is as if the booklet had been entered that way.
 
 **The issue**
 - The grades are checked on every issue, which only succeeds if none was found stale. That count is the `moved` of a preview, under the keys, rulings and boundaries that were loaded, once no batch of sheets is left. That the batches hold every sheet, that a refusal changes nothing, and that no other program can write meanwhile, are only tested.
@@ -106,19 +144,19 @@ These hold for the functions that compute the answers, on every input. The proof
 
 These also hold for other programs, unless they alter the schema or turn its triggers off. src/database.tests sends statements that would break them.
 - A candidate has one sheet in an exam, and it never moves to another exam, candidate or center.
-- A question's options and its key as set, a boundary and a booklet are never updated.
+- A question's options and its key as set, a boundary, and a booklet's code and layout as set are never updated.
 - A corrected key is one of its question's options, and a second answer is never the key in force.
-- Once an exam is issued, none of its sheets, grades, questions, corrected keys, rulings, boundaries or booklets is added, changed or removed, and it can't be opened again.
+- Once an exam is issued, none of its sheets, grades, questions, corrected keys, rulings, boundaries, booklets or corrected layouts is added, changed or removed, and it can't be opened again.
 - No token is stored for account 1, whose token is `ADMIN_TOKEN`.
 
-The database doesn't check that a grade is the right one for its sheet, so another program could store a wrong one before the issue. Until then it could also change a sheet's answers, a key or a ruling. The issue is refused if that leaves a grade stale, but it can't tell who made a change that the grades agree with.
+The database doesn't check that a grade is the right one for its sheet, so another program could store a wrong one before the issue. Until then it could also change a sheet's answers, a layout, a key or a ruling. The issue is refused if that leaves a grade stale, but it can't tell who made a change that the grades agree with.
 
 ## What's only tested
 
-- **Stored grades follow from the sheets, keys and rulings.** src/history.tests takes two exams through drawn histories of uploads, replacements, removals, booklets, previews, rulings, corrected keys, restarts and the issue. It compares each reply and every stored grade with a plain model, and then the analysis. Other tests lose a reply during an upload, and inject faults and crashes into a ruling.
-- **No stale grade is issued.** src/history.tests also draws another program's changes to grades, sheets, keys, rulings and boundaries, and compares the issue's count with the model's. src/database.tests writes to an exam, and works on another, while its issue is under way.
-- **Requests that overlap take turns.** src/races.tests races a ruling against the issue, a new booklet, a replaced sheet, a preview and another ruling, and a corrected key against a withdrawal and an upload. The gate tries about 16 orders of each, and `stet test --for 5m` tries more.
+- **Stored grades follow from the sheets, layouts, keys and rulings.** src/history.tests takes two exams through drawn histories of uploads, replacements, removals, booklets, previews, rulings, corrected keys and layouts, restarts and the issue. It compares each reply and every stored grade with a plain model, and then the analysis of the whole and of each booklet, and `booklet-flags`. Other tests lose a reply during an upload, and inject faults and crashes into a ruling and a correction.
+- **No stale grade is issued.** src/history.tests also draws another program's changes to grades, sheets, layouts, keys, rulings and boundaries, and compares the issue's count with the model's. src/database.tests writes to an exam, and works on another, while its issue is under way. src/cohort.tests stores sheets that can't be marked.
+- **Requests that overlap take turns.** src/races.tests races a ruling against the issue, a new booklet, a replaced sheet, a preview and another ruling, and a corrected key against a withdrawal and an upload. It races a booklet's correction against an upload, a ruling, a preview and the issue. The gate tries about 16 orders of each, and `stet test --for 5m` tries more.
 - **Slow requests leave room for the others.** src/routes.tests holds up crowds of each kind of write, analysis and preview.
-- **A center learns nothing that it shouldn't.** src/secrets.tests plays a scene with different keys and boundaries, a corrected key and rulings, or answers on another center's sheet, and every reply to the center has to be the same. slow/timing.py compares how long right and wrong answers take to be refused. Nothing checks that for an upload that's saved, or refused for the center's limit. src/main.tests calls every route as each kind of caller.
+- **A center learns nothing that it shouldn't.** src/secrets.tests plays a scene with different keys and boundaries, a corrected key and layout and rulings, or answers on another center's sheet, and every reply to the center has to be the same. slow/timing.py compares how long right and wrong answers take to be refused. Nothing checks that for an upload that's saved, or refused for the center's limit. src/main.tests calls every route as each kind of caller.
 - **A replaced token saves nothing.** src/accounts.tests replaces one while a request to each route is arriving, and while each write to an exam waits for its lock.
-- **Reading and saving rows, and the JSON replies.** test/cohort.py also compares the built server with a plain model on 100,000 candidates, and slow/national.sh on a million. Both need psql. test/new_exam.py counts the rows that large requests read before Postgres has statistics for an exam.
+- **Reading and saving rows, and the JSON replies.** test/cohort.py also compares the built server with a plain model on 100,000 candidates, and slow/national.sh on a million. Both need psql. test/new_exam.py counts the rows that large requests read before Postgres has statistics for an exam, and test/largest_booklets.py corrects and lists 100 booklets of 500 questions.
