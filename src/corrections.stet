@@ -40,6 +40,7 @@ fn trial_of(edit tx: Tx, exam: Exam, code: Code, layout: Layout) -> Trial {
 fn preview(examiner: Examiner, edit tx: Tx, id: Int, code: Code, new: Correction) -> Outcome {
   // A preview never alters a stored grade, or anything else.
   claim never uses db.Db.write
+  claim if succeeds { trial_of(code: code, layout: new.questions) returned _ }
 
   trial = trial_of(edit tx, exams.load(edit tx, id), code, new.questions)
   trial.preview(edit tx, examiner, id)
