@@ -101,7 +101,7 @@ A stored sheet that doesn't fit its booklet, by its number of answers or a lette
 
 Another program's write to an exam that's being issued waits for the outcome, and is refused if the grades were issued.
 
-An analysis, `booklet-flags`, a ruling, its preview and the issue each read every sheet. For a million candidates on 100 booklets of 200 questions they took 6 to 12 seconds on four cores. With 500 questions `booklet-flags` took 15, and the analysis 29. A request about one booklet reads only its sheets, and took at most half a second for 10,000 or so. A correction that moved a million grades took 46 seconds, which is about what a ruling does. Uploads to an exam wait while a ruling, a correction or its issue runs. Each copy of the server runs four analyses, `booklet-flags` or previews at once and eight writes to exams, two of them to any one exam. The rest wait without a connection to the database, and get 503 if their time runs out. So keep `SQL_POOL` at its default of 16 or more.
+An analysis, `booklet-flags`, a ruling, its preview and the issue each read every sheet. For a million candidates on 100 booklets of 200 questions they took 6 to 15 seconds on four cores. With 500 questions `booklet-flags` took 15, and the analysis 29. A request about one booklet reads only its sheets, and took at most half a second for 10,000 or so. A correction that moved a million grades took 46 seconds, which is about what a ruling does. Uploads to an exam wait while a ruling, a correction or its issue runs. Each copy of the server runs four analyses, `booklet-flags` or previews at once and eight writes to exams, two of them to any one exam. The rest wait without a connection to the database, and get 503 if their time runs out. So keep `SQL_POOL` at its default of 16 or more.
 
 ## What's proved
 
