@@ -1,7 +1,7 @@
 # Notes
 
 ## Open questions
-- **Should a request name a booklet whose stored layout isn't valid?** Only another program can store one, such as with an option twice. The ticket settles this for sheets alone. Here an upload, and any request that marks the exam's sheets, then gets 500, so nothing is issued until the layout is put right in the database.
+- **Should a center ever be shown its own candidate's marking?** The ticket doesn't say who may ask for one. A marking shows a provisional grade, and each `right` in it gives away a key, even after the issue. Rule 6 forbids both, so a center that sends `marked=true` for its own sheet gets 403.
 
 ## Rules that must always hold
 1. A candidate is marked on the options they chose, whichever booklet they sat.
@@ -15,6 +15,9 @@
 9. Grades are issued only if every one follows from its sheet and the layout, keys and rulings in force.
 10. After a booklet is corrected, every grade, table and flag is what it would be had the booklet been entered that way from the start.
 11. For each question, over all bands, the booklets' counts of each option and of blanks add up to the whole exam's.
+12. The marking that a lookup shows is the one that the candidate is graded by.
+13. A marking's `mark` counts its entries that are `right`, and `out_of` those that aren't `withdrawn`.
+14. Looking up a sheet changes nothing.
 
 ## Other rules
 - Booklets may hold different questions, so ability and grades go by the share answered correctly. Nothing adjusts for one booklet being harder than another.
@@ -38,5 +41,7 @@
 - An exam's boundaries, and its layouts and keys as set, can't be edited.
 - A booklet's correction replaces its whole layout, and may repeat the one in force or go back to the first. Only those two are kept. The booklet's sheets stay as they were sent, so each has to fit the new layout, though it needn't fit the old one.
 - A stored sheet that doesn't fit its booklet gets 409 `unmarkable_sheet`, which names one such candidate, from any request that has to mark it. A request about another booklet doesn't have to, and nor does an upload. The issue gives this refusal ahead of `stale_grades`.
+- A lookup finds just the sheets in the caller's list. Any other gets 404, even if a center asks for its marking. An empty `marked=` asks for none.
+- A marking is worked out from the layout, keys and rulings in force. So if the stored grade is stale, the marking shows the one that it should be.
 - A stale grade gets the issue a 409 `stale_grades`, and is left as it is. Any ruling mends it, and counts it as moved. So does a correction of its own booklet, but not of another.
 - Once grades are issued, every write to the exam gets 409. Analysis and previews still work.

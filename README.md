@@ -99,6 +99,8 @@ If another program has written to the database, a stored grade may no longer fol
 
 A stored sheet that doesn't fit its booklet, by its number of answers or a letter that isn't printed, gets 409 with the code `unmarkable_sheet` from any request that has to mark it. The `error` names one such candidate, and nothing changes. That happens if a proposed layout doesn't fit the sheets, or if another program stored the sheet. Its center can send it again, and it or the board can remove it.
 
+A stored layout that isn't valid, such as one with an option twice, must be put right in the database, since a correction can't replace it. Only another program can store one. Until it's put right, an upload to that exam gets 500, and so does any request that needs that layout, including the issue.
+
 Another program's write to an exam that's being issued waits for the outcome, and is refused if the grades were issued.
 
 An analysis, `booklet-flags`, a ruling, its preview and the issue each read every sheet. For a million candidates on 100 booklets of 200 questions they took 6 to 15 seconds on four cores. With 500 questions `booklet-flags` took 15, and the analysis 29. A request about one booklet reads only its sheets, and took at most half a second for 10,000 or so. A correction that moved a million grades took 46 seconds, which is about what a ruling does. Uploads to an exam wait while a ruling, a correction or its issue runs. Each copy of the server runs four analyses, `booklet-flags` or previews at once and eight writes to exams, two of them to any one exam. The rest wait without a connection to the database, and get 503 if their time runs out. So keep `SQL_POOL` at its default of 16 or more.
