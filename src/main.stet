@@ -18,6 +18,7 @@ import ./corrections
 import ./database
 import ./exams
 import ./grades
+import ./lookup
 import ./routes { Router }
 import ./rulings
 import ./sheets
@@ -27,6 +28,7 @@ fn add_routes(edit router: Router) {
   exams.add_routes(edit router)
   booklets.add_routes(edit router)
   sheets.add_routes(edit router)
+  lookup.add_routes(edit router)
   analysis.add_routes(edit router)
   rulings.add_routes(edit router)
   corrections.add_routes(edit router)

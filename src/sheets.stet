@@ -159,7 +159,7 @@ fn upload(center: Center, edit tx: Tx, locked: Locked, new: Upload) -> Receipt {
 }
 
 // It has no grade, since a center could work out the key from provisional ones.
-data SheetView is Json, Row { candidate: Text, center_id: Int, booklet: Text, answers: Text }
+pub data SheetView is Json, Row { candidate: Text, center_id: Int, booklet: Text, answers: Text }
 
 fn list_sheets(caller: User, edit tx: Tx, id: Int, paging: owned.Wanted<1000>) -> Page<SheetView> {
   _ = exams.find(edit tx, id)
