@@ -262,6 +262,13 @@ pub fn visible_grades(edit tx: Tx, caller: User, exam_id: Int) -> sql.Rows<Sheet
   visible_sheets(caller, exam_id)
 }
 
+// A center never sees a marking, even after the issue, since each right answer gives away a key.
+pub fn check_may_see_marking(caller: User) {
+  if caller.role < Int(Role.examiner) {
+    fail error.forbidden("a test center can't see how a sheet was marked")
+  }
+}
+
 // A center removes its own, and the board anyone's.
 pub fn removable_sheets(caller: User, locked: Locked) -> sql.Writable<Sheets, sql.Everyone> {
   if caller.role == Int(Role.examiner) { fail error.forbidden("an examiner can't remove sheets") }

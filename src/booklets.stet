@@ -82,6 +82,10 @@ fn BookletRow.layout_in_force(self) -> read Layout {
   if @corrected_questions is some(corrected) { corrected.value } else { @questions.value }
 }
 
+fn BookletRow.booklet(self, exam: Exam) -> Booklet {
+  lay_out(exam, @layout_in_force()) catch _ { panic("a booklet is checked before it's stored") }
+}
+
 fn stored_booklets(edit tx: Tx, exam_id: Int) -> List<BookletRow> {
   tx.all<BookletRow>("select * from {access.booklets(exam_id)} order by code")
 }
@@ -90,12 +94,18 @@ fn stored_booklets(edit tx: Tx, exam_id: Int) -> List<BookletRow> {
 pub fn load(edit tx: Tx, exam: Exam) -> Map<Text, Booklet> {
   var by_code = Map<Text, Booklet>()
   for stored in stored_booklets(edit tx, exam.heading.id) {
-    by_code[stored.code] = lay_out(exam, stored.layout_in_force()) catch _ {
-      panic("a booklet is checked before it's stored")
-    }
+    by_code[stored.code] = stored.booklet(exam)
   }
 
   by_code
+}
+
+// For the code on a stored sheet. It reads no other booklet, since a hundred long ones are slow.
+pub fn load_one(edit tx: Tx, exam: Exam, code: Str) -> Booklet {
+  stored = tx.one<BookletRow>(
+    "select * from {access.booklets(exam.heading.id)} where code = {code}"
+  ) else panic("a foreign key keeps each sheet's booklet")
+  stored.booklet(exam)
 }
 
 // Fails with 404 if the exam has no such booklet.

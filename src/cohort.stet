@@ -60,7 +60,7 @@ pub fn Reader.next_batch(edit self, edit tx: Tx, sheets: sql.Rows<Sheets>) -> Li
 // ## A sheet that doesn't fit its booklet
 
 // The name is kept apart from the error's message, since that may be logged.
-fn unmarkable(candidate: Str) -> error.Error {
+pub fn unmarkable(candidate: Str) -> error.Error {
   error.with_sentence(
     error.conflict("a sheet doesn't fit its booklet", code: "unmarkable_sheet"),
     `the sheet of {candidate} has the wrong number of answers, or a letter that isn't printed`,

@@ -23,6 +23,7 @@ test "each request that has to mark the sheet names it, until its center sends i
       board().get("/exams/1/analysis"),
       board().get("/exams/1/analysis?booklet=X"),
       board().get("/exams/1/booklet-flags"),
+      board().get("/exams/1/sheets/DI?marked=true"),
       board().get("/exams/1/questions/1/preview?action=restore"),
       board().post("/exams/1/questions/1/ruling", `{"action":"restore"}`),
       board().post("/exams/1/questions/1/ruling", `{"action":"withdraw"}`),

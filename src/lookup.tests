@@ -1,7 +1,11 @@
 // Looks up the sheets of README.md's exam.
 import keys
 import server/scenarios
-import ./scenes { board, send_sheets, signed_in, sit_readme_exam, with_server, write_directly }
+import server/test_db
+import ./scenes {
+  board, booklet_json, passing, send_layout, send_sheets, signed_in, sit_mistyped_booklet,
+  sit_readme_exam, unmarkable_candidate, with_server, write_directly,
+}
 
 with scenarios
 with Keys, keys.KeyChecks = scenes.fake_keys()
@@ -14,7 +18,9 @@ test "a center and an examiner get the sheet as it's listed, before and after th
     if each(false, true) { expect board().post("/exams/1/issue", "").status() == 200 }
     for client in [north, eve, board()] {
       expect client.get("/exams/1/sheets").json_at("items.3") == sheet_of_di
-      expect client.get("/exams/1/sheets/DI").body == sheet_of_di
+      for query in ["", "?marked=false", "?marked="] {
+        expect client.get("/exams/1/sheets/DI{query}").body == sheet_of_di
+      }
     }
   })
 }
@@ -49,5 +55,141 @@ test "a sheet that another program stored is found by the name that's listed" {
     name = each("di", "É \"1\"", "A/B")
     write_directly("insert into sheet values (1, {name}, 2, 'X', 'AAA', 'pass')")
     expect north.get("/exams/1/sheets/{name.percent_encode()}").text_at("candidate") == name
+  })
+}
+
+// ## Markings
+
+// Returns the marking, as in "1/2 fail: 3 C right, 1 - blank".
+fn marking_of(candidate: Str, client: scenarios.TestClient = board()) -> Text {
+  shown = client.get("/exams/1/sheets/{candidate}?marked=true")
+  entries = List.filled_by(shown.int_at("marking.questions.size"), at => {
+    entry = "marking.questions.{at}"
+    expect shown.int_at("{entry}.position") == at + 1
+    ["question", "chose", "result"].map(field => shown.text_at("{entry}.{field}")).join(" ")
+  })
+
+  score = "{shown.int_at("marking.mark")}/{shown.int_at("marking.out_of")}"
+  "{score} {shown.text_at("marking.grade")}: {entries.join(", ")}"
+}
+
+const marking_of_ann: Str = "2/3 fail: 3 A wrong, 1 A right, 2 B right"
+
+fn rule(number: Int, body: Str) {
+  expect board().post("/exams/1/questions/{number}/ruling", body).status() == 200
+}
+
+test "an examiner sees each answer in printed order, by the exam's letters, and changes nothing" {
+  with_server(() => {
+    _ = sit_readme_exam()
+    eve = signed_in("eve", :examiner)
+    before = test_db.read_rows()
+    expect marking_of("ANN", eve) == marking_of_ann
+    expect eve.get("/exams/1/sheets/DI?marked=true").body
+      == `{"candidate":"DI","center_id":2,"booklet":"X","answers":"A-B",`
+        + `"marking":{"mark":1,"out_of":3,"grade":"fail","questions":[`
+        + `{"position":1,"question":3,"chose":"C","result":"right"},`
+        + `{"position":2,"question":1,"chose":"-","result":"blank"},`
+        + `{"position":3,"question":2,"chose":"C","result":"wrong"}]}}`
+    expect test_db.read_rows() == before
+  })
+}
+
+test "`marked` takes the same values as `flagged`" {
+  with_server(() => {
+    _ = sit_readme_exam()
+    refused = board().get("/exams/1/sheets/DI?marked=maybe")
+    expect refused.status() == 400 and refused.text_at("field") == "marked"
+
+    for value in ["true", "false", "TRUE", "1", "0", "on", "off", "yes"] {
+      (found, flags) = (
+        board().get("/exams/1/sheets/DI?marked={value}"),
+        board().get("/exams/1/analysis?flagged={value}"),
+      )
+      expect found.status() == flags.status()
+      expect found.contains("marking") == flags.contains(`"flagged":true`)
+    }
+  })
+}
+
+test "a center never sees a marking, even after the issue" {
+  with_server(() => {
+    (north, south) = (sit_readme_exam(), signed_in("south", :center))
+    if each(false, true) { expect board().post("/exams/1/issue", "").status() == 200 }
+    expect north.get("/exams/1/sheets/ANN?marked=true").status() == 403
+    expect north.get("/exams/1/sheets/ZED?marked=true").status() == 404
+    expect south.get("/exams/1/sheets/ANN?marked=true").status() == 404
+  })
+}
+
+test "a marking follows a second answer, and then a corrected key" {
+  with_server(() => {
+    _ = sit_readme_exam()
+    rule(3, `{"action":"accept","option":"A"}`)
+    expect marking_of("ANN") == "3/3 pass: 3 A right, 1 A right, 2 B right"
+    expect marking_of("CY") == "3/3 pass: 3 C right, 1 A right, 2 B right"
+
+    rule(3, `{"action":"rekey","option":"A"}`)
+    expect marking_of("ANN") == "3/3 pass: 3 A right, 1 A right, 2 B right"
+    expect marking_of("CY") == "2/3 fail: 3 C wrong, 1 A right, 2 B right"
+  })
+}
+
+test "a withdrawn question is shown as that, whatever was chosen" {
+  with_server(() => {
+    _ = sit_readme_exam()
+    rule(1, `{"action":"withdraw"}`)
+    expect marking_of("DI") == "1/2 fail: 3 C right, 1 - withdrawn, 2 C wrong"
+    expect marking_of("CY") == "2/2 pass: 3 C right, 1 A withdrawn, 2 B right"
+  })
+}
+
+test "a marking has just its booklet's questions, by the layout in force" {
+  with_server(() => {
+    north = sit_readme_exam()
+    expect board().post("/exams/1/booklets", booklet_json("Z", [(2, "CBA")])).status() == 201
+    expect send_sheets(north, ["KIM Z B"]).status() == 200
+    expect marking_of("KIM") == "1/1 pass: 2 B right"
+
+    expect send_layout("correction", "Z", "2 BAC").status() == 200
+    expect marking_of("KIM") == "0/1 fail: 2 A wrong"
+    expect board().get("/exams/1/sheets/KIM?marked=true").text_at("answers") == "B"
+
+    expect board().post("/exams/1/issue", "").status() == 200
+    expect marking_of("KIM") == "0/1 fail: 2 A wrong"
+  })
+}
+
+test "a sheet that doesn't fit its booklet is found, but has no marking" {
+  with_server(() => {
+    north = sit_readme_exam()
+    write_directly("update sheet set answers = 'A' where candidate = 'DI'")
+    for client in [north, signed_in("eve", :examiner)] {
+      expect client.get("/exams/1/sheets/DI").text_at("answers") == "A"
+    }
+
+    expect unmarkable_candidate(board().get("/exams/1/sheets/DI?marked=true")) == "DI"
+    expect north.get("/exams/1/sheets/DI?marked=true").status() == 403
+    expect marking_of("ANN") == marking_of_ann
+  })
+}
+
+test "a marking shows the grade that's earned, and leaves a stale one as it is" {
+  with_server(() => {
+    _ = sit_readme_exam()
+    write_directly("update sheet set grade = 'pass' where candidate = 'ANN'")
+    expect marking_of("ANN") == marking_of_ann and passing() == "ANN CY"
+  })
+}
+
+test "a stored layout that isn't valid only stops its own sheets' markings" {
+  with_server(() => {
+    _ = sit_mistyped_booklet()
+    invalid = scenes.written_layout("2 ABC, 1 BBA, 3 ABC")
+    write_directly(
+      "update booklet set corrected_questions = {invalid}::text::jsonb where code = 'Y'"
+    )
+    expect board().get("/exams/1/sheets/ED").text_at("booklet") == "Y"
+    expect marking_of("ANN") == marking_of_ann
   })
 }

@@ -41,6 +41,7 @@ fn set_up_center(name: Str) -> Customer {
   }
 
   _ = center.get("/exams/1/sheets?after={center.get("/exams/1/sheets?limit=1").text_at("next")}")
+  _ = center.get("/exams/1/sheets/{code}-1?marked=false")
   take_through_to_issue(center, code)
   _ = center.delete("/exams/1/sheets/{code}-3")
   Customer {

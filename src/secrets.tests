@@ -29,6 +29,9 @@ fn probe(center: TestClient) {
   expect center.delete("/exams/1/sheets/P7").status() == 404
   expect center.get("/exams/1/grades").status() == 403
 
+  expect center.get("/exams/1/sheets/P1").status() == 200
+  expect center.get("/exams/1/sheets/P1?marked=true").status() == 403
+
   first = center.get("/exams/1/sheets?limit=2")
   expect center.get("/exams/1/sheets?after={first.text_at("next")}").status() == 200
   for query in ["withdraw", "restore", "accept&option=A", "accept&option=D"] {
@@ -104,6 +107,7 @@ test "a center can't tell what's on another center's sheet, even once grades are
     probe(north)
     expect send_sheets(north, ["GUS X ABCD"]).status() == 409
     expect north.delete("/exams/1/sheets/GUS").status() == 404
+    expect north.get("/exams/1/sheets/GUS?marked=true").status() == 404
     expect board().post("/exams/1/issue", "").status() == 200
   })
 }
