@@ -224,6 +224,22 @@ fn expect_reports(exam: Exam) {
   }
 }
 
+fn expect_lookup(exam: Exam, clients: [TestClient], name: Name) {
+  path = "/exams/{exam.id}/sheets/{name.name.upper_ascii()}"
+  for center in Center.all {
+    is_own = exam.sheets.get(name)?.center == some(center)
+    expect clients[Int(center)].get(path).status() == if is_own { 200 } else { 404 }
+  }
+
+  shown = board().get("{path}?marked=true")
+  if exam.sheets.get(name) is some(sent) {
+    expect shown.text_at("answers") == exam.marks(sent.sheet)
+    expect shown.json_at("marking") == exam.marking(sent.sheet)
+  } else {
+    expect shown.status() == 404
+  }
+}
+
 // ## Histories
 
 // The exams share their candidates' and booklets' names and nothing else, so a row that's taken
@@ -315,6 +331,7 @@ test "stored grades follow from the sheets, layouts, keys and rulings, whatever 
         }
       }
 
+      expect_lookup(exam, clients, Name.all[at % Name.all.size])
       expect_stored(exams)
     }
 
@@ -394,13 +411,15 @@ test "grades are issued just when each is right, whatever another program has wr
 ) {
   set_time_limit(5m)
   with_server(() => {
-    var exams = set_exams(Center.all.map(center => signed_in(center.name, :center)))
+    clients = Center.all.map(center => signed_in(center.name, :center))
+    var exams = set_exams(clients)
     for at, drawn in meddlings {
       for meddling in drawn { meddle(edit exams[at], meddling) }
     }
 
     for edit exam in exams {
       (stored, before) = (stored_rows(), test_db.read_rows())
+      for name, _ in exam.sheets { expect_lookup(exam, clients, name) }
       stale = expected_rows(exam).count(row => not stored.has(row))
       if stale > 0 {
         expect_stale(stale, exam.id)

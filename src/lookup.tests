@@ -1,5 +1,6 @@
 // Looks up the sheets of README.md's exam.
 import keys
+import tasks
 import server/scenarios
 import server/test_db
 import ./scenes {
@@ -191,5 +192,28 @@ test "a stored layout that isn't valid only stops its own sheets' markings" {
     )
     expect board().get("/exams/1/sheets/ED").text_at("booklet") == "Y"
     expect marking_of("ANN") == marking_of_ann
+  })
+}
+
+test "a marking that's held up goes by the sheet, layout and rulings of one moment" {
+  with_server(() => {
+    _ = sit_readme_exam()
+    shown = tasks.map_index(2, i => {
+      if i == 0 {
+        _ = tasks.sleep(1s)
+        return marking_of("ANN")
+      }
+
+      // The lookup has read the sheet and the questions by the time that it waits for this.
+      scenes.while_holding("lock table boundary", () => {
+        _ = tasks.sleep(2s)
+        corrected = scenes.written_layout("1 ABC, 2 ABC, 3 ABC")
+        write_directly("update booklet set corrected_questions = {corrected}::text::jsonb")
+      })
+
+      marking_of("ANN")
+    })
+
+    expect shown == [marking_of_ann, "0/3 fail: 1 B wrong, 2 A wrong, 3 A wrong"]
   })
 }

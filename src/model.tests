@@ -135,6 +135,30 @@ pub fn Exam.rows(self) -> List<Text> {
   rows.sorted()
 }
 
+// Returns a lookup's `marking`.
+pub fn Exam.marking(self, sheet: Sheet) -> Text {
+  var entries = List<Text>()
+  for place, (number, _) in @booklets[sheet.version] {
+    chose = @letter(number - 1, sheet.picks[number - 1])
+    outcome = if @fates[number - 1] == :withdrawn {
+      "withdrawn"
+    } else if chose == "-" {
+      "blank"
+    } else if @is_right(number - 1, chose) {
+      "right"
+    } else {
+      "wrong"
+    }
+
+    entry = json.object().put("position", place + 1).put("question", number)
+    entries.push(entry.text("chose", chose).text("result", outcome).finish())
+  }
+
+  (right, asked) = @score(sheet)
+  "\{\"mark\":{right},\"out_of\":{asked},\"grade\":\"{grade_names[@rank(sheet)]}\","
+    + "\"questions\":[{entries.join(",")}]}"
+}
+
 // Returns the reply to a preview, a ruling or a correction that turns this exam into `ruled`.
 pub fn Exam.outcome(self, ruled: Exam) -> Text {
   shifts = @sheets.map((name, sent) => (@rank(sent.sheet), ruled.rank(ruled.sheets[name].sheet)))

@@ -203,3 +203,26 @@ test "a preview during a correction sees the layout with its grades, or neither"
     expect replies[0].int_at("moved") == 1 and replies[1].int_at("moved") == 0
   })
 }
+
+// ## Looking up a sheet
+
+test "a marking during a correction and an upload has the sheet and the layout of one moment" {
+  set_time_limit(120s)
+  with_server(() => {
+    north = sit_physics()
+    replies = simulate(only: [], () => tasks.map_index(2, i => {
+      if i == 0 { return board().get("/exams/1/sheets/FAY?marked=true") }
+      expect send_sheets(north, ["FAY X ABCD"]).status() == 200
+      send_layout("correction", "Z", "1 ABCD")
+    }))
+
+    // FAY's first sheet wouldn't fit the corrected Z.
+    (shown, corrected) = (replies[0], replies[1])
+    expect corrected.status() == 200
+    expect (
+      shown.text_at("answers"),
+      shown.int_at("marking.mark"),
+      shown.text_at("marking.grade"),
+    ) is ("AC", 1, "pass") | ("ABCD", 4, "merit")
+  })
+}
