@@ -132,6 +132,21 @@ def check_stored(exam, expected):
     assert seen == CANDIDATES
 
 
+def check_markings(exam, grades, second=None):
+    """Looks up a hundred sheets, from all through the cohort."""
+    for number in (at * CANDIDATES // 100 for at in range(100)):
+        code, answers, chosen = patterns[number % len(patterns)]
+        entries = [
+            {"position": place + 1, "question": at + 1, "chose": chosen[at], "result":
+             "blank" if chosen[at] == "-" else "right" if chosen[at] == keys[at] or (at, chosen[at]) == second else "wrong"}
+            for place, (at, _) in enumerate(booklets[code])]
+        shown = call("GET", f"{exam}/sheets/{candidate(number)}?marked=true")
+        assert (shown["booklet"], shown["answers"]) == (code, answers)
+        assert shown["marking"] == {
+            "mark": sum(entry["result"] == "right" for entry in entries), "out_of": len(entries),
+            "grade": grades[number % len(patterns)], "questions": entries}
+
+
 def sheets(numbers):
     return {"sheets": [
         {"candidate": candidate(number), "booklet": code, "answers": answers}
@@ -193,6 +208,7 @@ def run():
     ruling = timed("ruling", lambda: call("POST", f"{question}/ruling", {"action": "accept", "option": right}))
     check_moves(ruling, as_set, accepted)
     check_stored(exam, accepted)
+    timed("100 markings", lambda: check_markings(exam, accepted, second=(MISKEYED, right)))
 
     keys[MISKEYED] = right
     corrected = model_grades()
@@ -204,6 +220,7 @@ def run():
     correct(exam, "B000", [(at, order[1:] + order[0] if at % 2 else order) for at, order in real])
     assert model_grades() != corrected and model_flags("B000")["flagged"]
     check_stored(exam, model_grades())
+    check_markings(exam, model_grades())
     correct(exam, "B000", real)
 
     # Another program spoils one grade in a thousand, all through the cohort.

@@ -1,5 +1,6 @@
 #!/usr/bin/env python3
-"""Corrects, lists and checks as many booklets as an exam can have, each as long as it can be.
+"""Corrects, lists and checks as many booklets as an exam can have, each as long as it can be, and
+looks up the marking of a sheet on each.
 
 It needs PROGRAM, PORT and DATABASE_URL.
 """
@@ -32,4 +33,9 @@ with running_server():
     flagged = [{"position": at + 1, "question": at + 1, "preferred_to_key": ["J"]} for at in range(QUESTIONS)]
     assert call("GET", f"{exam}/booklet-flags")["items"] == [
         {"code": code, "candidates": 1, "flagged": flagged} for code in CODES]
+
+    entries = [{"position": at + 1, "question": at + 1, "chose": "J", "result": "wrong"} for at in range(QUESTIONS)]
+    for code in CODES:
+        assert call("GET", f"{exam}/sheets/{code}?marked=true")["marking"] == {
+            "mark": 0, "out_of": QUESTIONS, "grade": "fail", "questions": entries}
     call("POST", f"{exam}/issue")

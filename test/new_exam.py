@@ -82,6 +82,10 @@ for listing in ["sheets", "grades"]:
     check_reads(PAGE, "GET", f"{exam}/{listing}?limit={PAGE}&after={first['next']}")
 check_reads(PAGE, "GET", f"{exam}/sheets?limit={PAGE}", None, centers[0])
 
+one = f"{exam}/sheets/" + max(sheet["candidate"] for sheet in sheets(0)["sheets"])
+check_reads(1, "GET", one, None, centers[0])
+check_reads(1, "GET", f"{one}?marked=true")
+
 assert check_reads(PER_CENTER, "POST", f"{exam}/sheets", sheets(0), centers[0])["replaced"] == PER_CENTER
 ruling = check_reads(COHORT, "POST", f"{exam}/questions/1/ruling", {"action": "accept", "option": "B"})
 assert ruling["moved"] == COHORT // 2
