@@ -264,6 +264,9 @@ pub fn visible_grades(edit tx: Tx, caller: User, exam_id: Int) -> sql.Rows<Sheet
 
 // A center never sees a marking, even after the issue, since each right answer gives away a key.
 pub fn check_may_see_marking(caller: User) {
+  claim if caller.role == Int(Role.center) { fails }
+  claim if caller.role == Int(Role.examiner) or caller.role == Int(Role.board) { succeeds }
+
   if caller.role < Int(Role.examiner) {
     fail error.forbidden("a test center can't see how a sheet was marked")
   }
