@@ -1,6 +1,6 @@
 # Exam question analysis
 
-An HTTP service on Postgres for an examination board. Test centers upload answers from shuffled booklets. Examiners see who chose each option by ability band, which questions look faulty, and how many grades would move if one were withdrawn, a second answer accepted or its key corrected. They can also find a booklet that was entered wrongly. The board then rules on those questions, corrects those booklets and issues the grades. NOTES.md has the finer rules, and the questions that the spec leaves open.
+An HTTP service on Postgres for an examination board. Test centers upload answers from shuffled booklets. Examiners see who chose each option by ability band, which questions look faulty, and how many grades would move if one were withdrawn, a second answer accepted or its key corrected. They can also find a booklet that was entered wrongly, and see how one candidate's sheet was marked. The board then rules on those questions, corrects those booklets and issues the grades. NOTES.md has the finer rules, and the questions that the spec leaves open.
 
 ## Running it
 
@@ -38,6 +38,23 @@ Question 3 is flagged, since the top band prefers A. Accepting that would lift t
 If C was a typing mistake, use the action `rekey` in place of `accept`. Then A alone earns the mark, as if the exam had been set with it.
 
 When you upgrade from a build that couldn't correct a key or a booklet, stop its copies before you correct one, since they mark by what was first entered. Such a build won't start on the upgraded database.
+
+## Looking up a sheet
+
+A center can look up a sheet of its own, and an examiner anyone's, before or after the issue. An examiner can also ask how it was marked:
+
+    api $CENTER /exams/1/sheets/DI
+    api $ADMIN_TOKEN '/exams/1/sheets/DI?marked=true'
+
+The second reply is the first with `marking` added:
+
+    {"candidate": "DI", "center_id": 2, "booklet": "X", "answers": "A-B",
+     "marking": {"mark": 1, "out_of": 3, "grade": "fail", "questions": [
+       {"position": 1, "question": 3, "chose": "C", "result": "right"},
+       {"position": 2, "question": 1, "chose": "-", "result": "blank"},
+       {"position": 3, "question": 2, "chose": "C", "result": "wrong"}]}}
+
+It goes by the layout, keys and rulings in force. `answers` has the booklet's letters and `chose` the exam's, so DI's first answer, A, is the exam's C. An accepted second answer is `right`. A withdrawn question is `withdrawn` whatever was chosen, and counts in neither `mark` nor `out_of`. A center that asks for a marking gets 403, even after the issue, since it would give away the key.
 
 ## Finding and correcting a slip in a booklet
 
@@ -82,6 +99,7 @@ An account's role is `center`, `examiner` or `board`. The board may do all that 
 | `POST /exams/:id/booklets/:code/correction` | board | Takes the same, puts that layout in force, and regrades the booklet's sheets |
 | `POST /exams/:id/sheets` | center | Saves up to 5,000 sheets, all or none. A center may have 100,000 in an exam |
 | `GET /exams/:id/sheets` | center (its own), examiner | Lists the sheets as they were sent |
+| `GET /exams/:id/sheets/:candidate` | center (its own), examiner | Shows one sheet as it's listed. With `?marked=true`, an examiner also sees how it was marked |
 | `DELETE /exams/:id/sheets/:candidate` | center (its own), board | Removes a sheet |
 | `GET /exams/:id/analysis` | examiner | Tabulates each question, or with `?flagged=true` the suspicious ones. Band 1 is the ablest. With `?booklet=CODE`, it counts only that booklet's sheets |
 | `GET /exams/:id/booklet-flags` | examiner | Lists, for each booklet, the questions that its own analysis flags, in printed order |
@@ -99,11 +117,11 @@ If another program has written to the database, a stored grade may no longer fol
 
 A stored sheet that doesn't fit its booklet, by its number of answers or a letter that isn't printed, gets 409 with the code `unmarkable_sheet` from any request that has to mark it. The `error` names one such candidate, and nothing changes. That happens if a proposed layout doesn't fit the sheets, or if another program stored the sheet. Its center can send it again, and it or the board can remove it.
 
-A stored layout that isn't valid, such as one with an option twice, must be put right in the database, since a correction can't replace it. Only another program can store one. Until it's put right, an upload to that exam gets 500, and so does any request that needs that layout, including the issue.
+A stored layout that isn't valid, such as one with an option twice, must be put right in the database, since a correction can't replace it. Only another program can store one. Until it's put right, the exam's uploads, analyses, previews, rulings, corrections and issue get 500, and so does the marking of a sheet on that booklet.
 
 Another program's write to an exam that's being issued waits for the outcome, and is refused if the grades were issued.
 
-An analysis, `booklet-flags`, a ruling, its preview and the issue each read every sheet. For a million candidates on 100 booklets of 200 questions they took 6 to 15 seconds on four cores. With 500 questions `booklet-flags` took 15, and the analysis 29. A request about one booklet reads only its sheets, and took at most half a second for 10,000 or so. A correction that moved a million grades took 46 seconds, which is about what a ruling does. Uploads to an exam wait while a ruling, a correction or its issue runs. Each copy of the server runs four analyses, `booklet-flags` or previews at once and eight writes to exams, two of them to any one exam. The rest wait without a connection to the database, and get 503 if their time runs out. So keep `SQL_POOL` at its default of 16 or more.
+An analysis, `booklet-flags`, a ruling, its preview and the issue each read every sheet. For a million candidates on 100 booklets of 200 questions they took 6 to 15 seconds on four cores. With 500 questions `booklet-flags` took 15, and the analysis 29. A request about one booklet reads only its sheets, and took at most half a second for 10,000 or so. A lookup reads one sheet and at most one booklet, and took 4 ms with its marking. A correction that moved a million grades took 46 seconds, which is about what a ruling does. Uploads to an exam wait while a ruling, a correction or its issue runs. Each copy of the server runs four analyses, `booklet-flags` or previews at once and eight writes to exams, two of them to any one exam. The rest wait without a connection to the database, and get 503 if their time runs out. So keep `SQL_POOL` at its default of 16 or more.
 
 ## What's proved
 
@@ -135,6 +153,13 @@ These hold for the functions that compute the answers, on every input. The proof
 - A correction and its preview try the layout that was sent, with the keys, rulings and boundaries that were loaded. They count as a ruling does, and the compiler checks that this preview writes nothing either.
 - A correction only saves the layout that was sent and checked, and doesn't succeed without regrading. Storing that layout, loading it again and finding the booklet's sheets are only tested. So it's only tested that everything afterward is as if the booklet had been entered that way.
 
+**Looking up a sheet**
+- A marking's `mark`, `out_of` and `grade` are the score and the grade that an upload or a ruling works out from the same answers, layout, keys and rulings. It can be made just when the answers fit the booklet.
+- It has an entry for each printed question, in order, with its position, its number and the exam's letter for what was chosen. An entry is `withdrawn` just when its question is. Otherwise it's `right` just when it earns a mark, and `blank` just when it was left blank.
+- `mark` is the number of entries that are `right`, and `out_of` the number that aren't `withdrawn`.
+- A reply has a marking just when one was asked for, and never if the caller is a center. It's made from the answers in that reply, and from the exam and the booklet that were loaded for them. Finding the sheet among the caller's, and loading what's in force at that same moment, are only tested.
+- The compiler checks that a lookup writes nothing to the database.
+
 **The issue**
 - The grades are checked on every issue, which only succeeds if none was found stale. That count is the `moved` of a preview, under the keys, rulings and boundaries that were loaded, once no batch of sheets is left. That the batches hold every sheet, that a refusal changes nothing, and that no other program can write meanwhile, are only tested.
 
@@ -155,10 +180,10 @@ The database doesn't check that a grade is the right one for its sheet, so anoth
 
 ## What's only tested
 
-- **Stored grades follow from the sheets, layouts, keys and rulings.** src/history.tests takes two exams through drawn histories of uploads, replacements, removals, booklets, previews, rulings, corrected keys and layouts, restarts and the issue. It compares each reply and every stored grade with a plain model, and then the analysis of the whole and of each booklet, and `booklet-flags`. Other tests lose a reply during an upload, and inject faults and crashes into a ruling and a correction.
+- **Stored grades follow from the sheets, layouts, keys and rulings.** src/history.tests takes two exams through drawn histories of uploads, replacements, removals, booklets, previews, rulings, corrected keys and layouts, restarts and the issue. It compares each reply, every stored grade and a sheet's marking with a plain model, and then the analysis of the whole and of each booklet, and `booklet-flags`. Other tests lose a reply during an upload, and inject faults and crashes into a ruling and a correction.
 - **No stale grade is issued.** src/history.tests also draws another program's changes to grades, sheets, layouts, keys, rulings and boundaries, and compares the issue's count with the model's. src/database.tests writes to an exam, and works on another, while its issue is under way. src/cohort.tests stores sheets that can't be marked.
-- **Requests that overlap take turns.** src/races.tests races a ruling against the issue, a new booklet, a replaced sheet, a preview and another ruling, and a corrected key against a withdrawal and an upload. It races a booklet's correction against an upload, a ruling, a preview and the issue. The gate tries about 16 orders of each, and `stet test --for 5m` tries more.
+- **Requests that overlap take turns.** src/races.tests races a ruling against the issue, a new booklet, a replaced sheet, a preview and another ruling, and a corrected key against a withdrawal and an upload. It races a booklet's correction against an upload, a ruling, a preview, a lookup and the issue. The gate tries about 16 orders of each, and `stet test --for 5m` tries more.
 - **Slow requests leave room for the others.** src/routes.tests holds up crowds of each kind of write, analysis and preview.
 - **A center learns nothing that it shouldn't.** src/secrets.tests plays a scene with different keys and boundaries, a corrected key and layout and rulings, or answers on another center's sheet, and every reply to the center has to be the same. slow/timing.py compares how long right and wrong answers take to be refused. Nothing checks that for an upload that's saved, or refused for the center's limit. src/main.tests calls every route as each kind of caller.
 - **A replaced token saves nothing.** src/accounts.tests replaces one while a request to each route is arriving, and while each write to an exam waits for its lock.
-- **Reading and saving rows, and the JSON replies.** test/cohort.py also compares the built server with a plain model on 100,000 candidates, and slow/national.sh on a million. Both need psql. test/new_exam.py counts the rows that large requests read before Postgres has statistics for an exam, and test/largest_booklets.py corrects and lists 100 booklets of 500 questions.
+- **Reading and saving rows, and the JSON replies.** test/cohort.py also compares the built server with a plain model on 100,000 candidates, and slow/national.sh on a million. Both need psql. test/new_exam.py counts the rows that large requests and lookups read before Postgres has statistics for an exam, and test/largest_booklets.py corrects and lists 100 booklets of 500 questions, and looks up a marking on each.
