@@ -131,26 +131,26 @@ These hold for the functions that compute the answers, on every input. The proof
 - A booklet's layout is valid just when each of its questions is a different one of the exam's, and lists each of that question's options once. So every option has a letter that chooses it, and no sheet chooses an option that its question doesn't have.
 - Each answer is mapped to the question and option that its booklet printed there, and any other question counts as not received. Answers are refused just when their number is wrong, or one is neither a printed letter nor a blank.
 - A score counts the right answers among the received questions that aren't withdrawn, and a grade is the best one whose boundary it reaches. That's the grade that is worked out for an uploaded sheet.
-- Nobody is marked out of 0 while their booklet has a question that isn't withdrawn, and a ruling is refused if it would leave a booklet without one. A new booklet is only saved after that check has passed.
+- Nobody is marked out of 0 while their booklet has a question that isn't withdrawn, and a ruling is refused if it would leave a booklet without one. A new booklet is only saved after that check has passed. It's only tested that the layout which is saved is the one that was checked.
 - Among scores that aren't out of 0, a smaller share never earns a better grade. Full marks earn the best, and no marks the worst.
 
 **Analysis**
 - Each candidate who's tallied is counted once for each question that they received, at an ability that leaves that question out. A band holds just the abilities that NOTES.md says, and the top one has at least its share of the candidates.
 - Over all bands, a question's option counts plus blanks equal the candidates who received it. Its table has each band's count under the right letter. That the table's columns add up is proved if no option beyond the question's was counted, and that link to the booklets is only tested.
 - Over all bands, a question's count of each option and of blanks is the number of tallied candidates who gave it, whoever else was tallied. That's why the booklets' counts add up to the whole exam's. That each sheet is read under its own booklet and no other is only tested.
-- A question is flagged just when more of its top band chose some option than chose each accepted one.
-- A booklet's `flagged` lists just those of its questions that its tally flags, once each and in printed order, with their positions, numbers and preferred options.
+- A question is flagged just when more of its top band chose some option than chose each accepted one. Which options are then named in `preferred_to_key` is only tested, both in the analysis and in `booklet-flags`.
+- A booklet's `flagged` lists just the questions that are flagged among the sheets that were read for it, once each and in printed order, with their positions and numbers.
 
 **Previews and rulings**
 - The ruling that's tried is the one that was asked for, on that question alone. A `rekey` leaves the question just as if it had been set with that key, and no other action changes the key in force. Saving that key and loading it again are only tested.
 - `candidates`, `moved`, `up`, `down` and `moves` are exact counts over the sheets that were read, from each one's stored grade and the grade that it earns under the ruling. A ruling picks out just the candidates whose grade differs, each with the new one. Reading every sheet once, and saving those grades, are only tested.
-- On a question with no withdrawal or second answer, accepting one lowers no grade. Correcting a key never lowers the grade of someone who chose the new one, and never raises anyone else's. Withdrawing a question never lowers the grade of someone who didn't earn its mark, and no ruling moves someone who didn't receive the question.
+- On a question with no withdrawal or second answer, accepting one lowers no grade. Correcting a key never lowers the grade of someone who chose the new one, and never raises anyone else's. Withdrawing a question never lowers the grade of someone who didn't earn its mark, and no ruling moves someone who didn't receive the question. All of this is about the grade that a sheet earns. A stored grade that's stale can move either way, since any ruling mends it.
 - The compiler checks that a handler which writes an exam's sheets, booklets or rulings is given the exam's lock before it begins. An upload, a new booklet, a ruling, a correction and the issue are proved to load that same exam. That the lock makes them take turns is only tested.
 - The compiler checks that a preview writes nothing to the database.
 
 **Correcting a booklet**
 - A layout passes its check just when it's valid and has a question that isn't withdrawn. It's the same check for a new booklet, a correction and its preview. A sheet that doesn't fit is refused later, as it's read.
-- A correction and its preview try the layout that was sent, with the keys, rulings and boundaries that were loaded. They count as a ruling does, and the compiler checks that this preview writes nothing either.
+- A correction and its preview try the layout that was sent, and count as a ruling does. It's only tested that they mark by the keys, rulings and boundaries in force. The compiler checks that this preview writes nothing either.
 - A correction only saves the layout that was sent and checked, and doesn't succeed without regrading. Storing that layout, loading it again and finding the booklet's sheets are only tested. So it's only tested that everything afterward is as if the booklet had been entered that way.
 
 **Looking up a sheet**
@@ -165,7 +165,8 @@ These hold for the functions that compute the answers, on every input. The proof
 
 **Secrets**
 - Whether a sheet is refused for its booklet or its answers, and in what words, doesn't depend on the keys, rulings or boundaries.
-- No sheet is marked until the upload has been checked for another center's candidates, and marking then meets no bad booklet or answers. So a refusal for one of those can't be timed to find how right the answers were. The rest of what a center is told is only tested.
+- An upload that has another center's candidate, a bad booklet or bad answers is refused before any of its sheets is marked, so that refusal can't be timed to find how right the answers were. That's proved for another center's candidate. For a bad booklet or answers, it's proved that the bad sheet isn't marked, and only tested that those ahead of it aren't.
+- The rest of what a center is told is only tested, and **the time that other uploads take does give away the key.** A center can find it by timing uploads that are saved, or refused for its limit of 100,000 sheets. REVIEWS.md has this bug.
 
 ## What the database checks on every write
 
@@ -184,6 +185,6 @@ The database doesn't check that a grade is the right one for its sheet, so anoth
 - **No stale grade is issued.** src/history.tests also draws another program's changes to grades, sheets, layouts, keys, rulings and boundaries, and compares the issue's count with the model's. src/database.tests writes to an exam, and works on another, while its issue is under way. src/cohort.tests stores sheets that can't be marked.
 - **Requests that overlap take turns.** src/races.tests races a ruling against the issue, a new booklet, a replaced sheet, a preview and another ruling, and a corrected key against a withdrawal and an upload. It races a booklet's correction against an upload, a ruling, a preview, a lookup and the issue. The gate tries about 16 orders of each, and `stet test --for 5m` tries more.
 - **Slow requests leave room for the others.** src/routes.tests holds up crowds of each kind of write, analysis and preview.
-- **A center learns nothing that it shouldn't.** src/secrets.tests plays a scene with different keys and boundaries, a corrected key and layout and rulings, or answers on another center's sheet, and every reply to the center has to be the same. slow/timing.py compares how long right and wrong answers take to be refused. Nothing checks that for an upload that's saved, or refused for the center's limit. src/main.tests calls every route as each kind of caller.
+- **A center's replies say nothing that they shouldn't.** src/secrets.tests plays a scene with different keys and boundaries, a corrected key and layout and rulings, or answers on another center's sheet, and every reply to the center has to be the same. slow/timing.py compares how long right and wrong answers take to be refused. It only tries an upload with a bad sheet, so it misses the bug under Secrets above. src/main.tests calls every route as each kind of caller.
 - **A replaced token saves nothing.** src/accounts.tests replaces one while a request to each route is arriving, and while each write to an exam waits for its lock.
 - **Reading and saving rows, and the JSON replies.** test/cohort.py also compares the built server with a plain model on 100,000 candidates, and slow/national.sh on a million. Both need psql. test/new_exam.py counts the rows that large requests and lookups read before Postgres has statistics for an exam, and test/largest_booklets.py corrects and lists 100 booklets of 500 questions, and looks up a marking on each.
