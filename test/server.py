@@ -16,7 +16,7 @@ def call(method, path, body=None, token=ADMIN, expect=(200, 201)):
         reply = refusal
     text = reply.read()
     assert reply.status in expect, (method, path, reply.status, text)
-    return json.loads(text)
+    return json.loads(text) if text else None
 
 
 def sql(statement):
@@ -26,6 +26,28 @@ def sql(statement):
 def add_center():
     account = call("POST", "/accounts", {"name": "center", "role": "center"})["id"]
     return call("POST", f"/accounts/{account}/token")["token"]
+
+
+def set_physics():
+    """Sets README.md's exam and its booklet X, on which only AAA passes. Returns the exam's path."""
+    exam = "/exams/%d" % call("POST", "/exams", {
+        "title": "Physics", "bands": 2, "questions": [{"options": 3, "key": key} for key in "ABC"],
+        "grades": [{"grade": "pass", "min_percent": 70}, {"grade": "fail", "min_percent": 0}]})["id"]
+    call("POST", f"{exam}/booklets", {"code": "X", "questions": [
+        {"question": number, "options": options} for number, options in [(3, "CAB"), (1, "ABC"), (2, "BCA")]]})
+    return exam
+
+
+def on_x(answers):
+    """Returns the upload of each candidate's answers on booklet X."""
+    return json.dumps({"sheets": [
+        {"candidate": name, "booklet": "X", "answers": each} for name, each in answers.items()]}).encode()
+
+
+def sit_physics(center):
+    exam = set_physics()
+    call("POST", f"{exam}/sheets", on_x({"ANN": "BAA", "BO": "BAA", "CY": "AAA", "DI": "A-B"}), center)
+    return exam
 
 
 def wait_for_server():
