@@ -101,10 +101,11 @@ fn upload(center: Center, edit tx: Tx, locked: Locked, new: Upload) -> Receipt {
   // No ruling can land between the grading of these sheets and their being saved.
   claim before exams.load(_, exam_id) { exam_id == locked.exam_id }
 
-  // Nothing is marked until the last check of the sheets has passed. Otherwise a center could time
-  // its refusals to find the key.
+  // Nothing is marked until the last check of the sheets has passed, and nothing is asked of the
+  // database afterward. Otherwise a center could time its refusals to find the key.
   claim before marking.score(_, _) { access.candidate_of_another returned none }
   claim before grading.grade(_, _) { access.candidate_of_another returned none }
+  claim before Tx.one(_, _) { marking.score never called }
   claim before grade_of(_, known, graded, _) {
     known.get(graded.booklet) is some(booklet) and booklet.to_common_order(graded.answers) succeeds
   }

@@ -4,9 +4,7 @@ don't have yet. It then expects the exam to have one sheet, and may read them al
 
 It needs PROGRAM, PORT and DATABASE_URL, and psql.
 """
-import sys, time
-
-from server import add_center, call, running_server, sql
+from server import add_center, call, running_server, sql, wait_for_counts
 
 CENTERS, PER_CENTER, PAGE = 8, 5000, 1000
 COHORT = CENTERS * PER_CENTER
@@ -39,13 +37,8 @@ def sit_exam(centers):
 
 
 def sheets_read():
-    """A connection reports its counts as it closes, so this waits for the server's to do that."""
-    for _ in range(300):
-        if int(sql("select count(*) from pg_stat_activity where datname = current_database() "
-                   "and backend_type = 'client backend'")) == 1:
-            return int(sql("select seq_tup_read + idx_tup_fetch from pg_stat_user_tables where relname = 'sheet'"))
-        time.sleep(0.1)
-    sys.exit("the server's connections didn't close")
+    wait_for_counts()
+    return int(sql("select seq_tup_read + idx_tup_fetch from pg_stat_user_tables where relname = 'sheet'"))
 
 
 def check_reads(concerned, *request):

@@ -23,6 +23,16 @@ def sql(statement):
     return subprocess.check_output(["psql", "-XAt", os.environ["DATABASE_URL"], "-c", statement], text=True)
 
 
+def wait_for_counts():
+    """A connection reports its counts as it closes, so this waits for the server's to do that."""
+    for _ in range(300):
+        if int(sql("select count(*) from pg_stat_activity where datname = current_database() "
+                   "and backend_type = 'client backend'")) == 1:
+            return
+        time.sleep(0.1)
+    sys.exit("the server's connections didn't close")
+
+
 def add_center():
     account = call("POST", "/accounts", {"name": "center", "role": "center"})["id"]
     return call("POST", f"/accounts/{account}/token")["token"]
