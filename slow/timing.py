@@ -98,8 +98,29 @@ def extreme(center):
     guess_and_blank("extreme", exam, center, {letter: letter * 500 for letter in "AB"}, "-" * 500)
 
 
+def logged(center):
+    """Counts the bytes of Postgres's log, which are fewer if a replaced row stays on its page and
+    ends as it did. That's too quick to time, and is only exact if nothing else is using Postgres."""
+    exam, blank = set_exam(500, [f"G{at:02}" for at in range(20)]), "-" * 500
+    timed(exam, center, on_x(copies(blank)))
+    sql(f"delete from sheet where exam_id = {exam.split('/')[2]} and candidate not like '%0'")
+    sql("vacuum sheet")
+
+    def bytes_for(answers):
+        start = sql("select pg_current_wal_insert_lsn()").strip()
+        timed(exam, center, on_x({f"T{at}": answers for at in range(0, 5000, 10)}))
+        count = int(sql(f"select pg_current_wal_insert_lsn() - '{start}'"))
+        timed(exam, center, on_x({f"T{at}": blank for at in range(0, 5000, 10)}))
+        return count
+
+    right, wrong = (statistics.median(bytes_for(letter * 25 + blank[25:]) for _ in range(9)) for letter in "AB")
+    print(f"logged: {right} bytes for A, and {wrong} for B", flush=True)
+    if abs(right - wrong) > right / 100:
+        leaks.append("logged")
+
+
 with running_server():
-    for kind in [bad_sheet, saved, too_many, extreme]:
+    for kind in [bad_sheet, saved, too_many, extreme, logged]:
         if kind.__name__ in sys.argv[2:] or not sys.argv[2:]:
             kind(add_center())
 

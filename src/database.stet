@@ -161,5 +161,55 @@ pub Migrations is db.Schema {
     ),
     db_rules.on_update("no_correction_after_issue", "booklet", was_in_open_exam),
     db_rules.drop("booklet_is_never_edited"),
+    // Nothing reads these. `grading.padding` and `sheets.upload` say how they keep a grade secret.
+    db.step(
+      "add_sheet_padding",
+      "alter table sheet add column padding text, add column replaced_at timestamptz",
+    ),
+    // These two steps do the job of a foreign key from a sheet's grade to its boundary. That would
+    // search the boundaries for each sheet, and find some grades sooner than others, as would a
+    // step from db_rules. Like a foreign key, they run as the tables' owner, and ignore temporary
+    // tables.
+    db.step(
+      "keep_boundaries_in_use",
+      """
+        select set_config('search_path', quote_ident(current_schema()) || ', pg_temp', true);
+        create function check_removed_boundary() returns trigger
+        language plpgsql security definer set search_path from current as $$
+        begin
+          if not exists (select from boundary where exam_id = old.exam_id and grade = old.grade)
+            and exists (select from sheet where exam_id = old.exam_id and grade = old.grade)
+          then
+            raise foreign_key_violation using message = 'a sheet has that grade';
+          end if;
+          return null;
+        end $$;
+        create trigger boundary_is_unused after delete on boundary
+          for each row execute function check_removed_boundary()
+        """,
+    ),
+    db.step(
+      "check_grades_in_even_time",
+      """
+        select set_config('search_path', quote_ident(current_schema()) || ', pg_temp', true);
+        create function check_written_grades() returns trigger
+        language plpgsql security definer set search_path from current as $$
+        begin
+          if exists (
+            select from written where (exam_id, grade) not in (
+              select exam_id, grade from boundary
+              where exam_id = any(array(select distinct exam_id from written)) for key share))
+          then
+            raise foreign_key_violation using message = 'that grade has no boundary';
+          end if;
+          return null;
+        end $$;
+        create trigger added_grade_has_boundary after insert on sheet
+          referencing new table as written execute function check_written_grades();
+        create trigger changed_grade_has_boundary after update on sheet
+          referencing new table as written execute function check_written_grades();
+        alter table sheet drop constraint sheet_exam_id_grade_fkey
+        """,
+    ),
   ]
 }

@@ -235,6 +235,39 @@ test "a candidate has one sheet in an exam" {
   })
 }
 
+test "a stored grade is always one of its own exam's" {
+  with_two_exams(() => {
+    expect board().post("/exams", physics.replace("merit", "honors")).int_at("id") == 3
+    before = test_db.read_rows()
+    expect verdict("insert into sheet values (2, 'HAL', 2, 'X', 'A', 'honors')") != "accepted"
+    expect verdict("update sheet set grade = 'honors' where exam_id = 2") != "accepted"
+    expect verdict("delete from boundary where exam_id = 2 and grade = 'fail'") != "accepted"
+    expect test_db.read_rows() == before
+
+    expect verdict("delete from boundary where exam_id = 2 and grade = 'merit'") == "accepted"
+  })
+}
+
+test "of a sheet with a grade and the removal of that grade's boundary, only the first is saved" {
+  with_two_exams(() => {
+    is_sheet_first = each(true, false)
+    saved = tasks.map_index(2, i => {
+      statement: sql.Statement = if (i == 0) == is_sheet_first {
+        "insert into sheet values (2, 'HAL', 2, 'X', 'A', 'top')"
+      } else {
+        "delete from boundary where exam_id = 2 and grade = 'top'"
+      }
+
+      _ = tasks.sleep(1s * i)
+      if i == 1 { return verdict(statement) == "accepted" }
+      _ = while_holding(statement, () => tasks.sleep(2s))
+      true
+    })
+
+    expect saved == [true, false]
+  })
+}
+
 // Holds up exam 1's issue once it has checked the grades, by locking its caller's account, and
 // calls `meanwhile` then.
 fn during_issue(meanwhile: concurrent fn()) {

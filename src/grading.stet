@@ -48,6 +48,19 @@ pub fn grade(scale: Scale, score: Score) -> Size {
   best
 }
 
+// It's longer than any GradeName, whose characters can take four bytes each.
+const spaces: Text = " ".repeat(4 * 20 + 1)
+
+// Returns what's stored beside one of the scale's grades, so that a sheet takes as much room with
+// it as with any other. A longer row is slower to write and to read, which would tell its grade.
+pub fn padding(scale: Scale, grade: Str) -> Text {
+  var longest = 0
+  for boundary in scale { longest = max(longest, boundary.grade.size) }
+
+  // It's copied whole, and is never empty, so that it's no quicker to make for one grade.
+  spaces[..longest + 1 - grade.size]
+}
+
 // Nobody is beaten by a smaller share of the marks, whichever booklets the two sat. Full marks earn
 // the best grade, and no marks the worst.
 pub proof fn grades_are_earned(scale: Scale, score: Score, other: Score) {

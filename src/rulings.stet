@@ -162,7 +162,7 @@ fn Trial.add(edit self, batch: [Candidate]) -> Map<Text, List<Text>> {
     }
 
     from = @scale.find_where(boundary => boundary.grade == candidate.stored_grade)
-      else panic("a foreign key keeps each stored grade on the scale")
+      else panic("the database keeps each stored grade on the scale")
     to = impact.grade_under(@scale, @ruled, candidate.responses)
     @moves.add(from, to)
     if to != from {
@@ -253,7 +253,8 @@ pub fn Trial.regrade(take self, edit tx: Tx, board: Board, locked: Locked) -> Ou
     for grade, candidates in moved {
       // Without the range, Postgres may read the whole of a new exam for each batch.
       tx.execute("""
-        update {sheets} set grade = {grade} where candidate = any({candidates})
+        update {sheets} set grade = {grade}, padding = {grading.padding(@scale, grade)}
+        where candidate = any({candidates})
         and candidate between {candidates.min()} and {candidates.max()}
         """)
     }

@@ -47,6 +47,7 @@ data SheetRow is Row {
   booklet: Text,
   answers: Text,
   grade: Text,
+  padding: Text,
 }
 
 // `at` is the sheet's place in its upload, which a refusal names.
@@ -129,34 +130,45 @@ fn upload(center: Center, edit tx: Tx, locked: Locked, new: Upload) -> Receipt {
     fail error.with_field(taken, "sheets[{at}].candidate")
   }
 
-  var rows = List<SheetRow>()
-  for at, sheet in new.sheets {
-    rows.push(SheetRow {
-      exam_id: locked.exam_id,
-      candidate: sheet.candidate,
-      center_id: center.id,
-      booklet: sheet.booklet,
-      answers: sheet.answers,
-      grade: grade_of(exam, versions, sheet, at),
-    })
-  }
-
   own = access.own_sheets(center, locked)
-  before = row.required(tx.one<Int>("select count(*) from {own}"))
-  _ = tx.insert_all(own, rows, """
-    (exam_id, candidate) do update
-    set booklet = excluded.booklet, answers = excluded.answers, grade = excluded.grade
-    """)
+  stored = row.required(tx.one<Int>("select count(*) from {own}"))
 
-  after = row.required(tx.one<Int>("select count(*) from {own}"))
-  if after > max_sheets_per_center {
+  // This looks up each one, as `access.candidate_of_another` does.
+  added = row.required(tx.one<Int>("""
+    select count(*) from unnest({places.keys()}::text[]) as sent (code)
+    where (select center_id from {own} where candidate = sent.code) is null
+    """))
+
+  if stored + added > max_sheets_per_center {
     fail error.conflict(
       "a center can have {max_sheets_per_center} sheets in an exam",
       code: "too_many_sheets",
     )
   }
 
-  Receipt { added: after - before, replaced: rows.size - (after - before) }
+  var rows = List<SheetRow>()
+  for at, sheet in new.sheets {
+    grade = grade_of(exam, versions, sheet, at)
+    rows.push(SheetRow {
+      exam_id: locked.exam_id,
+      candidate: sheet.candidate,
+      center_id: center.id,
+      booklet: sheet.booklet,
+      answers: sheet.answers,
+      grade,
+      padding: grading.padding(exam.scale, grade),
+    })
+  }
+
+  // Postgres doesn't log the end of a row if that's unchanged, which would make it quicker to keep
+  // a grade than to change it. `replaced_at` comes after the grade, and always changes.
+  _ = tx.insert_all(own, rows, """
+    (exam_id, candidate) do update
+    set booklet = excluded.booklet, answers = excluded.answers, grade = excluded.grade,
+      padding = excluded.padding, replaced_at = now()
+    """)
+
+  Receipt { added, replaced: rows.size - added }
 }
 
 // It has no grade, since a center could work out the key from provisional ones.
