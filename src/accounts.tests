@@ -1,4 +1,5 @@
 import keys
+import sql
 import tasks
 import server/scenarios { anonymous, fill_in_path }
 import server/test_db
@@ -104,6 +105,48 @@ test "a write isn't saved if its token is replaced while it waits for the exam" 
 
     expect statuses == [201, 401]
     expect test_db.read_rows().filter(row => row.table != "account") == before
+  })
+}
+
+// Each table holds the write up at a different point, if it needs that table at all.
+test "wherever a center's write has got to, its token is replaced at once, and it then saves nothing" {
+  set_time_limit(120s)
+  with_server(() => {
+    north = sit_physics()
+    locks: sql.Statement = match each(0..5) {
+      0 => "select from exam for update"
+      1 => "select from question for update"
+      2 => "select from boundary for update"
+      3 => "select from booklet for update"
+      else => "select from sheet for update"
+    }
+
+    (write, grades_before) = (each(0..3), scenes.stored_grades())
+    endings = tasks.map_index(2, i => {
+      if i == 0 {
+        return scenes.while_holding(locks, () => {
+          _ = tasks.sleep(2s)
+          (board().with_timeout(5s).post("/accounts/2/token", "").status(), Clock.monotonic())
+        })
+      }
+
+      _ = tasks.sleep(1s)
+      reply = match write {
+        0 => send_sheets(north, ["GUS X ABCD"])
+        1 => send_sheets(north, ["ANN Y ----"])
+        else => north.delete("/exams/1/sheets/ANN")
+      }
+
+      (reply.status(), Clock.monotonic())
+    })
+
+    ((replacement, replaced_at), (status, written_at)) = (endings[0], endings[1])
+    expect replacement == 201
+    if written_at < replaced_at {
+      expect status == if write < 2 { 200 } else { 204 }
+    } else {
+      expect status == 401 and scenes.stored_grades() == grades_before
+    }
   })
 }
 
