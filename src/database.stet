@@ -211,5 +211,16 @@ pub Migrations is db.Schema {
         alter table sheet drop constraint sheet_exam_id_grade_fkey
         """,
     ),
+    // Postgres takes a column with a whole unique index for a key, and a change to a key waits for
+    // every transaction that has added a row which refers to it. An upload does that to its
+    // center's account, so overlapping ones could keep a token from being replaced.
+    db.step(
+      "token_hash_is_not_a_key",
+      """
+        alter table account drop constraint account_token_hash_key;
+        create unique index account_token_hash_key on account (token_hash)
+          where token_hash is not null
+        """,
+    ),
   ]
 }
