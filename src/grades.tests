@@ -117,3 +117,59 @@ test "the issue checks a sheet whatever another program has named its candidate"
     expect_stale(1)
   })
 }
+
+// Another program withdraws the only question of KIM's booklet, Z.
+fn sit_empty_booklet() -> scenarios.TestClient {
+  north = sit_readme_exam()
+  expect board().post("/exams/1/booklets", booklet_json("Z", [(2, "CBA")])).status() == 201
+  expect send_sheets(north, ["KIM Z -"]).status() == 200
+  write_directly("update question set is_withdrawn = true where number = 2")
+  north
+}
+
+fn expect_nothing_to_grade() {
+  before = test_db.read_rows()
+  refused = board().post("/exams/1/issue", "")
+  expect refused.status() == 409 and refused.text_at("code") == "nothing_to_grade"
+  expect test_db.read_rows() == before
+}
+
+fn restore(number: Int) -> Int {
+  board().post("/exams/1/questions/{number}/ruling", `{"action":"restore"}`).status()
+}
+
+test "a blank sheet that's marked out of 0 isn't issued as a pass" {
+  with_server(() => {
+    north = sit_empty_booklet()
+    expect_nothing_to_grade()
+    expect send_sheets(north, ["KIM Z -"]).body == `{"added":0,"replaced":1}`
+    expect_nothing_to_grade()
+
+    expect restore(2) == 200 and issue_physics() == 200
+    expect stored_grades() == "ANN fail, BO fail, CY pass, DI fail, KIM fail"
+  })
+}
+
+test "a booklet with nothing to grade stops the issue ahead of an unmarkable sheet, even if nobody sat it" {
+  with_server(() => {
+    north = sit_empty_booklet()
+    expect north.delete("/exams/1/sheets/KIM").status() == 204
+    expect_nothing_to_grade()
+    write_directly("update sheet set answers = 'A' where candidate = 'ANN'")
+    expect_nothing_to_grade()
+  })
+}
+
+test "two booklets that no one ruling can mend are mended as README.md says" {
+  with_server(() => {
+    _ = sit_empty_booklet()
+    expect board().post("/exams/1/booklets", booklet_json("W", [(1, "ABC")])).status() == 201
+    write_directly("update question set is_withdrawn = true where number = 1")
+    expect_nothing_to_grade()
+    expect restore(1) == 409 and restore(2) == 409
+
+    write_directly("update question set is_withdrawn = false where number = 1")
+    expect restore(2) == 200 and issue_physics() == 200
+    expect passing() == "CY"
+  })
+}
