@@ -349,6 +349,7 @@ type Meddling =
   | grade(Name, Rank)
   | sheet(Sheet)
   | question(At, Offset, Fate)
+  | withdraw_all_on(Version)
   | pass_percent(PassPercent)
   | layout(Version, Printing)
 
@@ -373,23 +374,26 @@ fn meddle(edit exam: Exam, meddling: Meddling) {
         """)
     }
     :question(at, key, fate) => {
-      var changed = copy exam
-      changed.keys[at] = key
-      changed.fates[at] = fate
-      if changed.has_nothing_to_grade() { return }
-      exam = changed
+      exam.keys[at] = key
+      exam.fates[at] = fate
       write_directly("""
         update question set corrected_key = nullif(ascii({exam.key(at)}) - ascii('A'), key),
           second_key = ascii({exam.second_answer(at)}) - ascii('A'), is_withdrawn = {fate == :withdrawn}
         where exam_id = {exam.id} and number = {at + 1}
         """)
     }
+    :withdraw_all_on(version) => {
+      layout = copy (exam.booklets.get(version) else return)
+      for at in 0..4 {
+        if layout.any(((number, _)) => number == at + 1) {
+          meddle(edit exam, :question(at, exam.keys[at], :withdrawn))
+        }
+      }
+    }
     :layout(version, printing) => {
       if not exam.booklets.has(version) { return }
       layout = printing.layout(exam, version)
-      changed = exam.entered_as(version, layout) else return
-      if changed.has_nothing_to_grade() { return }
-      exam = changed
+      exam = exam.entered_as(version, layout) else return
       write_directly("""
         update booklet set corrected_questions = {written_layout(written(layout))}::text::jsonb
         where exam_id = {exam.id} and code = upper({version.name})
@@ -418,8 +422,15 @@ test "grades are issued just when each is right, whatever another program has wr
     }
 
     for edit exam in exams {
-      (stored, before) = (stored_rows(), test_db.read_rows())
       for name, _ in exam.sheets { expect_lookup(exam, clients, name) }
+      if exam.has_nothing_to_grade() {
+        rows = test_db.read_rows()
+        expect_refusal(board().post("/exams/{exam.id}/issue", ""), "nothing_to_grade")
+        expect test_db.read_rows() == rows
+        for at in 0..4 { meddle(edit exam, :question(at, exam.keys[at], :stands)) }
+      }
+
+      (stored, before) = (stored_rows(), test_db.read_rows())
       stale = expected_rows(exam).count(row => not stored.has(row))
       if stale > 0 {
         expect_stale(stale, exam.id)

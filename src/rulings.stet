@@ -85,6 +85,9 @@ fn Proposal.other_option(self, question: Question) -> Option {
 pub type Trial { scale: Scale, ruled: List<Question>, reader: cohort.Reader, moves: Moves }
   claim @moves.counts.size == @scale.size
 
+  // No ruling, correction or issue marks anyone out of 0.
+  claim every _, booklet in @reader.versions { booklet.can_be_graded(@ruled) }
+
 fn Trial.new(edit tx: Tx, exam: Exam, number: Int, proposal: Proposal) -> Trial {
   claim if succeeds {
     result.scale == exam.scale and result.moves.shifts.is_empty()
