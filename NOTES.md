@@ -18,6 +18,7 @@
 12. The marking that a lookup shows is the one that the candidate is graded by.
 13. A marking's `mark` counts its entries that are `right`, and `out_of` those that aren't `withdrawn`.
 14. Looking up a sheet changes nothing.
+15. No grade is issued for a mark out of 0.
 
 ## Other rules
 - Booklets may hold different questions, so ability and grades go by the share answered correctly. Nothing adjusts for one booklet being harder than another.
@@ -34,6 +35,7 @@
 - A corrected key stays in force through `accept`, `withdraw` and `restore`. Only another `rekey` changes it, and that may go back to the first key. The former key is a wrong option like any other, so it can be accepted as a second answer.
 - `accept` and `rekey` get 400 on `option` if it's missing, isn't one of the question's, or is the key in force, even on a withdrawn question.
 - A withdrawal that would leave a booklet with no question is refused, and so is a new or corrected booklet whose questions are all withdrawn.
+- If another program leaves a booklet like that, the issue is refused even if nobody sat it. Uploads on it are still saved, since a refusal would tell a center of the withdrawal, and have the best grade until it's mended.
 - Candidates and booklets are named by up to 32 capital letters, digits and hyphens.
 - A center's new sheet for a candidate replaces its last.
 - There's no roll of candidates. If another center has sent a candidate's sheet, the upload is refused until that center or the board removes it, so the board settles a clash by removing the wrong sheet. A center may learn that another has sent the sheet, and no more.

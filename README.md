@@ -117,6 +117,8 @@ If another program has written to the database, a stored grade may no longer fol
 
 A stored sheet that doesn't fit its booklet, by its number of answers or a letter that isn't printed, gets 409 with the code `unmarkable_sheet` from any request that has to mark it. The `error` names one such candidate, and nothing changes. That happens if a proposed layout doesn't fit the sheets, or if another program stored the sheet. Its center can send it again, and it or the board can remove it.
 
+While any booklet has only withdrawn questions, its sheets would be marked out of 0. So the issue gets 409 with the code `nothing_to_grade`, ahead of `unmarkable_sheet` and `stale_grades`, and nothing changes. Only another program can bring that about. To mend it, find the booklet from `GET /exams/:id` and the list of booklets. Make `restore` on one of its questions, which regrades everyone, or correct its layout if that's what's wrong. Then issue again. A ruling is refused unless it leaves every booklet with a question. So if several have none and no question is on them all, first clear `is_withdrawn` in the database on a question of each but one.
+
 A stored layout that isn't valid, such as one with an option twice, must be put right in the database, since a correction can't replace it. Only another program can store one. Until it's put right, the exam's uploads, analyses, previews, rulings, corrections and issue get 500, and so does the marking of a sheet on that booklet.
 
 Another program's write to an exam that's being issued waits for the outcome, and is refused if the grades were issued.
@@ -161,6 +163,7 @@ These hold for the functions that compute the answers, on every input. The proof
 - The compiler checks that a lookup writes nothing to the database.
 
 **The issue**
+- Every booklet that the issue, a ruling or a correction marks by has a question that isn't withdrawn, so none of them marks a sheet out of 0.
 - The grades are checked on every issue, which only succeeds if none was found stale. That count is the `moved` of a preview, under the keys, rulings and boundaries that were loaded, once no batch of sheets is left. That the batches hold every sheet, that a refusal changes nothing, and that no other program can write meanwhile, are only tested.
 
 **Secrets**

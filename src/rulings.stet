@@ -86,7 +86,9 @@ pub type Trial { scale: Scale, ruled: List<Question>, reader: cohort.Reader, mov
   claim @moves.counts.size == @scale.size
 
   // No ruling, correction or issue marks anyone out of 0.
-  claim every _, booklet in @reader.versions { booklet.can_be_graded(@ruled) }
+  claim every _, booklet in @reader.versions {
+    booklet.exam_size == @ruled.size and booklet.can_be_graded(@ruled)
+  }
 
 fn Trial.new(edit tx: Tx, exam: Exam, number: Int, proposal: Proposal) -> Trial {
   claim if succeeds {
@@ -96,10 +98,6 @@ fn Trial.new(edit tx: Tx, exam: Exam, number: Int, proposal: Proposal) -> Trial 
   claim if succeeds {
     question = proposal.applied_to(exam.questions[number - 1])
     result.ruled == exam.questions.with_item_at(number - 1, question)
-  }
-
-  claim if succeeds {
-    every _, booklet in result.reader.versions { booklet.can_be_graded(result.ruled) }
   }
 
   if not (1 <= number <= exam.questions.size) { fail error.not_found() }
@@ -118,8 +116,23 @@ fn Trial.new(edit tx: Tx, exam: Exam, number: Int, proposal: Proposal) -> Trial 
 
 // A trial that changes no question, on the sheets and layouts that the reader has.
 pub fn Trial.without_ruling(exam: Exam, take reader: cohort.Reader) -> Trial {
-  claim result.scale == exam.scale and result.ruled == exam.questions
-  claim identical(result.reader, old reader) and result.moves.shifts.is_empty()
+  require every _, booklet in reader.versions { booklet.exam_size == exam.questions.size }
+  claim succeeds
+    == every _, booklet in (old reader).versions { booklet.can_be_graded(exam.questions) }
+  claim if succeeds {
+    result.scale == exam.scale and result.ruled == exam.questions
+  }
+
+  claim if succeeds {
+    identical(result.reader, old reader) and result.moves.shifts.is_empty()
+  }
+
+  // Only another program can leave a booklet like this.
+  for _, booklet in reader.versions {
+    if not booklet.can_be_graded(exam.questions) {
+      fail error.conflict("a booklet has only withdrawn questions", code: "nothing_to_grade")
+    }
+  }
 
   Trial { scale: exam.scale, ruled: exam.questions, reader, moves: Moves(exam.scale) }
 }
