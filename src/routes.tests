@@ -1,9 +1,8 @@
-// Requests that are held up mustn't hold up the others, as they would by taking every connection to
-// the database.
 import keys
 import sql
 import tasks
 import server/scenarios
+import server/test_db
 import ./scenes {
   board, booklet_json, physics, send_layout, send_sheets, sit_physics, while_holding, with_server,
 }
@@ -11,7 +10,10 @@ import ./scenes {
 with scenarios
 with Keys, keys.KeyChecks = scenes.fake_keys()
 
-// It's more than the server has connections.
+// ## Crowds
+
+// Requests that are held up mustn't hold up the others, as they would by taking every connection to
+// the database. This is more than the server has.
 const crowd_size = 20
 
 // Sends a crowd of requests that wait for `locks`, and calls `meanwhile` before those are released.
@@ -104,5 +106,35 @@ test "slow work on many exams at once leaves room for quick requests" {
     )
 
     expect statuses == List.filled(crowd_size, 200)
+  })
+}
+
+// ## What a write doesn't take
+
+test "a write that's sent as a dry run isn't made" {
+  with_server(() => {
+    north = scenes.sit_readme_exam()
+    before = test_db.read_rows()
+    layout = "\{\"questions\":{scenes.written_layout("3 ABC, 1 ABC, 2 BCA")}}"
+    sheets = `{"sheets":[{"candidate":"ANN","booklet":"X","answers":"AAA"}]}`
+    for refused in [
+      board().post("/exams/1/issue?dry_run=true", ""),
+      board().post("/exams/1/issue", `{"dry_run": true}`),
+      board().post("/exams/1/questions/3/ruling?dry_run=true", `{"action":"accept","option":"A"}`),
+      board().post("/exams/1/booklets/X/correction?dry_run=true", layout),
+      board().delete("/exams/1/sheets/DI?dry_run=true"),
+      north.post("/exams/1/sheets?dry_run=true", sheets),
+      board().post("/accounts/2/token?dry_run=true", ""),
+    ] {
+      expect refused.status() == 400
+    }
+
+    expect test_db.read_rows() == before
+    previewed = board().get("/exams/1/questions/3/preview?action=accept&option=A&dry_run=true")
+    expect previewed.int_at("up") == 2
+    expect board().post("/exams/1/booklets/X/preview?dry_run=true", layout).status() == 200
+
+    expect board().post("/exams/1/issue", `{}`).status() == 200
+    expect scenes.passing(north) == "CY"
   })
 }
