@@ -138,3 +138,49 @@ test "a write that's sent as a dry run isn't made" {
     expect scenes.passing(north) == "CY"
   })
 }
+
+// This finds each route by itself, so it covers those that are added later.
+test "no write ignores a query or a body" {
+  set_time_limit(120s)
+  with_server(() => {
+    north = sit_physics()
+    before = test_db.read_rows()
+    for (method, pattern) in scenarios.served_routes() {
+      if method == "GET" or pattern.ends_with("/preview") { continue }
+      client = if pattern.ends_with("/sheets") { copy north } else { board() }
+      path = scenarios.fill_in_path(pattern, ["1"])[0]
+      for query in ["dry_run=true", "dry_run", "action=withdraw", "=", "&", "?", "%"] {
+        refused = client.call(method, "{path}?{query}", `{}`)
+        expect (pattern, query, refused.status()) == (pattern, query, 400)
+        expect refused.text_at("code") == "unexpected_query"
+      }
+
+      for body in [`{"dry_run":true}`, `{"dry_run":null}`, "[]", "null", " ", "dry_run=1", `{}{}`] {
+        expect (pattern, body, client.call(method, path, body).status()) == (pattern, body, 400)
+      }
+    }
+
+    expect test_db.read_rows() == before
+  })
+}
+
+test "a write that takes no body may be sent an empty object, and any write an empty query" {
+  with_server(() => {
+    _ = sit_physics()
+    body = each("", `{}`, " \{ }\n")
+    body_type: scenarios.BodyType = each(:json, :form, :text)
+    expect board().call("DELETE", "/exams/1/sheets/DI", body, body_type).status() == 204
+    expect board().post("/accounts/2/token", body, body_type).status() == 201
+    expect board().post("/exams/1/issue?", body, body_type).status() == 200
+  })
+}
+
+test "a write with a query is refused even if it repeats an idempotency key" {
+  with_server(() => {
+    _ = sit_physics()
+    keyed = board().with_header("idempotency-key", "once")
+    for (query, status) in [("?dry_run=true", 400), ("", 200), ("?dry_run=true", 400), ("", 200)] {
+      expect keyed.post("/exams/1/issue{query}", "").status() == status
+    }
+  })
+}
