@@ -19,6 +19,7 @@
 13. A marking's `mark` counts its entries that are `right`, and `out_of` those that aren't `withdrawn`.
 14. Looking up a sheet changes nothing.
 15. No grade is issued for a mark out of 0.
+16. A write is never made while ignoring a query or a body that came with it.
 
 ## Other rules
 - Booklets may hold different questions, so ability and grades go by the share answered correctly. Nothing adjusts for one booklet being harder than another.
@@ -46,4 +47,5 @@
 - A lookup finds just the sheets in the caller's list. Any other gets 404, even if a center asks for its marking. An empty `marked=` asks for none.
 - A marking is worked out from the layout, keys and rulings in force. So if the stored grade is stale, the marking shows the one that it should be.
 - A stale grade gets the issue a 409 `stale_grades`, and is left as it is. Any ruling mends it, and counts it as moved. So does a correction of its own booklet, but not of another.
-- Once grades are issued, every write to the exam gets 409. Analysis and previews still work.
+- A write's query, or a body that it doesn't take, is refused before the exam or an idempotency key is looked at. A `?` with nothing after it isn't a query.
+- Once grades are issued, every other write to the exam gets 409. Analysis and previews still work.

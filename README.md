@@ -108,6 +108,8 @@ An account's role is `center`, `examiner` or `board`. The board may do all that 
 | `GET /exams/:id/grades` | center (its own, once issued), examiner | Lists the stored grades |
 | `POST /exams/:id/issue` | board | Checks every stored grade, and makes them final |
 
+No write takes a query, so one that has any gets 400 with the code `unexpected_query`, and changes nothing. There's no dry run but a preview. The issue, a removal and a token's replacement take no body either, and get 400 `unexpected_body` for any but an empty JSON object. Reads and previews ignore a query that they don't know.
+
 A long list has a `next`, which is passed back as `?after=`. A refusal has an `error`, and often a `code` or the `field` at fault.
 
 If another program has written to the database, a stored grade may no longer follow from its sheet and the layout, keys and rulings in force. The issue then gets 409 with the code `stale_grades` and the number of such grades, and nothing changes. To mend them:

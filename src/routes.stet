@@ -2,6 +2,7 @@
 // none can skip these steps. W is the handler's first parameter, and `..A` stands for those that
 // are read from the request.
 import error
+import json { Json }
 import serving
 import type_parts
 import server/db { Tx }
@@ -25,6 +26,7 @@ pub fn change<W: Caller, A: record of Input, R: Searchable + Outcome of db.Recor
   from handler
 
   router.writes(route.planned, call => {
+    refuse_unread<W.By, A>(call)
     verbs.change_once<Router, W, A, R, error.Error>(
       call,
       repeats.key_sent(call, key),
@@ -49,6 +51,7 @@ pub fn change_exam<W: Caller, A: record of Input, R: Searchable + Outcome of db.
   from handler
 
   router.writes(route.planned, call => {
+    refuse_unread<W.By, A>(call)
     exam_id = call.inputs<InExam>().id
     in_turn("exam {exam_id}", max_writes_to_one_exam, () => {
       in_turn("exam writes", max_exam_writes, () => {
@@ -67,6 +70,33 @@ pub fn change_exam<W: Caller, A: record of Input, R: Searchable + Outcome of db.
       })
     })
   })
+}
+
+const takes_body<A: record of Input>: Bool = {
+  var is_taken = false
+  for part<F> in A {
+    if F.source is :body { is_taken = true }
+  }
+
+  is_taken
+}
+
+data WholeBody { body: http.Body }
+data NoFields is Json {}
+
+// A write mustn't go ahead and ignore some of what it was sent, which may say `dry_run`. A body
+// that it does take is refused later, if that has an unknown field.
+fn refuse_unread<B, A: record of Input>(call: http.Call<B>) {
+  if call.request.target().cut('?').1 is some(query) and not query.is_empty() {
+    fail error.new(400, "a write takes no query", code: "unexpected_query")
+  }
+
+  if takes_body<A> { return }
+  sent = call.inputs<WholeBody>().body.bytes
+  if sent.is_empty() { return }
+  _ = json.decode_strict<NoFields>(sent) catch _ {
+    fail error.new(400, "this write takes no body", code: "unexpected_body")
+  }
 }
 
 // For a handler that reads every sheet of an exam, as they were at one moment.
