@@ -3,8 +3,8 @@ import keys
 import server/scenarios
 import server/test_db
 import ./scenes {
-  board, passing, send_sheets, sit_mistyped_booklet, unmarkable_candidate, with_server,
-  write_directly,
+  board, passing, send_sheets, signed_in, sit_mistyped_booklet, sit_readme_exam, stored_grades,
+  unmarkable_candidate, with_server, write_directly,
 }
 
 with scenarios
@@ -46,5 +46,26 @@ test "the sheet is named as it's stored, even if a grade is stale too" {
     write_directly("insert into sheet values (1, {name}, 2, 'X', 'A', 'pass')")
     write_directly("update sheet set grade = 'pass' where candidate = 'ANN'")
     expect unmarkable_candidate(board().post("/exams/1/issue", "")) == name
+  })
+}
+
+test "a sheet whose name no upload could have is removed by that name, and the issue then succeeds" {
+  set_time_limit(120s)
+  with_server(() => {
+    north = sit_readme_exam()
+    name: Text = each("di", "DI 2", "D".repeat(33))
+    write_directly("insert into sheet values (1, {name}, 2, 'X', 'A', 'fail')")
+    expect unmarkable_candidate(board().post("/exams/1/issue", "")) == name
+
+    upload = `{"sheets":[{"candidate":"NAME","booklet":"X","answers":"AAA"}]}`.replace("NAME", name)
+    refused = north.post("/exams/1/sheets", upload)
+    expect refused.status() == 400 and refused.text_at("field") == "sheets[0].candidate"
+
+    path = "/exams/1/sheets/{name.percent_encode()}"
+    expect signed_in("south", :center).delete(path).status() == 404
+    expect signed_in("eve", :examiner).delete(path).status() == 403
+    expect [board(), north][each(0..2)].delete(path).status() == 204
+    expect stored_grades() == "ANN fail, BO fail, CY pass, DI fail"
+    expect board().post("/exams/1/issue", "").status() == 200
   })
 }
