@@ -69,3 +69,56 @@ test "a sheet whose name no upload could have is removed by that name, and the i
     expect board().post("/exams/1/issue", "").status() == 200
   })
 }
+
+const name_pieces: List<Text> = [
+  "",
+  "DI",
+  "di",
+  " ",
+  "É",
+  "/",
+  ".",
+  "%",
+  "%2F",
+  "_",
+  "*",
+  "?",
+  "#",
+  ";",
+  "+",
+  "\\",
+  "'",
+  "\"",
+  "\t",
+  "D".repeat(33),
+]
+
+type PieceAt = Int where 0 <= it < name_pieces.size
+
+// It's what README.md says.
+fn fits_in_path(name: Str) -> Bool {
+  not name.is_empty() and not name.has('\t') and not name.split('/').any(part => part is "." | "..")
+}
+
+test "any name that a path can carry removes just the sheet that's stored under it" (
+  drawn: [[PieceAt; 3]; 8],
+) {
+  set_time_limit(120s)
+  with_server(() => {
+    north = sit_readme_exam()
+    for at, pieces in drawn {
+      name = pieces.map(piece => name_pieces[piece]).join("")
+      write_directly(
+        "insert into sheet values (1, {name}, 2, 'X', 'A', 'fail') on conflict do nothing"
+      )
+      before = stored_names()
+      status = [board(), north][at % 2].delete("/exams/1/sheets/{name.percent_encode()}").status()
+      expect (name, status == 204) == (name, fits_in_path(name))
+      expect stored_names() == before.filter(each => each != name or status != 204)
+    }
+  })
+}
+
+fn stored_names() -> List<Text> {
+  test_db.rows("select candidate from sheet order by candidate").filter_map(row => copy row[0])
+}
