@@ -100,7 +100,7 @@ An account's role is `center`, `examiner` or `board`. The board may do all that 
 | `POST /exams/:id/sheets` | center | Saves up to 5,000 sheets, all or none. A center may have 100,000 in an exam |
 | `GET /exams/:id/sheets` | center (its own), examiner | Lists the sheets as they were sent |
 | `GET /exams/:id/sheets/:candidate` | center (its own), examiner | Shows one sheet as it's listed. With `?marked=true`, an examiner also sees how it was marked |
-| `DELETE /exams/:id/sheets/:candidate` | center (its own), board | Removes a sheet |
+| `DELETE /exams/:id/sheets/:candidate` | center (its own), board | Removes a sheet, whether or not it's markable |
 | `GET /exams/:id/analysis` | examiner | Tabulates each question, or with `?flagged=true` the suspicious ones. Band 1 is the ablest. With `?booklet=CODE`, it counts only that booklet's sheets |
 | `GET /exams/:id/booklet-flags` | examiner | Lists, for each booklet, the questions that its own analysis flags, in printed order |
 | `GET /exams/:id/questions/:number/preview` | examiner | Counts the grades that would move. `action` is `withdraw`, `restore`, or with an `option` either `accept` or `rekey` |
@@ -118,6 +118,8 @@ If another program has written to the database, a stored grade may no longer fol
 3. Issue again.
 
 A stored sheet that doesn't fit its booklet, by its number of answers or a letter that isn't printed, gets 409 with the code `unmarkable_sheet` from any request that has to mark it. The `error` names one such candidate, and nothing changes. That happens if a proposed layout doesn't fit the sheets, or if another program stored the sheet. Its center can send it again, and it or the board can remove it.
+
+A removal goes by the exact name that's stored, percent-encoded, even one such as `di` or `DI 2` that an upload would refuse. A sheet whose name a path can't carry must be put right in the database, by deleting its row. Such a name is an empty one, `.`, `..` or one with a control character. So is one with a slash, unless that reaches the server as `%2F` and no part between slashes is `.` or `..`.
 
 While any booklet has only withdrawn questions, its sheets would be marked out of 0. So the issue gets 409 with the code `nothing_to_grade`, ahead of `unmarkable_sheet` and `stale_grades`, and nothing changes. Only another program can bring that about. To mend it, find the booklet from `GET /exams/:id` and the list of booklets. Make `restore` on one of its questions, which regrades everyone, or correct its layout if that's what's wrong. Then issue again. A ruling is refused unless it leaves every booklet with a question. So if several have none and no question is on them all, first clear `is_withdrawn` in the database on a question of each but one.
 

@@ -26,7 +26,7 @@ pub fn add_routes(edit router: Router) {
     group => routes.change_exam(edit group, "POST /exams/:id/sheets", upload),
   )
   router.query("GET /exams/:id/sheets", list_sheets)
-  routes.change_exam(edit router, "DELETE /exams/:id/sheets/:candidate", remove_sheet)
+  routes.change_exam(edit router, "DELETE /exams/:id/sheets/:candidate*", remove_sheet)
 }
 
 const max_sheets_per_upload = 5000
@@ -179,9 +179,10 @@ fn list_sheets(caller: User, edit tx: Tx, id: Int, paging: owned.Wanted<1000>) -
   tx.page<SheetView>(access.visible_sheets(caller, id), "candidate", paging.page())
 }
 
-// Another center's sheet gets 404, as if it didn't exist.
-fn remove_sheet(caller: User, edit tx: Tx, locked: Locked, candidate: Code) {
+// Another center's sheet gets 404, as if it didn't exist. The name needn't be a Code, since another
+// program's sheet can block the issue.
+fn remove_sheet(caller: User, edit tx: Tx, locked: Locked, candidate: http.WithSlashes) {
   tx.must_change(
-    "delete from {access.removable_sheets(caller, locked)} where candidate = {candidate}"
+    "delete from {access.removable_sheets(caller, locked)} where candidate = {candidate.text}"
   )
 }
