@@ -128,6 +128,16 @@ test "only the board corrects a key, and only to another of the question's optio
   })
 }
 
+test "a rekey that names no option isn't told about accepting one" {
+  with_server(() => {
+    _ = sit_readme_exam()
+    for refused in [preview("rekey", none), rule("rekey")] {
+      expect refused.status() == 400 and refused.text_at("field") == "option"
+      expect not refused.text_at("error").contains("accept")
+    }
+  })
+}
+
 test "a corrected key outlasts a restart, and after the issue another can only be previewed" {
   with_server(() => {
     north = sit_readme_exam()
