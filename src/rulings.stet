@@ -72,7 +72,11 @@ spec fn Proposal.names(self, option: Option) -> Bool {
 }
 
 fn Proposal.other_option(self, question: Question) -> Option {
-  letter = @option else fail fields.invalid("option", "is needed, to accept it")
+  letter = @option else fail fields.invalid("option", match @action {
+    :rekey => "is needed, as the new key"
+    else => "is needed, to accept it"
+  })
+
   option = fields.option_among(question.options, letter)
     else fail fields.invalid("option", "must be one of the question's options")
   if option == question.key { fail fields.invalid("option", "is the key already") }
