@@ -1,7 +1,7 @@
 # Notes
 
 ## Open questions
-- **Should a center ever be shown its own candidate's marking?** The ticket doesn't say who may ask for one. A marking shows a provisional grade, and each `right` in it gives away a key, even after the issue. Rule 6 forbids both, so a center that sends `marked=true` for its own sheet gets 403.
+None.
 
 ## Rules that must always hold
 1. A candidate is marked on the options they chose, whichever booklet they sat.
@@ -9,7 +9,7 @@
 3. A question's option counts plus its blanks equal the candidates who received it.
 4. A preview never alters a stored grade, and it shows just what the ruling or the booklet's correction would do. It alters nothing else either.
 5. Every stored grade follows from the candidate's one sheet and the layout, keys and rulings in force. Once issued, it never changes, and nor does anything that it follows from.
-6. A test center never sees the key, a provisional grade or another center's sheets, and can't change those sheets. Before the issue, nothing that it's told, even in a refusal, depends on the keys, rulings or grades. Nor does the time that a reply takes tell it how right its answers are. So it can't tell that a key was corrected.
+6. A test center never sees the key, a provisional grade or another center's sheets, and can't change those sheets. It's never shown a marking, even after the issue. Before the issue, nothing that it's told, even in a refusal, depends on the keys, rulings or grades. So it can't tell that a key was corrected. Nor does the time that a reply takes tell it how right its answers are.
 7. A center can't keep the board from replacing its token, which takes under five seconds whatever the center is sending. Once a token has been replaced, nothing that was sent with it is saved, even if it was sent earlier.
 8. After a key is corrected, every grade, band and flag is what it would be had the exam been set with that key.
 9. Grades are issued only if every one follows from its sheet and the layout, keys and rulings in force.
