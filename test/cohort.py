@@ -195,6 +195,9 @@ def run():
     if CANDIDATES >= PER_CENTER:
         refusal = call("POST", f"{exam}/sheets", sheets([CANDIDATES]), centers[0], expect=[409])
         assert refusal["code"] == "too_many_sheets"
+        refusal = call("POST", f"{exam}/sheets", sheets([*range(PER_UPLOAD - 1), CANDIDATES]), centers[0], expect=[409])
+        assert refusal["code"] == "too_many_sheets"
+        assert call("POST", f"{exam}/sheets", sheets(range(PER_UPLOAD)), centers[0])["replaced"] == PER_UPLOAD
 
     check_analysis(timed("analysis", lambda: call("GET", f"{exam}/analysis")))
 
