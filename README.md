@@ -173,7 +173,8 @@ These hold for the functions that compute the answers, on every input. The proof
 **Secrets**
 - Whether a sheet is refused for its booklet or its answers, and in what words, doesn't depend on the keys, rulings or boundaries.
 - An upload that has another center's candidate, a bad booklet or bad answers is refused before any of its sheets is marked, so that refusal can't be timed to find how right the answers were. That's proved for another center's candidate. For a bad booklet or answers, it's proved that the bad sheet isn't marked, and only tested that those ahead of it aren't.
-- The rest of what a center is told is only tested, and **the time that other uploads take does give away the key.** A center can find it by timing uploads that are saved, or refused for its limit of 100,000 sheets. REVIEWS.md has this bug.
+- The query for a center's limit of 100,000 sheets comes before any sheet is marked. That the refusal does too is only tested.
+- The rest of what a center is told is only tested, and so is the time that it takes, as below.
 
 ## What the database checks on every write
 
@@ -181,6 +182,7 @@ These also hold for other programs, unless they alter the schema or turn its tri
 - A candidate has one sheet in an exam, and it never moves to another exam, candidate or center.
 - A question's options and its key as set, a boundary, and a booklet's code and layout as set are never updated.
 - A corrected key is one of its question's options, and a second answer is never the key in force.
+- A stored grade is one of its exam's, and a boundary can't be removed while a sheet has its grade. That misses a sheet that's newer than the remover's snapshot, so remove one at read committed.
 - Once an exam is issued, none of its sheets, grades, questions, corrected keys, rulings, boundaries, booklets or corrected layouts is added, changed or removed, and it can't be opened again.
 - No token is stored for account 1, whose token is `ADMIN_TOKEN`.
 
@@ -189,9 +191,28 @@ The database doesn't check that a grade is the right one for its sheet, so anoth
 ## What's only tested
 
 - **Stored grades follow from the sheets, layouts, keys and rulings.** src/history.tests takes two exams through drawn histories of uploads, replacements, removals, booklets, previews, rulings, corrected keys and layouts, restarts and the issue. It compares each reply, every stored grade and a sheet's marking with a plain model, and then the analysis of the whole and of each booklet, and `booklet-flags`. Other tests lose a reply during an upload, and inject faults and crashes into a ruling and a correction.
-- **No stale grade is issued.** src/history.tests also draws another program's changes to grades, sheets, layouts, keys, rulings and boundaries, and compares the issue's count with the model's. src/database.tests writes to an exam, and works on another, while its issue is under way. src/cohort.tests stores sheets that can't be marked.
+- **No stale grade is issued.** src/history.tests also draws another program's changes to grades, sheets, layouts, keys, rulings and boundaries, and compares the issue's refusal and count with the model's. src/database.tests writes to an exam, and works on another, while its issue is under way. src/cohort.tests stores sheets that can't be marked.
 - **Requests that overlap take turns.** src/races.tests races a ruling against the issue, a new booklet, a replaced sheet, a preview and another ruling, and a corrected key against a withdrawal and an upload. It races a booklet's correction against an upload, a ruling, a preview, a lookup and the issue. The gate tries about 16 orders of each, and `stet test --for 5m` tries more.
 - **Slow requests leave room for the others.** src/routes.tests holds up crowds of each kind of write, analysis and preview.
-- **A center's replies say nothing that they shouldn't.** src/secrets.tests plays a scene with different keys and boundaries, a corrected key and layout and rulings, or answers on another center's sheet, and every reply to the center has to be the same. slow/timing.py compares how long right and wrong answers take to be refused. It only tries an upload with a bad sheet, so it misses the bug under Secrets above. src/main.tests calls every route as each kind of caller.
+- **A center's replies say nothing that they shouldn't.** src/secrets.tests plays a scene with different keys and boundaries, a corrected key and layout and rulings, or answers on another center's sheet, and every reply to the center has to be the same. src/main.tests calls every route as each kind of caller.
+- **An upload's time doesn't give away its grades.** test/same_work.py checks that Postgres searches, reads and writes just as many rows, of the same sizes, for a center's uploads, removals and reads, whatever the keys and rulings are. slow/timing.py times right answers against wrong ones, as the next section shows.
 - **A replaced token saves nothing.** src/accounts.tests replaces one while a request to each route is arriving, and while each write to an exam waits for its lock.
+- **A center can't keep its token from being replaced.** src/accounts.tests holds up a center's write at each table, and test/stolen_token.py keeps uploading to six exams. The board has five seconds in both, and took under 0.1.
+- **No write ignores a query or a body.** src/routes.tests sends both to every route that writes.
+- **A stored sheet can be removed by its name.** src/cohort.tests draws odd names.
 - **Reading and saving rows, and the JSON replies.** test/cohort.py also compares the built server with a plain model on 100,000 candidates, and slow/national.sh on a million. Both need psql. test/new_exam.py counts the rows that large requests and lookups read before Postgres has statistics for an exam, and test/largest_booklets.py corrects and lists 100 booklets of 500 questions, and looks up a marking on each.
+
+## How small a gap in an upload's time is ruled out
+
+`slow/timing.py 500` sent each guess 500 times, on 5,000 sheets at a time and in a random order, over the loopback address on four cores. No guess was slower than another by more than chance. With 99% confidence, the median gap between any two is under:
+
+| Upload | It took | The gap is under |
+|-|-|-|
+| Saved on the Physics exam, or blanked again, before or after a `rekey` | 160 ms | 4.3 ms |
+| The same with 500 questions, and 20 grades whose names have 1 to 80 bytes, with no `rekey` | 275 ms | 5.3 ms |
+| Refused with `too_many_sheets` | 60 ms | 0.9 ms |
+| Refused for a bad sheet, in 10,000 tries | 5 ms | 0.03 ms |
+
+So that's about a microsecond for each sheet that's saved. **A smaller gap isn't ruled out,** and centers aren't limited by rate, so one could take more samples than this did. What's known to remain is that a longer name for a grade takes slightly longer to copy and compare. Names of one length avoid that.
+
+Each sheet's row is padded to the exam's longest name for a grade. One that an earlier build or another program stored isn't, until it's replaced or its grade moves. An upload also waits while a ruling or a correction runs, and those take longer the more grades they move.

@@ -1,5 +1,7 @@
 # Reviews
 
+The three bugs below have since been fixed. So have a mark out of 0 at the issue, and a write that ignores a query. The owner has kept the rules behind the other questions.
+
 ## 2027-01-07, at 7b0752b
 One bug was found.
 

@@ -3,7 +3,7 @@
 For each kind of upload, it prints the widest gap that it can't rule out, with 99% confidence.
 
 Usage: timing.py [ROUNDS [KIND...]], with PROGRAM and PORT set, and DATABASE_URL for an empty
-database. It needs psql and a quiet machine, and 200 rounds of every kind take half an hour.
+database. It needs psql and a quiet machine, and its usual 200 rounds take about ten minutes.
 """
 import itertools, math, pathlib, random, statistics, sys, time
 
