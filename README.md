@@ -119,7 +119,7 @@ If another program has written to the database, a stored grade may no longer fol
 
 A stored sheet that doesn't fit its booklet, by its number of answers or a letter that isn't printed, gets 409 with the code `unmarkable_sheet` from any request that has to mark it. The `error` names one such candidate, and nothing changes. That happens if a proposed layout doesn't fit the sheets, or if another program stored the sheet. Its center can send it again, and it or the board can remove it.
 
-A removal goes by the exact name that's stored, percent-encoded, even one such as `di` or `DI 2` that an upload would refuse. A sheet whose name a path can't carry must be put right in the database, by deleting its row. Such a name is an empty one, `.`, `..` or one with a control character. So is one with a slash, unless that reaches the server as `%2F` and no part between slashes is `.` or `..`.
+A removal goes by the exact name that's stored, percent-encoded, even one such as `di` or `DI 2` that an upload would refuse. A sheet whose name a path can't carry must be put right in the database, by deleting its row. Such a name is an empty one, one with a slash unless that reaches the server as `%2F`, or one with an ASCII control character. So is `.` or `..`, alone or set off by `/`, `\` or `;`, since that could be read as another path.
 
 While any booklet has only withdrawn questions, its sheets would be marked out of 0. So the issue gets 409 with the code `nothing_to_grade`, ahead of `unmarkable_sheet` and `stale_grades`, and nothing changes. Only another program can bring that about. To mend it, find the booklet from `GET /exams/:id` and the list of booklets. Make `restore` on one of its questions, which regrades everyone, or correct its layout if that's what's wrong. Then issue again. A ruling is refused unless it leaves every booklet with a question. So if several have none and no question is on them all, first clear `is_withdrawn` in the database on a question of each but one.
 

@@ -97,7 +97,22 @@ type PieceAt = Int where 0 <= it < name_pieces.size
 
 // It's what README.md says.
 fn fits_in_path(name: Str) -> Bool {
-  not name.is_empty() and not name.has('\t') and not name.split('/').any(part => part is "." | "..")
+  parts = name.replace("\\", "/").replace(";", "/")
+  not name.is_empty()
+    and not name.has('\t')
+    and not parts.split('/').any(part => part is "." | "..")
+}
+
+test "a name that could be read as another path is refused, and its sheet is kept" {
+  with_server(() => {
+    _ = sit_readme_exam()
+    for name in ["..", "A/../DI", ".;", "A;.", "A\\.."] {
+      write_directly("insert into sheet values (1, {name}, 2, 'X', 'A', 'fail')")
+      expect board().delete("/exams/1/sheets/{name.percent_encode()}").text_at("code") == "odd_path"
+    }
+
+    expect stored_names().size == 9
+  })
 }
 
 test "any name that a path can carry removes just the sheet that's stored under it" (
