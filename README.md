@@ -1,6 +1,6 @@
 # Exam question analysis
 
-An HTTP service on Postgres for an examination board. Test centers upload answers from shuffled booklets. Examiners see who chose each option by ability band, which questions look faulty, and how many grades would move if one were withdrawn, a second answer accepted or its key corrected. They can also find a booklet that was entered wrongly, and see how one candidate's sheet was marked. The board then rules on those questions, corrects those booklets and issues the grades. NOTES.md has the finer rules, and the questions that the spec leaves open.
+An HTTP service on Postgres for an examination board. Test centers upload answers from shuffled booklets. Examiners see who chose each option by ability band, which questions look faulty, and how many grades would move if one were withdrawn, a second answer accepted or its key corrected. They can also find a booklet that was entered wrongly, and see how one candidate's sheet was marked. The board then rules on those questions, corrects those booklets and issues the grades. NOTES.md has the finer rules.
 
 ## Running it
 
