@@ -3,7 +3,7 @@ import tasks
 import server/scenarios
 import ./scenes {
   board, booklet_json, send_sheets, set_physics, signed_in, sit_mistyped_booklet, sit_physics,
-  with_server,
+  passing, sit_readme_exam, with_server,
 }
 
 with scenarios
@@ -38,6 +38,23 @@ test "each question's options and blanks add up to those who received it" {
 
       expect total == received and all.int_at("questions.{at}.received") == received
     }
+  })
+}
+
+test "a withdrawn question is still flagged, and that doesn't stop the issue" {
+  with_server(() => {
+    north = sit_readme_exam()
+    expect board().post("/exams/1/questions/3/ruling", `{"action":"withdraw"}`).int_at("up") == 2
+
+    found = board().get("/exams/1/analysis?flagged=true")
+    expect found.int_at("questions.size") == 1 and found.int_at("questions.0.number") == 3
+    expect found.json_at("questions.0.withdrawn") == "true"
+    expect found.int_at("questions.0.received") == 4
+    expect board().get("/exams/1/booklet-flags").json_at("items")
+      == `[{"code":"X","candidates":4,"flagged":[{"position":1,"question":3,"preferred_to_key":["A"]}]}]`
+
+    expect board().post("/exams/1/issue", "").status() == 200
+    expect passing(north) == "ANN BO CY"
   })
 }
 

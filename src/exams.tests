@@ -1,6 +1,6 @@
 import keys
 import server/scenarios
-import ./scenes { board, physics, signed_in, with_server }
+import ./scenes { board, physics, readme_exam, signed_in, sit_readme_exam, with_server }
 
 with scenarios
 with Keys, keys.KeyChecks = scenes.fake_keys()
@@ -40,5 +40,47 @@ test "an exam with a bad key or scale is refused, and the reply names the field"
     }
 
     expect board().get("/exams").int_at("items.size") == 0
+  })
+}
+
+test "an exam has five bands unless it says otherwise, and at most ten" {
+  with_server(() => {
+    _ = sit_readme_exam(readme_exam.replace(`"bands":2,`, ""))
+    expect board().get("/exams/1").int_at("bands") == 5
+
+    found = board().get("/exams/1/analysis")
+    expect found.int_at("questions.2.bands.size") == 5
+    for band, size in [3, 0, 0, 1, 0] {
+      expect found.int_at("questions.2.bands.{band}.candidates") == size
+    }
+
+    expect found.json_at("questions.2.flagged") == "true"
+    expect found.json_at("questions.2.preferred_to_key") == `["A"]`
+
+    refused = board().post("/exams", readme_exam.replace(`"bands":2`, `"bands":11`))
+    expect refused.status() == 400 and refused.text_at("field") == "bands"
+  })
+}
+
+test "a grade's name has up to 20 letters, and is shown just as it was set" {
+  with_server(() => {
+    long = "É".repeat(20)
+    north = sit_readme_exam(readme_exam.replace("pass", "P").replace("fail", long))
+    outcome = board().post("/exams/1/questions/3/ruling", `{"action":"rekey","option":"A"}`)
+    expect (outcome.int_at("up"), outcome.int_at("down")) == (2, 1)
+    expect outcome.json_at("moves")
+      == `[{"from":"P","to":"LONG","candidates":1},{"from":"LONG","to":"P","candidates":2}]`.replace(
+        "LONG",
+        long,
+      )
+
+    expect board().post("/exams/1/issue", "").status() == 200
+    issued = north.get("/exams/1/grades")
+    for at, grade in ["P", "P", long[..], long[..]] {
+      expect issued.text_at("items.{at}.grade") == grade
+    }
+
+    refused = board().post("/exams", readme_exam.replace("fail", "É".repeat(21)))
+    expect refused.status() == 400 and refused.text_at("field") == "grades[1].grade"
   })
 }

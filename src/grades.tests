@@ -3,8 +3,8 @@ import tasks
 import server/scenarios
 import server/test_db
 import ./scenes {
-  board, booklet_json, expect_stale, passing, send_sheets, signed_in, sit_physics, sit_readme_exam,
-  stored_grades, with_server, write_directly,
+  board, booklet_json, expect_stale, passing, send_layout, send_sheets, signed_in, sit_physics,
+  sit_readme_exam, stored_grades, with_server, write_directly,
 }
 
 with scenarios
@@ -157,6 +157,28 @@ test "a booklet with nothing to grade stops the issue ahead of an unmarkable she
     expect_nothing_to_grade()
     write_directly("update sheet set answers = 'A' where candidate = 'ANN'")
     expect_nothing_to_grade()
+  })
+}
+
+test "a ruling, a new booklet and the issue each say why there would be nothing to grade" {
+  with_server(() => {
+    _ = sit_readme_exam()
+    expect board().post("/exams/1/booklets", booklet_json("Z", [(2, "ABC")])).status() == 201
+    ruling = board().post("/exams/1/questions/2/ruling", `{"action":"withdraw"}`)
+    write_directly("update question set is_withdrawn = true where number = 2")
+    booklet = board().post("/exams/1/booklets", booklet_json("W", [(2, "ABC")]))
+    for (refused, reason) in [
+      (ruling, "that would leave a booklet with no question"),
+      (booklet, "all of its questions are withdrawn"),
+      (board().post("/exams/1/issue", ""), "a booklet has only withdrawn questions"),
+    ] {
+      expect refused.status() == 409 and refused.text_at("code") == "nothing_to_grade"
+      expect refused.text_at("error") == reason
+    }
+
+    corrected = send_layout("correction", "Z", "1 ABC")
+    expect corrected.status() == 200 and corrected.int_at("candidates") == 0
+    expect issue_physics() == 200
   })
 }
 

@@ -3,7 +3,8 @@ import tasks
 import server/scenarios { Reply, kill, start }
 import server/test_db
 import ./scenes {
-  board, booklet_json, send_sheets, signed_in, sit_physics, stored_grades, with_server,
+  board, booklet_json, send_sheets, signed_in, sit_physics, passing, sit_readme_exam, stored_grades,
+  with_server,
 }
 
 with scenarios
@@ -49,6 +50,30 @@ test "a preview is for examiners, and needs a question and a sensible ruling" {
     ] {
       expect board().get("/exams/1/questions/4/preview?{query}").status() == 400
     }
+  })
+}
+
+test "a preview ignores an empty option and an unknown field, and a ruling refuses them" {
+  with_server(() => {
+    _ = sit_readme_exam()
+    for extra in ["option=", "reason=unclear"] {
+      previewed = board().get("/exams/1/questions/3/preview?action=withdraw&{extra}")
+      expect previewed.status() == 200 and previewed.int_at("up") == 2
+    }
+
+    for (body, field) in [
+      (`{"action":"withdraw","option":""}`, "option"),
+      (`{"action":"withdraw","reason":"unclear"}`, "reason"),
+    ] {
+      refused = board().post("/exams/1/questions/3/ruling", body)
+      expect refused.status() == 400 and refused.text_at("field") == field
+    }
+
+    expect board().post("/exams/1/questions/4/ruling", `{"action":"accept"}`).status() == 404
+    expect passing() == "CY"
+
+    made = board().post("/exams/1/questions/3/ruling", `{"action":"withdraw","option":null}`)
+    expect made.status() == 200 and made.int_at("up") == 2
   })
 }
 

@@ -118,18 +118,24 @@ pub fn sit_physics() -> TestClient {
   north
 }
 
-// Sets README.md's exam, whose keys are A, B and C, and returns the center that sent its sheets. In
-// the common order they are ABA, ABA, ABC and -CC, so only CY passes.
-pub fn sit_readme_exam() -> TestClient {
-  exam = """
-    \{"title":"Physics","bands":2,
-     "questions":[\{"options":3,"key":"A"},\{"options":3,"key":"B"},\{"options":3,"key":"C"}],
-     "grades":[\{"grade":"pass","min_percent":70},\{"grade":"fail","min_percent":0}]}
-    """
+// Three questions, whose keys are A, B and C.
+pub const readme_exam: Str = """
+  \{"title":"Physics","bands":2,
+   "questions":[\{"options":3,"key":"A"},\{"options":3,"key":"B"},\{"options":3,"key":"C"}],
+   "grades":[\{"grade":"pass","min_percent":70},\{"grade":"fail","min_percent":0}]}
+  """
+
+// Sets README.md's exam, or one like it, as exam 1. A candidate with full marks answers AAA on X.
+pub fn set_readme_exam(exam: Str = readme_exam) {
   expect board().post("/exams", exam).int_at("id") == 1
   booklet = booklet_json("X", [(3, "CAB"), (1, "ABC"), (2, "BCA")])
   expect board().post("/exams/1/booklets", booklet).status() == 201
+}
 
+// Sets that exam and uploads its sheets. Returns their center. In the common order they are ABA,
+// ABA, ABC and -CC, so only CY passes.
+pub fn sit_readme_exam(exam: Str = readme_exam) -> TestClient {
+  set_readme_exam(exam)
   north = signed_in("north", :center)
   expect send_sheets(north, ["ANN X BAA", "BO X BAA", "CY X AAA", "DI X A-B"]).status() == 200
   north

@@ -1,7 +1,10 @@
 import keys
 import tasks
 import server/scenarios
-import ./scenes { board, send_sheets, set_physics, signed_in, stored_grades, with_server }
+import server/test_db
+import ./scenes {
+  sit_readme_exam, board, send_sheets, set_physics, signed_in, stored_grades, with_server,
+}
 
 with scenarios
 with Keys, keys.KeyChecks = scenes.fake_keys()
@@ -42,6 +45,39 @@ test "one bad sheet refuses the whole upload, and is named" {
     }
 
     expect stored_grades() == ""
+  })
+}
+
+test "the first sheet at fault is named, ahead of another center's candidate" {
+  with_server(() => {
+    _ = sit_readme_exam()
+    south = signed_in("south", :center)
+    before = test_db.read_rows()
+    for (sheets, field) in [
+      (["ANN X AAA", "ZOE X AA"], "sheets[1].answers"),
+      (["ZOE X AAA", "ZOE X AA"], "sheets[1].candidate"),
+      (["ZOE X AA", "ZOE X AAA"], "sheets[0].answers"),
+    ] {
+      refused = send_sheets(south, sheets)
+      expect refused.status() == 400 and refused.text_at("field") == field
+    }
+
+    expect test_db.read_rows() == before
+  })
+}
+
+test "an upload has 1 to 5,000 sheets" {
+  set_time_limit(120s)
+  with_server(() => {
+    north = sit_readme_exam()
+    lines = List.filled_by(5001, at => if at == 0 { "ANN X AAA" } else { "C{at} X AAA" })
+    sheets = lines.map(line => line[..])
+    for count in [0, 5001] {
+      refused = send_sheets(north, sheets[..count])
+      expect refused.status() == 400 and refused.text_at("field") == "sheets"
+    }
+
+    expect send_sheets(north, sheets[..5000]).body == `{"added":4999,"replaced":1}`
   })
 }
 
