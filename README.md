@@ -178,11 +178,11 @@ These hold for the functions that compute the answers, on every input. The proof
 
 ## What the database checks on every write
 
-These also hold for other programs, unless they alter the schema or turn its triggers off. src/database.tests sends statements that would break them.
+These also hold for other programs, unless they alter the schema or turn its triggers off. src/database.tests and test/removed_boundary.py send statements that would break them.
 - A candidate has one sheet in an exam, and it never moves to another exam, candidate or center.
 - A question's options and its key as set, a boundary, and a booklet's code and layout as set are never updated.
 - A corrected key is one of its question's options, and a second answer is never the key in force.
-- A stored grade is one of its exam's, and a boundary can't be removed while a sheet has its grade. That misses a sheet that's newer than the remover's snapshot, so remove one at read committed.
+- A stored grade is one of its exam's, and a boundary can't be removed while a sheet has its grade. Remove one at read committed. At repeatable read or serializable every removal is refused, even if no sheet has that grade, since the remover wouldn't see a sheet that's newer than its snapshot.
 - Once an exam is issued, none of its sheets, grades, questions, corrected keys, rulings, boundaries, booklets or corrected layouts is added, changed or removed, and it can't be opened again.
 - No token is stored for account 1, whose token is `ADMIN_TOKEN`.
 

@@ -222,5 +222,20 @@ pub Migrations is db.Schema {
           where token_hash is not null
         """,
     ),
+    // Above read committed, boundary_is_unused can't see a sheet that's newer than the remover's
+    // snapshot. Having an upload leave a mark on the boundaries that it uses would make its time
+    // depend on its grades, so every removal at those levels is refused instead.
+    db.step(
+      "remove_boundaries_at_read_committed",
+      """
+        create function refuse_removed_boundary() returns trigger language plpgsql as $$
+        begin
+          raise foreign_key_violation using message = 'remove a boundary at read committed';
+        end $$;
+        create trigger boundary_needs_read_committed after delete on boundary for each row
+          when (current_setting('transaction_isolation') in ('repeatable read', 'serializable'))
+          execute function refuse_removed_boundary()
+        """,
+    ).ignorable(),
   ]
 }

@@ -7,16 +7,16 @@ import server/scenarios
 import server/test_db
 import ./main
 import ./scenes {
-  board, booklet_json, layout_json, physics, send_sheets, signed_in, sit_physics, while_holding,
-  with_server,
+  Level, connect_directly, board, booklet_json, layout_json, physics, send_sheets, signed_in,
+  sit_physics, while_holding, with_server,
 }
 
 with scenarios
 with Keys, keys.KeyChecks = scenes.fake_keys()
 
 // Returns the name of the rule that refused the statement, or else "accepted" or another failure.
-fn verdict(statement: sql.Statement) -> Text {
-  with db.Pool = db.new_pool(), db.Db = test_db.of_scene() {
+fn verdict(statement: sql.Statement, level: Level = :serializable) -> Text {
+  with db.Pool = db.new_pool(), db.Db = connect_directly(level) {
     _ = db.execute(statement) catch e { return "{e}".trim_prefix("it broke the rule ") }
   }
 
@@ -64,7 +64,7 @@ test "nothing can be removed from an issued exam" {
       verdicts = [
         verdict("delete from sheet where exam_id = {exam}"),
         verdict("delete from question where exam_id = {exam} and number = 4"),
-        verdict("delete from boundary where exam_id = {exam} and grade = 'top'"),
+        verdict("delete from boundary where exam_id = {exam} and grade = 'top'", :read_committed),
         verdict("delete from booklet where exam_id = {exam} and code = 'W'"),
       ]
 
@@ -241,10 +241,13 @@ test "a stored grade is always one of its own exam's" {
     before = test_db.read_rows()
     expect verdict("insert into sheet values (2, 'HAL', 2, 'X', 'A', 'honors')") != "accepted"
     expect verdict("update sheet set grade = 'honors' where exam_id = 2") != "accepted"
-    expect verdict("delete from boundary where exam_id = 2 and grade = 'fail'") != "accepted"
+    expect verdict("delete from boundary where exam_id = 2 and grade = 'fail'", :read_committed)
+      != "accepted"
+    expect verdict("truncate boundary") != "accepted"
     expect test_db.read_rows() == before
 
-    expect verdict("delete from boundary where exam_id = 2 and grade = 'merit'") == "accepted"
+    expect verdict("delete from boundary where exam_id = 2 and grade = 'merit'", :read_committed)
+      == "accepted"
   })
 }
 
@@ -259,7 +262,7 @@ test "of a sheet with a grade and the removal of that grade's boundary, only the
       }
 
       _ = tasks.sleep(1s * i)
-      if i == 1 { return verdict(statement) == "accepted" }
+      if i == 1 { return verdict(statement, :read_committed) == "accepted" }
       _ = while_holding(statement, () => tasks.sleep(2s))
       true
     })

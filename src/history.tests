@@ -401,10 +401,13 @@ fn meddle(edit exam: Exam, meddling: Meddling) {
     }
     :pass_percent(percent) => {
       exam.pass_percent = percent
-      write_directly("""
-        with gone as (delete from boundary where exam_id = {exam.id} and grade = 'pass' returning *)
-        insert into boundary select exam_id, grade, {percent} from gone
-        """)
+      write_directly(
+        """
+          with gone as (delete from boundary where exam_id = {exam.id} and grade = 'pass' returning *)
+          insert into boundary select exam_id, grade, {percent} from gone
+          """,
+        :read_committed,
+      )
     }
   }
 }

@@ -1,6 +1,7 @@
 // Helpers for the tests that run the real server, beside an empty database.
 import json
 import keys { FakeKeys }
+import settings
 import sql
 import server/db { Schema }
 import server/scenarios { Reply, TestClient, as_user }
@@ -164,9 +165,19 @@ pub fn passing(client: TestClient = board()) -> Text {
   names.join(" ")
 }
 
+// A boundary can only be removed at read committed.
+pub type Level = serializable | read_committed
+
+pub fn connect_directly(level: Level) -> db.Database {
+  if level == :serializable { return test_db.of_scene() }
+  url = settings.parse_postgres("postgres://app@127.0.0.1:5432/app?sslmode=disable")
+    else panic("it's `test_db.url`")
+  db.open(url, db.all_read_committed())
+}
+
 // Sends a statement straight to the database, as another program could.
-pub fn write_directly(statement: sql.Statement) {
-  with db.Pool = db.new_pool(), db.Db = test_db.of_scene() { _ = db.execute(statement) }
+pub fn write_directly(statement: sql.Statement, level: Level = :serializable) {
+  with db.Pool = db.new_pool(), db.Db = connect_directly(level) { _ = db.execute(statement) }
 }
 
 // Expects the issue to be refused for this many grades.
@@ -184,7 +195,7 @@ pub fn unmarkable_candidate(refused: Reply) -> Text {
 
 // Keeps the locks that the statement takes while `f` runs, as another copy of the server could.
 pub fn while_holding<R>(locks: sql.Statement, f: fn() -> R) -> R {
-  var other = test_db.of_scene()
+  var other = connect_directly(:read_committed)
   other.idle_transaction_timeout = none
   with db.Pool = db.new_pool(), db.Db = other {
     db.transaction_no_retry(tx => {

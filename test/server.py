@@ -38,11 +38,11 @@ def add_center():
     return call("POST", f"/accounts/{account}/token")["token"]
 
 
-def set_physics():
+def set_physics(grades={"pass": 70, "fail": 0}):
     """Sets README.md's exam and its booklet X, on which only AAA passes. Returns the exam's path."""
     exam = "/exams/%d" % call("POST", "/exams", {
         "title": "Physics", "bands": 2, "questions": [{"options": 3, "key": key} for key in "ABC"],
-        "grades": [{"grade": "pass", "min_percent": 70}, {"grade": "fail", "min_percent": 0}]})["id"]
+        "grades": [{"grade": name, "min_percent": least} for name, least in grades.items()]})["id"]
     call("POST", f"{exam}/booklets", {"code": "X", "questions": [
         {"question": number, "options": options} for number, options in [(3, "CAB"), (1, "ABC"), (2, "BCA")]]})
     return exam
