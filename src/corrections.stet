@@ -8,7 +8,7 @@ import ./cohort
 import ./exams { Exam }
 import ./fields { Code }
 import ./routes { Router }
-import ./rulings { Outcome, Trial }
+import ./trials { Outcome, Trial }
 
 pub fn add_routes(edit router: Router) {
   router.with(cohort.route_limits, group => {
@@ -22,11 +22,12 @@ data Correction is Json { questions: Layout }
 // The trial never maps a sheet by the layout that's being replaced, which it may not fit.
 fn trial_of(edit tx: Tx, exam: Exam, code: Code, layout: Layout) -> Trial {
   claim if succeeds {
-    any Trial.without_ruling(_, _) returned tried { identical(result, tried) }
+    any Trial.new(_, _, _, _) returned tried { identical(result, tried) }
   }
 
-  claim before Trial.without_ruling(tried, reader) {
-    tried == exam
+  claim before Trial.new(scale, questions, reader, _) {
+    scale == exam.scale
+      and questions == exam.questions
       and reader.only_booklet == some(code)
       and reader.versions.get(code) is some(booklet)
       and booklets.follows(booklet, layout)
@@ -34,7 +35,8 @@ fn trial_of(edit tx: Tx, exam: Exam, code: Code, layout: Layout) -> Trial {
   }
 
   _ = booklets.find(edit tx, exam, code)
-  Trial.without_ruling(exam, cohort.Reader.of_booklet(code, booklets.check_layout(exam, layout)))
+  corrected = booklets.check_layout(exam, layout)
+  Trial(exam.scale, exam.questions, cohort.Reader.of_booklet(code, corrected))
 }
 
 fn preview(examiner: Examiner, edit tx: Tx, id: Int, code: Code, new: Correction) -> Outcome {

@@ -8,8 +8,9 @@ import server/row
 import server/verbs { Verbs }
 import ./access { Board, Locked, User }
 import ./cohort
+import ./exams
 import ./routes { Router }
-import ./rulings
+import ./trials { Trial }
 
 pub fn add_routes(edit router: Router) {
   router.query("GET /exams/:id/grades", list_grades)
@@ -30,11 +31,11 @@ data Issued is Json, Row { issued_at: Moment }
 
 // This can't be undone once it's committed. A refusal rolls it back.
 fn issue(board: Board, edit tx: Tx, locked: Locked) -> Issued {
-  claim before rulings.count_stale(_, _, checked) { close(locked: checked) returned _ }
-  claim if succeeds { rulings.count_stale returned 0 }
+  claim before count_stale(_, _, checked) { close(locked: checked) returned _ }
+  claim if succeeds { count_stale returned 0 }
 
   issued = close(board, edit tx, locked)
-  stale = rulings.count_stale(board, edit tx, locked)
+  stale = count_stale(board, edit tx, locked)
   if stale != 0 {
     fail error.conflict(
       "{stale} of the stored grades would change if marked again. Any ruling regrades everyone",
@@ -57,4 +58,23 @@ fn close(board: Board, edit tx: Tx, locked: Locked) -> Issued {
   // This takes the exam's turn at those rules now, and not at the commit.
   tx.execute("set constraints all immediate")
   issued
+}
+
+// Counts the stored grades that don't follow from their sheets and the layouts, keys and rulings in
+// force. The trial changes none of those, so these are grades that any ruling would mend.
+fn count_stale(board: Board, edit tx: Tx, locked: Locked) -> Int {
+  claim before exams.load(_, exam_id) { exam_id == locked.exam_id }
+  claim before Trial.count_moved(tried, _, _, _) {
+    any exams.load(_, _) returned loaded {
+      tried.questions == loaded.questions and tried.scale == loaded.scale
+    }
+  }
+
+  claim if succeeds {
+    any Trial.count_moved(_, _, _, _) returned moved { result == moved }
+  }
+
+  exam = exams.load(edit tx, locked.exam_id)
+  trial = Trial(exam.scale, exam.questions, cohort.Reader(edit tx, exam))
+  trial.count_moved(edit tx, board, locked)
 }

@@ -1,4 +1,4 @@
-// What a ruling on one question does to grades.
+// What a ruling on one question does to a grade, and how many grades a trial has moved.
 import ./grading { Scale }
 import ./marking { Question, Response, max_questions }
 
@@ -62,7 +62,7 @@ pub proof fn rulings_are_fair(
   )
 }
 
-// One candidate's grade, before and after a ruling.
+// One candidate's grade, as it's stored and as a trial works it out.
 pub spec data Shift { from: Int, to: Int }
 
 // How many candidates go from each grade to each other, as `counts[from][to]`.
