@@ -1,6 +1,7 @@
 // Examiners preview how grades would move under a ruling on one question, and the board makes it.
 // Both run the same Trial, so a ruling does just what its preview showed.
 import error
+import format
 import json { Json }
 import server/db { Tx }
 import server/http
@@ -25,10 +26,12 @@ pub fn add_routes(edit router: Router) {
 type Action = withdraw | accept | restore | rekey
 Action is Json
 
-data Proposal is http.Query { action: Action, option: Letter? = none }
+data Proposal is http.Query, Json { action: Action, option: Letter? = none }
 
-// A proposal, as a request's body.
-data Decision is Json { action: Action, option: Letter? = none }
+// A handler's input has to come from one place, so these say which: a preview's proposal is its
+// query, and a ruling's is its body.
+data InQuery is http.Query { proposal: format.Flat<Proposal> }
+data InBody is Json { proposal: format.Flat<Proposal> }
 
 // Returns the question as it would then stand.
 fn Proposal.applied_to(self, question: Question) -> Question {
@@ -103,23 +106,23 @@ fn trial_of(edit tx: Tx, exam: Exam, number: Int, proposal: Proposal) -> Trial {
   )
 }
 
-fn preview(examiner: Examiner, edit tx: Tx, id: Int, number: Int, proposal: Proposal) -> Outcome {
+fn preview(examiner: Examiner, edit tx: Tx, id: Int, number: Int, query: InQuery) -> Outcome {
   // A preview never alters a stored grade, or anything else.
   claim never uses db.Db.write
 
-  trial = trial_of(edit tx, exams.load(edit tx, id), number, proposal)
+  trial = trial_of(edit tx, exams.load(edit tx, id), number, query.proposal.value)
   trial.preview(edit tx, examiner, id)
 }
 
-fn rule(board: Board, edit tx: Tx, locked: Locked, number: Int, decision: Decision) -> Outcome {
+fn rule(board: Board, edit tx: Tx, locked: Locked, number: Int, body: InBody) -> Outcome {
   // No booklet or other ruling can land after this has read them.
   claim before exams.load(_, exam_id) { exam_id == locked.exam_id }
 
-  proposal = Proposal { action: decision.action, option: decision.option }
+  proposal = body.proposal.value
   trial = trial_of(edit tx, exams.load(edit tx, locked.exam_id), number, proposal)
   exams.save_ruling(edit tx, board, locked, number, trial.questions[number - 1])
   tx.log_after_commit(
-    "ruling: {decision.action.name} on question {number} of exam {locked.exam_id}"
+    "ruling: {proposal.action.name} on question {number} of exam {locked.exam_id}"
   )
 
   trial.regrade(edit tx, board, locked)
