@@ -4,7 +4,8 @@ import tasks
 import server/scenarios { anonymous, fill_in_path }
 import server/test_db
 import ./scenes {
-  board, booklet_json, send_layout, send_sheets, signed_in, sit_physics, with_server, with_token,
+  board, booklet_json, expect_refusal, send_layout, send_ruling, send_sheets, signed_in,
+  sit_physics, with_server, with_token,
 }
 
 with scenarios
@@ -97,7 +98,7 @@ test "a write isn't saved if its token is replaced while it waits for the exam" 
         0 => send_sheets(north, ["ANN X ----"]).status()
         1 => north.delete("/exams/1/sheets/ANN").status()
         2 => bo.post("/exams/1/booklets", booklet_json("W", [(1, "ABCD")])).status()
-        3 => bo.post("/exams/1/questions/4/ruling", `{"action":"withdraw"}`).status()
+        3 => send_ruling(4, "withdraw", client: bo).status()
         4 => send_layout("correction", "Z", "2 ABCD, 1 ABCD", bo).status()
         else => bo.post("/exams/1/issue", "").status()
       }
@@ -152,8 +153,7 @@ test "wherever a center's write has got to, its token is replaced at once, and i
 
 test "asking for a new token for the admin's account doesn't seem to end ADMIN_TOKEN" {
   with_server(() => {
-    refused = board().post("/accounts/1/token", "")
-    expect refused.status() == 409 and refused.text_at("code") == "admin_token"
+    expect_refusal(board().post("/accounts/1/token", ""), "admin_token")
   })
 }
 

@@ -2,8 +2,8 @@ import keys
 import tasks
 import server/scenarios
 import ./scenes {
-  board, booklet_json, send_sheets, set_physics, signed_in, sit_mistyped_booklet, sit_physics,
-  passing, sit_readme_exam, with_server,
+  board, booklet_json, passing, send_ruling, send_sheets, set_physics, signed_in,
+  sit_mistyped_booklet, sit_physics, sit_readme_exam, with_server,
 }
 
 with scenarios
@@ -44,7 +44,7 @@ test "each question's options and blanks add up to those who received it" {
 test "a withdrawn question is still flagged, and that doesn't stop the issue" {
   with_server(() => {
     north = sit_readme_exam()
-    expect board().post("/exams/1/questions/3/ruling", `{"action":"withdraw"}`).int_at("up") == 2
+    expect send_ruling(3, "withdraw").int_at("up") == 2
 
     found = board().get("/exams/1/analysis?flagged=true")
     expect found.int_at("questions.size") == 1 and found.int_at("questions.0.number") == 3

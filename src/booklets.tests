@@ -1,6 +1,9 @@
 import keys
 import server/scenarios
-import ./scenes { board, booklet_json, layout_json, set_physics, signed_in, with_server }
+import ./scenes {
+  board, booklet_json, expect_bad_field, expect_refusal, layout_json, set_physics, signed_in,
+  with_server,
+}
 
 with scenarios
 with Keys, keys.KeyChecks = scenes.fake_keys()
@@ -18,8 +21,10 @@ test "the board adds booklets, which examiners can see and centers can't" {
     another = booklet_json("W", [(1, "DCBA")])
     expect eve.post("/exams/1/booklets", another).status() == 403
     expect board().post("/exams/2/booklets", another).status() == 404
-    expect board().post("/exams/1/booklets", booklet_json("X", [(1, "DCBA")])).text_at("code")
-      == "code_taken"
+    expect_refusal(
+      board().post("/exams/1/booklets", booklet_json("X", [(1, "DCBA")])),
+      "code_taken",
+    )
   })
 }
 
@@ -36,8 +41,7 @@ test "a booklet that isn't a shuffle of the exam is refused" {
       (booklet_json("W", []), "questions"),
       (booklet_json("w", [(1, "ABCD")]), "code"),
     ] {
-      reply = board().post("/exams/1/booklets", body)
-      expect reply.status() == 400 and reply.text_at("field") == field
+      expect_bad_field(board().post("/exams/1/booklets", body), field)
     }
   })
 }

@@ -3,8 +3,9 @@ import keys
 import server/scenarios
 import server/test_db
 import ./scenes {
-  board, passing, send_sheets, signed_in, sit_mistyped_booklet, sit_readme_exam, stored_grades,
-  unmarkable_candidate, with_server, write_directly,
+  board, expect_bad_field, passing, preview_ruling, send_ruling, send_sheets, signed_in,
+  sit_mistyped_booklet, sit_readme_exam, stored_grades, unmarkable_candidate, with_server,
+  write_directly,
 }
 
 with scenarios
@@ -24,9 +25,9 @@ test "each request that has to mark the sheet names it, until its center sends i
       board().get("/exams/1/analysis?booklet=X"),
       board().get("/exams/1/booklet-flags"),
       board().get("/exams/1/sheets/DI?marked=true"),
-      board().get("/exams/1/questions/1/preview?action=restore"),
-      board().post("/exams/1/questions/1/ruling", `{"action":"restore"}`),
-      board().post("/exams/1/questions/1/ruling", `{"action":"withdraw"}`),
+      preview_ruling(1, "restore"),
+      send_ruling(1, "restore"),
+      send_ruling(1, "withdraw"),
     ] {
       expect unmarkable_candidate(refused) == "DI"
     }
@@ -58,8 +59,7 @@ test "a sheet whose name no upload could have is removed by that name, and the i
     expect unmarkable_candidate(board().post("/exams/1/issue", "")) == name
 
     upload = `{"sheets":[{"candidate":"NAME","booklet":"X","answers":"AAA"}]}`.replace("NAME", name)
-    refused = north.post("/exams/1/sheets", upload)
-    expect refused.status() == 400 and refused.text_at("field") == "sheets[0].candidate"
+    expect_bad_field(north.post("/exams/1/sheets", upload), "sheets[0].candidate")
 
     path = "/exams/1/sheets/{name.percent_encode()}"
     expect signed_in("south", :center).delete(path).status() == 404

@@ -4,8 +4,9 @@ import keys
 import server/scenarios { Reply, kill, start }
 import server/test_db
 import ./scenes {
-  board, booklet_json, passing, send_layout, send_sheets, signed_in, sit_mistyped_booklet,
-  unmarkable_candidate, with_server, write_directly, written_layout,
+  board, booklet_json, expect_bad_field, expect_refusal, passing, send_layout, send_ruling,
+  send_sheets, signed_in, sit_mistyped_booklet, unmarkable_candidate, up_and_down, with_server,
+  write_directly, written_layout,
 }
 
 with scenarios
@@ -19,10 +20,6 @@ const outcome_as_printed: Str = """
   """
 
 fn correct_y(layout: Str = as_printed) -> Reply { send_layout("correction", "Y", layout) }
-
-fn rule(body: Str) -> Reply { board().post("/exams/1/questions/1/ruling", body) }
-
-fn up_and_down(outcome: Reply) -> (Int, Int) { (outcome.int_at("up"), outcome.int_at("down")) }
 
 fn booklet_flags() -> Reply { board().get("/exams/1/booklet-flags") }
 
@@ -65,11 +62,11 @@ test "grades, flags and later sheets all follow a corrected layout" {
 test "a correction marks by the rulings in force, and later rulings mark by it" {
   with_server(() => {
     _ = sit_mistyped_booklet()
-    expect rule(`{"action":"accept","option":"C"}`).status() == 200
+    expect send_ruling(1, "accept", "C").status() == 200
     expect passing() == "CY ED FAY GUS"
     expect up_and_down(correct_y()) == (0, 1) and passing() == "CY ED FAY"
 
-    restored = rule(`{"action":"restore"}`)
+    restored = send_ruling(1, "restore")
     expect (restored.int_at("candidates"), restored.int_at("moved")) == (8, 0)
   })
 }
@@ -97,8 +94,7 @@ test "a layout is refused if it's no shuffle of the exam, or a stored sheet does
       ("2 ABC, 2 CAB, 3 ABC", "questions[1].question"),
       ("", "questions"),
     ] {
-      refused = send_layout(route, "Y", layout)
-      expect refused.status() == 400 and refused.text_at("field") == field
+      expect_bad_field(send_layout(route, "Y", layout), field)
     }
 
     expect unmarkable_candidate(send_layout(route, "Y", "2 ABC, 1 CAB")) is "ED" | "FAY" | "GUS"
@@ -127,10 +123,9 @@ test "a booklet that nobody sat can be given other questions, unless they're all
     expect booklet_flags().json_at("items.2") == `{"code":"Z","candidates":0,"flagged":[]}`
     expect send_layout("correction", "Z", "2 ABC, 3 ABC").int_at("candidates") == 0
 
-    expect rule(`{"action":"withdraw"}`).status() == 200
+    expect send_ruling(1, "withdraw").status() == 200
     for route in ["preview", "correction"] {
-      refused = send_layout(route, "Z", "1 ABC")
-      expect refused.status() == 409 and refused.text_at("code") == "nothing_to_grade"
+      expect_refusal(send_layout(route, "Z", "1 ABC"), "nothing_to_grade")
     }
 
     expect send_sheets(north, ["IDA Z A"]).status() == 400
@@ -146,8 +141,7 @@ test "a correction outlasts a restart, and after the issue another can only be p
     start([])
 
     expect board().post("/exams/1/issue", "").status() == 200
-    refused = correct_y(as_entered)
-    expect refused.status() == 409 and refused.text_at("code") == "issued"
+    expect_refusal(correct_y(as_entered), "issued")
     expect up_and_down(send_layout("preview", "Y", as_entered)) == (1, 2)
     expect passing(north) == "CY ED FAY"
     expect_in_force(as_printed)

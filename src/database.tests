@@ -7,8 +7,8 @@ import server/scenarios
 import server/test_db
 import ./main
 import ./scenes {
-  Level, connect_directly, board, booklet_json, layout_json, physics, send_sheets, signed_in,
-  sit_physics, while_holding, with_server,
+  Level, board, booklet_json, connect_directly, layout_json, physics, preview_ruling, send_ruling,
+  send_sheets, signed_in, sit_physics, while_holding, with_server,
 }
 
 with scenarios
@@ -97,7 +97,7 @@ test "a key is corrected only while its exam is open, and stays corrected" {
   with_server(() => {
     _ = sit_physics()
     expect verdict("update question set corrected_key = 0 where number = 4") == "accepted"
-    expect board().post("/exams/1/questions/4/ruling", `{"action":"restore"}`).status() == 200
+    expect send_ruling(4, "restore").status() == 200
     expect board().post("/exams/1/issue", "").status() == 200
 
     for (number, key) in [(4, none), (4, some(1)), (1, some(1))] {
@@ -145,7 +145,7 @@ test "a layout is corrected only while its exam is open, and stays corrected" {
     (as_set, corrected) =
       (layout_json([(1, "ABCD"), (2, "ABCD")]), layout_json([(1, "ABCD"), (2, "ACBD")]))
     expect correct_directly("Z", corrected) == "accepted"
-    expect board().post("/exams/1/questions/4/ruling", `{"action":"restore"}`).int_at("up") == 1
+    expect send_ruling(4, "restore").int_at("up") == 1
     expect board().post("/exams/1/issue", "").status() == 200
 
     for (code, layout) in [("Z", none), ("Z", some(as_set)), ("X", some(corrected))] {
@@ -307,7 +307,7 @@ test "what the issue has checked can't be changed before it's saved" {
       expect said.ends_with("_after_issue")
     })
 
-    expect board().get("/exams/1/questions/1/preview?action=restore").int_at("moved") == 0
+    expect preview_ruling(1, "restore").int_at("moved") == 0
   })
 }
 
@@ -318,8 +318,7 @@ test "an issue that's under way doesn't hold up another exam" {
     during_issue(() => {
       expect board().post("/exams/2/booklets", booklet_json("X", [(1, "ABCD")])).status() == 201
       expect send_sheets(north, ["GUS X B"], exam_id: 2).status() == 200
-      rekey = `{"action":"rekey","option":"B"}`
-      expect board().post("/exams/2/questions/1/ruling", rekey).status() == 200
+      expect send_ruling(1, "rekey", "B", exam_id: 2).status() == 200
       expect board().post("/exams/2/issue", "").status() == 200
       expect north.get("/exams/1/grades").text_at("code") == "not_issued"
     })

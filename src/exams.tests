@@ -1,6 +1,9 @@
 import keys
 import server/scenarios
-import ./scenes { board, physics, readme_exam, signed_in, sit_readme_exam, with_server }
+import ./scenes {
+  board, expect_bad_field, physics, readme_exam, send_ruling, signed_in, sit_readme_exam,
+  up_and_down, with_server,
+}
 
 with scenarios
 with Keys, keys.KeyChecks = scenes.fake_keys()
@@ -35,8 +38,7 @@ test "an exam with a bad key or scale is refused, and the reply names the field"
       (`"min_percent":75`, `"min_percent":101`, "grades[0].min_percent"),
       (`"bands":2`, `"bands":1`, "bands"),
     ] {
-      reply = board().post("/exams", physics.replace(good, bad))
-      expect reply.status() == 400 and reply.text_at("field") == field
+      expect_bad_field(board().post("/exams", physics.replace(good, bad)), field)
     }
 
     expect board().get("/exams").int_at("items.size") == 0
@@ -57,8 +59,10 @@ test "an exam has five bands unless it says otherwise, and at most ten" {
     expect found.json_at("questions.2.flagged") == "true"
     expect found.json_at("questions.2.preferred_to_key") == `["A"]`
 
-    refused = board().post("/exams", readme_exam.replace(`"bands":2`, `"bands":11`))
-    expect refused.status() == 400 and refused.text_at("field") == "bands"
+    expect_bad_field(
+      board().post("/exams", readme_exam.replace(`"bands":2`, `"bands":11`)),
+      "bands",
+    )
   })
 }
 
@@ -66,8 +70,8 @@ test "a grade's name has up to 20 letters, and is shown just as it was set" {
   with_server(() => {
     long = "É".repeat(20)
     north = sit_readme_exam(readme_exam.replace("pass", "P").replace("fail", long))
-    outcome = board().post("/exams/1/questions/3/ruling", `{"action":"rekey","option":"A"}`)
-    expect (outcome.int_at("up"), outcome.int_at("down")) == (2, 1)
+    outcome = send_ruling(3, "rekey", "A")
+    expect up_and_down(outcome) == (2, 1)
     expect outcome.json_at("moves")
       == `[{"from":"P","to":"LONG","candidates":1},{"from":"LONG","to":"P","candidates":2}]`.replace(
         "LONG",
@@ -80,7 +84,9 @@ test "a grade's name has up to 20 letters, and is shown just as it was set" {
       expect issued.text_at("items.{at}.grade") == grade
     }
 
-    refused = board().post("/exams", readme_exam.replace("fail", "É".repeat(21)))
-    expect refused.status() == 400 and refused.text_at("field") == "grades[1].grade"
+    expect_bad_field(
+      board().post("/exams", readme_exam.replace("fail", "É".repeat(21))),
+      "grades[1].grade",
+    )
   })
 }

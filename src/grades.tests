@@ -3,8 +3,9 @@ import tasks
 import server/scenarios
 import server/test_db
 import ./scenes {
-  board, booklet_json, expect_stale, passing, send_layout, send_sheets, signed_in, sit_physics,
-  sit_readme_exam, stored_grades, with_server, write_directly,
+  board, booklet_json, expect_refusal, expect_stale, passing, preview_ruling, send_layout,
+  send_ruling, send_sheets, signed_in, sit_physics, sit_readme_exam, stored_grades, up_and_down,
+  with_server, write_directly,
 }
 
 with scenarios
@@ -38,37 +39,13 @@ test "no route changes an issued grade, though a preview still works" {
       send_sheets(north, ["ED X ABCD"]),
       north.delete("/exams/1/sheets/ED"),
       board().post("/exams/1/booklets", booklet_json("W", [(1, "ABCD")])),
-      board().post("/exams/1/questions/4/ruling", `{"action":"withdraw"}`),
+      send_ruling(4, "withdraw"),
       board().post("/exams/1/issue", ""),
     ] {
-      expect reply.status() == 409 and reply.text_at("code") == "issued"
+      expect_refusal(reply, "issued")
     }
 
-    expect board().get("/exams/1/questions/4/preview?action=withdraw").int_at("moved") == 1
-    expect stored_grades() == issued
-  })
-}
-
-fn is_refused(statement: sql.Statement) -> Bool {
-  with db.Pool = db.new_pool(), db.Db = test_db.of_scene() {
-    _ = db.execute(statement) catch _ { return true }
-  }
-
-  false
-}
-
-test "the database itself refuses to change an issued grade" {
-  with_server(() => {
-    _ = sit_physics()
-    expect not is_refused("update sheet set grade = 'pass' where candidate = 'ED'")
-    expect not is_refused("update sheet set grade = 'fail' where candidate = 'ED'")
-    expect issue_physics() == 200
-    issued = stored_grades()
-
-    expect is_refused("update sheet set grade = 'merit' where candidate = 'ED'")
-    expect is_refused("delete from sheet where candidate = 'ED'")
-    expect is_refused("insert into sheet values (1, 'GUS', 2, 'X', 'ABCD', 'merit')")
-    expect is_refused("update exam set issued_at = null")
+    expect preview_ruling(4, "withdraw").int_at("moved") == 1
     expect stored_grades() == issued
   })
 }
@@ -93,8 +70,8 @@ test "a stale grade stops the issue, until a ruling mends it" {
     expect passing() == "CY DI"
     expect north.get("/exams/1/grades").status() == 403
 
-    mended = board().post("/exams/1/questions/1/ruling", `{"action":"restore"}`)
-    expect (mended.int_at("up"), mended.int_at("down")) == (0, 1)
+    mended = send_ruling(1, "restore")
+    expect up_and_down(mended) == (0, 1)
     expect issue_physics() == 200
     expect passing(north) == "CY"
   })
@@ -129,13 +106,8 @@ fn sit_empty_booklet() -> scenarios.TestClient {
 
 fn expect_nothing_to_grade() {
   before = test_db.read_rows()
-  refused = board().post("/exams/1/issue", "")
-  expect refused.status() == 409 and refused.text_at("code") == "nothing_to_grade"
+  expect_refusal(board().post("/exams/1/issue", ""), "nothing_to_grade")
   expect test_db.read_rows() == before
-}
-
-fn restore(number: Int) -> Int {
-  board().post("/exams/1/questions/{number}/ruling", `{"action":"restore"}`).status()
 }
 
 test "a blank sheet that's marked out of 0 isn't issued as a pass" {
@@ -145,7 +117,7 @@ test "a blank sheet that's marked out of 0 isn't issued as a pass" {
     expect send_sheets(north, ["KIM Z -"]).body == `{"added":0,"replaced":1}`
     expect_nothing_to_grade()
 
-    expect restore(2) == 200 and issue_physics() == 200
+    expect send_ruling(2, "restore").status() == 200 and issue_physics() == 200
     expect stored_grades() == "ANN fail, BO fail, CY pass, DI fail, KIM fail"
   })
 }
@@ -164,7 +136,7 @@ test "a ruling, a new booklet and the issue each say why there would be nothing 
   with_server(() => {
     _ = sit_readme_exam()
     expect board().post("/exams/1/booklets", booklet_json("Z", [(2, "ABC")])).status() == 201
-    ruling = board().post("/exams/1/questions/2/ruling", `{"action":"withdraw"}`)
+    ruling = send_ruling(2, "withdraw")
     write_directly("update question set is_withdrawn = true where number = 2")
     booklet = board().post("/exams/1/booklets", booklet_json("W", [(2, "ABC")]))
     for (refused, reason) in [
@@ -172,7 +144,7 @@ test "a ruling, a new booklet and the issue each say why there would be nothing 
       (booklet, "all of its questions are withdrawn"),
       (board().post("/exams/1/issue", ""), "a booklet has only withdrawn questions"),
     ] {
-      expect refused.status() == 409 and refused.text_at("code") == "nothing_to_grade"
+      expect_refusal(refused, "nothing_to_grade")
       expect refused.text_at("error") == reason
     }
 
@@ -188,10 +160,10 @@ test "two booklets that no one ruling can mend are mended as README.md says" {
     expect board().post("/exams/1/booklets", booklet_json("W", [(1, "ABC")])).status() == 201
     write_directly("update question set is_withdrawn = true where number = 1")
     expect_nothing_to_grade()
-    expect restore(1) == 409 and restore(2) == 409
+    expect send_ruling(1, "restore").status() == 409 and send_ruling(2, "restore").status() == 409
 
     write_directly("update question set is_withdrawn = false where number = 1")
-    expect restore(2) == 200 and issue_physics() == 200
+    expect send_ruling(2, "restore").status() == 200 and issue_physics() == 200
     expect passing() == "CY"
   })
 }

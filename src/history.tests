@@ -1,20 +1,16 @@
 // Takes two exams through drawn histories, and compares the server with the model after each step.
-import json
 import keys
 import server/scenarios { Reply, TestClient, kill, start }
 import server/test_db
 import ./model { At, Center, Exam, Fate, Layout, Name, Offset, Pick, Sent, Sheet, Version }
 import ./scenes {
-  board, booklet_json, expect_stale, send_layout, send_sheets, signed_in, unmarkable_candidate,
-  with_server, write_directly, written_layout,
+  board, booklet_json, expect_bad_field, expect_refusal, expect_stale, preview_ruling, send_layout,
+  send_ruling, send_sheets, signed_in, unmarkable_candidate, with_server, write_directly,
+  written_layout,
 }
 
 with scenarios
 with Keys, keys.KeyChecks = scenes.fake_keys()
-
-fn expect_refusal(reply: Reply, code: Str) {
-  expect reply.status() == 409 and reply.text_at("code") == code
-}
 
 // ## Each of these sends a request, checks its reply and updates the model
 
@@ -75,25 +71,22 @@ fn remove(edit exam: Exam, clients: [TestClient], center: Center?, name: Name) {
   if may_remove { _ = exam.sheets.swap_remove(name) }
 }
 
-fn propose(exam: Exam, at: At, action: Str, option: Text?, is_preview: Bool) -> Reply {
-  path = "/exams/{exam.id}/questions/{at + 1}"
-  if is_preview {
-    return board().get("{path}/preview?action={action}&option={option else ""}")
-  }
-
-  board().post("{path}/ruling", json.object().text("action", action).put("option", option).finish())
-}
-
 table action_for(fate: Fate) -> Str {
   :stands                                => "restore"
   :withdrawn                             => "withdraw"
   :accepts_next or :accepts_next_but_one => "accept"
 }
 
-fn rule(edit exam: Exam, at: At, fate: Fate, is_preview: Bool) {
+fn change_fate(edit exam: Exam, at: At, fate: Fate, is_preview: Bool) {
   var ruled = copy exam
   ruled.fates[at] = fate
-  reply = propose(exam, at, action_for(fate), ruled.second_answer(at), is_preview)
+  (action, option) = (action_for(fate), ruled.second_answer(at))
+  reply = if is_preview {
+    preview_ruling(at + 1, action, option, exam_id: exam.id)
+  } else {
+    send_ruling(at + 1, action, option, exam_id: exam.id)
+  }
+
   if exam.is_issued and not is_preview { return expect_refusal(reply, "issued") }
   if ruled.has_nothing_to_grade() { return expect_refusal(reply, "nothing_to_grade") }
   expect reply.body == exam.outcome(ruled)
@@ -105,13 +98,14 @@ fn rekey(edit exam: Exam, at: At, key: Offset, is_preview: Bool) {
   ruled.keys[at] = key
   ruled.fates[at] = :stands
 
-  reply = propose(exam, at, "rekey", ruled.key(at), is_preview)
-  if exam.is_issued and not is_preview { return expect_refusal(reply, "issued") }
-  if key == exam.keys[at] {
-    expect reply.status() == 400 and reply.text_at("field") == "option"
-    return
+  reply = if is_preview {
+    preview_ruling(at + 1, "rekey", ruled.key(at), exam_id: exam.id)
+  } else {
+    send_ruling(at + 1, "rekey", ruled.key(at), exam_id: exam.id)
   }
 
+  if exam.is_issued and not is_preview { return expect_refusal(reply, "issued") }
+  if key == exam.keys[at] { return expect_bad_field(reply, "option") }
   expect reply.body == exam.outcome(ruled)
   if not is_preview { exam = ruled }
 }
@@ -306,8 +300,8 @@ test "stored grades follow from the sheets, layouts, keys and rulings, whatever 
       if at == history_size - steps_after_issue { issue(edit exams[0]) }
       edit exam = exams[Int(step.is_on_second_exam)]
       match step.action {
-        :rule(question, fate) => rule(edit exam, question, fate, is_preview: false)
-        :preview(question, fate) => rule(edit exam, question, fate, is_preview: true)
+        :rule(question, fate) => change_fate(edit exam, question, fate, is_preview: false)
+        :preview(question, fate) => change_fate(edit exam, question, fate, is_preview: true)
         :rekey(question, key) => rekey(edit exam, question, key, is_preview: false)
         :preview_rekey(question, key) => rekey(edit exam, question, key, is_preview: true)
         :upload(center, sheet) => upload(edit exam, clients, center, [sheet])
@@ -440,14 +434,8 @@ test "grades are issued just when each is right, whatever another program has wr
         expect test_db.read_rows() == before
 
         // As README.md says, this makes a question's ruling again.
-        fate = exam.fates[mended_at]
-        mended = propose(
-          exam,
-          mended_at,
-          action_for(fate),
-          exam.second_answer(mended_at),
-          is_preview: false,
-        )
+        (action, option) = (action_for(exam.fates[mended_at]), exam.second_answer(mended_at))
+        mended = send_ruling(mended_at + 1, action, option, exam_id: exam.id)
         expect mended.int_at("moved") == stale
       }
 

@@ -4,8 +4,8 @@ import tasks
 import server/scenarios
 import server/test_db
 import ./scenes {
-  board, booklet_json, passing, send_layout, send_sheets, signed_in, sit_mistyped_booklet,
-  sit_readme_exam, unmarkable_candidate, with_server, write_directly,
+  board, booklet_json, expect_bad_field, passing, send_layout, send_ruling, send_sheets, signed_in,
+  sit_mistyped_booklet, sit_readme_exam, unmarkable_candidate, with_server, write_directly,
 }
 
 with scenarios
@@ -76,10 +76,6 @@ fn marking_of(candidate: Str, client: scenarios.TestClient = board()) -> Text {
 
 const marking_of_ann: Str = "2/3 fail: 3 A wrong, 1 A right, 2 B right"
 
-fn rule(number: Int, body: Str) {
-  expect board().post("/exams/1/questions/{number}/ruling", body).status() == 200
-}
-
 test "an examiner sees each answer in printed order, by the exam's letters, and changes nothing" {
   with_server(() => {
     _ = sit_readme_exam()
@@ -99,8 +95,7 @@ test "an examiner sees each answer in printed order, by the exam's letters, and 
 test "`marked` takes the same values as `flagged`" {
   with_server(() => {
     _ = sit_readme_exam()
-    refused = board().get("/exams/1/sheets/DI?marked=maybe")
-    expect refused.status() == 400 and refused.text_at("field") == "marked"
+    expect_bad_field(board().get("/exams/1/sheets/DI?marked=maybe"), "marked")
 
     for value in ["true", "false", "TRUE", "1", "0", "on", "off", "yes"] {
       (found, flags) = (
@@ -126,11 +121,11 @@ test "a center never sees a marking, even after the issue" {
 test "a marking follows a second answer, and then a corrected key" {
   with_server(() => {
     _ = sit_readme_exam()
-    rule(3, `{"action":"accept","option":"A"}`)
+    expect send_ruling(3, "accept", "A").status() == 200
     expect marking_of("ANN") == "3/3 pass: 3 A right, 1 A right, 2 B right"
     expect marking_of("CY") == "3/3 pass: 3 C right, 1 A right, 2 B right"
 
-    rule(3, `{"action":"rekey","option":"A"}`)
+    expect send_ruling(3, "rekey", "A").status() == 200
     expect marking_of("ANN") == "3/3 pass: 3 A right, 1 A right, 2 B right"
     expect marking_of("CY") == "2/3 fail: 3 C wrong, 1 A right, 2 B right"
   })
@@ -139,7 +134,7 @@ test "a marking follows a second answer, and then a corrected key" {
 test "a withdrawn question is shown as that, whatever was chosen" {
   with_server(() => {
     _ = sit_readme_exam()
-    rule(1, `{"action":"withdraw"}`)
+    expect send_ruling(1, "withdraw").status() == 200
     expect marking_of("DI") == "1/2 fail: 3 C right, 1 - withdrawn, 2 C wrong"
     expect marking_of("CY") == "2/2 pass: 3 C right, 1 A withdrawn, 2 B right"
   })

@@ -1,7 +1,9 @@
 import keys
 import server/access_test { Customer }
 import server/scenarios { TestClient }
-import ./scenes { board, booklet_json, physics, send_layout, send_sheets, set_physics, signed_in }
+import ./scenes {
+  board, booklet_json, physics, send_layout, send_ruling, send_sheets, set_physics, signed_in,
+}
 
 with scenarios
 with Keys, keys.KeyChecks = scenes.fake_keys()
@@ -22,7 +24,7 @@ fn take_through_to_issue(center: TestClient, code: Str) {
     _ = board().get("/exams/{id}/questions/2/preview?action={action}")
   }
 
-  _ = board().post("/exams/{id}/questions/2/ruling", `{"action":"accept","option":"A"}`)
+  _ = send_ruling(2, "accept", "A", exam_id: id)
   for route in ["preview", "correction"] {
     _ = send_layout(route, "X", "2 ABCD, 1 ABCD", exam_id: id)
   }

@@ -4,18 +4,14 @@ import tasks
 import server/scenarios { Reply }
 import server/test_db
 import ./scenes {
-  board, booklet_json, send_layout, send_sheets, sit_physics, stored_grades, with_server,
+  board, booklet_json, grades_as_set, preview_ruling, send_layout, send_ruling, send_sheets,
+  sit_physics, stored_grades, with_server,
 }
 
 with scenarios
 with Keys, keys.KeyChecks = scenes.fake_keys()
 
-const grades_as_set: Str = "ANN merit, BO merit, CY pass, DI pass, ED fail, FAY pass"
 const grades_without_4: Str = "ANN merit, BO merit, CY pass, DI fail, ED fail, FAY pass"
-
-fn withdraw(number: Int) -> Reply {
-  board().post("/exams/1/questions/{number}/ruling", `{"action":"withdraw"}`)
-}
 
 fn withdrawn() -> List<Text> {
   test_db.rows("select number from question where is_withdrawn").filter_map(row => copy row[0])
@@ -31,7 +27,7 @@ test "a ruling at the moment of issue is either in the issued grades or refused"
   with_server(() => {
     north = sit_physics()
     replies = simulate(only: [], () => tasks.map_index(2, i => {
-      if i == 0 { return withdraw(4) }
+      if i == 0 { return send_ruling(4, "withdraw") }
       expect board().post("/exams/1/issue", "").status() == 200
       north.get("/exams/1/grades")
     }))
@@ -52,7 +48,7 @@ test "of a new booklet and the withdrawal of its only question, just one is acce
   with_server(() => {
     _ = sit_physics()
     endings = simulate(only: [], () => tasks.map_index(2, i => {
-      if i == 0 { return ending(withdraw(4)) }
+      if i == 0 { return ending(send_ruling(4, "withdraw")) }
       ending(board().post("/exams/1/booklets", booklet_json("W", [(4, "ABCD")])))
     }))
 
@@ -70,7 +66,8 @@ test "of the withdrawals of a booklet's two questions, just one is accepted" {
   set_time_limit(120s)
   with_server(() => {
     _ = sit_physics()
-    endings = simulate(only: [], () => tasks.map_index(2, i => ending(withdraw(i + 1))))
+    endings =
+      simulate(only: [], () => tasks.map_index(2, i => ending(send_ruling(i + 1, "withdraw"))))
     if withdrawn() == ["1"] {
       expect endings == ["200", "nothing_to_grade"]
       expect stored_grades() == "ANN pass, BO pass, CY fail, DI fail, ED fail, FAY fail"
@@ -88,7 +85,8 @@ test "a sheet that's replaced during a ruling is graded on its new answers, unde
 
     // Without question 4, DI's old sheet would fail. With it, ED's new one would pass.
     endings = simulate(only: [], () => tasks.map_index(2, i => {
-      ending(if i == 0 { withdraw(4) } else { send_sheets(north, ["DI X AB-D", "ED X A--D"]) })
+      if i == 0 { return ending(send_ruling(4, "withdraw")) }
+      ending(send_sheets(north, ["DI X AB-D", "ED X A--D"]))
     }))
 
     expect endings == ["200", "200"] and stored_grades() == grades_as_set
@@ -102,7 +100,7 @@ test "a preview during a ruling sees the ruling with its grades, or neither" {
 
     // Question 1 has no ruling to restore, so only a mix of before and after could show a move.
     replies = simulate(only: [], () => tasks.map_index(2, i => {
-      if i == 0 { withdraw(4) } else { board().get("/exams/1/questions/1/preview?action=restore") }
+      if i == 0 { send_ruling(4, "withdraw") } else { preview_ruling(1, "restore") }
     }))
 
     expect replies[1].body == `{"candidates":6,"moved":0,"up":0,"down":0,"moves":[]}`
@@ -115,8 +113,8 @@ test "a key that's corrected during a withdrawal and an upload is kept, and mark
   with_server(() => {
     north = sit_physics()
     endings = simulate(only: [], () => tasks.map_index(3, i => ending(match i {
-      0 => board().post("/exams/1/questions/4/ruling", `{"action":"rekey","option":"A"}`)
-      1 => withdraw(4)
+      0 => send_ruling(4, "rekey", "A")
+      1 => send_ruling(4, "withdraw")
       else => send_sheets(north, ["GUS X A--A"])
     })))
 
@@ -143,7 +141,7 @@ test "a sheet that arrives during a correction and a ruling is graded under both
     endings = simulate(only: [], () => tasks.map_index(3, i => ending(match i {
       0 => correct_z()
       1 => send_sheets(north, ["GUS Z BC"])
-      else => board().post("/exams/1/questions/1/ruling", `{"action":"accept","option":"B"}`)
+      else => send_ruling(1, "accept", "B")
     })))
 
     expect endings == ["200", "200", "200"]
@@ -160,7 +158,7 @@ test "of a correction and something that clashes with it, just one is accepted" 
     is_upload = each(true, false)
     endings = simulate(only: [], () => tasks.map_index(2, i => {
       if i == 0 { return ending(send_layout("correction", "W", "4 ABCD")) }
-      ending(if is_upload { send_sheets(north, ["GUS W AB"]) } else { withdraw(4) })
+      ending(if is_upload { send_sheets(north, ["GUS W AB"]) } else { send_ruling(4, "withdraw") })
     }))
 
     if board().get("/exams/1/booklets").int_at("items.0.questions.size") == 1 {
@@ -197,7 +195,7 @@ test "a preview during a correction sees the layout with its grades, or neither"
   with_server(() => {
     _ = sit_physics()
     replies = simulate(only: [], () => tasks.map_index(2, i => {
-      if i == 0 { correct_z() } else { board().get("/exams/1/questions/1/preview?action=restore") }
+      if i == 0 { correct_z() } else { preview_ruling(1, "restore") }
     }))
 
     expect replies[0].int_at("moved") == 1 and replies[1].int_at("moved") == 0

@@ -1,8 +1,10 @@
 // Corrects question 3 of README.md's exam, which was set with the key C.
-import json
 import keys
 import server/scenarios { Reply, kill, start }
-import ./scenes { board, passing, send_sheets, signed_in, sit_readme_exam, with_server }
+import ./scenes {
+  board, expect_bad_field, expect_refusal, passing, preview_ruling, send_ruling, send_sheets,
+  signed_in, sit_readme_exam, up_and_down, with_server,
+}
 
 with scenarios
 with Keys, keys.KeyChecks = scenes.fake_keys()
@@ -10,18 +12,6 @@ with Keys, keys.KeyChecks = scenes.fake_keys()
 const outcome_of_a: Str = """
   \{"candidates":4,"moved":3,"up":2,"down":1,"moves":[\{"from":"pass","to":"fail","candidates":1},\{"from":"fail","to":"pass","candidates":2}]}
   """
-
-fn preview(action: Str, option: Str?) -> Reply {
-  query = if option is some(letter) { "&option={letter}" } else { "" }
-  board().get("/exams/1/questions/3/preview?action={action}{query}")
-}
-
-fn rule(action: Str, option: Str? = none) -> Reply {
-  body = json.object().text("action", action).put("option", option).finish()
-  board().post("/exams/1/questions/3/ruling", body)
-}
-
-fn up_and_down(outcome: Reply) -> (Int, Int) { (outcome.int_at("up"), outcome.int_at("down")) }
 
 fn analysis() -> Reply { board().get("/exams/1/analysis") }
 
@@ -33,8 +23,8 @@ fn expect_keys(in_force: Str, as_set: Str) {
 }
 
 fn expect_bad_option(action: Str, option: Str?) {
-  for reply in [preview(action, option), rule(action, option)] {
-    expect reply.status() == 400 and reply.text_at("field") == "option"
+  for reply in [preview_ruling(3, action, option), send_ruling(3, action, option)] {
+    expect_bad_field(reply, "option")
   }
 }
 
@@ -42,7 +32,7 @@ test "a preview of a corrected key counts the grades that would move, and alters
   with_server(() => {
     _ = sit_readme_exam()
     eve = signed_in("eve", :examiner)
-    expect eve.get("/exams/1/questions/3/preview?action=rekey&option=A").body == outcome_of_a
+    expect preview_ruling(3, "rekey", "A", eve).body == outcome_of_a
     expect passing() == "CY"
     expect_keys("C", as_set: "C")
   })
@@ -52,7 +42,7 @@ test "grades, bands, flags and later sheets all follow a corrected key" {
   with_server(() => {
     north = sit_readme_exam()
     before = analysis()
-    expect rule("rekey", "A").body == outcome_of_a
+    expect send_ruling(3, "rekey", "A").body == outcome_of_a
     expect passing() == "ANN BO"
     expect_keys("A", as_set: "C")
 
@@ -72,9 +62,9 @@ test "grades, bands, flags and later sheets all follow a corrected key" {
 test "the former key can be accepted as a second answer, and restore keeps the corrected one" {
   with_server(() => {
     _ = sit_readme_exam()
-    expect rule("rekey", "A").status() == 200
-    expect up_and_down(rule("accept", "C")) == (1, 0) and passing() == "ANN BO CY"
-    expect up_and_down(rule("restore")) == (0, 1) and passing() == "ANN BO"
+    expect send_ruling(3, "rekey", "A").status() == 200
+    expect up_and_down(send_ruling(3, "accept", "C")) == (1, 0) and passing() == "ANN BO CY"
+    expect up_and_down(send_ruling(3, "restore")) == (0, 1) and passing() == "ANN BO"
     expect_keys("A", as_set: "C")
   })
 }
@@ -82,11 +72,11 @@ test "the former key can be accepted as a second answer, and restore keeps the c
 test "a key can go back to the first, which ends a withdrawal" {
   with_server(() => {
     _ = sit_readme_exam()
-    expect rule("rekey", "A").status() == 200
-    expect rule("withdraw").status() == 200 and passing() == "ANN BO CY"
+    expect send_ruling(3, "rekey", "A").status() == 200
+    expect send_ruling(3, "withdraw").status() == 200 and passing() == "ANN BO CY"
     expect_keys("A", as_set: "C")
 
-    expect up_and_down(rule("rekey", "C")) == (0, 2) and passing() == "CY"
+    expect up_and_down(send_ruling(3, "rekey", "C")) == (0, 2) and passing() == "CY"
     expect_keys("C", as_set: "C")
     expect analysis().json_at("questions.2.withdrawn") == "false"
     expect analysis().json_at("questions.2.flagged") == "true"
@@ -96,9 +86,9 @@ test "a key can go back to the first, which ends a withdrawal" {
 test "correcting a key ends a second answer, even if that becomes the key" {
   with_server(() => {
     _ = sit_readme_exam()
-    expect rule("accept", "A").status() == 200
+    expect send_ruling(3, "accept", "A").status() == 200
     (key, passes) = each(("A", "ANN BO"), ("B", ""))
-    expect rule("rekey", key).status() == 200 and passing() == passes
+    expect send_ruling(3, "rekey", key).status() == 200 and passing() == passes
     expect not board().get("/exams/1").contains("also_accepted")
   })
 }
@@ -106,7 +96,7 @@ test "correcting a key ends a second answer, even if that becomes the key" {
 test "the former key is a wrong option like any other" {
   with_server(() => {
     _ = sit_readme_exam()
-    expect up_and_down(rule("rekey", "B")) == (0, 1) and passing() == ""
+    expect up_and_down(send_ruling(3, "rekey", "B")) == (0, 1) and passing() == ""
     expect analysis().json_at("questions.2.flagged") == "true"
     expect analysis().json_at("questions.2.preferred_to_key") == `["A","C"]`
   })
@@ -118,12 +108,11 @@ test "only the board corrects a key, and only to another of the question's optio
     expect_bad_option("rekey", none)
     for option in ["D", "C"] { expect_bad_option("rekey", option) }
 
-    expect rule("rekey", "A").status() == 200
+    expect send_ruling(3, "rekey", "A").status() == 200
     for action in ["rekey", "accept"] { expect_bad_option(action, "A") }
 
     eve = signed_in("eve", :examiner)
-    expect eve.post("/exams/1/questions/3/ruling", `{"action":"rekey","option":"B"}`).status()
-      == 403
+    expect send_ruling(3, "rekey", "B", eve).status() == 403
     expect passing() == "ANN BO"
   })
 }
@@ -131,8 +120,8 @@ test "only the board corrects a key, and only to another of the question's optio
 test "a rekey that names no option isn't told about accepting one" {
   with_server(() => {
     _ = sit_readme_exam()
-    for refused in [preview("rekey", none), rule("rekey")] {
-      expect refused.status() == 400 and refused.text_at("field") == "option"
+    for refused in [preview_ruling(3, "rekey"), send_ruling(3, "rekey")] {
+      expect_bad_field(refused, "option")
       expect not refused.text_at("error").contains("accept")
     }
   })
@@ -141,14 +130,13 @@ test "a rekey that names no option isn't told about accepting one" {
 test "a corrected key outlasts a restart, and after the issue another can only be previewed" {
   with_server(() => {
     north = sit_readme_exam()
-    expect rule("rekey", "A").status() == 200
+    expect send_ruling(3, "rekey", "A").status() == 200
     kill()
     start([])
 
     expect board().post("/exams/1/issue", "").status() == 200
-    refused = rule("rekey", "C")
-    expect refused.status() == 409 and refused.text_at("code") == "issued"
-    expect up_and_down(preview("rekey", "C")) == (1, 2)
+    expect_refusal(send_ruling(3, "rekey", "C"), "issued")
+    expect up_and_down(preview_ruling(3, "rekey", "C")) == (1, 2)
     expect passing(north) == "ANN BO"
   })
 }

@@ -4,7 +4,8 @@ import tasks
 import server/scenarios
 import server/test_db
 import ./scenes {
-  board, booklet_json, physics, send_layout, send_sheets, sit_physics, while_holding, with_server,
+  board, booklet_json, physics, send_layout, send_ruling, send_sheets, sit_physics, while_holding,
+  with_server,
 }
 
 with scenarios
@@ -66,7 +67,7 @@ test "no crowd of writes to one exam stops a write to another" {
       i => match write {
         0 => send_sheets(north, ["C{i} X ABCD"])
         1 => board().post("/exams/1/booklets", booklet_json("B{i}", [(1, "ABCD")]))
-        2 => board().post("/exams/1/questions/4/ruling", `{"action":"withdraw"}`)
+        2 => send_ruling(4, "withdraw")
         3 => north.delete("/exams/{"0".repeat(i)}1/sheets/ANN")  // However its id is spelled.
         4 => send_layout("correction", "Z", "2 ABCD, 1 ABCD")
         else => board().post("/exams/1/issue", "")

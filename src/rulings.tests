@@ -3,21 +3,12 @@ import tasks
 import server/scenarios { Reply, kill, start }
 import server/test_db
 import ./scenes {
-  board, booklet_json, send_sheets, signed_in, sit_physics, passing, sit_readme_exam, stored_grades,
-  with_server,
+  board, booklet_json, expect_bad_field, expect_refusal, grades_as_set, passing, preview_ruling,
+  send_ruling, send_sheets, signed_in, sit_physics, sit_readme_exam, stored_grades, with_server,
 }
 
 with scenarios
 with Keys, keys.KeyChecks = scenes.fake_keys()
-
-const grades_as_set: Str = "ANN merit, BO merit, CY pass, DI pass, ED fail, FAY pass"
-
-const withdraw: Str = `{"action":"withdraw"}`
-const accept_a: Str = `{"action":"accept","option":"A"}`
-
-fn make_ruling(number: Int, body: Str) -> Reply {
-  board().post("/exams/1/questions/{number}/ruling", body)
-}
 
 test "a preview counts the grades that would move, and alters nothing" {
   with_server(() => {
@@ -26,11 +17,11 @@ test "a preview counts the grades that would move, and alters nothing" {
     questions = test_db.rows("select * from question order by number")
 
     // DI falls from 2 of 4 to 1 of 3, and CY's 2 of 3 is still a pass.
-    expect eve.get("/exams/1/questions/4/preview?action=withdraw").body
+    expect preview_ruling(4, "withdraw", client: eve).body
       == `{"candidates":6,"moved":1,"up":0,"down":1,"moves":[{"from":"pass","to":"fail","candidates":1}]}`
-    expect eve.get("/exams/1/questions/4/preview?action=accept&option=A").body
+    expect preview_ruling(4, "accept", "A", eve).body
       == `{"candidates":6,"moved":1,"up":1,"down":0,"moves":[{"from":"pass","to":"merit","candidates":1}]}`
-    expect eve.get("/exams/1/questions/4/preview?action=restore").int_at("moved") == 0
+    expect preview_ruling(4, "restore", client: eve).int_at("moved") == 0
 
     expect stored_grades() == grades_as_set
     expect test_db.rows("select * from question order by number") == questions
@@ -65,11 +56,10 @@ test "a preview ignores an empty option and an unknown field, and a ruling refus
       (`{"action":"withdraw","option":""}`, "option"),
       (`{"action":"withdraw","reason":"unclear"}`, "reason"),
     ] {
-      refused = board().post("/exams/1/questions/3/ruling", body)
-      expect refused.status() == 400 and refused.text_at("field") == field
+      expect_bad_field(board().post("/exams/1/questions/3/ruling", body), field)
     }
 
-    expect board().post("/exams/1/questions/4/ruling", `{"action":"accept"}`).status() == 404
+    expect send_ruling(4, "accept").status() == 404
     expect passing() == "CY"
 
     made = board().post("/exams/1/questions/3/ruling", `{"action":"withdraw","option":null}`)
@@ -81,25 +71,26 @@ test "a booklet's only question can't be withdrawn" {
   with_server(() => {
     _ = sit_physics()
     expect board().post("/exams/1/booklets", booklet_json("W", [(4, "ABCD")])).status() == 201
-    refused = board().get("/exams/1/questions/4/preview?action=withdraw")
-    expect refused.status() == 409 and refused.text_at("code") == "nothing_to_grade"
-    expect make_ruling(4, withdraw).status() == 409 and stored_grades() == grades_as_set
+    expect_refusal(preview_ruling(4, "withdraw"), "nothing_to_grade")
+    expect send_ruling(4, "withdraw").status() == 409 and stored_grades() == grades_as_set
   })
 }
 
 test "the board's ruling does what its preview showed, and can be undone" {
   with_server(() => {
     _ = sit_physics()
-    expect signed_in("eve", :examiner).post("/exams/1/questions/4/ruling", withdraw).status() == 403
+    expect send_ruling(4, "withdraw", client: signed_in("eve", :examiner)).status() == 403
 
-    for (query, body, grades) in [
-      ("withdraw", withdraw, "ANN merit, BO merit, CY pass, DI fail, ED fail, FAY pass"),
-      ("accept&option=A", accept_a, "ANN merit, BO merit, CY merit, DI pass, ED fail, FAY pass"),
-      ("restore", `{"action":"restore"}`, grades_as_set),
-    ] {
-      previewed = board().get("/exams/1/questions/4/preview?action={query}")
-      expect make_ruling(4, body).body == previewed.body and stored_grades() == grades
-      expect make_ruling(4, body).int_at("moved") == 0
+    rulings: List<(Text, Text?, Text)> = [
+      ("withdraw", none, "ANN merit, BO merit, CY pass, DI fail, ED fail, FAY pass"),
+      ("accept", "A", "ANN merit, BO merit, CY merit, DI pass, ED fail, FAY pass"),
+      ("restore", none, grades_as_set),
+    ]
+
+    for (action, option, grades) in rulings {
+      previewed = preview_ruling(4, action, option)
+      expect send_ruling(4, action, option).body == previewed.body and stored_grades() == grades
+      expect send_ruling(4, action, option).int_at("moved") == 0
     }
   })
 }
@@ -107,7 +98,7 @@ test "the board's ruling does what its preview showed, and can be undone" {
 test "a ruling outlasts a restart, and governs the analysis and later sheets" {
   with_server(() => {
     north = sit_physics()
-    _ = make_ruling(4, accept_a)
+    _ = send_ruling(4, "accept", "A")
     kill()
     start([])
 
@@ -121,9 +112,11 @@ test "a ruling outlasts a restart, and governs the analysis and later sheets" {
 test "a booklet of withdrawn questions is refused" {
   with_server(() => {
     _ = sit_physics()
-    _ = make_ruling(4, withdraw)
-    expect board().post("/exams/1/booklets", booklet_json("W", [(4, "ABCD")])).text_at("code")
-      == "nothing_to_grade"
+    _ = send_ruling(4, "withdraw")
+    expect_refusal(
+      board().post("/exams/1/booklets", booklet_json("W", [(4, "ABCD")])),
+      "nothing_to_grade",
+    )
   })
 }
 
@@ -132,9 +125,9 @@ test "rulings and an upload at the same time leave every grade right" {
   with_server(() => {
     north = sit_physics()
     statuses = simulate(only: [], () => tasks.map_index(3, i => match i {
-      0 => make_ruling(4, accept_a).status()
+      0 => send_ruling(4, "accept", "A").status()
       1 => send_sheets(north, ["GUS X A--A"]).status()
-      else => make_ruling(2, accept_a).status()
+      else => send_ruling(2, "accept", "A").status()
     }))
 
     expect statuses == [200, 200, 200]
@@ -146,7 +139,7 @@ test "a ruling and its grades are saved together or not at all, whatever fails" 
   set_time_limit(5m)
   with_server(() => {
     _ = sit_physics()
-    _ = simulate(() => make_ruling(4, withdraw))
+    _ = simulate(() => send_ruling(4, "withdraw"))
     is_withdrawn = not test_db.rows("select 1 from question where is_withdrawn").is_empty()
     expect stored_grades()
       == if is_withdrawn { grades_as_set.replace("DI pass", "DI fail") } else { grades_as_set }

@@ -103,6 +103,31 @@ pub fn send_sheets(center: TestClient, sheets: [Str], exam_id: Int = 1) -> Reply
   center.post("/exams/{exam_id}/sheets", "\{\"sheets\":[{objects.join(",")}]}")
 }
 
+pub fn send_ruling(
+  number: Int,
+  action: Str,
+  option: Str? = none,
+  client: TestClient = board(),
+  exam_id: Int = 1,
+) -> Reply {
+  var body = json.object().text("action", action)
+  if option is some(letter) { body = body.text("option", letter) }
+  client.post("/exams/{exam_id}/questions/{number}/ruling", body.finish())
+}
+
+pub fn preview_ruling(
+  number: Int,
+  action: Str,
+  option: Str? = none,
+  client: TestClient = board(),
+  exam_id: Int = 1,
+) -> Reply {
+  query = if option is some(letter) { "&option={letter}" } else { "" }
+  client.get("/exams/{exam_id}/questions/{number}/preview?action={action}{query}")
+}
+
+pub fn up_and_down(outcome: Reply) -> (Int, Int) { (outcome.int_at("up"), outcome.int_at("down")) }
+
 // Returns every candidate's grade from the database, as in "ANN merit, BO fail".
 pub fn stored_grades() -> Text {
   rows = test_db.rows("select candidate || ' ' || grade from sheet order by candidate")
@@ -118,6 +143,9 @@ pub fn sit_physics() -> TestClient {
   expect send_sheets(north, sheets).status() == 200
   north
 }
+
+// What those six sheets earn before any ruling.
+pub const grades_as_set: Str = "ANN merit, BO merit, CY pass, DI pass, ED fail, FAY pass"
 
 // Three questions, whose keys are A, B and C.
 pub const readme_exam: Str = """
@@ -180,16 +208,24 @@ pub fn write_directly(statement: sql.Statement, level: Level = :serializable) {
   with db.Pool = db.new_pool(), db.Db = connect_directly(level) { _ = db.execute(statement) }
 }
 
+pub fn expect_refusal(reply: Reply, code: Str) {
+  expect reply.status() == 409 and reply.text_at("code") == code
+}
+
+pub fn expect_bad_field(reply: Reply, field: Str) {
+  expect reply.status() == 400 and reply.text_at("field") == field
+}
+
 // Expects the issue to be refused for this many grades.
 pub fn expect_stale(count: Int, exam_id: Int = 1) {
   refused = board().post("/exams/{exam_id}/issue", "")
-  expect refused.status() == 409 and refused.text_at("code") == "stale_grades"
+  expect_refusal(refused, "stale_grades")
   expect refused.text_at("error").words().filter_map(word => word.to_int()) == [count]
 }
 
 // Expects a refusal for a sheet that doesn't fit its booklet, and returns the candidate it names.
 pub fn unmarkable_candidate(refused: Reply) -> Text {
-  expect refused.status() == 409 and refused.text_at("code") == "unmarkable_sheet"
+  expect_refusal(refused, "unmarkable_sheet")
   refused.text_at("error").trim_prefix("the sheet of ").cut_text(" has the wrong number").0
 }
 

@@ -4,7 +4,8 @@ import keys
 import server/scenarios { TestClient }
 import server/two_worlds
 import ./scenes {
-  board, physics, send_layout, send_sheets, set_booklets, set_physics, signed_in, with_server,
+  board, physics, send_layout, send_ruling, send_sheets, set_booklets, set_physics, signed_in,
+  with_server,
 }
 
 with scenarios
@@ -38,13 +39,13 @@ fn probe(center: TestClient) {
     expect center.get("/exams/1/questions/4/preview?action={query}").status() == 403
   }
 
-  for body in [`{"action":"accept","option":"A"}`, `{"action":"accept","option":"D"}`] {
-    expect center.post("/exams/1/questions/4/ruling", body).status() == 403
+  for option in ["A", "D"] {
+    expect send_ruling(4, "accept", option, center).status() == 403
   }
 
   // The board would get 400 for whichever is the key in force.
-  for body in [`{"action":"rekey","option":"A"}`, `{"action":"rekey","option":"B"}`] {
-    expect center.post("/exams/1/questions/2/ruling", body).status() == 403
+  for option in ["A", "B"] {
+    expect send_ruling(2, "rekey", option, center).status() == 403
   }
 }
 
@@ -80,10 +81,9 @@ test "a center can't tell that a key or a booklet was corrected, or that rulings
     expect send_sheets(north, ["ANN X --CA"]).status() == 200
     last = worlds.secretly(owner: board(), outsiders: [north], () => {
       expect send_layout("correction", "Y", "1 DCBA, 2 ABCD, 4 BADC, 3 CDAB").status() == 200
-      rekey = `{"action":"rekey","option":"A"}`
-      expect board().post("/exams/1/questions/2/ruling", rekey).status() == 200
-      _ = board().post("/exams/1/questions/1/ruling", `{"action":"withdraw"}`)
-      board().post("/exams/1/questions/4/ruling", `{"action":"accept","option":"A"}`)
+      expect send_ruling(2, "rekey", "A").status() == 200
+      _ = send_ruling(1, "withdraw")
+      send_ruling(4, "accept", "A")
     })
 
     expect last.int_at("moved") == 1

@@ -3,7 +3,8 @@ import tasks
 import server/scenarios
 import server/test_db
 import ./scenes {
-  sit_readme_exam, board, send_sheets, set_physics, signed_in, stored_grades, with_server,
+  board, expect_bad_field, send_sheets, set_physics, signed_in, sit_readme_exam, stored_grades,
+  with_server,
 }
 
 with scenarios
@@ -40,8 +41,7 @@ test "one bad sheet refuses the whole upload, and is named" {
       ("bo X ABCD", "candidate"),
       ("ANN X ABCD", "candidate"),
     ] {
-      reply = send_sheets(north, ["ANN X ABCD", bad])
-      expect reply.status() == 400 and reply.text_at("field") == "sheets[1].{field}"
+      expect_bad_field(send_sheets(north, ["ANN X ABCD", bad]), "sheets[1].{field}")
     }
 
     expect stored_grades() == ""
@@ -58,8 +58,7 @@ test "the first sheet at fault is named, ahead of another center's candidate" {
       (["ZOE X AAA", "ZOE X AA"], "sheets[1].candidate"),
       (["ZOE X AA", "ZOE X AAA"], "sheets[0].answers"),
     ] {
-      refused = send_sheets(south, sheets)
-      expect refused.status() == 400 and refused.text_at("field") == field
+      expect_bad_field(send_sheets(south, sheets), field)
     }
 
     expect test_db.read_rows() == before
@@ -73,8 +72,7 @@ test "an upload has 1 to 5,000 sheets" {
     lines = List.filled_by(5001, at => if at == 0 { "ANN X AAA" } else { "C{at} X AAA" })
     sheets = lines.map(line => line[..])
     for count in [0, 5001] {
-      refused = send_sheets(north, sheets[..count])
-      expect refused.status() == 400 and refused.text_at("field") == "sheets"
+      expect_bad_field(send_sheets(north, sheets[..count]), "sheets")
     }
 
     expect send_sheets(north, sheets[..5000]).body == `{"added":4999,"replaced":1}`
