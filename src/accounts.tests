@@ -4,7 +4,7 @@ import tasks
 import server/scenarios { anonymous, fill_in_path }
 import server/test_db
 import ./scenes {
-  board, booklet_json, expect_refusal, send_layout, send_ruling, send_sheets, signed_in,
+  board, expect_refusal, send_booklet, send_layout, send_ruling, send_sheets, signed_in,
   sit_physics, with_server, with_token,
 }
 
@@ -97,9 +97,9 @@ test "a write isn't saved if its token is replaced while it waits for the exam" 
       match write {
         0 => send_sheets(north, ["ANN X ----"]).status()
         1 => north.delete("/exams/1/sheets/ANN").status()
-        2 => bo.post("/exams/1/booklets", booklet_json("W", [(1, "ABCD")])).status()
+        2 => send_booklet("W", [(1, "ABCD")], bo).status()
         3 => send_ruling(4, "withdraw", client: bo).status()
-        4 => send_layout("correction", "Z", "2 ABCD, 1 ABCD", bo).status()
+        4 => send_layout("correction", "Z", [(2, "ABCD"), (1, "ABCD")], bo).status()
         else => bo.post("/exams/1/issue", "").status()
       }
     })

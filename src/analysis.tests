@@ -2,7 +2,7 @@ import keys
 import tasks
 import server/scenarios
 import ./scenes {
-  board, booklet_json, passing, send_ruling, send_sheets, set_physics, signed_in,
+  board, passing, send_booklet, send_ruling, send_sheets, set_physics, signed_in,
   sit_mistyped_booklet, sit_physics, sit_readme_exam, with_server,
 }
 
@@ -132,7 +132,7 @@ test "an unknown booklet has no analysis" {
 test "an examiner checks every booklet at once, in the order that they're listed" {
   with_server(() => {
     north = sit_mistyped_booklet()
-    expect board().post("/exams/1/booklets", booklet_json("W", [(1, "ABC")])).status() == 201
+    expect send_booklet("W", [(1, "ABC")]).status() == 201
     expect north.get("/exams/1/booklet-flags").status() == 403
     expect board().get("/exams/2/booklet-flags").status() == 404
 

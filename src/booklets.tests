@@ -1,8 +1,7 @@
 import keys
 import server/scenarios
 import ./scenes {
-  board, booklet_json, expect_bad_field, expect_refusal, layout_json, set_physics, signed_in,
-  with_server,
+  expect_bad_field, expect_refusal, layout_json, send_booklet, set_physics, signed_in, with_server,
 }
 
 with scenarios
@@ -18,30 +17,26 @@ test "the board adds booklets, which examiners can see and centers can't" {
     expect north.get("/exams/1/booklets").status() == 403
     expect eve.get("/exams/2/booklets").status() == 404
 
-    another = booklet_json("W", [(1, "DCBA")])
-    expect eve.post("/exams/1/booklets", another).status() == 403
-    expect board().post("/exams/2/booklets", another).status() == 404
-    expect_refusal(
-      board().post("/exams/1/booklets", booklet_json("X", [(1, "DCBA")])),
-      "code_taken",
-    )
+    expect send_booklet("W", [(1, "DCBA")], eve).status() == 403
+    expect send_booklet("W", [(1, "DCBA")], exam_id: 2).status() == 404
+    expect_refusal(send_booklet("X", [(1, "DCBA")]), "code_taken")
   })
 }
 
 test "a booklet that isn't a shuffle of the exam is refused" {
   with_server(() => {
     set_physics()
-    for (body, field) in [
-      (booklet_json("W", [(1, "ABCD"), (5, "ABCD")]), "questions[1].question"),
-      (booklet_json("W", [(1, "ABCD"), (1, "DCBA")]), "questions[1].question"),
-      (booklet_json("W", [(0, "ABCD")]), "questions[0].question"),
-      (booklet_json("W", [(1, "ABCC")]), "questions[0].options"),
-      (booklet_json("W", [(1, "ABC")]), "questions[0].options"),
-      (booklet_json("W", [(1, "abcd")]), "questions[0].options"),
-      (booklet_json("W", []), "questions"),
-      (booklet_json("w", [(1, "ABCD")]), "code"),
+    for (refused, field) in [
+      (send_booklet("W", [(1, "ABCD"), (5, "ABCD")]), "questions[1].question"),
+      (send_booklet("W", [(1, "ABCD"), (1, "DCBA")]), "questions[1].question"),
+      (send_booklet("W", [(0, "ABCD")]), "questions[0].question"),
+      (send_booklet("W", [(1, "ABCC")]), "questions[0].options"),
+      (send_booklet("W", [(1, "ABC")]), "questions[0].options"),
+      (send_booklet("W", [(1, "abcd")]), "questions[0].options"),
+      (send_booklet("W", []), "questions"),
+      (send_booklet("w", [(1, "ABCD")]), "code"),
     ] {
-      expect_bad_field(board().post("/exams/1/booklets", body), field)
+      expect_bad_field(refused, field)
     }
   })
 }
@@ -50,7 +45,7 @@ test "an exam has at most 100 booklets" {
   with_server(() => {
     set_physics()
     for number in 4..=101 {
-      reply = board().post("/exams/1/booklets", booklet_json("B{number}", [(1, "ABCD")]))
+      reply = send_booklet("B{number}", [(1, "ABCD")])
       expect reply.status() == if number <= 100 { 201 } else { 409 }
     }
   })

@@ -3,30 +3,31 @@
 import keys
 import server/scenarios { Reply, kill, start }
 import server/test_db
+import ./model
 import ./scenes {
-  board, booklet_json, expect_bad_field, expect_refusal, passing, send_layout, send_ruling,
-  send_sheets, signed_in, sit_mistyped_booklet, unmarkable_candidate, up_and_down, with_server,
-  write_directly, written_layout,
+  board, expect_bad_field, expect_refusal, layout_json, passing, send_booklet, send_layout,
+  send_ruling, send_sheets, signed_in, sit_mistyped_booklet, unmarkable_candidate, up_and_down,
+  with_server, write_directly,
 }
 
 with scenarios
 with Keys, keys.KeyChecks = scenes.fake_keys()
 
-const as_entered: Str = "2 ABC, 1 BCA, 3 ABC"
-const as_printed: Str = "2 ABC, 1 CAB, 3 ABC"
+const as_entered: model.Layout = [(2, "ABC"), (1, "BCA"), (3, "ABC")]
+const as_printed: model.Layout = [(2, "ABC"), (1, "CAB"), (3, "ABC")]
 
 const outcome_as_printed: Str = """
   \{"candidates":4,"moved":3,"up":2,"down":1,"moves":[\{"from":"pass","to":"fail","candidates":1},\{"from":"fail","to":"pass","candidates":2}]}
   """
 
-fn correct_y(layout: Str = as_printed) -> Reply { send_layout("correction", "Y", layout) }
+fn correct_y(layout: model.Layout = as_printed) -> Reply { send_layout("correction", "Y", layout) }
 
 fn booklet_flags() -> Reply { board().get("/exams/1/booklet-flags") }
 
-fn expect_in_force(layout: Str) {
+fn expect_in_force(layout: model.Layout) {
   listed = board().get("/exams/1/booklets")
-  expect listed.json_at("items.1.questions") == written_layout(layout)
-  expect listed.json_at("items.1.questions_as_set") == written_layout(as_entered)
+  expect listed.json_at("items.1.questions") == layout_json(layout)
+  expect listed.json_at("items.1.questions_as_set") == layout_json(as_entered)
 }
 
 test "an examiner's preview counts the grades that would move, and alters nothing" {
@@ -74,7 +75,8 @@ test "a correction marks by the rulings in force, and later rulings mark by it" 
 test "a correction can reorder the questions, and go back to the first layout" {
   with_server(() => {
     _ = sit_mistyped_booklet()
-    expect up_and_down(correct_y("3 ABC, 1 CAB, 2 ABC")) == (0, 1) and passing() == "CY"
+    expect up_and_down(correct_y([(3, "ABC"), (1, "CAB"), (2, "ABC")])) == (0, 1)
+      and passing() == "CY"
     expect booklet_flags().json_at("items.1.flagged")
       == `[{"position":1,"question":3,"preferred_to_key":["B"]},`
         + `{"position":3,"question":2,"preferred_to_key":["C"]}]`
@@ -88,17 +90,17 @@ test "a layout is refused if it's no shuffle of the exam, or a stored sheet does
   with_server(() => {
     _ = sit_mistyped_booklet()
     (route, before) = (each("preview", "correction"), test_db.read_rows())
-    for (layout, field) in [
-      ("2 ABC, 1 CAA, 3 ABC", "questions[1].options"),
-      ("2 ABC, 1 CAB, 4 ABC", "questions[2].question"),
-      ("2 ABC, 2 CAB, 3 ABC", "questions[1].question"),
-      ("", "questions"),
-    ] {
-      expect_bad_field(send_layout(route, "Y", layout), field)
-    }
+    refusals: List<(model.Layout, Text)> = [
+      ([(2, "ABC"), (1, "CAA"), (3, "ABC")], "questions[1].options"),
+      ([(2, "ABC"), (1, "CAB"), (4, "ABC")], "questions[2].question"),
+      ([(2, "ABC"), (2, "CAB"), (3, "ABC")], "questions[1].question"),
+      ([], "questions"),
+    ]
 
-    expect unmarkable_candidate(send_layout(route, "Y", "2 ABC, 1 CAB")) is "ED" | "FAY" | "GUS"
-      | "HAL"
+    for (layout, field) in refusals { expect_bad_field(send_layout(route, "Y", layout), field) }
+
+    expect unmarkable_candidate(send_layout(route, "Y", [(2, "ABC"), (1, "CAB")])) is "ED" | "FAY"
+      | "GUS" | "HAL"
     for code in ["Q", "y"] { expect send_layout(route, code, as_printed).status() == 404 }
     expect send_layout(route, "Y", as_printed, exam_id: 2).status() == 404
     expect passing() == "CY GUS" and test_db.read_rows() == before
@@ -110,22 +112,23 @@ test "a layout is refused if it doesn't print a letter that a sheet has" {
     north = signed_in("north", :center)
     exam = scenes.physics.replace(`{"options":4,"key":"B"}`, `{"options":2,"key":"B"}`)
     expect board().post("/exams", exam).status() == 201
-    expect board().post("/exams/1/booklets", booklet_json("Y", [(1, "ABCD")])).status() == 201
+    expect send_booklet("Y", [(1, "ABCD")]).status() == 201
     expect send_sheets(north, ["ANN Y B", "BO Y C", "CY Y -"]).status() == 200
-    expect unmarkable_candidate(send_layout(each("preview", "correction"), "Y", "2 AB")) == "BO"
+    expect unmarkable_candidate(send_layout(each("preview", "correction"), "Y", [(2, "AB")]))
+      == "BO"
   })
 }
 
 test "a booklet that nobody sat can be given other questions, unless they're all withdrawn" {
   with_server(() => {
     north = sit_mistyped_booklet()
-    expect board().post("/exams/1/booklets", booklet_json("Z", [(1, "ABC")])).status() == 201
+    expect send_booklet("Z", [(1, "ABC")]).status() == 201
     expect booklet_flags().json_at("items.2") == `{"code":"Z","candidates":0,"flagged":[]}`
-    expect send_layout("correction", "Z", "2 ABC, 3 ABC").int_at("candidates") == 0
+    expect send_layout("correction", "Z", [(2, "ABC"), (3, "ABC")]).int_at("candidates") == 0
 
     expect send_ruling(1, "withdraw").status() == 200
     for route in ["preview", "correction"] {
-      expect_refusal(send_layout(route, "Z", "1 ABC"), "nothing_to_grade")
+      expect_refusal(send_layout(route, "Z", [(1, "ABC")]), "nothing_to_grade")
     }
 
     expect send_sheets(north, ["IDA Z A"]).status() == 400
@@ -162,7 +165,7 @@ test "a sheet has to fit the corrected layout, but not the one that it replaces"
     _ = sit_mistyped_booklet()
     write_directly("update sheet set answers = left(answers, 2) where booklet = 'Y'")
     expect unmarkable_candidate(correct_y()) == "ED"
-    expect correct_y("2 ABC, 1 CAB").status() == 200 and passing() == "CY ED FAY"
+    expect correct_y([(2, "ABC"), (1, "CAB")]).status() == 200 and passing() == "CY ED FAY"
   })
 }
 

@@ -7,7 +7,7 @@ import server/scenarios
 import server/test_db
 import ./main
 import ./scenes {
-  Level, board, booklet_json, connect_directly, layout_json, physics, preview_ruling, send_ruling,
+  Level, board, connect_directly, layout_json, physics, preview_ruling, send_booklet, send_ruling,
   send_sheets, signed_in, sit_physics, while_holding, with_server,
 }
 
@@ -30,8 +30,7 @@ fn with_two_exams(scene: fn()) {
     north = sit_physics()
     expect board().post("/exams", physics).int_at("id") == 2
     for (exam, code) in [(1, "W"), (2, "W"), (2, "X")] {
-      reply = board().post("/exams/{exam}/booklets", booklet_json(code, [(1, "ABCD")]))
-      expect reply.status() == 201
+      expect send_booklet(code, [(1, "ABCD")], exam_id: exam).status() == 201
     }
 
     expect verdict("insert into boundary values (1, 'top', 100), (2, 'top', 100)") == "accepted"
@@ -316,7 +315,7 @@ test "an issue that's under way doesn't hold up another exam" {
     north = sit_physics()
     expect board().post("/exams", physics).int_at("id") == 2
     during_issue(() => {
-      expect board().post("/exams/2/booklets", booklet_json("X", [(1, "ABCD")])).status() == 201
+      expect send_booklet("X", [(1, "ABCD")], exam_id: 2).status() == 201
       expect send_sheets(north, ["GUS X B"], exam_id: 2).status() == 200
       expect send_ruling(1, "rekey", "B", exam_id: 2).status() == 200
       expect board().post("/exams/2/issue", "").status() == 200

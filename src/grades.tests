@@ -3,7 +3,7 @@ import tasks
 import server/scenarios
 import server/test_db
 import ./scenes {
-  board, booklet_json, expect_refusal, expect_stale, passing, preview_ruling, send_layout,
+  board, expect_refusal, expect_stale, passing, preview_ruling, send_booklet, send_layout,
   send_ruling, send_sheets, signed_in, sit_physics, sit_readme_exam, stored_grades, up_and_down,
   with_server, write_directly,
 }
@@ -38,7 +38,7 @@ test "no route changes an issued grade, though a preview still works" {
       send_sheets(north, ["GUS X ABCD"]),
       send_sheets(north, ["ED X ABCD"]),
       north.delete("/exams/1/sheets/ED"),
-      board().post("/exams/1/booklets", booklet_json("W", [(1, "ABCD")])),
+      send_booklet("W", [(1, "ABCD")]),
       send_ruling(4, "withdraw"),
       board().post("/exams/1/issue", ""),
     ] {
@@ -98,7 +98,7 @@ test "the issue checks a sheet whatever another program has named its candidate"
 // Another program withdraws the only question of KIM's booklet, Z.
 fn sit_empty_booklet() -> scenarios.TestClient {
   north = sit_readme_exam()
-  expect board().post("/exams/1/booklets", booklet_json("Z", [(2, "CBA")])).status() == 201
+  expect send_booklet("Z", [(2, "CBA")]).status() == 201
   expect send_sheets(north, ["KIM Z -"]).status() == 200
   write_directly("update question set is_withdrawn = true where number = 2")
   north
@@ -135,10 +135,10 @@ test "a booklet with nothing to grade stops the issue ahead of an unmarkable she
 test "a ruling, a new booklet and the issue each say why there would be nothing to grade" {
   with_server(() => {
     _ = sit_readme_exam()
-    expect board().post("/exams/1/booklets", booklet_json("Z", [(2, "ABC")])).status() == 201
+    expect send_booklet("Z", [(2, "ABC")]).status() == 201
     ruling = send_ruling(2, "withdraw")
     write_directly("update question set is_withdrawn = true where number = 2")
-    booklet = board().post("/exams/1/booklets", booklet_json("W", [(2, "ABC")]))
+    booklet = send_booklet("W", [(2, "ABC")])
     for (refused, reason) in [
       (ruling, "that would leave a booklet with no question"),
       (booklet, "all of its questions are withdrawn"),
@@ -148,7 +148,7 @@ test "a ruling, a new booklet and the issue each say why there would be nothing 
       expect refused.text_at("error") == reason
     }
 
-    corrected = send_layout("correction", "Z", "1 ABC")
+    corrected = send_layout("correction", "Z", [(1, "ABC")])
     expect corrected.status() == 200 and corrected.int_at("candidates") == 0
     expect issue_physics() == 200
   })
@@ -157,7 +157,7 @@ test "a ruling, a new booklet and the issue each say why there would be nothing 
 test "two booklets that no one ruling can mend are mended as README.md says" {
   with_server(() => {
     _ = sit_empty_booklet()
-    expect board().post("/exams/1/booklets", booklet_json("W", [(1, "ABC")])).status() == 201
+    expect send_booklet("W", [(1, "ABC")]).status() == 201
     write_directly("update question set is_withdrawn = true where number = 1")
     expect_nothing_to_grade()
     expect send_ruling(1, "restore").status() == 409 and send_ruling(2, "restore").status() == 409

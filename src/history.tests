@@ -4,9 +4,9 @@ import server/scenarios { Reply, TestClient, kill, start }
 import server/test_db
 import ./model { At, Center, Exam, Fate, Layout, Name, Offset, Pick, Sent, Sheet, Version }
 import ./scenes {
-  board, booklet_json, expect_bad_field, expect_refusal, expect_stale, preview_ruling, send_layout,
-  send_ruling, send_sheets, signed_in, unmarkable_candidate, with_server, write_directly,
-  written_layout,
+  board, expect_bad_field, expect_refusal, expect_stale, layout_json, preview_ruling, send_booklet,
+  send_layout, send_ruling, send_sheets, signed_in, unmarkable_candidate, with_server,
+  write_directly,
 }
 
 with scenarios
@@ -28,8 +28,7 @@ fn set_exam(exam: Exam) {
 }
 
 fn add_booklet(edit exam: Exam, version: Version, layout: Layout) {
-  body = booklet_json(version.name.upper_ascii(), layout.map(item => (item.0, item.1[..])))
-  reply = board().post("/exams/{exam.id}/booklets", body)
+  reply = send_booklet(version.name.upper_ascii(), layout, exam_id: exam.id)
   var added = copy exam
   added.booklets[version] = layout
   added.booklets_as_set[version] = layout
@@ -110,10 +109,6 @@ fn rekey(edit exam: Exam, at: At, key: Offset, is_preview: Bool) {
   if not is_preview { exam = ruled }
 }
 
-fn written(layout: Layout) -> Text {
-  layout.map(((number, options)) => "{number} {options}").join(", ")
-}
-
 // A layout, which has as many questions as the one in force unless it's resized.
 data Printing { first: At, is_reversed: Bool, shuffles: [Offset; 4], is_resized: Bool }
 
@@ -127,7 +122,7 @@ fn Printing.layout(self, exam: Exam, version: Version) -> Layout {
 
 fn correct(edit exam: Exam, version: Version, layout: Layout, is_preview: Bool) {
   route = if is_preview { "preview" } else { "correction" }
-  reply = send_layout(route, version.name.upper_ascii(), written(layout), exam_id: exam.id)
+  reply = send_layout(route, version.name.upper_ascii(), layout, exam_id: exam.id)
 
   if exam.is_issued and not is_preview { return expect_refusal(reply, "issued") }
   if not exam.booklets.has(version) {
@@ -202,9 +197,9 @@ fn expect_reports(exam: Exam) {
     versions.map(version => board().get("{path}/analysis?booklet={version.name.upper_ascii()}"))
   for at, version in versions {
     expect_analysis(exam.only(version), parts[at])
-    expect listed.json_at("items.{at}.questions") == written_layout(written(exam.booklets[version]))
+    expect listed.json_at("items.{at}.questions") == layout_json(exam.booklets[version])
     expect listed.json_at("items.{at}.questions_as_set")
-      == written_layout(written(exam.booklets_as_set[version]))
+      == layout_json(exam.booklets_as_set[version])
   }
 
   expect board().get("{path}/booklet-flags").json_at("items")
@@ -389,7 +384,7 @@ fn meddle(edit exam: Exam, meddling: Meddling) {
       layout = printing.layout(exam, version)
       exam = exam.entered_as(version, layout) else return
       write_directly("""
-        update booklet set corrected_questions = {written_layout(written(layout))}::text::jsonb
+        update booklet set corrected_questions = {layout_json(layout)}::text::jsonb
         where exam_id = {exam.id} and code = upper({version.name})
         """)
     }

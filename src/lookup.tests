@@ -4,8 +4,9 @@ import tasks
 import server/scenarios
 import server/test_db
 import ./scenes {
-  board, booklet_json, expect_bad_field, passing, send_layout, send_ruling, send_sheets, signed_in,
-  sit_mistyped_booklet, sit_readme_exam, unmarkable_candidate, with_server, write_directly,
+  board, expect_bad_field, layout_json, passing, send_booklet, send_layout, send_ruling,
+  send_sheets, signed_in, sit_mistyped_booklet, sit_readme_exam, unmarkable_candidate, with_server,
+  write_directly,
 }
 
 with scenarios
@@ -143,11 +144,11 @@ test "a withdrawn question is shown as that, whatever was chosen" {
 test "a marking has just its booklet's questions, by the layout in force" {
   with_server(() => {
     north = sit_readme_exam()
-    expect board().post("/exams/1/booklets", booklet_json("Z", [(2, "CBA")])).status() == 201
+    expect send_booklet("Z", [(2, "CBA")]).status() == 201
     expect send_sheets(north, ["KIM Z B"]).status() == 200
     expect marking_of("KIM") == "1/1 pass: 2 B right"
 
-    expect send_layout("correction", "Z", "2 BAC").status() == 200
+    expect send_layout("correction", "Z", [(2, "BAC")]).status() == 200
     expect marking_of("KIM") == "0/1 fail: 2 A wrong"
     expect board().get("/exams/1/sheets/KIM?marked=true").text_at("answers") == "B"
 
@@ -181,7 +182,7 @@ test "a marking shows the grade that's earned, and leaves a stale one as it is" 
 test "a stored layout that isn't valid only stops its own sheets' markings" {
   with_server(() => {
     _ = sit_mistyped_booklet()
-    invalid = scenes.written_layout("2 ABC, 1 BBA, 3 ABC")
+    invalid = layout_json([(2, "ABC"), (1, "BBA"), (3, "ABC")])
     write_directly(
       "update booklet set corrected_questions = {invalid}::text::jsonb where code = 'Y'"
     )
@@ -202,7 +203,7 @@ test "a marking that's held up goes by the sheet, layout and rulings of one mome
       // The lookup has read the sheet and the questions by the time that it waits for this.
       scenes.while_holding("lock table boundary", () => {
         _ = tasks.sleep(2s)
-        corrected = scenes.written_layout("1 ABC, 2 ABC, 3 ABC")
+        corrected = layout_json([(1, "ABC"), (2, "ABC"), (3, "ABC")])
         write_directly("update booklet set corrected_questions = {corrected}::text::jsonb")
       })
 

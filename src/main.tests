@@ -2,7 +2,7 @@ import keys
 import server/access_test { Customer }
 import server/scenarios { TestClient }
 import ./scenes {
-  board, booklet_json, physics, send_layout, send_ruling, send_sheets, set_physics, signed_in,
+  board, physics, send_booklet, send_layout, send_ruling, send_sheets, set_physics, signed_in,
 }
 
 with scenarios
@@ -18,7 +18,7 @@ fn with_open_exam(scene: fn()) {
 
 fn take_through_to_issue(center: TestClient, code: Str) {
   id = board().post("/exams", physics).int_at("id")
-  _ = board().post("/exams/{id}/booklets", booklet_json("X", [(1, "ABCD"), (2, "ABCD")]))
+  _ = send_booklet("X", [(1, "ABCD"), (2, "ABCD")], exam_id: id)
   _ = send_sheets(center, ["{code}-1 X AB", "{code}-2 X AA"], exam_id: id)
   for action in ["withdraw", "restore", "accept&option=A"] {
     _ = board().get("/exams/{id}/questions/2/preview?action={action}")
@@ -26,7 +26,7 @@ fn take_through_to_issue(center: TestClient, code: Str) {
 
   _ = send_ruling(2, "accept", "A", exam_id: id)
   for route in ["preview", "correction"] {
-    _ = send_layout(route, "X", "2 ABCD, 1 ABCD", exam_id: id)
+    _ = send_layout(route, "X", [(2, "ABCD"), (1, "ABCD")], exam_id: id)
   }
 
   _ = board().post("/exams/{id}/issue", "")

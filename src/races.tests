@@ -4,7 +4,7 @@ import tasks
 import server/scenarios { Reply }
 import server/test_db
 import ./scenes {
-  board, booklet_json, grades_as_set, preview_ruling, send_layout, send_ruling, send_sheets,
+  board, grades_as_set, preview_ruling, send_booklet, send_layout, send_ruling, send_sheets,
   sit_physics, stored_grades, with_server,
 }
 
@@ -49,7 +49,7 @@ test "of a new booklet and the withdrawal of its only question, just one is acce
     _ = sit_physics()
     endings = simulate(only: [], () => tasks.map_index(2, i => {
       if i == 0 { return ending(send_ruling(4, "withdraw")) }
-      ending(board().post("/exams/1/booklets", booklet_json("W", [(4, "ABCD")])))
+      ending(send_booklet("W", [(4, "ABCD")]))
     }))
 
     if test_db.rows("select 1 from booklet where code = 'W'").is_empty() {
@@ -132,7 +132,7 @@ test "a key that's corrected during a withdrawal and an upload is kept, and mark
 // ## Correcting a booklet
 
 // FAY's AC then has full marks.
-fn correct_z() -> Reply { send_layout("correction", "Z", "1 ABCD, 2 ACBD") }
+fn correct_z() -> Reply { send_layout("correction", "Z", [(1, "ABCD"), (2, "ACBD")]) }
 
 test "a sheet that arrives during a correction and a ruling is graded under both" {
   set_time_limit(120s)
@@ -153,11 +153,10 @@ test "of a correction and something that clashes with it, just one is accepted" 
   set_time_limit(120s)
   with_server(() => {
     north = sit_physics()
-    expect board().post("/exams/1/booklets", booklet_json("W", [(1, "ABCD"), (2, "ABCD")])).status()
-      == 201
+    expect send_booklet("W", [(1, "ABCD"), (2, "ABCD")]).status() == 201
     is_upload = each(true, false)
     endings = simulate(only: [], () => tasks.map_index(2, i => {
-      if i == 0 { return ending(send_layout("correction", "W", "4 ABCD")) }
+      if i == 0 { return ending(send_layout("correction", "W", [(4, "ABCD")])) }
       ending(if is_upload { send_sheets(north, ["GUS W AB"]) } else { send_ruling(4, "withdraw") })
     }))
 
@@ -211,7 +210,7 @@ test "a marking during a correction and an upload has the sheet and the layout o
     replies = simulate(only: [], () => tasks.map_index(2, i => {
       if i == 0 { return board().get("/exams/1/sheets/FAY?marked=true") }
       expect send_sheets(north, ["FAY X ABCD"]).status() == 200
-      send_layout("correction", "Z", "1 ABCD")
+      send_layout("correction", "Z", [(1, "ABCD")])
     }))
 
     // FAY's first sheet wouldn't fit the corrected Z.

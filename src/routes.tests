@@ -4,8 +4,8 @@ import tasks
 import server/scenarios
 import server/test_db
 import ./scenes {
-  board, booklet_json, physics, send_layout, send_ruling, send_sheets, sit_physics, while_holding,
-  with_server,
+  board, layout_json, physics, send_booklet, send_layout, send_ruling, send_sheets, sit_physics,
+  while_holding, with_server,
 }
 
 with scenarios
@@ -66,10 +66,10 @@ test "no crowd of writes to one exam stops a write to another" {
       "select from exam where id = 1 for update",
       i => match write {
         0 => send_sheets(north, ["C{i} X ABCD"])
-        1 => board().post("/exams/1/booklets", booklet_json("B{i}", [(1, "ABCD")]))
+        1 => send_booklet("B{i}", [(1, "ABCD")])
         2 => send_ruling(4, "withdraw")
         3 => north.delete("/exams/{"0".repeat(i)}1/sheets/ANN")  // However its id is spelled.
-        4 => send_layout("correction", "Z", "2 ABCD, 1 ABCD")
+        4 => send_layout("correction", "Z", [(2, "ABCD"), (1, "ABCD")])
         else => board().post("/exams/1/issue", "")
       },
       () => expect board().post("/exams/2/issue", "").status() == 200,
@@ -85,20 +85,20 @@ test "slow work on many exams at once leaves room for quick requests" {
   with_server(() => {
     for id in 1..=crowd_size {
       expect board().post("/exams", physics).status() == 201
-      expect board().post("/exams/{id}/booklets", booklet_json("W", [(1, "ABCD")])).status() == 201
+      expect send_booklet("W", [(1, "ABCD")], exam_id: id).status() == 201
     }
 
     report = each("analysis", "booklet-flags", "questions/4/preview?action=withdraw", "layout")
     statuses = crowd(
       "lock table sheet",
       i => match report {
-        "layout" => send_layout("preview", "W", "2 ABCD", exam_id: i + 1)
+        "layout" => send_layout("preview", "W", [(2, "ABCD")], exam_id: i + 1)
         else => board().get("/exams/{i + 1}/{report}")
       },
       () => {
         writes = crowd(
           "select from exam for update",
-          i => board().post("/exams/{i + 1}/booklets", booklet_json("X", [(1, "ABCD")])),
+          i => send_booklet("X", [(1, "ABCD")], exam_id: i + 1),
           () => expect board().get("/exams/1").status() == 200,
         )
 
@@ -116,7 +116,7 @@ test "a write that's sent as a dry run isn't made" {
   with_server(() => {
     north = scenes.sit_readme_exam()
     before = test_db.read_rows()
-    layout = "\{\"questions\":{scenes.written_layout("3 ABC, 1 ABC, 2 BCA")}}"
+    layout = "\{\"questions\":{layout_json([(3, "ABC"), (1, "ABC"), (2, "BCA")])}}"
     sheets = `{"sheets":[{"candidate":"ANN","booklet":"X","answers":"AAA"}]}`
     for refused in [
       board().post("/exams/1/issue?dry_run=true", ""),

@@ -3,7 +3,7 @@ import tasks
 import server/scenarios { Reply, kill, start }
 import server/test_db
 import ./scenes {
-  board, booklet_json, expect_bad_field, expect_refusal, grades_as_set, passing, preview_ruling,
+  board, expect_bad_field, expect_refusal, grades_as_set, passing, preview_ruling, send_booklet,
   send_ruling, send_sheets, signed_in, sit_physics, sit_readme_exam, stored_grades, with_server,
 }
 
@@ -70,7 +70,7 @@ test "a preview ignores an empty option and an unknown field, and a ruling refus
 test "a booklet's only question can't be withdrawn" {
   with_server(() => {
     _ = sit_physics()
-    expect board().post("/exams/1/booklets", booklet_json("W", [(4, "ABCD")])).status() == 201
+    expect send_booklet("W", [(4, "ABCD")]).status() == 201
     expect_refusal(preview_ruling(4, "withdraw"), "nothing_to_grade")
     expect send_ruling(4, "withdraw").status() == 409 and stored_grades() == grades_as_set
   })
@@ -113,10 +113,7 @@ test "a booklet of withdrawn questions is refused" {
   with_server(() => {
     _ = sit_physics()
     _ = send_ruling(4, "withdraw")
-    expect_refusal(
-      board().post("/exams/1/booklets", booklet_json("W", [(4, "ABCD")])),
-      "nothing_to_grade",
-    )
+    expect_refusal(send_booklet("W", [(4, "ABCD")]), "nothing_to_grade")
   })
 }
 

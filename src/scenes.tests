@@ -9,6 +9,7 @@ import server/test_db
 import ./access { Role }
 import ./database
 import ./main
+import ./model { Layout }
 
 const admin_token: Str = "the admin's token for tests"
 
@@ -38,39 +39,33 @@ pub const physics: Str = """
    "grades":[\{"grade":"merit","min_percent":75},\{"grade":"pass","min_percent":50},\{"grade":"fail","min_percent":0}]}
   """
 
-// Each item is a question's number, and its options in the order that they're printed.
-pub fn layout_json(items: [(Int, Str)]) -> Text {
-  printed = items.map(((question, options)) => {
+pub fn layout_json(layout: Layout) -> Text {
+  printed = layout.map(((question, options)) => {
     json.object().put("question", question).text("options", options).finish()
   })
 
   "[{printed.join(",")}]"
 }
 
-pub fn booklet_json(code: Str, items: [(Int, Str)]) -> Text {
-  "\{\"code\":{json.quote(code)},\"questions\":{layout_json(items)}}"
-}
-
-// Sends a layout such as "2 ABC, 1 CAB" to a booklet's route, which is "preview" or "correction".
-pub fn send_layout(
-  route: Str,
+pub fn send_booklet(
   code: Str,
-  layout: Str,
+  layout: Layout,
   client: TestClient = board(),
   exam_id: Int = 1,
 ) -> Reply {
-  client.post(
-    "/exams/{exam_id}/booklets/{code}/{route}",
-    "\{\"questions\":{written_layout(layout)}}",
-  )
+  body = "\{\"code\":{json.quote(code)},\"questions\":{layout_json(layout)}}"
+  client.post("/exams/{exam_id}/booklets", body)
 }
 
-// Returns the JSON for a layout such as "2 ABC, 1 CAB".
-pub fn written_layout(layout: Str) -> Text {
-  layout_json(layout.split(',').filter(item => not item.is_empty()).map(item => {
-    [number, options] = item.words().list() else panic("an item has two words")
-    (number.to_int() else panic("its first word is a number"), options)
-  }))
+// Sends a layout to a booklet's route, which is "preview" or "correction".
+pub fn send_layout(
+  route: Str,
+  code: Str,
+  layout: Layout,
+  client: TestClient = board(),
+  exam_id: Int = 1,
+) -> Reply {
+  client.post("/exams/{exam_id}/booklets/{code}/{route}", "\{\"questions\":{layout_json(layout)}}")
 }
 
 // Sets `physics` as exam 1. A candidate with full marks answers ABCD on X, BDAC on Y and AB on Z.
@@ -80,13 +75,9 @@ pub fn set_physics() {
 }
 
 pub fn set_booklets() {
-  for body in [
-    booklet_json("X", [(1, "ABCD"), (2, "ABCD"), (3, "ABCD"), (4, "ABCD")]),
-    booklet_json("Y", [(3, "BCDA"), (1, "BCDA"), (4, "DABC"), (2, "CABD")]),
-    booklet_json("Z", [(1, "ABCD"), (2, "ABCD")]),
-  ] {
-    expect board().post("/exams/1/booklets", body).status() == 201
-  }
+  expect send_booklet("X", [(1, "ABCD"), (2, "ABCD"), (3, "ABCD"), (4, "ABCD")]).status() == 201
+  expect send_booklet("Y", [(3, "BCDA"), (1, "BCDA"), (4, "DABC"), (2, "CABD")]).status() == 201
+  expect send_booklet("Z", [(1, "ABCD"), (2, "ABCD")]).status() == 201
 }
 
 // Each sheet is written as its candidate, booklet and answers, as in "ANN X AB-D".
@@ -157,8 +148,7 @@ pub const readme_exam: Str = """
 // Sets README.md's exam, or one like it, as exam 1. A candidate with full marks answers AAA on X.
 pub fn set_readme_exam(exam: Str = readme_exam) {
   expect board().post("/exams", exam).int_at("id") == 1
-  booklet = booklet_json("X", [(3, "CAB"), (1, "ABC"), (2, "BCA")])
-  expect board().post("/exams/1/booklets", booklet).status() == 201
+  expect send_booklet("X", [(3, "CAB"), (1, "ABC"), (2, "BCA")]).status() == 201
 }
 
 // Sets that exam and uploads its sheets. Returns their center. In the common order they are ABA,
@@ -174,8 +164,7 @@ pub fn sit_readme_exam(exam: Str = readme_exam) -> TestClient {
 // entered, only CY and GUS pass.
 pub fn sit_mistyped_booklet() -> TestClient {
   north = sit_readme_exam()
-  booklet = booklet_json("Y", [(2, "ABC"), (1, "BCA"), (3, "ABC")])
-  expect board().post("/exams/1/booklets", booklet).status() == 201
+  expect send_booklet("Y", [(2, "ABC"), (1, "BCA"), (3, "ABC")]).status() == 201
   expect send_sheets(north, ["ED Y BBC", "FAY Y BBC", "GUS Y BCC", "HAL Y AAA"]).status() == 200
   north
 }

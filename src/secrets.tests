@@ -80,7 +80,9 @@ test "a center can't tell that a key or a booklet was corrected, or that rulings
     north = signed_in("north", :center)
     expect send_sheets(north, ["ANN X --CA"]).status() == 200
     last = worlds.secretly(owner: board(), outsiders: [north], () => {
-      expect send_layout("correction", "Y", "1 DCBA, 2 ABCD, 4 BADC, 3 CDAB").status() == 200
+      expect send_layout("correction", "Y", [(1, "DCBA"), (2, "ABCD"), (4, "BADC"), (3, "CDAB")])
+          .status()
+        == 200
       expect send_ruling(2, "rekey", "A").status() == 200
       _ = send_ruling(1, "withdraw")
       send_ruling(4, "accept", "A")
