@@ -8,7 +8,7 @@ database. It needs psql and a quiet machine, and its usual 200 rounds take about
 import itertools, math, pathlib, random, statistics, sys, time
 
 sys.path.insert(0, str(pathlib.Path(__file__).resolve().parent.parent / "test"))
-from server import add_center, call, on_x, running_server, sit_physics, sql
+from server import add_booklet, add_center, add_exam, call, in_order, on_x, running_server, sit_readme_exam, sql
 
 ROUNDS = int(sys.argv[1]) if sys.argv[1:] else 200
 GUESSES = ["AAA", "BAA", "CAA"]
@@ -54,11 +54,8 @@ def guess_and_blank(label, exam, center, guesses, blank):
 
 def set_exam(questions, grades):
     """Every key is A, and the grades are 5% apart."""
-    exam = "/exams/%d" % call("POST", "/exams", {
-        "title": "Exam", "questions": [{"options": 4, "key": "A"}] * questions,
-        "grades": [{"grade": name, "min_percent": 95 - 5 * at} for at, name in enumerate(grades)]})["id"]
-    call("POST", f"{exam}/booklets", {
-        "code": "X", "questions": [{"question": at + 1, "options": "ABCD"} for at in range(questions)]})
+    exam = add_exam([(4, "A")] * questions, {name: 95 - 5 * at for at, name in enumerate(grades)})
+    add_booklet(exam, "X", in_order(questions, "ABCD"))
     return exam
 
 
@@ -70,7 +67,7 @@ def bad_sheet(center):
 
 
 def saved(center):
-    exam = sit_physics(center)
+    exam = sit_readme_exam(center)
     for label, grade in [("saved", "fail"), ("saved after a rekey", "pass")]:
         guess_and_blank(label, exam, center, {guess: guess for guess in GUESSES}, "---")
         timed(exam, center, on_x(copies("BAA")))
@@ -81,7 +78,7 @@ def saved(center):
 
 
 def too_many(center):
-    exam = sit_physics(center)
+    exam = sit_readme_exam(center)
     for first in range(0, 99_996, 5000):
         timed(exam, center, on_x(copies("---", min(5000, 99_996 - first), first)))
 

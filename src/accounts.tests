@@ -5,7 +5,7 @@ import server/scenarios { anonymous, fill_in_path }
 import server/test_db
 import ./scenes {
   board, expect_refusal, send_booklet, send_layout, send_ruling, send_sheets, signed_in,
-  sit_physics, with_server, with_token,
+  sit_chemistry, with_server, with_token,
 }
 
 with scenarios
@@ -59,7 +59,7 @@ test "a stolen token can't renew itself by a request that outlasts it" {
 test "no route serves a token that was replaced while the request was arriving" {
   set_time_limit(120s)
   with_server(() => {
-    _ = sit_physics()
+    _ = sit_chemistry()
     for (method, pattern) in scenarios.served_routes() {
       if pattern == "/healthz" { continue }
       is_upload = method == "POST" and pattern.ends_with("/sheets")
@@ -82,7 +82,7 @@ test "no route serves a token that was replaced while the request was arriving" 
 test "a write isn't saved if its token is replaced while it waits for the exam" {
   set_time_limit(120s)
   with_server(() => {
-    (north, bo) = (sit_physics(), signed_in("bo", :board))
+    (north, bo) = (sit_chemistry(), signed_in("bo", :board))
     before = test_db.read_rows().filter(row => row.table != "account")
     write = each(0..6)
     statuses = tasks.map_index(2, i => {
@@ -113,7 +113,7 @@ test "a write isn't saved if its token is replaced while it waits for the exam" 
 test "wherever a center's write has got to, its token is replaced at once, and it then saves nothing" {
   set_time_limit(120s)
   with_server(() => {
-    north = sit_physics()
+    north = sit_chemistry()
     locks: sql.Statement = match each(0..5) {
       0 => "select from exam for update"
       1 => "select from question for update"

@@ -2,8 +2,8 @@ import keys
 import tasks
 import server/scenarios
 import ./scenes {
-  board, passing, send_booklet, send_ruling, send_sheets, set_physics, signed_in,
-  sit_mistyped_booklet, sit_physics, sit_readme_exam, with_server,
+  board, passing, send_booklet, send_ruling, send_sheets, set_chemistry, signed_in, sit_chemistry,
+  sit_mistyped_booklet, sit_readme_exam, with_server,
 }
 
 with scenarios
@@ -11,7 +11,7 @@ with Keys, keys.KeyChecks = scenes.fake_keys()
 
 test "an examiner sees the question whose top band preferred a wrong option" {
   with_server(() => {
-    north = sit_physics()
+    north = sit_chemistry()
     expect north.get("/exams/1/analysis").status() == 403
 
     found = signed_in("eve", :examiner).get("/exams/1/analysis?flagged=true")
@@ -26,7 +26,7 @@ test "an examiner sees the question whose top band preferred a wrong option" {
 
 test "each question's options and blanks add up to those who received it" {
   with_server(() => {
-    _ = sit_physics()
+    _ = sit_chemistry()
     all = board().get("/exams/1/analysis")
     for at, received in [6, 6, 5, 5] {
       var total = 0
@@ -60,7 +60,7 @@ test "a withdrawn question is still flagged, and that doesn't stop the issue" {
 
 test "an exam that nobody has sat has no flags" {
   with_server(() => {
-    set_physics()
+    set_chemistry()
     expect board().get("/exams/1/analysis?flagged=false").int_at("questions.size") == 4
     expect board().get("/exams/2/analysis").status() == 404
   })
@@ -69,7 +69,7 @@ test "an exam that nobody has sat has no flags" {
 test "a cohort of several batches is counted once, even while a center is uploading" {
   set_time_limit(120s)
   with_server(() => {
-    set_physics()
+    set_chemistry()
     north = signed_in("north", :center)
     sheets = List.filled_by(4001, number => "C{number} Z AB")
     expect send_sheets(north, sheets.map(sheet => sheet[..])).status() == 200
@@ -107,7 +107,7 @@ test "a booklet's own analysis flags a slip that the other booklets outvote" {
 
 test "a booklet's analysis is the whole exam's, once the other booklets' sheets are removed" {
   with_server(() => {
-    north = sit_physics()
+    north = sit_chemistry()
     (code, others) = each(("X", "BO CY ED FAY"), ("Y", "ANN DI FAY"), ("Z", "ANN BO CY DI ED"))
     own = board().get("/exams/1/analysis?booklet={code}")
     for candidate in others.words() {

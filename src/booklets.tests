@@ -1,7 +1,8 @@
 import keys
 import server/scenarios
 import ./scenes {
-  expect_bad_field, expect_refusal, layout_json, send_booklet, set_physics, signed_in, with_server,
+  expect_bad_field, expect_refusal, layout_json, send_booklet, set_chemistry, signed_in,
+  with_server,
 }
 
 with scenarios
@@ -9,7 +10,7 @@ with Keys, keys.KeyChecks = scenes.fake_keys()
 
 test "the board adds booklets, which examiners can see and centers can't" {
   with_server(() => {
-    set_physics()
+    set_chemistry()
     (north, eve) = (signed_in("north", :center), signed_in("eve", :examiner))
     layout = layout_json([(1, "ABCD"), (2, "ABCD")])
     expect eve.get("/exams/1/booklets").json_at("items.2")
@@ -25,7 +26,7 @@ test "the board adds booklets, which examiners can see and centers can't" {
 
 test "a booklet that isn't a shuffle of the exam is refused" {
   with_server(() => {
-    set_physics()
+    set_chemistry()
     for (refused, field) in [
       (send_booklet("W", [(1, "ABCD"), (5, "ABCD")]), "questions[1].question"),
       (send_booklet("W", [(1, "ABCD"), (1, "DCBA")]), "questions[1].question"),
@@ -43,7 +44,7 @@ test "a booklet that isn't a shuffle of the exam is refused" {
 
 test "an exam has at most 100 booklets" {
   with_server(() => {
-    set_physics()
+    set_chemistry()
     for number in 4..=101 {
       reply = send_booklet("B{number}", [(1, "ABCD")])
       expect reply.status() == if number <= 100 { 201 } else { 409 }

@@ -110,7 +110,7 @@ test "a layout is refused if it's no shuffle of the exam, or a stored sheet does
 test "a layout is refused if it doesn't print a letter that a sheet has" {
   with_server(() => {
     north = signed_in("north", :center)
-    exam = scenes.physics.replace(`{"options":4,"key":"B"}`, `{"options":2,"key":"B"}`)
+    exam = scenes.chemistry.replace(`{"options":4,"key":"B"}`, `{"options":2,"key":"B"}`)
     expect board().post("/exams", exam).status() == 201
     expect send_booklet("Y", [(1, "ABCD")]).status() == 201
     expect send_sheets(north, ["ANN Y B", "BO Y C", "CY Y -"]).status() == 200

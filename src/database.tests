@@ -7,8 +7,8 @@ import server/scenarios
 import server/test_db
 import ./main
 import ./scenes {
-  Level, board, connect_directly, layout_json, physics, preview_ruling, send_booklet, send_ruling,
-  send_sheets, signed_in, sit_physics, while_holding, with_server,
+  Level, board, chemistry, connect_directly, layout_json, preview_ruling, send_booklet, send_ruling,
+  send_sheets, signed_in, sit_chemistry, while_holding, with_server,
 }
 
 with scenarios
@@ -27,8 +27,8 @@ fn verdict(statement: sql.Statement, level: Level = :serializable) -> Text {
 // to, so that no foreign key stands in for a rule.
 fn with_two_exams(scene: fn()) {
   with_server(() => {
-    north = sit_physics()
-    expect board().post("/exams", physics).int_at("id") == 2
+    north = sit_chemistry()
+    expect board().post("/exams", chemistry).int_at("id") == 2
     for (exam, code) in [(1, "W"), (2, "W"), (2, "X")] {
       expect send_booklet(code, [(1, "ABCD")], exam_id: exam).status() == 201
     }
@@ -94,7 +94,7 @@ test "grades and rulings change only while their exam is open" {
 
 test "a key is corrected only while its exam is open, and stays corrected" {
   with_server(() => {
-    _ = sit_physics()
+    _ = sit_chemistry()
     expect verdict("update question set corrected_key = 0 where number = 4") == "accepted"
     expect send_ruling(4, "restore").status() == 200
     expect board().post("/exams/1/issue", "").status() == 200
@@ -110,7 +110,7 @@ test "a key is corrected only while its exam is open, and stays corrected" {
 
 test "a corrected key is another of the options, and a second answer isn't the key in force" {
   with_server(() => {
-    _ = sit_physics()
+    _ = sit_chemistry()
 
     // Question 4 was set with option 3.
     cases: List<(Int?, Int?, Bool)> = [
@@ -140,7 +140,7 @@ fn correct_directly(code: Str, layout: Text?) -> Text {
 
 test "a layout is corrected only while its exam is open, and stays corrected" {
   with_server(() => {
-    _ = sit_physics()
+    _ = sit_chemistry()
     (as_set, corrected) =
       (layout_json([(1, "ABCD"), (2, "ABCD")]), layout_json([(1, "ABCD"), (2, "ACBD")]))
     expect correct_directly("Z", corrected) == "accepted"
@@ -236,7 +236,7 @@ test "a candidate has one sheet in an exam" {
 
 test "a stored grade is always one of its own exam's" {
   with_two_exams(() => {
-    expect board().post("/exams", physics.replace("merit", "honors")).int_at("id") == 3
+    expect board().post("/exams", chemistry.replace("merit", "honors")).int_at("id") == 3
     before = test_db.read_rows()
     expect verdict("insert into sheet values (2, 'HAL', 2, 'X', 'A', 'honors')") != "accepted"
     expect verdict("update sheet set grade = 'honors' where exam_id = 2") != "accepted"
@@ -289,7 +289,7 @@ fn during_issue(meanwhile: concurrent fn()) {
 test "what the issue has checked can't be changed before it's saved" {
   set_time_limit(120s)
   with_server(() => {
-    _ = sit_physics()
+    _ = sit_chemistry()
     write = each(0..8)
     during_issue(() => {
       said = verdict(match write {
@@ -312,8 +312,8 @@ test "what the issue has checked can't be changed before it's saved" {
 
 test "an issue that's under way doesn't hold up another exam" {
   with_server(() => {
-    north = sit_physics()
-    expect board().post("/exams", physics).int_at("id") == 2
+    north = sit_chemistry()
+    expect board().post("/exams", chemistry).int_at("id") == 2
     during_issue(() => {
       expect send_booklet("X", [(1, "ABCD")], exam_id: 2).status() == 201
       expect send_sheets(north, ["GUS X B"], exam_id: 2).status() == 200

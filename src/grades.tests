@@ -4,24 +4,25 @@ import server/scenarios
 import server/test_db
 import ./scenes {
   board, expect_refusal, expect_stale, passing, preview_ruling, send_booklet, send_layout,
-  send_ruling, send_sheets, signed_in, sit_physics, sit_readme_exam, stored_grades, up_and_down,
+  send_ruling, send_sheets, signed_in, sit_chemistry, sit_readme_exam, stored_grades, up_and_down,
   with_server, write_directly,
 }
 
 with scenarios
 with Keys, keys.KeyChecks = scenes.fake_keys()
 
-fn issue_physics() -> Int { board().post("/exams/1/issue", "").status() }
+fn issue_exam() -> Int { board().post("/exams/1/issue", "").status() }
 
 test "a center sees its own candidates' grades, once the board has issued them" {
   with_server(() => {
-    (north, south, eve) = (sit_physics(), signed_in("south", :center), signed_in("eve", :examiner))
+    (north, south, eve) =
+      (sit_chemistry(), signed_in("south", :center), signed_in("eve", :examiner))
     _ = send_sheets(south, ["GUS X ABCD"])
     expect eve.get("/exams/1/grades").int_at("items.size") == 7
     expect south.get("/exams/1/grades").text_at("code") == "not_issued"
 
     for client in [north, eve] { expect client.post("/exams/1/issue", "").status() == 403 }
-    expect issue_physics() == 200
+    expect issue_exam() == 200
     expect south.get("/exams/1/grades").json_at("items")
       == `[{"candidate":"GUS","center_id":3,"grade":"merit"}]`
     expect south.get("/exams/2/grades").status() == 404
@@ -30,8 +31,8 @@ test "a center sees its own candidates' grades, once the board has issued them" 
 
 test "no route changes an issued grade, though a preview still works" {
   with_server(() => {
-    north = sit_physics()
-    expect issue_physics() == 200
+    north = sit_chemistry()
+    expect issue_exam() == 200
     issued = stored_grades()
 
     for reply in [
@@ -53,9 +54,9 @@ test "no route changes an issued grade, though a preview still works" {
 test "an upload at the moment of issue is either graded or refused" {
   set_time_limit(120s)
   with_server(() => {
-    north = sit_physics()
+    north = sit_chemistry()
     statuses = simulate(only: [], () => tasks.map_index(2, i => {
-      if i == 0 { issue_physics() } else { send_sheets(north, ["GUS X ABCD"]).status() }
+      if i == 0 { issue_exam() } else { send_sheets(north, ["GUS X ABCD"]).status() }
     }))
 
     expect statuses == [200, if stored_grades().contains("GUS merit") { 200 } else { 409 }]
@@ -72,7 +73,7 @@ test "a stale grade stops the issue, until a ruling mends it" {
 
     mended = send_ruling(1, "restore")
     expect up_and_down(mended) == (0, 1)
-    expect issue_physics() == 200
+    expect issue_exam() == 200
     expect passing(north) == "CY"
   })
 }
@@ -117,7 +118,7 @@ test "a blank sheet that's marked out of 0 isn't issued as a pass" {
     expect send_sheets(north, ["KIM Z -"]).body == `{"added":0,"replaced":1}`
     expect_nothing_to_grade()
 
-    expect send_ruling(2, "restore").status() == 200 and issue_physics() == 200
+    expect send_ruling(2, "restore").status() == 200 and issue_exam() == 200
     expect stored_grades() == "ANN fail, BO fail, CY pass, DI fail, KIM fail"
   })
 }
@@ -150,7 +151,7 @@ test "a ruling, a new booklet and the issue each say why there would be nothing 
 
     corrected = send_layout("correction", "Z", [(1, "ABC")])
     expect corrected.status() == 200 and corrected.int_at("candidates") == 0
-    expect issue_physics() == 200
+    expect issue_exam() == 200
   })
 }
 
@@ -163,7 +164,7 @@ test "two booklets that no one ruling can mend are mended as README.md says" {
     expect send_ruling(1, "restore").status() == 409 and send_ruling(2, "restore").status() == 409
 
     write_directly("update question set is_withdrawn = false where number = 1")
-    expect send_ruling(2, "restore").status() == 200 and issue_physics() == 200
+    expect send_ruling(2, "restore").status() == 200 and issue_exam() == 200
     expect passing() == "CY"
   })
 }

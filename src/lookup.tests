@@ -31,7 +31,7 @@ test "a sheet that isn't in the caller's list gets 404" {
   with_server(() => {
     (north, south) = (sit_readme_exam(), signed_in("south", :center))
     expect send_sheets(south, ["GUS X AAA"]).status() == 200
-    expect board().post("/exams", scenes.physics).int_at("id") == 2
+    expect board().post("/exams", scenes.chemistry).int_at("id") == 2
 
     missing = north.get("/exams/1/sheets/ZED")
     expect missing.status() == 404 and north.get("/exams/1/sheets/GUS").body == missing.body

@@ -2,7 +2,7 @@ import keys
 import server/access_test { Customer }
 import server/scenarios { TestClient }
 import ./scenes {
-  board, physics, send_booklet, send_layout, send_ruling, send_sheets, set_physics, signed_in,
+  board, chemistry, send_booklet, send_layout, send_ruling, send_sheets, set_chemistry, signed_in,
 }
 
 with scenarios
@@ -11,13 +11,13 @@ with Keys, keys.KeyChecks = scenes.fake_keys()
 // The centers share exam 1, which stays open.
 fn with_open_exam(scene: fn()) {
   scenes.with_server(() => {
-    set_physics()
+    set_chemistry()
     scene()
   })
 }
 
 fn take_through_to_issue(center: TestClient, code: Str) {
-  id = board().post("/exams", physics).int_at("id")
+  id = board().post("/exams", chemistry).int_at("id")
   _ = send_booklet("X", [(1, "ABCD"), (2, "ABCD")], exam_id: id)
   _ = send_sheets(center, ["{code}-1 X AB", "{code}-2 X AA"], exam_id: id)
   for action in ["withdraw", "restore", "accept&option=A"] {

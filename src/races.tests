@@ -5,7 +5,7 @@ import server/scenarios { Reply }
 import server/test_db
 import ./scenes {
   board, grades_as_set, preview_ruling, send_booklet, send_layout, send_ruling, send_sheets,
-  sit_physics, stored_grades, with_server,
+  sit_chemistry, stored_grades, with_server,
 }
 
 with scenarios
@@ -25,7 +25,7 @@ fn ending(reply: Reply) -> Text {
 test "a ruling at the moment of issue is either in the issued grades or refused" {
   set_time_limit(120s)
   with_server(() => {
-    north = sit_physics()
+    north = sit_chemistry()
     replies = simulate(only: [], () => tasks.map_index(2, i => {
       if i == 0 { return send_ruling(4, "withdraw") }
       expect board().post("/exams/1/issue", "").status() == 200
@@ -46,7 +46,7 @@ test "a ruling at the moment of issue is either in the issued grades or refused"
 test "of a new booklet and the withdrawal of its only question, just one is accepted" {
   set_time_limit(120s)
   with_server(() => {
-    _ = sit_physics()
+    _ = sit_chemistry()
     endings = simulate(only: [], () => tasks.map_index(2, i => {
       if i == 0 { return ending(send_ruling(4, "withdraw")) }
       ending(send_booklet("W", [(4, "ABCD")]))
@@ -65,7 +65,7 @@ test "of a new booklet and the withdrawal of its only question, just one is acce
 test "of the withdrawals of a booklet's two questions, just one is accepted" {
   set_time_limit(120s)
   with_server(() => {
-    _ = sit_physics()
+    _ = sit_chemistry()
     endings =
       simulate(only: [], () => tasks.map_index(2, i => ending(send_ruling(i + 1, "withdraw"))))
     if withdrawn() == ["1"] {
@@ -81,7 +81,7 @@ test "of the withdrawals of a booklet's two questions, just one is accepted" {
 test "a sheet that's replaced during a ruling is graded on its new answers, under that ruling" {
   set_time_limit(120s)
   with_server(() => {
-    north = sit_physics()
+    north = sit_chemistry()
 
     // Without question 4, DI's old sheet would fail. With it, ED's new one would pass.
     endings = simulate(only: [], () => tasks.map_index(2, i => {
@@ -96,7 +96,7 @@ test "a sheet that's replaced during a ruling is graded on its new answers, unde
 test "a preview during a ruling sees the ruling with its grades, or neither" {
   set_time_limit(120s)
   with_server(() => {
-    _ = sit_physics()
+    _ = sit_chemistry()
 
     // Question 1 has no ruling to restore, so only a mix of before and after could show a move.
     replies = simulate(only: [], () => tasks.map_index(2, i => {
@@ -111,7 +111,7 @@ test "a preview during a ruling sees the ruling with its grades, or neither" {
 test "a key that's corrected during a withdrawal and an upload is kept, and marks the new sheet" {
   set_time_limit(120s)
   with_server(() => {
-    north = sit_physics()
+    north = sit_chemistry()
     endings = simulate(only: [], () => tasks.map_index(3, i => ending(match i {
       0 => send_ruling(4, "rekey", "A")
       1 => send_ruling(4, "withdraw")
@@ -137,7 +137,7 @@ fn correct_z() -> Reply { send_layout("correction", "Z", [(1, "ABCD"), (2, "ACBD
 test "a sheet that arrives during a correction and a ruling is graded under both" {
   set_time_limit(120s)
   with_server(() => {
-    north = sit_physics()
+    north = sit_chemistry()
     endings = simulate(only: [], () => tasks.map_index(3, i => ending(match i {
       0 => correct_z()
       1 => send_sheets(north, ["GUS Z BC"])
@@ -152,7 +152,7 @@ test "a sheet that arrives during a correction and a ruling is graded under both
 test "of a correction and something that clashes with it, just one is accepted" {
   set_time_limit(120s)
   with_server(() => {
-    north = sit_physics()
+    north = sit_chemistry()
     expect send_booklet("W", [(1, "ABCD"), (2, "ABCD")]).status() == 201
     is_upload = each(true, false)
     endings = simulate(only: [], () => tasks.map_index(2, i => {
@@ -175,7 +175,7 @@ test "of a correction and something that clashes with it, just one is accepted" 
 test "a correction at the moment of issue is either in the issued grades or refused" {
   set_time_limit(120s)
   with_server(() => {
-    _ = sit_physics()
+    _ = sit_chemistry()
     endings = simulate(only: [], () => tasks.map_index(2, i => {
       ending(if i == 0 { correct_z() } else { board().post("/exams/1/issue", "") })
     }))
@@ -192,7 +192,7 @@ test "a correction at the moment of issue is either in the issued grades or refu
 test "a preview during a correction sees the layout with its grades, or neither" {
   set_time_limit(120s)
   with_server(() => {
-    _ = sit_physics()
+    _ = sit_chemistry()
     replies = simulate(only: [], () => tasks.map_index(2, i => {
       if i == 0 { correct_z() } else { preview_ruling(1, "restore") }
     }))
@@ -206,7 +206,7 @@ test "a preview during a correction sees the layout with its grades, or neither"
 test "a marking during a correction and an upload has the sheet and the layout of one moment" {
   set_time_limit(120s)
   with_server(() => {
-    north = sit_physics()
+    north = sit_chemistry()
     replies = simulate(only: [], () => tasks.map_index(2, i => {
       if i == 0 { return board().get("/exams/1/sheets/FAY?marked=true") }
       expect send_sheets(north, ["FAY X ABCD"]).status() == 200

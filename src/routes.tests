@@ -4,7 +4,7 @@ import tasks
 import server/scenarios
 import server/test_db
 import ./scenes {
-  board, layout_json, physics, send_booklet, send_layout, send_ruling, send_sheets, sit_physics,
+  board, chemistry, layout_json, send_booklet, send_layout, send_ruling, send_sheets, sit_chemistry,
   while_holding, with_server,
 }
 
@@ -44,8 +44,8 @@ fn crowd(
 test "uploads that wait for a ruling don't stop work on another exam" {
   set_time_limit(120s)
   with_server(() => {
-    north = sit_physics()
-    expect board().post("/exams", physics).int_at("id") == 2
+    north = sit_chemistry()
+    expect board().post("/exams", chemistry).int_at("id") == 2
     statuses = crowd(
       "select from exam where id = 1 for update",
       i => send_sheets(north, ["C{i} X ABCD"]),
@@ -59,8 +59,8 @@ test "uploads that wait for a ruling don't stop work on another exam" {
 test "no crowd of writes to one exam stops a write to another" {
   set_time_limit(120s)
   with_server(() => {
-    north = sit_physics()
-    expect board().post("/exams", physics).int_at("id") == 2
+    north = sit_chemistry()
+    expect board().post("/exams", chemistry).int_at("id") == 2
     write = each(0..6)
     statuses = crowd(
       "select from exam where id = 1 for update",
@@ -84,7 +84,7 @@ test "slow work on many exams at once leaves room for quick requests" {
   set_time_limit(120s)
   with_server(() => {
     for id in 1..=crowd_size {
-      expect board().post("/exams", physics).status() == 201
+      expect board().post("/exams", chemistry).status() == 201
       expect send_booklet("W", [(1, "ABCD")], exam_id: id).status() == 201
     }
 
@@ -144,7 +144,7 @@ test "a write that's sent as a dry run isn't made" {
 test "no write ignores a query or a body" {
   set_time_limit(120s)
   with_server(() => {
-    north = sit_physics()
+    north = sit_chemistry()
     before = test_db.read_rows()
     for (method, pattern) in scenarios.served_routes() {
       if method == "GET" or pattern.ends_with("/preview") { continue }
@@ -167,7 +167,7 @@ test "no write ignores a query or a body" {
 
 test "a write that takes no body may be sent an empty object, and any write an empty query" {
   with_server(() => {
-    _ = sit_physics()
+    _ = sit_chemistry()
     body = each("", `{}`, " \{ }\n")
     body_type: scenarios.BodyType = each(:json, :form, :text)
     expect board().call("DELETE", "/exams/1/sheets/DI", body, body_type).status() == 204
@@ -178,7 +178,7 @@ test "a write that takes no body may be sent an empty object, and any write an e
 
 test "a write with a query is refused even if it repeats an idempotency key" {
   with_server(() => {
-    _ = sit_physics()
+    _ = sit_chemistry()
     keyed = board().with_header("idempotency-key", "once")
     for (query, status) in [("?dry_run=true", 400), ("", 200), ("?dry_run=true", 400), ("", 200)] {
       expect keyed.post("/exams/1/issue{query}", "").status() == status

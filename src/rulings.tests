@@ -4,7 +4,7 @@ import server/scenarios { Reply, kill, start }
 import server/test_db
 import ./scenes {
   board, expect_bad_field, expect_refusal, grades_as_set, passing, preview_ruling, send_booklet,
-  send_ruling, send_sheets, signed_in, sit_physics, sit_readme_exam, stored_grades, with_server,
+  send_ruling, send_sheets, signed_in, sit_chemistry, sit_readme_exam, stored_grades, with_server,
 }
 
 with scenarios
@@ -12,7 +12,7 @@ with Keys, keys.KeyChecks = scenes.fake_keys()
 
 test "a preview counts the grades that would move, and alters nothing" {
   with_server(() => {
-    _ = sit_physics()
+    _ = sit_chemistry()
     eve = signed_in("eve", :examiner)
     questions = test_db.rows("select * from question order by number")
 
@@ -30,7 +30,7 @@ test "a preview counts the grades that would move, and alters nothing" {
 
 test "a preview is for examiners, and needs a question and a sensible ruling" {
   with_server(() => {
-    expect sit_physics().get("/exams/1/questions/4/preview?action=withdraw").status() == 403
+    expect sit_chemistry().get("/exams/1/questions/4/preview?action=withdraw").status() == 403
     for path in ["1/questions/0", "1/questions/5", "2/questions/1"] {
       expect board().get("/exams/{path}/preview?action=withdraw").status() == 404
     }
@@ -69,7 +69,7 @@ test "a preview ignores an empty option and an unknown field, and a ruling refus
 
 test "a booklet's only question can't be withdrawn" {
   with_server(() => {
-    _ = sit_physics()
+    _ = sit_chemistry()
     expect send_booklet("W", [(4, "ABCD")]).status() == 201
     expect_refusal(preview_ruling(4, "withdraw"), "nothing_to_grade")
     expect send_ruling(4, "withdraw").status() == 409 and stored_grades() == grades_as_set
@@ -78,7 +78,7 @@ test "a booklet's only question can't be withdrawn" {
 
 test "the board's ruling does what its preview showed, and can be undone" {
   with_server(() => {
-    _ = sit_physics()
+    _ = sit_chemistry()
     expect send_ruling(4, "withdraw", client: signed_in("eve", :examiner)).status() == 403
 
     rulings: List<(Text, Text?, Text)> = [
@@ -97,7 +97,7 @@ test "the board's ruling does what its preview showed, and can be undone" {
 
 test "a ruling outlasts a restart, and governs the analysis and later sheets" {
   with_server(() => {
-    north = sit_physics()
+    north = sit_chemistry()
     _ = send_ruling(4, "accept", "A")
     kill()
     start([])
@@ -111,7 +111,7 @@ test "a ruling outlasts a restart, and governs the analysis and later sheets" {
 
 test "a booklet of withdrawn questions is refused" {
   with_server(() => {
-    _ = sit_physics()
+    _ = sit_chemistry()
     _ = send_ruling(4, "withdraw")
     expect_refusal(send_booklet("W", [(4, "ABCD")]), "nothing_to_grade")
   })
@@ -120,7 +120,7 @@ test "a booklet of withdrawn questions is refused" {
 test "rulings and an upload at the same time leave every grade right" {
   set_time_limit(120s)
   with_server(() => {
-    north = sit_physics()
+    north = sit_chemistry()
     statuses = simulate(only: [], () => tasks.map_index(3, i => match i {
       0 => send_ruling(4, "accept", "A").status()
       1 => send_sheets(north, ["GUS X A--A"]).status()
@@ -135,7 +135,7 @@ test "rulings and an upload at the same time leave every grade right" {
 test "a ruling and its grades are saved together or not at all, whatever fails" {
   set_time_limit(5m)
   with_server(() => {
-    _ = sit_physics()
+    _ = sit_chemistry()
     _ = simulate(() => send_ruling(4, "withdraw"))
     is_withdrawn = not test_db.rows("select 1 from question where is_withdrawn").is_empty()
     expect stored_grades()

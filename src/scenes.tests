@@ -33,8 +33,8 @@ pub fn signed_in(name: Str, role: Role) -> TestClient {
 }
 
 // Four questions, whose keys are A, B, C and D.
-pub const physics: Str = """
-  \{"title":"Physics","bands":2,
+pub const chemistry: Str = """
+  \{"title":"Chemistry","bands":2,
    "questions":[\{"options":4,"key":"A"},\{"options":4,"key":"B"},\{"options":4,"key":"C"},\{"options":4,"key":"D"}],
    "grades":[\{"grade":"merit","min_percent":75},\{"grade":"pass","min_percent":50},\{"grade":"fail","min_percent":0}]}
   """
@@ -68,9 +68,9 @@ pub fn send_layout(
   client.post("/exams/{exam_id}/booklets/{code}/{route}", "\{\"questions\":{layout_json(layout)}}")
 }
 
-// Sets `physics` as exam 1. A candidate with full marks answers ABCD on X, BDAC on Y and AB on Z.
-pub fn set_physics() {
-  expect board().post("/exams", physics).int_at("id") == 1
+// Sets `chemistry` as exam 1. A candidate with full marks answers ABCD on X, BDAC on Y and AB on Z.
+pub fn set_chemistry() {
+  expect board().post("/exams", chemistry).int_at("id") == 1
   set_booklets()
 }
 
@@ -125,10 +125,11 @@ pub fn stored_grades() -> Text {
   rows.map(columns => columns[0] else panic("neither column is null")).join(", ")
 }
 
-// Sets `physics` and uploads six sheets, on which the ablest chose A for question 4. Returns their
-// center. In the common order they are ABCA, ABCA, ABDA, AAAD, B--D, and AC on the short booklet.
-pub fn sit_physics() -> TestClient {
-  set_physics()
+// Sets `chemistry` and uploads six sheets, on which the ablest chose A for question 4. Returns
+// their center. In the common order they are ABCA, ABCA, ABDA, AAAD, B--D, and AC on the short
+// booklet.
+pub fn sit_chemistry() -> TestClient {
+  set_chemistry()
   north = signed_in("north", :center)
   sheets = ["ANN X ABCA", "BO Y BDBC", "CY Y CDBC", "DI X AAAD", "ED Y -AA-", "FAY Z AC"]
   expect send_sheets(north, sheets).status() == 200

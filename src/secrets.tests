@@ -4,7 +4,7 @@ import keys
 import server/scenarios { TestClient }
 import server/two_worlds
 import ./scenes {
-  board, physics, send_layout, send_ruling, send_sheets, set_booklets, set_physics, signed_in,
+  board, chemistry, send_layout, send_ruling, send_sheets, set_booklets, set_chemistry, signed_in,
   with_server,
 }
 
@@ -51,7 +51,7 @@ fn probe(center: TestClient) {
 
 test "a center can't tell what the keys or the grade boundaries are" {
   set_time_limit(10m)
-  other = physics
+  other = chemistry
     .replace(`"key":"A"`, `"key":"C"`)
     .replace(`"key":"D"`, `"key":"A"`)
     .replace("75", "60")
@@ -62,7 +62,7 @@ test "a center can't tell what the keys or the grade boundaries are" {
     _ = worlds.secretly_either(
       owner: board(),
       outsiders: [north],
-      () => board().post("/exams", physics),
+      () => board().post("/exams", chemistry),
       () => board().post("/exams", other),
     )
 
@@ -76,7 +76,7 @@ test "a center can't tell what the keys or the grade boundaries are" {
 test "a center can't tell that a key or a booklet was corrected, or that rulings have moved its candidates' grades" {
   set_time_limit(10m)
   two_worlds.run(with_server, worlds => {
-    set_physics()
+    set_chemistry()
     north = signed_in("north", :center)
     expect send_sheets(north, ["ANN X --CA"]).status() == 200
     last = worlds.secretly(owner: board(), outsiders: [north], () => {
@@ -97,7 +97,7 @@ test "a center can't tell that a key or a booklet was corrected, or that rulings
 test "a center can't tell what's on another center's sheet, even once grades are issued" {
   set_time_limit(10m)
   two_worlds.run(with_server, worlds => {
-    set_physics()
+    set_chemistry()
     (north, south) = (signed_in("north", :center), signed_in("south", :center))
     _ = worlds.secretly_either(
       owner: south,

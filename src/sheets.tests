@@ -3,7 +3,7 @@ import tasks
 import server/scenarios
 import server/test_db
 import ./scenes {
-  board, expect_bad_field, send_sheets, set_physics, signed_in, sit_readme_exam, stored_grades,
+  board, expect_bad_field, send_sheets, set_chemistry, signed_in, sit_readme_exam, stored_grades,
   with_server,
 }
 
@@ -12,7 +12,7 @@ with Keys, keys.KeyChecks = scenes.fake_keys()
 
 test "a sheet is graded by its own booklet" {
   with_server(() => {
-    set_physics()
+    set_chemistry()
     sheets = ["ANN X ABCD", "BO Y BDAC", "CY Y ABCD", "DI X AB--", "ED Z AB", "FAY Z A-"]
     expect send_sheets(signed_in("north", :center), sheets).body == `{"added":6,"replaced":0}`
     expect stored_grades() == "ANN merit, BO merit, CY fail, DI pass, ED merit, FAY pass"
@@ -21,7 +21,7 @@ test "a sheet is graded by its own booklet" {
 
 test "only a center uploads, and only to an exam that exists" {
   with_server(() => {
-    set_physics()
+    set_chemistry()
     expect send_sheets(board(), ["ANN X ABCD"]).status() == 403
     expect send_sheets(signed_in("eve", :examiner), ["ANN X ABCD"]).status() == 403
     expect send_sheets(signed_in("north", :center), ["ANN X ABCD"], exam_id: 2).status() == 404
@@ -30,7 +30,7 @@ test "only a center uploads, and only to an exam that exists" {
 
 test "one bad sheet refuses the whole upload, and is named" {
   with_server(() => {
-    set_physics()
+    set_chemistry()
     north = signed_in("north", :center)
     for (bad, field) in [
       ("BO W ABCD", "booklet"),
@@ -81,7 +81,7 @@ test "an upload has 1 to 5,000 sheets" {
 
 test "a center can correct its own sheet, but not another's" {
   with_server(() => {
-    set_physics()
+    set_chemistry()
     (north, south) = (signed_in("north", :center), signed_in("south", :center))
     _ = send_sheets(north, ["ANN X BDAC"])
     expect send_sheets(north, ["ANN Y BDAC", "BO X ----"]).body == `{"added":1,"replaced":1}`
@@ -94,7 +94,7 @@ test "a center can correct its own sheet, but not another's" {
 
 test "when two centers send one candidate at once, only one is accepted" {
   with_server(() => {
-    set_physics()
+    set_chemistry()
     centers = [signed_in("north", :center), signed_in("south", :center)]
     statuses =
       tasks.map_index(2, i => send_sheets(centers[i], [["ANN X ABCD", "ANN X ----"][i]]).status())
@@ -106,7 +106,7 @@ test "when two centers send one candidate at once, only one is accepted" {
 test "an upload that's sent again after a fault counts each candidate once" {
   set_time_limit(120s)
   with_server(() => {
-    set_physics()
+    set_chemistry()
     (north, sheets) = (signed_in("north", :center), ["ANN X ABCD", "BO Z A-"])
     _ = simulate(only: [:lost_reply], () => send_sheets(north, sheets))
     expect stored_grades() is "" | "ANN merit, BO pass"
@@ -117,7 +117,7 @@ test "an upload that's sent again after a fault counts each candidate once" {
 
 test "a center sees its own sheets as it sent them, and an examiner sees everyone's" {
   with_server(() => {
-    set_physics()
+    set_chemistry()
     (north, eve) = (signed_in("north", :center), signed_in("eve", :examiner))
     _ = send_sheets(north, ["BO Y BDA-"])
     _ = send_sheets(signed_in("south", :center), ["ANN X ABCD"])
@@ -134,12 +134,12 @@ test "a center sees its own sheets as it sent them, and an examiner sees everyon
 
 test "a sheet is removed by its center or the board, and from one exam only" {
   with_server(() => {
-    set_physics()
+    set_chemistry()
     north = signed_in("north", :center)
     _ = send_sheets(north, ["ANN X ABCD", "BO X ABCD", "CY X ABCD"])
     expect signed_in("south", :center).delete("/exams/1/sheets/ANN").status() == 404
     expect signed_in("eve", :examiner).delete("/exams/1/sheets/ANN").status() == 403
-    expect board().post("/exams", scenes.physics).int_at("id") == 2
+    expect board().post("/exams", scenes.chemistry).int_at("id") == 2
     expect north.delete("/exams/2/sheets/ANN").status() == 404
 
     expect north.delete("/exams/1/sheets/ANN").status() == 204
@@ -150,7 +150,7 @@ test "a sheet is removed by its center or the board, and from one exam only" {
 
 test "an upload that's repeated under its idempotency key doesn't undo a later one" {
   with_server(() => {
-    set_physics()
+    set_chemistry()
     north = signed_in("north", :center)
     first = north.with_header("idempotency-key", "first")
     expect send_sheets(first, ["ANN X ----"]).body == `{"added":1,"replaced":0}`

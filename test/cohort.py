@@ -8,7 +8,7 @@ Usage: cohort.py [CANDIDATES QUESTIONS BOOKLETS], with PROGRAM, PORT and DATABAS
 import collections, concurrent.futures, math, random, sys, time
 from fractions import Fraction
 
-from server import add_center, call, running_server, sql
+from server import add_booklet, add_center, add_exam, call, printed, running_server, sql
 
 CANDIDATES, QUESTIONS, BOOKLETS = map(int, sys.argv[1:]) if sys.argv[1:] else (100_000, 40, 4)
 PER_UPLOAD, PER_CENTER, BANDS, MISKEYED = 5000, 100_000, 5, 7
@@ -153,8 +153,8 @@ def sheets(numbers):
         for number in numbers for code, answers, _ in [patterns[number % len(patterns)]]]}
 
 
-def printed(layout):
-    return [{"question": at + 1, "options": order} for at, order in layout]
+def numbered(layout):
+    return printed((at + 1, order) for at, order in layout)
 
 
 def correct(exam, booklet, layout):
@@ -167,7 +167,7 @@ def correct(exam, booklet, layout):
 
     for route in ["preview", "correction"]:
         path = f"{exam}/booklets/{booklet}/{route}"
-        outcome = timed(f"booklet's {route}", lambda: call("POST", path, {"questions": printed(layout)}))
+        outcome = timed(f"booklet's {route}", lambda: call("POST", path, {"questions": numbered(layout)}))
         check_moves(outcome, before, model_grades(), booklet)
 
     check_tables(timed("booklet's analysis", lambda: call("GET", f"{exam}/analysis?booklet={booklet}")), booklet)
@@ -176,12 +176,9 @@ def correct(exam, booklet, layout):
 
 
 def run():
-    exam = "/exams/%d" % call("POST", "/exams", {
-        "title": "National", "bands": BANDS,
-        "questions": [{"options": len(letters), "key": key} for letters, key in zip(options, keys)],
-        "grades": [{"grade": name, "min_percent": float(least)} for name, least in GRADES.items()]})["id"]
+    exam = add_exam(zip(map(len, options), keys), GRADES, bands=BANDS)
     for code, items in booklets.items():
-        call("POST", f"{exam}/booklets", {"code": code, "questions": printed(items)})
+        add_booklet(exam, code, numbered(items))
 
     centers = [add_center() for _ in range(math.ceil(CANDIDATES / PER_CENTER))]
 

@@ -4,22 +4,15 @@ looks up the marking of a sheet on each.
 
 It needs PROGRAM, PORT and DATABASE_URL.
 """
-from server import add_center, call, running_server
+from server import add_booklet, add_center, add_exam, call, in_order, running_server
 
 QUESTIONS, CODES = 500, [f"{at:032}" for at in range(100)]
 
-
-def layout(options):
-    return [{"question": at + 1, "options": options} for at in range(QUESTIONS)]
-
-
 with running_server():
-    exam = "/exams/%d" % call("POST", "/exams", {
-        "title": "Exam", "questions": [{"options": 10, "key": "A"}] * QUESTIONS,
-        "grades": [{"grade": "pass", "min_percent": 50}, {"grade": "fail", "min_percent": 0}]})["id"]
-    entered, corrected = layout("ABCDEFGHIJ"), layout("JIHGFEDCBA")
+    exam = add_exam([(10, "A")] * QUESTIONS)
+    entered, corrected = in_order(QUESTIONS, "ABCDEFGHIJ"), in_order(QUESTIONS, "JIHGFEDCBA")
     for code in CODES:
-        call("POST", f"{exam}/booklets", {"code": code, "questions": entered})
+        add_booklet(exam, code, entered)
     sheets = [{"candidate": code, "booklet": code, "answers": "A" * QUESTIONS} for code in CODES]
     call("POST", f"{exam}/sheets", {"sheets": sheets}, add_center())
 

@@ -4,7 +4,7 @@ don't have yet. It then expects the exam to have one sheet, and may read them al
 
 It needs PROGRAM, PORT and DATABASE_URL, and psql.
 """
-from server import add_center, call, running_server, sql, wait_for_counts
+from server import add_booklet, add_center, add_exam, call, in_order, running_server, sql, wait_for_counts
 
 CENTERS, PER_CENTER, PAGE = 8, 5000, 1000
 COHORT = CENTERS * PER_CENTER
@@ -21,16 +21,10 @@ def sheets(first):
         for number in range(first, first + PER_CENTER)]}
 
 
-def layout(options):
-    return [{"question": number, "options": options} for number in (1, 2)]
-
-
 def sit_exam(centers):
-    exam = "/exams/%d" % call("POST", "/exams", {
-        "title": "Exam", "questions": [{"options": 2, "key": "A"}] * 2,
-        "grades": [{"grade": "pass", "min_percent": 50}, {"grade": "fail", "min_percent": 0}]})["id"]
+    exam = add_exam([(2, "A")] * 2)
     for code in sorted(set(BOOKLETS)):
-        call("POST", f"{exam}/booklets", {"code": code, "questions": layout("AB")})
+        add_booklet(exam, code, in_order(2, "AB"))
     for at, center in enumerate(centers):
         call("POST", f"{exam}/sheets", sheets(at * PER_CENTER), center)
     return exam
@@ -67,7 +61,7 @@ for code in ["X", "B3"]:
     sat = COHORT * BOOKLETS.count(code) // len(BOOKLETS)
     assert check_reads(sat, "GET", f"{exam}/analysis?booklet={code}")["candidates"] == sat
     for route, options in [("preview", "BA"), ("correction", "BA"), ("correction", "AB")]:
-        outcome = check_reads(sat, "POST", f"{exam}/booklets/{code}/{route}", {"questions": layout(options)})
+        outcome = check_reads(sat, "POST", f"{exam}/booklets/{code}/{route}", {"questions": in_order(2, options)})
         assert outcome["moved"] == sat // 2
 
 for listing in ["sheets", "grades"]:

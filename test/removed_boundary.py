@@ -6,7 +6,7 @@ It needs PROGRAM, PORT and DATABASE_URL, and psql.
 """
 import os, subprocess
 
-from server import add_center, call, on_x, running_server, set_physics
+from server import add_center, call, on_x, running_server, set_readme_exam
 
 GRADES = {"merit": 100, "pass": 60, "fail": 0}
 
@@ -25,7 +25,7 @@ def can_remove_merit(exam, level, meanwhile=lambda: None):
 
 
 def exam_that_ann_passed(center):
-    exam = set_physics(GRADES)
+    exam = set_readme_exam(GRADES)
     call("POST", f"{exam}/sheets", on_x({"ANN": "BAA"}), center)
     return exam
 

@@ -7,7 +7,7 @@ It needs PROGRAM, PORT and DATABASE_URL, and psql.
 """
 import random
 
-from server import add_center, call, on_x, running_server, sql, wait_for_counts
+from server import add_booklet, add_center, add_exam, call, in_order, on_x, running_server, sql, wait_for_counts
 
 QUESTIONS = 4
 GRADES = {"A": 100, "distinction": 75, "mérite": 50, "\N{ORANGE BOOK}" * 20: 25, "fail": 0}
@@ -51,11 +51,8 @@ def play(keys, ruling):
         for table in TABLES.replace("'", "").split(", "):
             sql(f"alter table {table} set (autovacuum_enabled = false)")
         center = add_center()
-        call("POST", "/exams", {
-            "title": "Exam", "questions": [{"options": 2, "key": key} for key in keys],
-            "grades": [{"grade": name, "min_percent": least} for name, least in GRADES.items()]})
-        call("POST", "/exams/1/booklets", {
-            "code": "X", "questions": [{"question": at + 1, "options": "AB"} for at in range(QUESTIONS)]})
+        exam = add_exam([(2, key) for key in keys], GRADES)
+        add_booklet(exam, "X", in_order(QUESTIONS, "AB"))
         sql("analyze boundary")  # Postgres then searches it in order.
 
     work = [work_for(center, *request) for request in REQUESTS]

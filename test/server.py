@@ -38,13 +38,32 @@ def add_center():
     return call("POST", f"/accounts/{account}/token")["token"]
 
 
-def set_physics(grades={"pass": 70, "fail": 0}):
-    """Sets README.md's exam and its booklet X, on which only AAA passes. Returns the exam's path."""
-    exam = "/exams/%d" % call("POST", "/exams", {
-        "title": "Physics", "bands": 2, "questions": [{"options": 3, "key": key} for key in "ABC"],
-        "grades": [{"grade": name, "min_percent": least} for name, least in grades.items()]})["id"]
-    call("POST", f"{exam}/booklets", {"code": "X", "questions": [
-        {"question": number, "options": options} for number, options in [(3, "CAB"), (1, "ABC"), (2, "BCA")]]})
+def add_exam(questions, grades={"pass": 50, "fail": 0}, **more):
+    """Each question is its number of options and its key. Returns the exam's path."""
+    return "/exams/%d" % call("POST", "/exams", {
+        "title": "Exam", **more,
+        "questions": [{"options": options, "key": key} for options, key in questions],
+        "grades": [{"grade": name, "min_percent": float(least)} for name, least in grades.items()]})["id"]
+
+
+def printed(items):
+    """Returns a layout. Each item is a question's number, and its options in printed order."""
+    return [{"question": number, "options": options} for number, options in items]
+
+
+def in_order(count, options):
+    """Returns the layout that has this many questions in the exam's order, each with these options."""
+    return printed((at + 1, options) for at in range(count))
+
+
+def add_booklet(exam, code, layout):
+    call("POST", f"{exam}/booklets", {"code": code, "questions": layout})
+
+
+def set_readme_exam(grades={"pass": 70, "fail": 0}):
+    """Sets README.md's exam and its booklet X, on which AAA has full marks. Returns the exam's path."""
+    exam = add_exam([(3, key) for key in "ABC"], grades, title="Physics", bands=2)
+    add_booklet(exam, "X", printed([(3, "CAB"), (1, "ABC"), (2, "BCA")]))
     return exam
 
 
@@ -54,8 +73,8 @@ def on_x(answers):
         {"candidate": name, "booklet": "X", "answers": each} for name, each in answers.items()]}).encode()
 
 
-def sit_physics(center):
-    exam = set_physics()
+def sit_readme_exam(center):
+    exam = set_readme_exam()
     call("POST", f"{exam}/sheets", on_x({"ANN": "BAA", "BO": "BAA", "CY": "AAA", "DI": "A-B"}), center)
     return exam
 

@@ -5,7 +5,7 @@ It needs PROGRAM, PORT and DATABASE_URL, and psql.
 """
 import concurrent.futures, itertools, threading, time
 
-from server import call, on_x, running_server, sit_physics, sql
+from server import call, on_x, running_server, sit_readme_exam, sql
 
 EXAMS, LOOPS = 6, 2
 numbers = itertools.count()
@@ -25,7 +25,7 @@ def stored():
 with running_server():
     account = "/accounts/%d" % call("POST", "/accounts", {"name": "North", "role": "center"})["id"]
     old = call("POST", f"{account}/token")["token"]
-    exams, is_over = [sit_physics(old) for _ in range(EXAMS)], threading.Event()
+    exams, is_over = [sit_readme_exam(old) for _ in range(EXAMS)], threading.Event()
     with concurrent.futures.ThreadPoolExecutor(EXAMS * LOOPS) as pool:
         loops = [pool.submit(keep_uploading, exam, old, is_over) for exam in exams * LOOPS]
         try:
