@@ -1,7 +1,7 @@
-// Turns a score into a grade.
+// Turns a candidate's responses into a grade.
 import json { Json }
 import sql { Row }
-import ./marking { Score }
+import ./marking { Question, Response, Score, max_questions }
 
 pub const max_grades = 20
 
@@ -46,6 +46,19 @@ pub fn grade(scale: Scale, score: Score) -> Size {
   }
 
   best
+}
+
+// `grade` is an index into the scale.
+pub data Assessment { score: Score, grade: Size }
+
+// Uploads, trials and lookups all go by this, so they can't disagree about a sheet.
+pub fn assess(scale: Scale, questions: [Question], responses: [Response]) -> Assessment {
+  require responses.size == questions.size <= max_questions
+  claim result.score == marking.score(questions, responses)
+  claim result.grade == grade(scale, result.score)
+
+  score = marking.score(questions, responses)
+  Assessment { score, grade: grade(scale, score) }
 }
 
 // It's longer than any GradeName, whose characters can take four bytes each.

@@ -12,12 +12,6 @@ pub fn with_question(questions: [Question], at: Size, question: Question) -> Lis
   ruled
 }
 
-pub fn grade_under(scale: Scale, questions: [Question], responses: [Response]) -> Size {
-  require responses.size == questions.size <= max_questions
-
-  grading.grade(scale, marking.score(questions, responses))
-}
-
 // Nobody is harmed by a ruling that should help them, or touched by one on a question that they
 // never saw. A lower index is a better grade.
 pub proof fn rulings_are_fair(
@@ -30,8 +24,8 @@ pub proof fn rulings_are_fair(
   require responses.size == questions.size <= max_questions, at < questions.size
 
   spec ruled = with_question(questions, at, question)
-  spec before = grade_under(scale, questions, responses)
-  spec after = grade_under(scale, ruled, responses)
+  spec before = grading.assess(scale, questions, responses).grade
+  spec after = grading.assess(scale, ruled, responses).grade
   claim if responses[at] is :not_received { after == before }
   claim if questions[at].ruling is :as_set
       and question.ruling is :also_accept(_)

@@ -11,7 +11,8 @@ const failing = 1
 
 fn grade_after(ruling: Ruling, responses: [Response]) -> Size {
   questions = List.filled(responses.size, Question { options: 3, key: 0 })
-  grade_under(scale, with_question(questions, 0, Question { ..questions[0], ruling }), responses)
+  ruled = with_question(questions, 0, Question { ..questions[0], ruling })
+  grading.assess(scale, ruled, responses).grade
 }
 
 test "withdrawing a question can lift those who missed it, and drop those who had it right" {

@@ -114,9 +114,9 @@ fn Marking.new(exam: Exam, booklet: Booklet, answers: Str) -> Marking {
 
   proof counts_printed(booklet, booklet.items.size, is_earned)
   proof counts_printed(booklet, booklet.items.size, is_asked)
-  score = marking.score(exam.questions, responses)
-  grade = exam.scale[grading.grade(exam.scale, score)].grade
-  Marking { mark: score.correct, out_of: score.out_of, grade, questions }
+  earned = grading.assess(exam.scale, exam.questions, responses)
+  grade = exam.scale[earned.grade].grade
+  Marking { mark: earned.score.correct, out_of: earned.score.out_of, grade, questions }
 }
 
 // ## The route

@@ -80,7 +80,7 @@ fn grade_of(exam: Exam, versions: Map<Text, Booklet>, sheet: NewSheet, at: Size)
   }
 
   responses = responses_on(versions, sheet, at)
-  exam.scale[grading.grade(exam.scale, marking.score(exam.questions, responses))].grade
+  exam.scale[grading.assess(exam.scale, exam.questions, responses).grade].grade
 }
 
 // A center can't learn the keys, rulings or boundaries from whether a sheet is refused, or why.

@@ -96,7 +96,7 @@ fn Trial.add(edit self, batch: [Candidate]) -> Map<Text, List<Text>> {
 
     from = @scale.find_where(boundary => boundary.grade == candidate.stored_grade)
       else panic("the database keeps each stored grade on the scale")
-    to = impact.grade_under(@scale, @questions, candidate.responses)
+    to = grading.assess(@scale, @questions, candidate.responses).grade
     @moves.add(from, to)
     if to != from {
       moved.get_or_insert(@scale[to].grade, []).push(candidate.code)
