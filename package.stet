@@ -15,3 +15,7 @@ limits src/main.stet
 
   // So a handler can only write to an exam that was locked before it began.
   only src/routes may use src/access.lock_exam
+
+  // So every stored grade is padded, and an upload's time doesn't tell a center what they are.
+  only src/sheet_rows may use src/access.own_sheets_to_change, src/access.sheets_to_regrade
+  only src/sheet_rows may use src/access.removable_sheets

@@ -239,10 +239,14 @@ pub fn all_sheets(_: Examiner, exam_id: Int, booklet: Text?) -> sql.Rows<Sheets>
   sheets_on(exam_id, booklet).read_only()
 }
 
+pub fn locked_sheets(_: Board, locked: Locked, booklet: Text?) -> sql.Rows<Sheets> {
+  sheets_on(locked.exam_id, booklet).read_only()
+}
+
 pub fn sheets_to_regrade(
   _: Board,
   locked: Locked,
-  booklet: Text? = none,
+  booklet: Text?,
 ) -> sql.Writable<Sheets, sql.Everyone> {
   sheets_on(locked.exam_id, booklet)
 }
@@ -278,7 +282,11 @@ pub fn removable_sheets(caller: User, locked: Locked) -> sql.Writable<Sheets, sq
   sheets_within_reach(caller, locked.exam_id)
 }
 
-pub fn own_sheets(center: Center, locked: Locked) -> sql.Writable<Sheets, sql.Everyone> {
+pub fn own_sheets(center: Center, locked: Locked) -> sql.Rows<Sheets> {
+  own_sheets_to_change(center, locked).read_only()
+}
+
+pub fn own_sheets_to_change(center: Center, locked: Locked) -> sql.Writable<Sheets, sql.Everyone> {
   sheets_of(locked.exam_id).restrict_to("center_id = {center.id}")
 }
 

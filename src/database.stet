@@ -161,7 +161,7 @@ pub Migrations is db.Schema {
     ),
     db_rules.on_update("no_correction_after_issue", "booklet", was_in_open_exam),
     db_rules.drop("booklet_is_never_edited"),
-    // Nothing reads these. `grading.padding` and `sheets.upload` say how they keep a grade secret.
+    // Nothing reads these. src/sheet_rows.stet says how they keep a grade secret.
     db.step(
       "add_sheet_padding",
       "alter table sheet add column padding text, add column replaced_at timestamptz",

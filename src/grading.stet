@@ -4,9 +4,10 @@ import sql { Row }
 import ./marking { Question, Response, Score, max_questions }
 
 pub const max_grades = 20
+pub const max_name_chars = 20
 
 pub type Percent = Decimal(2) where 0 <= it <= 100
-pub type GradeName = Text where 1 <= it.char_count() <= 20
+pub type GradeName = Text where 1 <= it.char_count() <= max_name_chars
 
 // A grade, and the least share of the marks that earns it.
 pub data Boundary is Json, Row { grade: GradeName, min_percent: Percent }
@@ -59,19 +60,6 @@ pub fn assess(scale: Scale, questions: [Question], responses: [Response]) -> Ass
 
   score = marking.score(questions, responses)
   Assessment { score, grade: grade(scale, score) }
-}
-
-// It's longer than any GradeName, whose characters can take four bytes each.
-const spaces: Text = " ".repeat(4 * 20 + 1)
-
-// Returns what's stored beside one of the scale's grades, so that a sheet takes as much room with
-// it as with any other. A longer row is slower to write and to read, which would tell its grade.
-pub fn padding(scale: Scale, grade: Str) -> Text {
-  var longest = 0
-  for boundary in scale { longest = max(longest, boundary.grade.size) }
-
-  // It's copied whole, and is never empty, so that it's no quicker to make for one grade.
-  spaces[..longest + 1 - grade.size]
 }
 
 // Nobody is beaten by a smaller share of the marks, whichever booklets the two sat. Full marks earn

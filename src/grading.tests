@@ -19,8 +19,3 @@ test "a scale descends to 0 and names each grade once" {
   expect Scale.of([boundary("A", 50), boundary("B", each(50, 60)), boundary("U", 0)]) is none
   expect Scale.of([boundary("A", 50), boundary("A", 0)]) is none
 }
-
-test "every grade takes the same room with its padding" {
-  scale: Scale = [boundary("A", 50), boundary("\u{1F4D9}".repeat(20), 0)]
-  expect scale.map(each => each.grade.size + padding(scale, each.grade).size) == [81, 81]
-}

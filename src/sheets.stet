@@ -16,6 +16,7 @@ import ./grading
 import ./mapping { Booklet }
 import ./marking { Response }
 import ./routes { Router }
+import ./sheet_rows { GradedSheet }
 
 // The body has room for the most sheets, each with the most answers.
 const upload_limits = http.Options { max_body: 4 << 20, cpu: 2s, time_limit: 5m }
@@ -39,16 +40,6 @@ type NewSheets = List<NewSheet>
 
 data Upload is Json { sheets: NewSheets }
 data Receipt is Json { added: Int, replaced: Int }
-
-data SheetRow is Row {
-  exam_id: Int,
-  candidate: Text,
-  center_id: Int,
-  booklet: Text,
-  answers: Text,
-  grade: Text,
-  padding: Text,
-}
 
 // `at` is the sheet's place in its upload, which a refusal names.
 fn responses_on(versions: Map<Text, Booklet>, sheet: NewSheet, at: Size) -> List<Response> {
@@ -146,29 +137,18 @@ fn upload(center: Center, edit tx: Tx, locked: Locked, new: Upload) -> Receipt {
     )
   }
 
-  var rows = List<SheetRow>()
+  var graded = List<GradedSheet>()
   for at, sheet in new.sheets {
-    grade = grade_of(exam, versions, sheet, at)
-    rows.push(SheetRow {
-      exam_id: locked.exam_id,
+    graded.push(GradedSheet {
       candidate: sheet.candidate,
-      center_id: center.id,
       booklet: sheet.booklet,
       answers: sheet.answers,
-      grade,
-      padding: grading.padding(exam.scale, grade),
+      grade: grade_of(exam, versions, sheet, at),
     })
   }
 
-  // Postgres doesn't log the end of a row if that's unchanged, which would make it quicker to keep
-  // a grade than to change it. `replaced_at` comes after the grade, and always changes.
-  _ = tx.insert_all(own, rows, """
-    (exam_id, candidate) do update
-    set booklet = excluded.booklet, answers = excluded.answers, grade = excluded.grade,
-      padding = excluded.padding, replaced_at = now()
-    """)
-
-  Receipt { added, replaced: rows.size - added }
+  sheet_rows.save(edit tx, center, locked, exam.scale, graded)
+  Receipt { added, replaced: new.sheets.size - added }
 }
 
 // It has no grade, since a center could work out the key from provisional ones.
@@ -179,10 +159,7 @@ fn list_sheets(caller: User, edit tx: Tx, id: Int, paging: owned.Wanted<1000>) -
   tx.page<SheetView>(access.visible_sheets(caller, id), "candidate", paging.page())
 }
 
-// Another center's sheet gets 404, as if it didn't exist. The name needn't be a Code, since another
-// program's sheet can block the issue.
+// The name needn't be a Code, since another program's sheet can block the issue.
 fn remove_sheet(caller: User, edit tx: Tx, locked: Locked, candidate: http.WithSlashes) {
-  tx.must_change(
-    "delete from {access.removable_sheets(caller, locked)} where candidate = {candidate.text}"
-  )
+  sheet_rows.remove(edit tx, caller, locked, candidate.text)
 }

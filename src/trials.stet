@@ -11,6 +11,7 @@ import ./cohort { Candidate }
 import ./grading { Scale }
 import ./impact { Moves, Shift }
 import ./marking { Question, max_questions }
+import ./sheet_rows
 
 // `questions` has the keys and rulings to mark by, and `reader` the layouts. Either may be those in
 // force, or have a change that's proposed.
@@ -192,7 +193,7 @@ pub fn Trial.count_moved(take self, edit tx: Tx, board: Board, locked: Locked) -
     any Trial.outcome(_) returned outcome { result == outcome.moved }
   }
 
-  sheets = access.sheets_to_regrade(board, locked, @reader.only_booklet).read_only()
+  sheets = access.locked_sheets(board, locked, @reader.only_booklet)
   while @next_batch(edit tx, sheets) is not none {}
   @outcome().moved
 }
@@ -201,16 +202,9 @@ pub fn Trial.count_moved(take self, edit tx: Tx, board: Board, locked: Locked) -
 pub fn Trial.regrade(take self, edit tx: Tx, board: Board, locked: Locked) -> Outcome {
   claim before Trial.outcome(_) { last Trial.next_batch returned none }
 
-  sheets = access.sheets_to_regrade(board, locked, @reader.only_booklet)
-  while @next_batch(edit tx, sheets.read_only()) is some(moved) {
-    for grade, candidates in moved {
-      // Without the range, Postgres may read the whole of a new exam for each batch.
-      tx.execute("""
-        update {sheets} set grade = {grade}, padding = {grading.padding(@scale, grade)}
-        where candidate = any({candidates})
-        and candidate between {candidates.min()} and {candidates.max()}
-        """)
-    }
+  sheets = access.locked_sheets(board, locked, @reader.only_booklet)
+  while @next_batch(edit tx, sheets) is some(moved) {
+    sheet_rows.regrade(edit tx, board, locked, @reader.only_booklet, @scale, moved)
   }
 
   @outcome()
