@@ -1,8 +1,7 @@
 // Every write to a sheet's row. package.stet leaves no other way to make one.
 //
 // A center could find the key by timing its uploads, so their time mustn't depend on the grades
-// that they earn. This is all that keeps it even, and test/same_work.py and slow/timing.py check
-// it:
+// that they earn. test/same_work.py and slow/timing.py check that. These keep it even:
 // - `sheets.upload` makes every refusal before it marks anything, as its claims say.
 // - `grading.grade` tries every boundary.
 // - `padding` makes a row as long with one grade as with another.

@@ -30,6 +30,8 @@ pub fn add_routes(edit router: Router) {
   routes.change_exam(edit router, "DELETE /exams/:id/sheets/:candidate*", remove_sheet)
 }
 
+// ## Uploading
+
 const max_sheets_per_upload = 5000
 const max_sheets_per_center = 100_000
 
@@ -87,26 +89,17 @@ pub proof fn refusals_keep_the_key_secret(
   }
 }
 
-// Saves all of the sheets or none. A sheet replaces the one that this center sent for its
-// candidate.
-fn upload(center: Center, edit tx: Tx, locked: Locked, new: Upload) -> Receipt {
-  // No ruling can land between the grading of these sheets and their being saved.
-  claim before exams.load(_, exam_id) { exam_id == locked.exam_id }
-
-  // Nothing is marked until the last check of the sheets has passed, and nothing is asked of the
-  // database afterward. Otherwise a center could time its refusals to find the key.
-  claim before marking.score(_, _) { access.candidate_of_another returned none }
-  claim before grading.grade(_, _) { access.candidate_of_another returned none }
-  claim before Tx.one(_, _) { marking.score never called }
-  claim before grade_of(_, known, graded, _) {
-    known.get(graded.booklet) is some(booklet) and booklet.to_common_order(graded.answers) succeeds
+// Refuses the first sheet that's repeated or doesn't fit. Returns each candidate's place.
+fn check_sheets(versions: Map<Text, Booklet>, sheets: [NewSheet]) -> Map<Text, Size> {
+  claim if succeeds {
+    every sheet in sheets {
+      versions.get(sheet.booklet) is some(booklet)
+        and booklet.to_common_order(sheet.answers) succeeds
+    }
   }
 
-  exam = exams.load(edit tx, locked.exam_id)
-  versions = booklets.load(edit tx, exam)
-
   var places = Map<Text, Size>()
-  for at, sheet in new.sheets {
+  for at, sheet in sheets {
     if places.has(sheet.candidate) {
       fail fields.invalid("sheets[{at}].candidate", "has an earlier sheet in this upload")
     }
@@ -115,18 +108,24 @@ fn upload(center: Center, edit tx: Tx, locked: Locked, new: Upload) -> Receipt {
     _ = responses_on(versions, sheet, at)
   }
 
-  if access.candidate_of_another(edit tx, center, locked, places.keys()) is some(candidate) {
-    at = places.get(candidate) else panic("it's one of those that were asked about")
-    taken = error.conflict("has a sheet from another center", code: "candidate_taken")
-    fail error.with_field(taken, "sheets[{at}].candidate")
-  }
+  places
+}
 
+fn refuse_clash(edit tx: Tx, center: Center, locked: Locked, places: Map<Text, Size>) {
+  candidate = access.candidate_of_another(edit tx, center, locked, places.keys()) else return
+  at = places.get(candidate) else panic("it's one of those that were asked about")
+  taken = error.conflict("has a sheet from another center", code: "candidate_taken")
+  fail error.with_field(taken, "sheets[{at}].candidate")
+}
+
+// Returns how many of the candidates are new, unless they would take the center over its limit.
+fn check_room(edit tx: Tx, center: Center, locked: Locked, candidates: [Text]) -> Int {
   own = access.own_sheets(center, locked)
   stored = row.required(tx.one<Int>("select count(*) from {own}"))
 
   // This looks up each one, as `access.candidate_of_another` does.
   added = row.required(tx.one<Int>("""
-    select count(*) from unnest({places.keys()}::text[]) as sent (code)
+    select count(*) from unnest({candidates}::text[]) as sent (code)
     where (select center_id from {own} where candidate = sent.code) is null
     """))
 
@@ -137,8 +136,12 @@ fn upload(center: Center, edit tx: Tx, locked: Locked, new: Upload) -> Receipt {
     )
   }
 
+  added
+}
+
+fn grade_all(exam: Exam, versions: Map<Text, Booklet>, sheets: [NewSheet]) -> List<GradedSheet> {
   var graded = List<GradedSheet>()
-  for at, sheet in new.sheets {
+  for at, sheet in sheets {
     graded.push(GradedSheet {
       candidate: sheet.candidate,
       booklet: sheet.booklet,
@@ -147,9 +150,40 @@ fn upload(center: Center, edit tx: Tx, locked: Locked, new: Upload) -> Receipt {
     })
   }
 
-  sheet_rows.save(edit tx, center, locked, exam.scale, graded)
+  graded
+}
+
+// Saves all of the sheets or none.
+fn upload(center: Center, edit tx: Tx, locked: Locked, new: Upload) -> Receipt {
+  // No ruling can land between the grading of these sheets and their being saved.
+  claim before exams.load(_, exam_id) { exam_id == locked.exam_id }
+
+  // Nothing is marked until every check has passed, and nothing is asked of the database afterward.
+  // Otherwise a center could time its refusals to find the key. src/sheet_rows.stet has the rest.
+  claim before marking.score(_, _) {
+    check_sheets(sheets: new.sheets) returned _
+      and access.candidate_of_another returned none
+      and check_room returned _
+  }
+
+  claim before grading.grade(_, _) { access.candidate_of_another returned none }
+  claim before Tx.one(_, _) { marking.score never called }
+  claim before grade_of(_, known, graded, _) {
+    known.get(graded.booklet) is some(booklet) and booklet.to_common_order(graded.answers) succeeds
+  }
+
+  exam = exams.load(edit tx, locked.exam_id)
+  versions = booklets.load(edit tx, exam)
+
+  places = check_sheets(versions, new.sheets)
+  refuse_clash(edit tx, center, locked, places)
+  added = check_room(edit tx, center, locked, places.keys())
+
+  sheet_rows.save(edit tx, center, locked, exam.scale, grade_all(exam, versions, new.sheets))
   Receipt { added, replaced: new.sheets.size - added }
 }
+
+// ## Listing and removing
 
 // It has no grade, since a center could work out the key from provisional ones.
 pub data SheetView is Json, Row { candidate: Text, center_id: Int, booklet: Text, answers: Text }
