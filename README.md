@@ -191,7 +191,7 @@ The database doesn't check that a grade is the right one for its sheet, so anoth
 ## What's only tested
 
 - **Stored grades follow from the sheets, layouts, keys and rulings.** src/history.tests takes two exams through drawn histories of uploads, replacements, removals, booklets, previews, rulings, corrected keys and layouts, restarts and the issue. It compares each reply, every stored grade and a sheet's marking with a plain model, and then the analysis of the whole and of each booklet, and `booklet-flags`. Other tests lose a reply during an upload, and inject faults and crashes into a ruling and a correction.
-- **No stale grade is issued.** src/history.tests also draws another program's changes to grades, sheets, layouts, keys, rulings and boundaries, and compares the issue's refusal and count with the model's. src/database.tests writes to an exam, and works on another, while its issue is under way. src/cohort.tests stores sheets that can't be marked.
+- **No stale grade is issued.** src/history.tests also draws another program's changes to grades, sheets, layouts, keys, rulings and boundaries, and compares the issue's refusal and count with the model's. src/database.tests writes to an exam, and works on another, while its issue is under way. src/unmarkable.tests stores sheets that can't be marked.
 - **Requests that overlap take turns.** src/races.tests races a ruling against the issue, a new booklet, a replaced sheet, a preview and another ruling, and a corrected key against a withdrawal and an upload. It races a booklet's correction against an upload, a ruling, a preview, a lookup and the issue. The gate tries about 16 orders of each, and `stet test --for 5m` tries more.
 - **Slow requests leave room for the others.** src/routes.tests holds up crowds of each kind of write, analysis and preview.
 - **A center's replies say nothing that they shouldn't.** src/secrets.tests plays a scene with different keys and boundaries, a corrected key and layout and rulings, or answers on another center's sheet, and every reply to the center has to be the same. src/main.tests calls every route as each kind of caller.
@@ -199,7 +199,7 @@ The database doesn't check that a grade is the right one for its sheet, so anoth
 - **A replaced token saves nothing.** src/accounts.tests replaces one while a request to each route is arriving, and while each write to an exam waits for its lock.
 - **A center can't keep its token from being replaced.** src/accounts.tests holds up a center's write at each table, and test/stolen_token.py keeps uploading to six exams. The board has five seconds in both, and took under 0.1.
 - **No write ignores a query or a body.** src/routes.tests sends both to every route that writes.
-- **A stored sheet can be removed by its name.** src/cohort.tests draws odd names.
+- **A stored sheet can be removed by its name.** src/removal.tests draws odd names.
 - **Reading and saving rows, and the JSON replies.** test/cohort.py also compares the built server with a plain model on 100,000 candidates, and slow/national.sh on a million. Both need psql. test/new_exam.py counts the rows that large requests and lookups read before Postgres has statistics for an exam, and test/largest_booklets.py corrects and lists 100 booklets of 500 questions, and looks up a marking on each.
 
 ## How small a gap in an upload's time is ruled out

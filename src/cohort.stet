@@ -1,12 +1,11 @@
 // Reads an exam's sheets a batch at a time, since a national cohort won't fit in memory.
-import error
-import json
 import sql { Row }
 import server/db { Tx }
 import server/http
 import ./access { Sheets }
 import ./booklets
 import ./exams { Exam }
+import ./failures
 import ./mapping { Booklet }
 import ./marking { Response }
 
@@ -51,30 +50,10 @@ pub fn Reader.next_batch(edit self, edit tx: Tx, sheets: sql.Rows<Sheets>) -> Li
   @last_candidate = (try stored.last()).candidate
   stored.map(sheet => {
     booklet = @versions.get(sheet.booklet) else panic("a foreign key keeps each sheet's booklet")
-    responses = booklet.to_common_order(sheet.answers) catch _ { fail unmarkable(sheet.candidate) }
+    responses = booklet.to_common_order(sheet.answers) catch _ {
+      fail failures.unmarkable_sheet(sheet.candidate)
+    }
 
     Candidate { code: sheet.candidate, stored_grade: sheet.grade, responses }
   })
-}
-
-// ## A sheet that doesn't fit its booklet
-
-// The name is kept apart from the error's message, since that may be logged.
-pub fn unmarkable(candidate: Str) -> error.Error {
-  error.with_sentence(
-    error.conflict("a sheet doesn't fit its booklet", code: "unmarkable_sheet"),
-    `the sheet of {candidate} has the wrong number of answers, or a letter that isn't printed`,
-    [("candidate", candidate)],
-  )
-}
-
-// Returns the reply to any failure. It's the library's, except that it names an unmarkable sheet.
-pub fn error_reply(request: http.Request, failure: error.Error) -> http.Response {
-  if failure.code == "unmarkable_sheet" and failure.sentence() is some((sentence, [(_, name)])) {
-    message = sentence.replace(`{candidate}`, name)
-    body = json.object().text("error", message).text("code", failure.code).finish()
-    return http.json(failure.status, body)
-  }
-
-  http.json_errors(request, failure)
 }

@@ -7,8 +7,8 @@ import server/http
 import server/verbs { Verbs }
 import ./access { User }
 import ./booklets
-import ./cohort
 import ./exams { Exam }
+import ./failures
 import ./grading
 import ./mapping { Booklet }
 import ./marking { Question, Response }
@@ -169,6 +169,9 @@ fn look_up(
   access.check_may_see_marking(caller)
   exam = exams.load(edit tx, id)
   booklet = booklets.load_one(edit tx, exam, sheet.booklet)
-  marked = Marking(exam, booklet, sheet.answers) catch _ { fail cohort.unmarkable(sheet.candidate) }
+  marked = Marking(exam, booklet, sheet.answers) catch _ {
+    fail failures.unmarkable_sheet(sheet.candidate)
+  }
+
   Found { sheet: format.Flat(sheet), marking: marked }
 }

@@ -13,10 +13,10 @@ import ./access { Role }
 import ./accounts
 import ./analysis
 import ./booklets
-import ./cohort
 import ./corrections
 import ./database
 import ./exams
+import ./failures
 import ./grades
 import ./lookup
 import ./routes { Router }
@@ -66,7 +66,7 @@ fn main() {
         port,
         http_config,
         request => access.sign_in(request, admin_token),
-        cohort.error_reply,
+        failures.reply,
         add_routes,
       )
     }
