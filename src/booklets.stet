@@ -1,4 +1,4 @@
-// The board describes each version of an exam's booklet. The layout that was first entered
+// The board describes each of an exam's booklets. The layout that was first entered
 // never changes, but a corrected one may be in force in its place.
 import error
 import json { Json }
@@ -39,7 +39,7 @@ spec fn is_as_printed(item: Item, printed: Printed) -> Bool {
 }
 
 // Each question is a different one of the exam's, and lists each of its options' letters once.
-spec fn describes_a_version(questions: [Question], layout: [Printed]) -> Bool {
+spec fn describes_a_booklet(questions: [Question], layout: [Printed]) -> Bool {
   every at, printed in layout {
     printed.question <= questions.size
       and printed.options.size == questions[printed.question - 1].options
@@ -55,7 +55,7 @@ pub spec fn follows(booklet: Booklet, layout: [Printed]) -> Bool {
 }
 
 fn lay_out(exam: Exam, layout: Layout) -> Booklet {
-  claim succeeds == describes_a_version(exam.questions, layout)
+  claim succeeds == describes_a_booklet(exam.questions, layout)
   claim if succeeds { follows(result, layout) }
 
   var items = List<Item>()
@@ -108,7 +108,9 @@ pub fn load_one(edit tx: Tx, exam: Exam, code: Str) -> Booklet {
   stored.booklet(exam)
 }
 
-// Fails with 404 if the exam has no such booklet.
+// For a code from a request, and fails with 404 if the exam has no such booklet. Unlike `load_one`,
+// it reads them all. That keeps the code out of the statement, since Postgres would fail on a NUL.
+// It also means that any invalid layout stops an analysis or a correction, as README.md says.
 pub fn find(edit tx: Tx, exam: Exam, code: Str) -> Booklet {
   load(edit tx, exam).swap_remove(code) else fail error.not_found()
 }
@@ -125,7 +127,7 @@ fn refusal(bad: BadItem) -> error.Error {
 // Refuses a layout that can't be a new booklet's or a corrected one's.
 pub fn check_layout(exam: Exam, layout: Layout) -> Booklet {
   claim succeeds
-    == (describes_a_version(exam.questions, layout)
+    == (describes_a_booklet(exam.questions, layout)
       and any printed in layout { exam.questions[printed.question - 1].ruling != :withdrawn })
   claim if succeeds {
     follows(result, layout) and result.can_be_graded(exam.questions)
@@ -146,10 +148,10 @@ pub fn save_correction(edit tx: Tx, board: Board, locked: Locked, code: Str, lay
     """)
 }
 
-data Version is Json { code: Code, questions: Layout }
+data NewBooklet is Json { code: Code, questions: Layout }
 data Added is Json { questions: Int }
 
-fn add_booklet(board: Board, edit tx: Tx, locked: Locked, new: Version) -> Created<Added> {
+fn add_booklet(board: Board, edit tx: Tx, locked: Locked, new: NewBooklet) -> Created<Added> {
   // No ruling can land between the check of this booklet and its being saved.
   claim before exams.load(_, exam_id) { exam_id == locked.exam_id }
 
@@ -178,14 +180,14 @@ fn add_booklet(board: Board, edit tx: Tx, locked: Locked, new: Version) -> Creat
   Created(Added { questions: new.questions.size })
 }
 
-data VersionView is Json { code: Code, questions: Layout, questions_as_set: Layout }
-data Versions is Json { items: List<VersionView> }
+data BookletView is Json { code: Code, questions: Layout, questions_as_set: Layout }
+data AllBooklets is Json { items: List<BookletView> }
 
-fn list_booklets(_: Examiner, edit tx: Tx, id: Int) -> Versions {
+fn list_booklets(_: Examiner, edit tx: Tx, id: Int) -> AllBooklets {
   _ = exams.find(edit tx, id)
   rows = stored_booklets(edit tx, id)
-  Versions {
-    items: rows.map(stored => VersionView {
+  AllBooklets {
+    items: rows.map(stored => BookletView {
       code: stored.code,
       questions: stored.layout_in_force(),
       questions_as_set: stored.questions.value,

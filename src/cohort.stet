@@ -20,20 +20,20 @@ data StoredSheet is Row { candidate: Text, booklet: Text, answers: Text, grade: 
 
 // Use one in a snapshot or under the exam's lock, so that the sheets don't change between batches.
 pub type Reader {
-  pub readonly versions: Map<Text, Booklet>,
+  pub readonly booklets: Map<Text, Booklet>,
   pub readonly only_booklet: Text? = none,
   last_candidate: Text? = none,
 }
 
 pub fn Reader.new(edit tx: Tx, exam: Exam) -> Reader {
-  Reader { versions: booklets.load(edit tx, exam) }
+  Reader { booklets: booklets.load(edit tx, exam) }
 }
 
 // For the sheets of the booklet with this code, which it maps by this layout.
 pub fn Reader.of_booklet(code: Str, booklet: Booklet) -> Reader {
-  var versions = Map<Text, Booklet>()
-  versions[code] = booklet
-  Reader { versions, only_booklet: code }
+  var by_code = Map<Text, Booklet>()
+  by_code[code] = booklet
+  Reader { booklets: by_code, only_booklet: code }
 }
 
 // `sheets` are those of `only_booklet`, if there is one. Returns none once they've all been read.
@@ -49,7 +49,7 @@ pub fn Reader.next_batch(edit self, edit tx: Tx, sheets: sql.Rows<Sheets>) -> Li
 
   @last_candidate = (try stored.last()).candidate
   stored.map(sheet => {
-    booklet = @versions.get(sheet.booklet) else panic("a foreign key keeps each sheet's booklet")
+    booklet = @booklets.get(sheet.booklet) else panic("a foreign key keeps each sheet's booklet")
     responses = booklet.to_common_order(sheet.answers) catch _ {
       fail failures.unmarkable_sheet(sheet.candidate)
     }

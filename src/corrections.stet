@@ -29,7 +29,7 @@ fn trial_of(edit tx: Tx, exam: Exam, code: Code, layout: Layout) -> Trial {
     scale == exam.scale
       and questions == exam.questions
       and reader.only_booklet == some(code)
-      and reader.versions.get(code) is some(booklet)
+      and reader.booklets.get(code) is some(booklet)
       and booklets.follows(booklet, layout)
       and booklet.can_be_graded(exam.questions)
   }

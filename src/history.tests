@@ -2,7 +2,7 @@
 import keys
 import server/scenarios { Reply, TestClient, kill, start }
 import server/test_db
-import ./model { At, Center, Exam, Fate, Layout, Name, Offset, Pick, Sent, Sheet, Version }
+import ./model { At, Center, Exam, Fate, Layout, Name, Offset, Pick, Sent, Sheet, BookletCode }
 import ./scenes {
   board, expect_bad_field, expect_refusal, expect_stale, layout_json, preview_ruling, send_booklet,
   send_layout, send_ruling, send_sheets, signed_in, unmarkable_candidate, with_server,
@@ -27,28 +27,28 @@ fn set_exam(exam: Exam) {
   expect reply.int_at("id") == exam.id
 }
 
-fn add_booklet(edit exam: Exam, version: Version, layout: Layout) {
-  reply = send_booklet(version.name.upper_ascii(), layout, exam_id: exam.id)
+fn add_booklet(edit exam: Exam, code: BookletCode, layout: Layout) {
+  reply = send_booklet(code.name.upper_ascii(), layout, exam_id: exam.id)
   var added = copy exam
-  added.booklets[version] = layout
-  added.booklets_as_set[version] = layout
+  added.booklets[code] = layout
+  added.booklets_as_set[code] = layout
 
   if exam.is_issued { return expect_refusal(reply, "issued") }
   if added.has_nothing_to_grade() { return expect_refusal(reply, "nothing_to_grade") }
-  if exam.booklets.has(version) { return expect_refusal(reply, "code_taken") }
+  if exam.booklets.has(code) { return expect_refusal(reply, "code_taken") }
   expect reply.status() == 201
   exam = added
 }
 
 fn upload(edit exam: Exam, clients: [TestClient], center: Center, sheets: [Sheet]) {
   lines =
-    sheets.map(sheet => "{sheet.name.name} {sheet.version.name} {exam.marks(sheet)}".upper_ascii())
+    sheets.map(sheet => "{sheet.name.name} {sheet.booklet.name} {exam.marks(sheet)}".upper_ascii())
   reply = send_sheets(clients[Int(center)], lines.map(line => line[..]), exam_id: exam.id)
   earlier = sheets.filter_map(sheet => exam.sheets.get(sheet.name).map(sent => sent.center))
 
   if exam.is_issued { return expect_refusal(reply, "issued") }
   if Set.of(sheets.map(sheet => sheet.name)).size < sheets.size
-      or sheets.any(sheet => not exam.booklets.has(sheet.version)) {
+      or sheets.any(sheet => not exam.booklets.has(sheet.booklet)) {
     expect reply.status() == 400
     return
   }
@@ -112,20 +112,20 @@ fn rekey(edit exam: Exam, at: At, key: Offset, is_preview: Bool) {
 // A layout, which has as many questions as the one in force unless it's resized.
 data Printing { first: At, is_reversed: Bool, shuffles: [Offset; 4], is_resized: Bool }
 
-fn Printing.layout(self, exam: Exam, version: Version) -> Layout {
-  size = exam.booklets.get(version)?.size else 1
+fn Printing.layout(self, exam: Exam, code: BookletCode) -> Layout {
+  size = exam.booklets.get(code)?.size else 1
   List.filled_by(if @is_resized { size % 4 + 1 } else { size }, place => {
     at = (@first + if @is_reversed { 4 - place } else { place }) % 4
     (at + 1, "{["ABCD", "BCDA", "CABD", "DCBA"][@shuffles[place]]}")
   })
 }
 
-fn correct(edit exam: Exam, version: Version, layout: Layout, is_preview: Bool) {
+fn correct(edit exam: Exam, code: BookletCode, layout: Layout, is_preview: Bool) {
   route = if is_preview { "preview" } else { "correction" }
-  reply = send_layout(route, version.name.upper_ascii(), layout, exam_id: exam.id)
+  reply = send_layout(route, code.name.upper_ascii(), layout, exam_id: exam.id)
 
   if exam.is_issued and not is_preview { return expect_refusal(reply, "issued") }
-  if not exam.booklets.has(version) {
+  if not exam.booklets.has(code) {
     expect reply.status() == 404
     return
   }
@@ -134,13 +134,13 @@ fn correct(edit exam: Exam, version: Version, layout: Layout, is_preview: Bool) 
     return expect_refusal(reply, "nothing_to_grade")
   }
 
-  corrected = exam.entered_as(version, layout) else {
+  corrected = exam.entered_as(code, layout) else {
     named = unmarkable_candidate(reply)
-    expect exam.only(version).sheets.any((name, _) => name.name.upper_ascii() == named)
+    expect exam.only(code).sheets.any((name, _) => name.name.upper_ascii() == named)
     return
   }
 
-  expect reply.body == exam.only(version).outcome(corrected.only(version))
+  expect reply.body == exam.only(code).outcome(corrected.only(code))
   if not is_preview { exam = corrected }
 }
 
@@ -192,18 +192,16 @@ fn expect_reports(exam: Exam) {
   (whole, listed) = (board().get("{path}/analysis"), board().get("{path}/booklets"))
   expect_analysis(exam, whole)
 
-  versions = exam.booklets.keys().sorted_by(version => version.name)
-  parts =
-    versions.map(version => board().get("{path}/analysis?booklet={version.name.upper_ascii()}"))
-  for at, version in versions {
-    expect_analysis(exam.only(version), parts[at])
-    expect listed.json_at("items.{at}.questions") == layout_json(exam.booklets[version])
-    expect listed.json_at("items.{at}.questions_as_set")
-      == layout_json(exam.booklets_as_set[version])
+  codes = exam.booklets.keys().sorted_by(code => code.name)
+  parts = codes.map(code => board().get("{path}/analysis?booklet={code.name.upper_ascii()}"))
+  for at, code in codes {
+    expect_analysis(exam.only(code), parts[at])
+    expect listed.json_at("items.{at}.questions") == layout_json(exam.booklets[code])
+    expect listed.json_at("items.{at}.questions_as_set") == layout_json(exam.booklets_as_set[code])
   }
 
   expect board().get("{path}/booklet-flags").json_at("items")
-    == "[{versions.map(version => exam.booklet_flags(version)).join(",")}]"
+    == "[{codes.map(code => exam.booklet_flags(code)).join(",")}]"
 
   for at in 0..4 {
     for column in ["chose.A", "chose.B", "chose.C", "chose.D", "blanks"] {
@@ -247,15 +245,15 @@ fn set_exams(clients: [TestClient]) -> [Exam; 2] {
   for edit exam in exams {
     set_exam(exam)
     for at, layout in layouts {
-      add_booklet(edit exam, Version.all[(at + exam.id) % 3], layout)
+      add_booklet(edit exam, BookletCode.all[(at + exam.id) % 3], layout)
     }
 
     upload(edit exam, clients, :north, [
-      Sheet { name: :ann, version: :x, picks: [:key, :next, :key, :next] },
-      Sheet { name: :bo, version: :y, picks: [:next, :key, :key, :key] },
+      Sheet { name: :ann, booklet: :x, picks: [:key, :next, :key, :next] },
+      Sheet { name: :bo, booklet: :y, picks: [:next, :key, :key, :key] },
     ])
     upload(edit exam, clients, :south, [
-      Sheet { name: :cy, version: :z, picks: [:key, :next_but_one, :next, :blank] },
+      Sheet { name: :cy, booklet: :z, picks: [:key, :next_but_one, :next, :blank] },
     ])
   }
 
@@ -272,9 +270,9 @@ type Action =
   | preview(At, Fate)
   | preview_rekey(At, Offset)
   | add_booklet_of(At)
-  | correct(Version, Printing)
-  | preview_correction(Version, Printing)
-  | undo_correction(Version)
+  | correct(BookletCode, Printing)
+  | preview_correction(BookletCode, Printing)
+  | undo_correction(BookletCode)
   | crash
 
 const history_size = 24
@@ -307,12 +305,12 @@ test "stored grades follow from the sheets, layouts, keys and rulings, whatever 
         }
         :remove(center, name) => remove(edit exam, clients, center, name)
         :add_booklet_of(question) => add_booklet(edit exam, :w, [(question + 1, "DACB")])
-        :correct(version, printing) =>
-          correct(edit exam, version, printing.layout(exam, version), is_preview: false)
-        :preview_correction(version, printing) =>
-          correct(edit exam, version, printing.layout(exam, version), is_preview: true)
-        :undo_correction(version) => if exam.booklets_as_set.get(version) is some(first) {
-          correct(edit exam, version, first, is_preview: false)
+        :correct(code, printing) =>
+          correct(edit exam, code, printing.layout(exam, code), is_preview: false)
+        :preview_correction(code, printing) =>
+          correct(edit exam, code, printing.layout(exam, code), is_preview: true)
+        :undo_correction(code) => if exam.booklets_as_set.get(code) is some(first) {
+          correct(edit exam, code, first, is_preview: false)
         }
         :crash => {
           kill()
@@ -338,9 +336,9 @@ type Meddling =
   | grade(Name, Rank)
   | sheet(Sheet)
   | question(At, Offset, Fate)
-  | withdraw_all_on(Version)
+  | withdraw_all_on(BookletCode)
   | pass_percent(PassPercent)
-  | layout(Version, Printing)
+  | layout(BookletCode, Printing)
 
 fn meddle(edit exam: Exam, meddling: Meddling) {
   match meddling {
@@ -349,7 +347,7 @@ fn meddle(edit exam: Exam, meddling: Meddling) {
       where exam_id = {exam.id} and candidate = upper({name.name})
       """)
     :sheet(sheet) => {
-      if not exam.booklets.has(sheet.version) { return }
+      if not exam.booklets.has(sheet.booklet) { return }
       exam.sheets[sheet.name] = Sent {
         center: exam.sheets.get(sheet.name)?.center else :north,
         sheet,
@@ -357,7 +355,7 @@ fn meddle(edit exam: Exam, meddling: Meddling) {
 
       write_directly("""
         insert into sheet values (
-          {exam.id}, upper({sheet.name.name}), 2, upper({sheet.version.name}), {exam.marks(sheet)}, 'pass')
+          {exam.id}, upper({sheet.name.name}), 2, upper({sheet.booklet.name}), {exam.marks(sheet)}, 'pass')
         on conflict (exam_id, candidate)
         do update set booklet = excluded.booklet, answers = excluded.answers
         """)
@@ -371,21 +369,21 @@ fn meddle(edit exam: Exam, meddling: Meddling) {
         where exam_id = {exam.id} and number = {at + 1}
         """)
     }
-    :withdraw_all_on(version) => {
-      layout = copy (exam.booklets.get(version) else return)
+    :withdraw_all_on(code) => {
+      layout = copy (exam.booklets.get(code) else return)
       for at in 0..4 {
         if layout.any(((number, _)) => number == at + 1) {
           meddle(edit exam, :question(at, exam.keys[at], :withdrawn))
         }
       }
     }
-    :layout(version, printing) => {
-      if not exam.booklets.has(version) { return }
-      layout = printing.layout(exam, version)
-      exam = exam.entered_as(version, layout) else return
+    :layout(code, printing) => {
+      if not exam.booklets.has(code) { return }
+      layout = printing.layout(exam, code)
+      exam = exam.entered_as(code, layout) else return
       write_directly("""
         update booklet set corrected_questions = {layout_json(layout)}::text::jsonb
-        where exam_id = {exam.id} and code = upper({version.name})
+        where exam_id = {exam.id} and code = upper({code.name})
         """)
     }
     :pass_percent(percent) => {

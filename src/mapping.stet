@@ -41,7 +41,7 @@ pub spec fn prints_each_once(options: [Option], count: Int) -> Bool {
 }
 
 // Each item is a different one of the exam's questions, with its options shuffled.
-pub spec fn is_version_of(questions: [Question], items: [Item]) -> Bool {
+pub spec fn is_booklet_of(questions: [Question], items: [Item]) -> Bool {
   every at, item in items {
     item.question < questions.size
       and prints_each_once(item.options, questions[item.question].options)
@@ -66,7 +66,7 @@ fn is_shuffle(options: [Option], count: OptionCount) -> Bool {
 
 pub fn Booklet.new(questions: [Question], take items: List<Item>) -> Booklet {
   require questions.size <= max_questions
-  claim succeeds == is_version_of(questions, old items)
+  claim succeeds == is_booklet_of(questions, old items)
   claim if succeeds {
     result.items == old items and result.exam_size == questions.size
   }
@@ -145,7 +145,7 @@ pub proof fn every_option_can_be_chosen(
   at: Size,
   option: Option,
 ) {
-  require is_version_of(questions, items), at < items.size
+  require is_booklet_of(questions, items), at < items.size
   require option < questions[items[at].question].options
   claim any mark: u8 { items[at].response_to(mark) == some(:chose(option)) }
 
@@ -157,7 +157,7 @@ pub proof fn every_option_can_be_chosen(
 
 // No sheet chooses an option that its question doesn't have, and that no table would show.
 pub proof fn only_real_options_are_chosen(questions: [Question], booklet: Booklet, answers: [u8]) {
-  require is_version_of(questions, booklet.items), booklet.exam_size == questions.size
+  require is_booklet_of(questions, booklet.items), booklet.exam_size == questions.size
   claim if booklet.to_common_order(answers) returns responses {
     every at, response in responses {
       if response is :chose(option) { option < questions[at].options }

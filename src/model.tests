@@ -4,7 +4,7 @@ import json
 
 pub type Center = north | south
 pub type Name = ann | bo | cy | di | ed
-pub type Version = x | y | z | w
+pub type BookletCode = x | y | z | w
 pub type At = Int where 0 <= it < 4
 
 // A choice is named by how far it comes after the key as it was set, so that many are right.
@@ -17,7 +17,7 @@ pub type Offset = Int where 0 <= it < 4
 pub type Fate = stands | withdrawn | accepts_next | accepts_next_but_one
 
 // `picks` is in the exam's order, and has a pick even for a question that the booklet leaves out.
-pub data Sheet { name: Name, version: Version, picks: [Pick; 4] }
+pub data Sheet { name: Name, booklet: BookletCode, picks: [Pick; 4] }
 pub data Sent { center: Center, sheet: Sheet }
 
 // A question's number, and its options in the order that they're printed.
@@ -31,8 +31,8 @@ pub data Exam {
   keys_as_set: Text,
   merit_percent: Int,
   pass_percent: Int,
-  booklets: Map<Version, Layout> = Map(),
-  booklets_as_set: Map<Version, Layout> = Map(),
+  booklets: Map<BookletCode, Layout> = Map(),
+  booklets_as_set: Map<BookletCode, Layout> = Map(),
   keys: [Offset; 4] = [0; 4],
   fates: [Fate; 4] = [:stands; 4],
   sheets: Map<Name, Sent> = Map(),
@@ -59,7 +59,7 @@ pub fn Exam.second_answer(self, at: Int) -> Text? {
 
 // Returns what the candidate marks on the paper, to choose their picks.
 pub fn Exam.marks(self, sheet: Sheet) -> Text {
-  layout = @booklets.get(sheet.version) else return "A"
+  layout = @booklets.get(sheet.booklet) else return "A"
   marks = layout.map(((number, options)) => {
     place = options.find(@letter(number - 1, sheet.picks[number - 1])[0]) else return "-"
     "{Char(u8('A' + place))}"
@@ -69,7 +69,7 @@ pub fn Exam.marks(self, sheet: Sheet) -> Text {
 }
 
 fn Exam.received(self, sheet: Sheet, at: Int) -> Bool {
-  @booklets[sheet.version].any(((number, _)) => number == at + 1)
+  @booklets[sheet.booklet].any(((number, _)) => number == at + 1)
 }
 
 fn Exam.is_right(self, at: Int, letter: Text) -> Bool {
@@ -98,18 +98,18 @@ pub fn Exam.has_nothing_to_grade(self) -> Bool {
 }
 
 // Returns the exam as if only this booklet's sheets had been sent.
-pub fn Exam.only(self, version: Version) -> Exam {
+pub fn Exam.only(self, code: BookletCode) -> Exam {
   var alone = copy self
-  alone.sheets.retain((_, sent) => sent.sheet.version == version)
+  alone.sheets.retain((_, sent) => sent.sheet.booklet == code)
   alone
 }
 
 // Returns the exam as if the booklet had been entered this way from the start, and the same marks
 // had been sent. Returns none if they couldn't have been.
-pub fn Exam.entered_as(self, version: Version, layout: Layout) -> Exam? {
+pub fn Exam.entered_as(self, code: BookletCode, layout: Layout) -> Exam? {
   var entered = copy self
-  entered.booklets[version] = layout
-  for name, sent in @only(version).sheets {
+  entered.booklets[code] = layout
+  for name, sent in @only(code).sheets {
     marks = @marks(sent.sheet)
     if marks.size != layout.size { return none }
     for place, (number, options) in layout {
@@ -127,9 +127,9 @@ pub fn Exam.entered_as(self, version: Version, layout: Layout) -> Exam? {
 // Each is like "ANN north X AB-D pass".
 pub fn Exam.rows(self) -> List<Text> {
   rows = @sheets.map((name, sent) => {
-    version = sent.sheet.version.name.upper_ascii()
+    code = sent.sheet.booklet.name.upper_ascii()
     grade = grade_names[@rank(sent.sheet)]
-    "{name.name.upper_ascii()} {sent.center.name} {version} {@marks(sent.sheet)} {grade}"
+    "{name.name.upper_ascii()} {sent.center.name} {code} {@marks(sent.sheet)} {grade}"
   })
 
   rows.sorted()
@@ -138,7 +138,7 @@ pub fn Exam.rows(self) -> List<Text> {
 // Returns a lookup's `marking`.
 pub fn Exam.marking(self, sheet: Sheet) -> Text {
   var entries = List<Text>()
-  for place, (number, _) in @booklets[sheet.version] {
+  for place, (number, _) in @booklets[sheet.booklet] {
     chose = @letter(number - 1, sheet.picks[number - 1])
     outcome = if @fates[number - 1] == :withdrawn {
       "withdrawn"
@@ -207,15 +207,15 @@ pub fn Exam.preferred_to_key(self, at: Int) -> List<Text> {
 pub fn Exam.is_flagged(self, at: Int) -> Bool { not @preferred_to_key(at).is_empty() }
 
 // Returns the booklet's entry in `booklet-flags`.
-pub fn Exam.booklet_flags(self, version: Version) -> Text {
-  alone = @only(version)
+pub fn Exam.booklet_flags(self, code: BookletCode) -> Text {
+  alone = @only(code)
   var flags = List<Text>()
-  for place, (number, _) in @booklets[version] {
+  for place, (number, _) in @booklets[code] {
     if not alone.is_flagged(number - 1) { continue }
     flag = json.object().put("position", place + 1).put("question", number)
     flags.push(flag.put("preferred_to_key", alone.preferred_to_key(number - 1)).finish())
   }
 
-  "\{\"code\":\"{version.name.upper_ascii()}\",\"candidates\":{alone.sheets.size},"
+  "\{\"code\":\"{code.name.upper_ascii()}\",\"candidates\":{alone.sheets.size},"
     + "\"flagged\":[{flags.join(",")}]}"
 }

@@ -44,15 +44,15 @@ data Upload is Json { sheets: NewSheets }
 data Receipt is Json { added: Int, replaced: Int }
 
 // `at` is the sheet's place in its upload, which a refusal names.
-fn responses_on(versions: Map<Text, Booklet>, sheet: NewSheet, at: Size) -> List<Response> {
+fn responses_on(by_code: Map<Text, Booklet>, sheet: NewSheet, at: Size) -> List<Response> {
   claim succeeds
-    == (versions.get(sheet.booklet) is some(booklet)
+    == (by_code.get(sheet.booklet) is some(booklet)
       and booklet.to_common_order(sheet.answers) succeeds)
   claim if succeeds {
-    result == versions[sheet.booklet].to_common_order(sheet.answers)
+    result == by_code[sheet.booklet].to_common_order(sheet.answers)
   }
 
-  booklet = versions.get(sheet.booklet)
+  booklet = by_code.get(sheet.booklet)
     else fail fields.invalid("sheets[{at}].booklet", "isn't one of this exam's booklets")
 
   booklet.to_common_order(sheet.answers) catch bad {
@@ -63,16 +63,16 @@ fn responses_on(versions: Map<Text, Booklet>, sheet: NewSheet, at: Size) -> List
   }
 }
 
-fn grade_of(exam: Exam, versions: Map<Text, Booklet>, sheet: NewSheet, at: Size) -> Text {
+fn grade_of(exam: Exam, by_code: Map<Text, Booklet>, sheet: NewSheet, at: Size) -> Text {
   claim succeeds
-    == (versions.get(sheet.booklet) is some(booklet)
+    == (by_code.get(sheet.booklet) is some(booklet)
       and booklet.to_common_order(sheet.answers) succeeds)
   claim if succeeds {
-    responses = versions[sheet.booklet].to_common_order(sheet.answers)
+    responses = by_code[sheet.booklet].to_common_order(sheet.answers)
     result == exam.scale[grading.grade(exam.scale, marking.score(exam.questions, responses))].grade
   }
 
-  responses = responses_on(versions, sheet, at)
+  responses = responses_on(by_code, sheet, at)
   exam.scale[grading.assess(exam.scale, exam.questions, responses).grade].grade
 }
 
@@ -80,20 +80,20 @@ fn grade_of(exam: Exam, versions: Map<Text, Booklet>, sheet: NewSheet, at: Size)
 pub proof fn refusals_keep_the_key_secret(
   one: Exam,
   other: Exam,
-  versions: Map<Text, Booklet>,
+  by_code: Map<Text, Booklet>,
   sheet: NewSheet,
   at: Size,
 ) {
-  claim if grade_of(one, versions, sheet, at) fails refusal {
-    grade_of(other, versions, sheet, at) fails same and identical(refusal, same)
+  claim if grade_of(one, by_code, sheet, at) fails refusal {
+    grade_of(other, by_code, sheet, at) fails same and identical(refusal, same)
   }
 }
 
 // Refuses the first sheet that's repeated or doesn't fit. Returns each candidate's place.
-fn check_sheets(versions: Map<Text, Booklet>, sheets: [NewSheet]) -> Map<Text, Size> {
+fn check_sheets(by_code: Map<Text, Booklet>, sheets: [NewSheet]) -> Map<Text, Size> {
   claim if succeeds {
     every sheet in sheets {
-      versions.get(sheet.booklet) is some(booklet)
+      by_code.get(sheet.booklet) is some(booklet)
         and booklet.to_common_order(sheet.answers) succeeds
     }
   }
@@ -105,7 +105,7 @@ fn check_sheets(versions: Map<Text, Booklet>, sheets: [NewSheet]) -> Map<Text, S
     }
 
     places[sheet.candidate] = at
-    _ = responses_on(versions, sheet, at)
+    _ = responses_on(by_code, sheet, at)
   }
 
   places
@@ -139,14 +139,14 @@ fn check_room(edit tx: Tx, center: Center, locked: Locked, candidates: [Text]) -
   added
 }
 
-fn grade_all(exam: Exam, versions: Map<Text, Booklet>, sheets: [NewSheet]) -> List<GradedSheet> {
+fn grade_all(exam: Exam, by_code: Map<Text, Booklet>, sheets: [NewSheet]) -> List<GradedSheet> {
   var graded = List<GradedSheet>()
   for at, sheet in sheets {
     graded.push(GradedSheet {
       candidate: sheet.candidate,
       booklet: sheet.booklet,
       answers: sheet.answers,
-      grade: grade_of(exam, versions, sheet, at),
+      grade: grade_of(exam, by_code, sheet, at),
     })
   }
 
@@ -173,13 +173,13 @@ fn upload(center: Center, edit tx: Tx, locked: Locked, new: Upload) -> Receipt {
   }
 
   exam = exams.load(edit tx, locked.exam_id)
-  versions = booklets.load(edit tx, exam)
+  by_code = booklets.load(edit tx, exam)
 
-  places = check_sheets(versions, new.sheets)
+  places = check_sheets(by_code, new.sheets)
   refuse_clash(edit tx, center, locked, places)
   added = check_room(edit tx, center, locked, places.keys())
 
-  sheet_rows.save(edit tx, center, locked, exam.scale, grade_all(exam, versions, new.sheets))
+  sheet_rows.save(edit tx, center, locked, exam.scale, grade_all(exam, by_code, new.sheets))
   Receipt { added, replaced: new.sheets.size - added }
 }
 

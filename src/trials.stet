@@ -24,7 +24,7 @@ pub type Trial {
   claim @moves.counts.size == @scale.size
 
   // No ruling, correction or issue marks anyone out of 0.
-  claim every _, booklet in @reader.versions {
+  claim every _, booklet in @reader.booklets {
     booklet.exam_size == @questions.size and booklet.can_be_graded(@questions)
   }
 
@@ -35,14 +35,14 @@ pub fn Trial.new(
   take reader: cohort.Reader,
   take if_ungradable: error.Sentence = "a booklet has only withdrawn questions",
 ) -> Trial {
-  require every _, booklet in reader.versions { booklet.exam_size == questions.size }
-  claim succeeds == every _, booklet in (old reader).versions { booklet.can_be_graded(questions) }
+  require every _, booklet in reader.booklets { booklet.exam_size == questions.size }
+  claim succeeds == every _, booklet in (old reader).booklets { booklet.can_be_graded(questions) }
   claim if succeeds { result.scale == scale and result.questions == questions }
   claim if succeeds {
     identical(result.reader, old reader) and result.moves.shifts.is_empty()
   }
 
-  for _, booklet in reader.versions {
+  for _, booklet in reader.booklets {
     if not booklet.can_be_graded(questions) {
       fail error.conflict(if_ungradable, code: "nothing_to_grade")
     }
