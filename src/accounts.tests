@@ -1,15 +1,19 @@
 import keys
 import sql
 import tasks
-import server/scenarios { anonymous, fill_in_path }
+import server/scenarios { Reply, TestClient, anonymous, fill_in_path }
 import server/test_db
+import ./overlaps { ExamWrite, sent_behind, while_arriving, while_held_up }
 import ./scenes {
-  board, expect_refusal, send_booklet, send_layout, send_ruling, send_sheets, signed_in,
-  sit_chemistry, with_server, with_token,
+  board, expect_refusal, send_sheets, signed_in, sit_chemistry, with_server, with_token,
 }
 
 with scenarios
 with Keys, keys.KeyChecks = scenes.fake_keys()
+
+fn new_token(account: Int, client: TestClient = board()) -> Reply {
+  client.post("/accounts/{account}/token", "")
+}
 
 test "the board adds an account" {
   with_server(() => {
@@ -25,7 +29,7 @@ test "only the board manages accounts" {
     for client in [signed_in("north", :center), signed_in("eve", :examiner)] {
       expect client.get("/accounts").status() == 403
       expect client.post("/accounts", `{"name":"Me","role":"board"}`).status() == 403
-      expect client.post("/accounts/1/token", "").status() == 403
+      expect new_token(1, client).status() == 403
     }
 
     expect signed_in("bo", :board).get("/accounts").int_at("items.size") == 4
@@ -35,23 +39,22 @@ test "only the board manages accounts" {
 test "a new token ends the last one" {
   with_server(() => {
     bo = signed_in("bo", :board)
-    expect board().post("/accounts/2/token", "").status() == 201
+    expect new_token(2).status() == 201
     expect bo.get("/accounts").status() == 401
-    expect board().post("/accounts/9/token", "").status() == 404
+    expect new_token(9).status() == 404
   })
 }
 
 test "a stolen token can't renew itself by a request that outlasts it" {
   with_server(() => {
-    thief = signed_in("bo", :board).with_slow_body(2s)
-    replies = tasks.map_index(2, i => {
-      if i == 0 { return thief.post("/accounts/2/token", "\{}") }
-      _ = tasks.sleep(1s)
-      board().post("/accounts/2/token", "")
-    })
+    (stolen, replaced) = while_arriving(
+      signed_in("bo", :board),
+      thief => thief.post("/accounts/2/token", "\{}"),
+      () => new_token(2),
+    )
 
-    expect replies.map(reply => reply.status()) == [401, 201]
-    expect with_token("bo", replies[1].text_at("token")).get("/accounts").status() == 200
+    expect (stolen.status(), replaced.status()) == (401, 201)
+    expect with_token("bo", replaced.text_at("token")).get("/accounts").status() == 200
   })
 }
 
@@ -63,18 +66,15 @@ test "no route serves a token that was replaced while the request was arriving" 
     for (method, pattern) in scenarios.served_routes() {
       if pattern == "/healthz" { continue }
       is_upload = method == "POST" and pattern.ends_with("/sheets")
-      client = signed_in("bo", if is_upload { :center } else { :board }).with_slow_body(2s)
+      client = signed_in("bo", if is_upload { :center } else { :board })
       account = board().get("/accounts").int_at("items.size")
-      statuses = tasks.map_index(2, i => {
-        if i == 0 {
-          return client.call(method, fill_in_path(pattern, ["1"])[0], "\{}").status()
-        }
+      statuses = while_arriving(
+        client,
+        slow => slow.call(method, fill_in_path(pattern, ["1"])[0], "\{}").status(),
+        () => new_token(account).status(),
+      )
 
-        _ = tasks.sleep(1s)
-        board().post("/accounts/{account}/token", "").status()
-      })
-
-      expect (method, pattern, statuses) == (method, pattern, [401, 201])
+      expect (method, pattern, statuses) == (method, pattern, (401, 201))
     }
   })
 }
@@ -84,67 +84,50 @@ test "a write isn't saved if its token is replaced while it waits for the exam" 
   with_server(() => {
     (north, bo) = (sit_chemistry(), signed_in("bo", :board))
     before = test_db.read_rows().filter(row => row.table != "account")
-    write = each(0..6)
-    statuses = tasks.map_index(2, i => {
-      if i == 0 {
-        return scenes.while_holding("select from exam where id = 1 for update", () => {
-          _ = tasks.sleep(2s)
-          board().post("/accounts/{if write < 2 { 2 } else { 3 }}/token", "").status()
-        })
-      }
+    write = each(ExamWrite.all)
+    (client, account) = if write.is_by_center { (north, 2) } else { (bo, 3) }
+    (written, replaced) = while_held_up(
+      "select from exam where id = 1 for update",
+      () => write.send(client),
+      () => new_token(account),
+    )
 
-      _ = tasks.sleep(1s)
-      match write {
-        0 => send_sheets(north, ["ANN X ----"]).status()
-        1 => north.delete("/exams/1/sheets/ANN").status()
-        2 => send_booklet("W", [(1, "ABCD")], bo).status()
-        3 => send_ruling(4, "withdraw", client: bo).status()
-        4 => send_layout("correction", "Z", [(2, "ABCD"), (1, "ABCD")], bo).status()
-        else => bo.post("/exams/1/issue", "").status()
-      }
-    })
-
-    expect statuses == [201, 401]
+    expect (written.status(), replaced.status()) == (401, 201)
     expect test_db.read_rows().filter(row => row.table != "account") == before
   })
 }
+
+type SheetWrite = new_sheet | replaced_sheet | removal
+
+fn status_and_time(reply: Reply) -> (Int, MonotonicTime) { (reply.status(), Clock.monotonic()) }
 
 // Each table holds the write up at a different point, if it needs that table at all.
 test "wherever a center's write has got to, its token is replaced at once, and it then saves nothing" {
   set_time_limit(120s)
   with_server(() => {
     north = sit_chemistry()
-    locks: sql.Statement = match each(0..5) {
-      0 => "select from exam for update"
-      1 => "select from question for update"
-      2 => "select from boundary for update"
-      3 => "select from booklet for update"
-      else => "select from sheet for update"
-    }
+    locks: sql.Statement = each(
+      "select from exam for update",
+      "select from question for update",
+      "select from boundary for update",
+      "select from booklet for update",
+      "select from sheet for update",
+    )
 
-    (write, grades_before) = (each(0..3), scenes.stored_grades())
-    endings = tasks.map_index(2, i => {
-      if i == 0 {
-        return scenes.while_holding(locks, () => {
-          _ = tasks.sleep(2s)
-          (board().with_timeout(5s).post("/accounts/2/token", "").status(), Clock.monotonic())
-        })
-      }
+    (write, grades_before) = (each(SheetWrite.all), scenes.stored_grades())
+    ((status, written_at), (replacement, replaced_at)) = while_held_up(
+      locks,
+      () => status_and_time(match write {
+        :new_sheet => send_sheets(north, ["GUS X ABCD"])
+        :replaced_sheet => send_sheets(north, ["ANN Y ----"])
+        :removal => north.delete("/exams/1/sheets/ANN")
+      }),
+      () => status_and_time(new_token(2, board().with_timeout(5s))),
+    )
 
-      _ = tasks.sleep(1s)
-      reply = match write {
-        0 => send_sheets(north, ["GUS X ABCD"])
-        1 => send_sheets(north, ["ANN Y ----"])
-        else => north.delete("/exams/1/sheets/ANN")
-      }
-
-      (reply.status(), Clock.monotonic())
-    })
-
-    ((replacement, replaced_at), (status, written_at)) = (endings[0], endings[1])
     expect replacement == 201
     if written_at < replaced_at {
-      expect status == if write < 2 { 200 } else { 204 }
+      expect status == if write == :removal { 204 } else { 200 }
     } else {
       expect status == 401 and scenes.stored_grades() == grades_before
     }
@@ -152,18 +135,14 @@ test "wherever a center's write has got to, its token is replaced at once, and i
 }
 
 test "asking for a new token for the admin's account doesn't seem to end ADMIN_TOKEN" {
-  with_server(() => {
-    expect_refusal(board().post("/accounts/1/token", ""), "admin_token")
-  })
+  with_server(() => { expect_refusal(new_token(1), "admin_token") })
 }
 
 test "when the board and a thief both replace a token at once, the board's new one works" {
   set_time_limit(120s)
   with_server(() => {
     clients = [signed_in("bo", :board), board()]
-    replies = simulate(only: [], () => {
-      tasks.map_index(2, i => clients[i].post("/accounts/2/token", ""))
-    })
+    replies = simulate(only: [], () => { tasks.map_index(2, i => new_token(2, clients[i])) })
 
     expect replies[0].status() is 201 | 401
     expect with_token("bo", replies[1].text_at("token")).get("/accounts").status() == 200
@@ -173,19 +152,7 @@ test "when the board and a thief both replace a token at once, the board's new o
 test "a write waits for a replacement of its token that's about to commit, and is refused" {
   with_server(() => {
     thief = signed_in("bo", :board)
-    statuses = tasks.map_index(2, i => {
-      if i == 0 {
-        _ = tasks.sleep(1s)
-        return some(thief.post("/accounts/2/token", "").status())
-      }
-
-      _ = scenes.while_holding(
-        "update account set token_hash = 'new' where id = 2",
-        () => tasks.sleep(2s),
-      )
-      none
-    })
-
-    expect statuses[0] == some(401)
+    replacement: sql.Statement = "update account set token_hash = 'new' where id = 2"
+    expect sent_behind(replacement, () => new_token(2, thief)).status() == 401
   })
 }

@@ -1,14 +1,14 @@
 // Sends statements straight to the database, as another program could.
 import keys
 import sql
-import tasks
 import server/db
 import server/scenarios
 import server/test_db
 import ./main
+import ./overlaps { sent_behind, staggered }
 import ./scenes {
   Level, board, chemistry, connect_directly, layout_json, preview_ruling, send_booklet, send_ruling,
-  send_sheets, signed_in, sit_chemistry, while_holding, with_server,
+  send_sheets, signed_in, sit_chemistry, with_server,
 }
 
 with scenarios
@@ -163,8 +163,11 @@ test "a layout is corrected only while its exam is open, and stays corrected" {
   })
 }
 
+// The last build that couldn't correct a key or a booklet had this many migrations. The last of
+// them is admin_has_no_stored_token, and the next is add_corrected_key.
+const steps_before_corrections = 24
+
 test "exams from before anything could be corrected keep their keys, rulings, booklets and grades" {
-  earlier = Migrations.steps[..24]
   inserts: List<Sql> = [
     """
       insert into exam (title, bands) values ('Issued', 2), ('Open', 2);
@@ -180,7 +183,7 @@ test "exams from before anything could be corrected keep their keys, rulings, bo
       """,
   ]
 
-  test_db.run(main.main, earlier, inserts: inserts, () => {
+  test_db.run(main.main, Migrations.steps[..steps_before_corrections], inserts: inserts, () => {
     for exam in [1, 2] {
       expect board().get("/exams/{exam}").json_at("questions")
         == `[{"number":1,"options":3,"key":"A","key_as_set":"A","also_accepted":"B","withdrawn":false},`
@@ -252,60 +255,41 @@ test "a stored grade is always one of its own exam's" {
 
 test "of a sheet with a grade and the removal of that grade's boundary, only the first is saved" {
   with_two_exams(() => {
-    is_sheet_first = each(true, false)
-    saved = tasks.map_index(2, i => {
-      statement: sql.Statement = if (i == 0) == is_sheet_first {
-        "insert into sheet values (2, 'HAL', 2, 'X', 'A', 'top')"
-      } else {
-        "delete from boundary where exam_id = 2 and grade = 'top'"
-      }
-
-      _ = tasks.sleep(1s * i)
-      if i == 1 { return verdict(statement, :read_committed) == "accepted" }
-      _ = while_holding(statement, () => tasks.sleep(2s))
-      true
-    })
-
-    expect saved == [true, false]
+    sheet: sql.Statement = "insert into sheet values (2, 'HAL', 2, 'X', 'A', 'top')"
+    removal: sql.Statement = "delete from boundary where exam_id = 2 and grade = 'top'"
+    (first, second) = each((sheet, removal), (removal, sheet))
+    expect sent_behind(first, () => verdict(second, :read_committed)) != "accepted"
   })
 }
 
 // Holds up exam 1's issue once it has checked the grades, by locking its caller's account, and
-// calls `meanwhile` then.
+// calls `meanwhile` then. The issue goes on three seconds later, even if `meanwhile` is waiting.
 fn during_issue(meanwhile: concurrent fn()) {
   bo = signed_in("bo", :board)
-  _ = tasks.map_index(3, i => {
-    _ = tasks.sleep(1s * i)
-    match i {
-      0 => while_holding("select from account where name = 'bo' for update", () => {
-        _ = tasks.sleep(5s)
-      })
-      1 => expect bo.post("/exams/1/issue", "").status() == 200
-      else => meanwhile()
-    }
-  })
+  (issued, _) = sent_behind(
+    "select from account where name = 'bo' for update",
+    () => staggered(() => bo.post("/exams/1/issue", ""), meanwhile),
+  )
+
+  expect issued.status() == 200
 }
 
 test "what the issue has checked can't be changed before it's saved" {
   set_time_limit(120s)
   with_server(() => {
     _ = sit_chemistry()
-    write = each(0..8)
-    during_issue(() => {
-      said = verdict(match write {
-        0 => "update sheet set grade = 'merit' where candidate = 'ED'"
-        1 => "update sheet set answers = 'BDAC' where candidate = 'ED'"
-        2 => "insert into sheet values (1, 'AL', 2, 'X', '----', 'merit')"
-        3 => "update question set corrected_key = 0 where number = 4"
-        4 => "update question set is_withdrawn = true where number = 4"
-        5 => "delete from question where number = 4"
-        6 => `update booklet set corrected_questions = '[{"question":1,"options":"BACD"}]'`
-        else => "insert into boundary values (1, 'near miss', 20)"
-      })
+    write: sql.Statement = each(
+      "update sheet set grade = 'merit' where candidate = 'ED'",
+      "update sheet set answers = 'BDAC' where candidate = 'ED'",
+      "insert into sheet values (1, 'AL', 2, 'X', '----', 'merit')",
+      "update question set corrected_key = 0 where number = 4",
+      "update question set is_withdrawn = true where number = 4",
+      "delete from question where number = 4",
+      `update booklet set corrected_questions = '[{"question":1,"options":"BACD"}]'`,
+      "insert into boundary values (1, 'near miss', 20)",
+    )
 
-      expect said.ends_with("_after_issue")
-    })
-
+    during_issue(() => expect verdict(write).ends_with("_after_issue"))
     expect preview_ruling(1, "restore").int_at("moved") == 0
   })
 }

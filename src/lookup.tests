@@ -1,8 +1,8 @@
 // Looks up the sheets of README.md's exam.
 import keys
-import tasks
 import server/scenarios
 import server/test_db
+import ./overlaps { while_held_up }
 import ./scenes {
   board, expect_bad_field, layout_json, passing, send_booklet, send_layout, send_ruling,
   send_sheets, signed_in, sit_mistyped_booklet, sit_readme_exam, unmarkable_candidate, with_server,
@@ -194,22 +194,16 @@ test "a stored layout that isn't valid only stops its own sheets' markings" {
 test "a marking that's held up goes by the sheet, layout and rulings of one moment" {
   with_server(() => {
     _ = sit_readme_exam()
-    shown = tasks.map_index(2, i => {
-      if i == 0 {
-        _ = tasks.sleep(1s)
-        return marking_of("ANN")
-      }
+    corrected = layout_json([(1, "ABC"), (2, "ABC"), (3, "ABC")])
 
-      // The lookup has read the sheet and the questions by the time that it waits for this.
-      scenes.while_holding("lock table boundary", () => {
-        _ = tasks.sleep(2s)
-        corrected = layout_json([(1, "ABC"), (2, "ABC"), (3, "ABC")])
-        write_directly("update booklet set corrected_questions = {corrected}::text::jsonb")
-      })
+    // The lookup has read the sheet and the questions by the time that it waits for this lock.
+    (held_up, _) = while_held_up(
+      "lock table boundary",
+      () => marking_of("ANN"),
+      () => write_directly("update booklet set corrected_questions = {corrected}::text::jsonb"),
+    )
 
-      marking_of("ANN")
-    })
-
-    expect shown == [marking_of_ann, "0/3 fail: 1 B wrong, 2 A wrong, 3 A wrong"]
+    expect held_up == marking_of_ann
+    expect marking_of("ANN") == "0/3 fail: 1 B wrong, 2 A wrong, 3 A wrong"
   })
 }

@@ -3,9 +3,9 @@ import sql
 import tasks
 import server/scenarios
 import server/test_db
+import ./overlaps { ExamWrite, while_held_up }
 import ./scenes {
-  board, chemistry, layout_json, send_booklet, send_layout, send_ruling, send_sheets, sit_chemistry,
-  while_holding, with_server,
+  board, chemistry, layout_json, send_booklet, send_layout, send_sheets, sit_chemistry, with_server,
 }
 
 with scenarios
@@ -22,23 +22,9 @@ const crowd_size = 20
 fn crowd(
   locks: sql.Statement,
   send: concurrent fn(Int) -> scenarios.Reply,
-  meanwhile: concurrent fn(),
+  meanwhile: fn(),
 ) -> List<Int> {
-  statuses = tasks.map_index(crowd_size + 1, i => {
-    if i < crowd_size {
-      _ = tasks.sleep(1s)
-      return some(send(i).status())
-    }
-
-    while_holding(locks, () => {
-      _ = tasks.sleep(2s)
-      meanwhile()
-    })
-
-    none
-  })
-
-  statuses.filter_map(status => status)
+  while_held_up(locks, () => tasks.map_index(crowd_size, i => send(i).status()), meanwhile).0
 }
 
 test "uploads that wait for a ruling don't stop work on another exam" {
@@ -61,22 +47,15 @@ test "no crowd of writes to one exam stops a write to another" {
   with_server(() => {
     north = sit_chemistry()
     expect board().post("/exams", chemistry).int_at("id") == 2
-    write = each(0..6)
+    write = each(ExamWrite.all)
+    client = if write.is_by_center { north } else { board() }
     statuses = crowd(
       "select from exam where id = 1 for update",
-      i => match write {
-        0 => send_sheets(north, ["C{i} X ABCD"])
-        1 => send_booklet("B{i}", [(1, "ABCD")])
-        2 => send_ruling(4, "withdraw")
-        3 => north.delete("/exams/{"0".repeat(i)}1/sheets/ANN")  // However its id is spelled.
-        4 => send_layout("correction", "Z", [(2, "ABCD"), (1, "ABCD")])
-        else => board().post("/exams/1/issue", "")
-      },
+      i => write.send(client, i),
       () => expect board().post("/exams/2/issue", "").status() == 200,
     )
 
-    (first, rest) = [(200, 200), (201, 201), (200, 200), (204, 404), (200, 200), (200, 409)][write]
-    expect statuses.sorted() == [first] + List.filled(crowd_size - 1, rest)
+    expect statuses.sorted() == [write.status] + List.filled(crowd_size - 1, write.status_again)
   })
 }
 

@@ -218,15 +218,3 @@ pub fn unmarkable_candidate(refused: Reply) -> Text {
   expect_refusal(refused, "unmarkable_sheet")
   refused.text_at("error").trim_prefix("the sheet of ").cut_text(" has the wrong number").0
 }
-
-// Keeps the locks that the statement takes while `f` runs, as another copy of the server could.
-pub fn while_holding<R>(locks: sql.Statement, f: fn() -> R) -> R {
-  var other = connect_directly(:read_committed)
-  other.idle_transaction_timeout = none
-  with db.Pool = db.new_pool(), db.Db = other {
-    db.transaction_no_retry(tx => {
-      _ = tx.execute_and_count(locks)
-      f()
-    })
-  }
-}
