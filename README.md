@@ -1,86 +1,160 @@
 # Exam question analysis
 
-An HTTP service on Postgres for an examination board. Test centers upload answers from shuffled booklets. Examiners see who chose each option by ability band, which questions look faulty, and how many grades would move if one were withdrawn, a second answer accepted or its key corrected. They can also find a booklet that was entered wrongly, and see how one candidate's sheet was marked. The board then rules on those questions, corrects those booklets and issues the grades. NOTES.md has the finer rules.
+This is an HTTP service that helps an examination board find faulty questions in a multiple-choice exam before it issues the grades. It keeps its data in Postgres.
 
-## Running it
+Test centers upload their candidates' answers, from booklets whose questions and options are shuffled. The service divides the candidates into bands by ability, and flags a question if the top band prefers a wrong option to the key. Examiners preview how many grades would move if that question were withdrawn, a second answer accepted or its key corrected. The board then makes its ruling, corrects any booklet that was entered wrongly, and issues the grades.
 
-It needs Postgres 14 or later. `stet build` writes tmp/main, and `stet release` writes a build for production. The server reads `ADMIN_TOKEN` (the board's first token, of at least 16 bytes), `DATABASE_URL`, `HOST` and `PORT`. This runs it on a development database:
+The examples below take one exam through all of that. Run them in order, in one shell, on an empty database. Later sections say [what's proved](#whats-proved) and [what's only tested](#whats-only-tested), and NOTES.md has the finer rules.
 
-    export ADMIN_TOKEN=$(openssl rand -hex 16)
-    kit/bin/with-database tmp/main &
+## Starting the server
 
-Once it's listening, set an exam and a booklet:
+The server needs Postgres 14 or later, and the examples need curl 7.82 or later. These commands build it, start it on a development database in data/, and wait until it's listening:
 
-    api() { token=$1 path=$2; shift 2; curl -s "127.0.0.1:8080$path" -H "Authorization: Bearer $token" "$@"; echo; }
+```sh
+stet build
+export ADMIN_TOKEN=$(openssl rand -hex 16)
+kit/bin/with-database tmp/main &
+until curl -s "127.0.0.1:${PORT:-8080}/healthz"; do sleep 1; done
+```
 
-    api $ADMIN_TOKEN /exams --json '{"title": "Physics", "bands": 2,
-      "questions": [{"options": 3, "key": "A"}, {"options": 3, "key": "B"}, {"options": 3, "key": "C"}],
-      "grades": [{"grade": "pass", "min_percent": 70}, {"grade": "fail", "min_percent": 0}]}'
-    api $ADMIN_TOKEN /exams/1/booklets --json '{"code": "X", "questions": [
-      {"question": 3, "options": "CAB"}, {"question": 1, "options": "ABC"}, {"question": 2, "options": "BCA"}]}'
+`ADMIN_TOKEN` is the board's first token, and has to have at least 16 bytes. The server also reads `DATABASE_URL`, `HOST` and `PORT`. For production, `stet release` writes the build to ship.
 
-Booklet X prints the exam's question 3 first, with the exam's option C as its A. A center sends answers as they were marked, with `-` for a blank:
+## From answer sheets to issued grades
 
-    api $ADMIN_TOKEN /accounts --json '{"name": "North", "role": "center"}'
-    CENTER=$(api $ADMIN_TOKEN /accounts/2/token -X POST | cut -d'"' -f4)
-    api $CENTER /exams/1/sheets --json '{"sheets": [
-      {"candidate": "ANN", "booklet": "X", "answers": "BAA"}, {"candidate": "BO", "booklet": "X", "answers": "BAA"},
-      {"candidate": "CY", "booklet": "X", "answers": "AAA"}, {"candidate": "DI", "booklet": "X", "answers": "A-B"}]}'
+Each example calls this function, with a token and a path:
 
-Question 3 is flagged, since the top band prefers A. Accepting that would lift two candidates:
+```sh
+api() { token=$1 route=$2; shift 2; curl -s "127.0.0.1:${PORT:-8080}$route" -H "Authorization: Bearer $token" "$@"; echo; }
+```
 
-    api $ADMIN_TOKEN '/exams/1/analysis?flagged=true'
-    api $ADMIN_TOKEN '/exams/1/questions/3/preview?action=accept&option=A'
-    api $ADMIN_TOKEN /exams/1/questions/3/ruling --json '{"action": "accept", "option": "A"}'
-    api $ADMIN_TOKEN /exams/1/issue -X POST
-    api $CENTER /exams/1/grades
+### 1. Set an exam and a booklet
 
-If C was a typing mistake, use the action `rekey` in place of `accept`. Then A alone earns the mark, as if the exam had been set with it.
+The board sets the exam's keys and grades, and then describes each booklet. Booklet X prints the exam's question 3 first, with the exam's option C as its A.
 
-When you upgrade from a build that couldn't correct a key or a booklet, stop its copies before you correct one, since they mark by what was first entered. Such a build won't start on the upgraded database.
+```sh
+api $ADMIN_TOKEN /exams --json '{"title": "Physics", "bands": 2,
+  "questions": [{"options": 3, "key": "A"}, {"options": 3, "key": "B"}, {"options": 3, "key": "C"}],
+  "grades": [{"grade": "pass", "min_percent": 70}, {"grade": "fail", "min_percent": 0}]}'
+api $ADMIN_TOKEN /exams/1/booklets --json '{"code": "X", "questions": [
+  {"question": 3, "options": "CAB"}, {"question": 1, "options": "ABC"}, {"question": 2, "options": "BCA"}]}'
+```
 
-## Looking up a sheet
+### 2. Upload the sheets
+
+The board gives a test center an account and a token. The center sends the answers as they were marked on the booklet, with `-` for a blank.
+
+```sh
+api $ADMIN_TOKEN /accounts --json '{"name": "North", "role": "center"}'
+CENTER=$(api $ADMIN_TOKEN /accounts/2/token -X POST | cut -d'"' -f4)
+api $CENTER /exams/1/sheets --json '{"sheets": [
+  {"candidate": "ANN", "booklet": "X", "answers": "BAA"}, {"candidate": "BO", "booklet": "X", "answers": "BAA"},
+  {"candidate": "CY", "booklet": "X", "answers": "AAA"}, {"candidate": "DI", "booklet": "X", "answers": "A-B"}]}'
+```
+
+### 3. Find a faulty question, and rule on it
+
+The analysis flags question 3, since its top band prefers A to the key. The preview then shows what accepting A as a second answer would do, and changes nothing.
+
+```sh
+api $ADMIN_TOKEN '/exams/1/analysis?flagged=true'
+api $ADMIN_TOKEN '/exams/1/questions/3/preview?action=accept&option=A'
+```
+
+Two candidates would go up:
+
+```json
+{"candidates": 4, "moved": 2, "up": 2, "down": 0, "moves": [{"from": "fail", "to": "pass", "candidates": 2}]}
+```
+
+The board makes that ruling, which regrades everyone:
+
+```sh
+api $ADMIN_TOKEN /exams/1/questions/3/ruling --json '{"action": "accept", "option": "A"}'
+```
+
+If the key C had been a typing mistake, the action would be `rekey` in place of `accept`. Then A alone would earn the mark, as if the exam had been set with it. The action `withdraw` takes the question out of the marking, and `restore` undoes a withdrawal or a second answer.
+
+### 4. Find a slip in a booklet, and correct it
+
+One mistyped line in a layout mismarks everyone who sat that booklet, and the other booklets can outvote it in the analysis. Here booklet Y is entered with `BCA` for question 1, which was really printed as `CAB`:
+
+```sh
+api $ADMIN_TOKEN /exams/1/booklets --json '{"code": "Y", "questions": [
+  {"question": 2, "options": "ABC"}, {"question": 1, "options": "BCA"}, {"question": 3, "options": "ABC"}]}'
+api $CENTER /exams/1/sheets --json '{"sheets": [
+  {"candidate": "ED", "booklet": "Y", "answers": "BBC"}, {"candidate": "FAY", "booklet": "Y", "answers": "BBC"},
+  {"candidate": "GUS", "booklet": "Y", "answers": "BCC"}, {"candidate": "HAL", "booklet": "Y", "answers": "AAA"}]}'
+api $ADMIN_TOKEN '/exams/1/analysis?flagged=true'
+```
+
+The analysis of the whole exam flags nothing:
+
+```json
+{"candidates": 8, "questions": []}
+```
+
+So check every booklet by itself, and then look at the table of one that's flagged:
+
+```sh
+api $ADMIN_TOKEN /exams/1/booklet-flags
+api $ADMIN_TOKEN '/exams/1/analysis?booklet=Y&flagged=true'
+```
+
+The first reply says that on Y the top band prefers C on question 1, which is printed second. Its letters are the exam's, and not the booklet's.
+
+```json
+{"items": [
+  {"code": "X", "candidates": 4, "flagged": []},
+  {"code": "Y", "candidates": 4, "flagged": [{"position": 2, "question": 1, "preferred_to_key": ["C"]}]}]}
+```
+
+A question that's flagged on one booklet alone suggests a slip, and one that's flagged on most suggests a faulty question or key. **A booklet with few candidates can be flagged by chance,** since its top band may be only one or two people. So look at its `candidates`, and compare the layout with a printed copy before you correct it.
+
+To correct it, send the whole layout as it was printed. The correction regrades Y's sheets, so no center has to send them again.
+
+```sh
+LAYOUT='{"questions": [
+  {"question": 2, "options": "ABC"}, {"question": 1, "options": "CAB"}, {"question": 3, "options": "ABC"}]}'
+api $ADMIN_TOKEN /exams/1/booklets/Y/preview --json "$LAYOUT"
+api $ADMIN_TOKEN /exams/1/booklets/Y/correction --json "$LAYOUT"
+```
+
+Both replies say that two candidates go up and one goes down:
+
+```json
+{"candidates": 4, "moved": 3, "up": 2, "down": 1, "moves": [
+  {"from": "pass", "to": "fail", "candidates": 1}, {"from": "fail", "to": "pass", "candidates": 2}]}
+```
+
+### 5. Look up a sheet
 
 A center can look up a sheet of its own, and an examiner anyone's, before or after the issue. An examiner can also ask how it was marked:
 
-    api $CENTER /exams/1/sheets/DI
-    api $ADMIN_TOKEN '/exams/1/sheets/DI?marked=true'
+```sh
+api $CENTER /exams/1/sheets/DI
+api $ADMIN_TOKEN '/exams/1/sheets/DI?marked=true'
+```
 
 The second reply is the first with `marking` added:
 
-    {"candidate": "DI", "center_id": 2, "booklet": "X", "answers": "A-B",
-     "marking": {"mark": 1, "out_of": 3, "grade": "fail", "questions": [
-       {"position": 1, "question": 3, "chose": "C", "result": "right"},
-       {"position": 2, "question": 1, "chose": "-", "result": "blank"},
-       {"position": 3, "question": 2, "chose": "C", "result": "wrong"}]}}
+```json
+{"candidate": "DI", "center_id": 2, "booklet": "X", "answers": "A-B",
+ "marking": {"mark": 1, "out_of": 3, "grade": "fail", "questions": [
+   {"position": 1, "question": 3, "chose": "C", "result": "right"},
+   {"position": 2, "question": 1, "chose": "-", "result": "blank"},
+   {"position": 3, "question": 2, "chose": "C", "result": "wrong"}]}}
+```
 
-It goes by the layout, keys and rulings in force. `answers` has the booklet's letters and `chose` the exam's, so DI's first answer, A, is the exam's C. An accepted second answer is `right`. A withdrawn question is `withdrawn` whatever was chosen, and counts in neither `mark` nor `out_of`. A center that asks for a marking gets 403, even after the issue, since it would give away the key.
+The marking goes by the layout, keys and rulings in force. `answers` has the booklet's letters and `chose` the exam's, so DI's first answer, A, is the exam's C. An accepted second answer is `right`. A withdrawn question is `withdrawn` whatever was chosen, and counts in neither `mark` nor `out_of`. A center that asks for a marking gets 403, even after the issue, since it would give away the key.
 
-## Finding and correcting a slip in a booklet
+### 6. Issue the grades
 
-One mistyped line in a layout mismarks everyone who sat that booklet, and the other booklets can outvote it in the analysis. Say that, before the ruling and the issue above, booklet Y is entered with `BCA` for question 1, which was really printed as `CAB`:
+The issue checks every stored grade, and makes them final. It can't be undone, so it comes last. The center can then see its candidates' grades, and ANN, BO, CY, ED and FAY have passed.
 
-    api $ADMIN_TOKEN /exams/1/booklets --json '{"code": "Y", "questions": [
-      {"question": 2, "options": "ABC"}, {"question": 1, "options": "BCA"}, {"question": 3, "options": "ABC"}]}'
-    api $CENTER /exams/1/sheets --json '{"sheets": [
-      {"candidate": "ED", "booklet": "Y", "answers": "BBC"}, {"candidate": "FAY", "booklet": "Y", "answers": "BBC"},
-      {"candidate": "GUS", "booklet": "Y", "answers": "BCC"}, {"candidate": "HAL", "booklet": "Y", "answers": "AAA"}]}'
-
-The whole analysis now flags nothing. Check every booklet by itself, and then look at the table of one that's flagged:
-
-    api $ADMIN_TOKEN /exams/1/booklet-flags
-    api $ADMIN_TOKEN '/exams/1/analysis?booklet=Y&flagged=true'
-
-On Y the top band prefers C on question 1, which is printed at `position` 2. Letters here are the exam's, and not the booklet's. A question that's flagged on one booklet alone suggests a slip, and one that's flagged on most suggests a faulty question or key.
-
-**A booklet with few candidates can be flagged by chance,** since its top band may be only one or two people. So look at its `candidates`, and compare the layout with a printed copy before you correct it.
-
-Send the whole layout as it was printed. The preview shows that two candidates would go up and one down, and the correction then regrades Y's sheets. No center has to send them again.
-
-    LAYOUT='{"questions": [
-      {"question": 2, "options": "ABC"}, {"question": 1, "options": "CAB"}, {"question": 3, "options": "ABC"}]}'
-    api $ADMIN_TOKEN /exams/1/booklets/Y/preview --json "$LAYOUT"
-    api $ADMIN_TOKEN /exams/1/booklets/Y/correction --json "$LAYOUT"
+```sh
+api $ADMIN_TOKEN /exams/1/issue -X POST
+api $CENTER /exams/1/grades
+```
 
 ## Routes
 
@@ -112,26 +186,46 @@ No write takes a query, so one that has any gets 400 with the code `unexpected_q
 
 A long list has a `next`, which is passed back as `?after=`. A refusal has an `error`, and often a `code` or the `field` at fault.
 
-If another program has written to the database, a stored grade may no longer follow from its sheet and the layout, keys and rulings in force. The issue then gets 409 with the code `stale_grades` and the number of such grades, and nothing changes. To mend them:
+## Mending a refused issue
+
+The issue is refused if another program has left a grade, a sheet or a booklet wrong in the database. A refusal changes nothing, and its `code` says what to mend. Another program's write to an exam that's being issued waits for the outcome, and is refused if the grades were issued.
+
+### `stale_grades`
+
+A stored grade is stale if it no longer follows from its sheet and the layout, keys and rulings in force. The issue then gets 409 with the code `stale_grades` and the number of such grades. To mend them:
 1. Check the keys, rulings and boundaries in `GET /exams/:id`, and the layouts in the list of booklets, since one of those may be what was changed. So may a sheet, which its center can send again.
 2. Make any ruling, since each regrades everyone. To change nothing else, make `restore` on a question that has no withdrawal or second answer, or repeat a `withdraw` or an `accept` that's in force. Its preview shows how the grades would move.
 3. Issue again.
+
+### `unmarkable_sheet`
 
 A stored sheet that doesn't fit its booklet, by its number of answers or a letter that isn't printed, gets 409 with the code `unmarkable_sheet` from any request that has to mark it. The `error` names one such candidate, and nothing changes. That happens if a proposed layout doesn't fit the sheets, or if another program stored the sheet. Its center can send it again, and it or the board can remove it.
 
 A removal goes by the exact name that's stored, percent-encoded, even one such as `di` or `DI 2` that an upload would refuse. A sheet whose name a path can't carry must be put right in the database, by deleting its row. Such a name is an empty one, one with a slash unless that reaches the server as `%2F`, or one with an ASCII control character. So is `.` or `..`, alone or set off by `/`, `\` or `;`, since that could be read as another path.
 
-While any booklet has only withdrawn questions, its sheets would be marked out of 0. So the issue gets 409 with the code `nothing_to_grade`, ahead of `unmarkable_sheet` and `stale_grades`, and nothing changes. Only another program can bring that about. To mend it, find the booklet from `GET /exams/:id` and the list of booklets. Make `restore` on one of its questions, which regrades everyone, or correct its layout if that's what's wrong. Then issue again. A ruling is refused unless it leaves every booklet with a question. So if several have none and no question is on them all, first clear `is_withdrawn` in the database on a question of each but one.
+### `nothing_to_grade`
+
+While any booklet has only withdrawn questions, its sheets would be marked out of 0. So the issue gets 409 with the code `nothing_to_grade`, ahead of `unmarkable_sheet` and `stale_grades`. To mend it, find the booklet from `GET /exams/:id` and the list of booklets. Make `restore` on one of its questions, which regrades everyone, or correct its layout if that's what's wrong. Then issue again. A ruling is refused unless it leaves every booklet with a question. So if several have none and no question is on them all, first clear `is_withdrawn` in the database on a question of each but one.
+
+### A 500 for an invalid booklet
 
 A stored layout that isn't valid, such as one with an option twice, must be put right in the database, since a correction can't replace it. Only another program can store one. Until it's put right, the exam's uploads, analyses, previews, rulings, corrections and issue get 500, and so does the marking of a sheet on that booklet.
 
-Another program's write to an exam that's being issued waits for the outcome, and is refused if the grades were issued.
+The same goes for a booklet that another program stores under a code that the service would refuse, such as `x`, and the exam's list of booklets then gets 500 too. A code can't be updated, so delete that booklet's row and any sheets on it, and enter them again.
 
-An analysis, `booklet-flags`, a ruling, its preview and the issue each read every sheet. For a million candidates on 100 booklets of 200 questions they took 6 to 15 seconds on four cores. With 500 questions `booklet-flags` took 15, and the analysis 29. A request about one booklet reads only its sheets, and took at most half a second for 10,000 or so. A lookup reads one sheet and at most one booklet, and took 4 ms with its marking. A correction that moved a million grades took 46 seconds, which is about what a ruling does. Uploads to an exam wait while a ruling, a correction or its issue runs. Each copy of the server runs four analyses, `booklet-flags` or previews at once and eight writes to exams, two of them to any one exam. The rest wait without a connection to the database, and get 503 if their time runs out. So keep `SQL_POOL` at its default of 16 or more.
+## How long requests take
+
+An analysis, `booklet-flags`, a ruling, its preview and the issue each read every sheet. For a million candidates on 100 booklets of 200 questions they took 6 to 15 seconds on four cores. With 500 questions `booklet-flags` took 15, and the analysis 29. A request about one booklet reads only its sheets, and took at most half a second for 10,000 or so. A lookup reads one sheet and at most one booklet, and took 4 ms with its marking. A correction that moved a million grades took 46 seconds, which is about what a ruling does.
+
+Uploads to an exam wait while a ruling, a correction or its issue runs. Each copy of the server runs four analyses, `booklet-flags` or previews at once and eight writes to exams, two of them to any one exam. The rest wait without a connection to the database, and get 503 if their time runs out. So keep `SQL_POOL` at its default of 16 or more.
+
+## Upgrading
+
+The server runs any new migrations as it starts. When you upgrade from a build that couldn't correct a key or a booklet, stop its copies before you correct one, since they mark by what was first entered. Such a build won't start on the upgraded database.
 
 ## What's proved
 
-These hold for the functions that compute the answers, on every input. The proofs stop at the database and at JSON: they take the rows that were read as given, and don't see what a statement does. That the handlers join those functions up rightly, such as by adding each batch of sheets once, is only tested, except where it says so below.
+`stet prove` proves the statements in this section. They hold for the functions that compute the answers, on every input. The proofs stop at the database and at JSON: they take the rows that were read as given, and don't see what a statement does. That the handlers join those functions up rightly, such as by adding each batch of sheets once, is only tested, except where it says so below.
 
 **Booklets and marking**
 - A booklet's layout is valid just when each of its questions is a different one of the exam's, and lists each of that question's options once. So every option has a letter that chooses it, and no sheet chooses an option that its question doesn't have.
@@ -172,8 +266,7 @@ These hold for the functions that compute the answers, on every input. The proof
 
 **Secrets**
 - Whether a sheet is refused for its booklet or its answers, and in what words, doesn't depend on the keys, rulings or boundaries.
-- An upload that has another center's candidate, a bad booklet or bad answers is refused before any of its sheets is marked, so that refusal can't be timed to find how right the answers were. That's proved for another center's candidate. For a bad booklet or answers, it's proved that the bad sheet isn't marked, and only tested that those ahead of it aren't.
-- The query for a center's limit of 100,000 sheets comes before any sheet is marked. That the refusal does too is only tested.
+- No sheet is marked until the whole upload has passed its checks: of every sheet's booklet and answers, for another center's candidate, and of the center's limit of 100,000 sheets. So a refusal can't be timed to find how right the answers were. That the last two checks refuse just the uploads that they should is only tested.
 - The rest of what a center is told is only tested, and so is the time that it takes, as below.
 
 ## What the database checks on every write
@@ -190,6 +283,8 @@ The database doesn't check that a grade is the right one for its sheet, so anoth
 
 ## What's only tested
 
+`stet test --scripts` runs the tests in src/ and the scripts in test/. Those in slow/ are run by hand, and each says what it needs.
+
 - **Stored grades follow from the sheets, layouts, keys and rulings.** src/history.tests takes two exams through drawn histories of uploads, replacements, removals, booklets, previews, rulings, corrected keys and layouts, restarts and the issue. It compares each reply, every stored grade and a sheet's marking with a plain model, and then the analysis of the whole and of each booklet, and `booklet-flags`. Other tests lose a reply during an upload, and inject faults and crashes into a ruling and a correction.
 - **No stale grade is issued.** src/history.tests also draws another program's changes to grades, sheets, layouts, keys, rulings and boundaries, and compares the issue's refusal and count with the model's. src/database.tests writes to an exam, and works on another, while its issue is under way. src/unmarkable.tests stores sheets that can't be marked.
 - **Requests that overlap take turns.** src/races.tests races a ruling against the issue, a new booklet, a replaced sheet, a preview and another ruling, and a corrected key against a withdrawal and an upload. It races a booklet's correction against an upload, a ruling, a preview, a lookup and the issue. The gate tries about 16 orders of each, and `stet test --for 5m` tries more.
@@ -200,7 +295,8 @@ The database doesn't check that a grade is the right one for its sheet, so anoth
 - **A center can't keep its token from being replaced.** src/accounts.tests holds up a center's write at each table, and test/stolen_token.py keeps uploading to six exams. The board has five seconds in both, and took under 0.1.
 - **No write ignores a query or a body.** src/routes.tests sends both to every route that writes.
 - **A stored sheet can be removed by its name.** src/removal.tests draws odd names.
-- **Reading and saving rows, and the JSON replies.** test/cohort.py also compares the built server with a plain model on 100,000 candidates, and slow/national.sh on a million. Both need psql. test/new_exam.py counts the rows that large requests and lookups read before Postgres has statistics for an exam, and test/largest_booklets.py corrects and lists 100 booklets of 500 questions, and looks up a marking on each.
+- **The examples above run as they're shown.** test/readme.py runs them in order, and compares the replies.
+- **The right rows are read and saved, and the right JSON is sent.** test/cohort.py also compares the built server with a plain model on 100,000 candidates, and slow/national.sh on a million. Both need psql. test/new_exam.py counts the rows that large requests and lookups read before Postgres has statistics for an exam, and test/largest_booklets.py corrects and lists 100 booklets of 500 questions, and looks up a marking on each.
 
 ## How small a gap in an upload's time is ruled out
 
